@@ -21,6 +21,16 @@ pub data Hop { from: City, to: City, color: Color }
 
 pub fn Hop.fiber(self) -> Fiber { Fiber.between(@from, @to) }
 
+// Every way to cross this fiber: each color, in each direction.
+pub fn Fiber.hops(self) -> List<Hop> {
+  claim every hop: Hop {
+    if hop.fiber() == self { result.has(hop) }
+  }
+
+  Color.all.map(color => Hop { from: @first, to: @second, color })
+    + Color.all.map(color => Hop { from: @second, to: @first, color })
+}
+
 // Two hops clash if they use the same color on the same fiber, whichever way each one runs.
 pub fn Hop.clashes_with(self, other: Hop) -> Bool {
   @color == other.color

@@ -1,0 +1,143 @@
+// The fibers, the converters and the beams that they carry. Other modules can change a Network only
+// through these methods, so its rules hold whatever they do.
+import ./cities { City }
+import ./optics { Color, Fiber, Hop, color_count, is_lightpath }
+import ./search
+
+pub const converter_supply = 3
+
+pub type BeamId = Int
+
+// A connection, and the light that carries it.
+pub data Beam { from: City, to: City, hops: List<Hop> }
+
+pub type Network {
+  pub readonly fibers: List<Fiber> = [],
+  pub readonly converters: List<City> = [],
+  pub readonly beams: Map<BeamId, Beam> = Map(),
+  next_id: BeamId = 0,
+}
+  // Two connections never use the same color on one fiber.
+  claim every id, beam in @beams {
+    every other_id, other in @beams { id == other_id or are_apart(beam.hops, other.hops) }
+  }
+  // Each beam runs unbroken from end to end, and changes color only at a converter.
+  claim every _, beam in @beams { is_lightpath(beam.hops, beam.from, beam.to, @converters) }
+  // Light travels only where there's a fiber.
+  claim every _, beam in @beams {
+    every hop in beam.hops { @fibers.has(hop.fiber()) }
+  }
+  claim @converters.size <= converter_supply
+  claim every id, _ in @beams { id < @next_id }
+
+pub fn are_apart(hops: [Hop], others: [Hop]) -> Bool {
+  hops.all(hop => others.all(other => not hop.clashes_with(other)))
+}
+
+pub fn Network.new() -> Network { Network {} }
+
+// ## Building
+
+// Returns false if the two cities are the same, or already have a fiber between them.
+pub fn Network.lay_fiber(edit self, a: City, b: City) -> ignorable Bool {
+  spec fiber = Fiber.between(a, b)
+  claim result == (a != b and not old @fibers.has(fiber))
+  claim if result { @fibers == old @fibers + [fiber] } else { @fibers == old @fibers }
+  claim identical(@beams, old @beams)
+
+  if a == b or @fibers.has(Fiber.between(a, b)) { return false }
+  @fibers.push(Fiber.between(a, b))
+  true
+}
+
+// Returns false if the city already has one, or if they're all in use.
+pub fn Network.place_converter(edit self, city: City) -> ignorable Bool {
+  claim result == (old @converters.size < converter_supply and not old @converters.has(city))
+  claim if result { @converters.has(city) } else { identical(self, old self) }
+  claim identical(@beams, old @beams)
+
+  if @converters.size == converter_supply or @converters.has(city) { return false }
+  @converters.push(city)
+  true
+}
+
+// ## Connecting
+
+// Whether there's a fiber for this hop, on which no beam has its color.
+pub fn Network.is_free(self, hop: Hop) -> Bool {
+  @fibers.has(hop.fiber())
+    and @beams.all((_, beam) => beam.hops.all(other => not hop.clashes_with(other)))
+}
+
+// Whether a new beam could take these hops, with every other beam left as it is.
+pub fn Network.can_carry(self, hops: [Hop], from: City, to: City) -> Bool {
+  is_lightpath(hops, from, to, @converters) and hops.all(hop => @is_free(hop))
+}
+
+// Every free hop, in both directions, beginning with those of the favorite color.
+fn Network.free_hops(self, favorite: Color) -> List<Hop> {
+  claim every hop: Hop { result.has(hop) == @is_free(hop) }
+
+  var hops = List<Hop>()
+  for i, fiber in @fibers {
+    invariant every hop: Hop {
+      if @fibers[..i].has(hop.fiber()) { hops.has(hop) }
+    }
+
+    hops.extend(fiber.hops())
+  }
+
+  hops.retain(hop => @is_free(hop))
+  hops.sort_by(hop => (Int(hop.color) - Int(favorite)).floor_mod(color_count))
+  hops
+}
+
+// Adds a beam along the cheapest free path, if there is one. The favorite color only breaks ties.
+pub fn Network.connect(edit self, from: City, to: City, favorite: Color) -> BeamId? {
+  require from != to
+  claim every hops: List<Hop> {
+    if (old self).can_carry(hops, from, to) { result is not none }
+  }
+
+  claim if result is some(id) {
+    has_gained(old self, self, id, from, to)
+  } else {
+    identical(self, old self)
+  }
+
+  claim every id, beam in old @beams { @beams.get(id) == beam }
+
+  hops = try search.find_path(from, to, @free_hops(favorite), @converters)
+  @add(Beam { from, to, hops })
+}
+
+// Whether `after` has a connection between these cities, under an id that was unused before.
+pub spec fn has_gained(before: Network, after: Network, id: BeamId, from: City, to: City) -> Bool {
+  not before.beams.has(id)
+    and after.beams.get(id) is some(beam)
+    and (beam.from, beam.to) == (from, to)
+}
+
+// Adds a beam along exactly these hops. Returns none if they aren't a free lightpath.
+pub fn Network.add(edit self, beam: Beam) -> BeamId? {
+  claim (result is not none) == (old self).can_carry(beam.hops, beam.from, beam.to)
+  claim if result is some(id) {
+    not old @beams.has(id) and @beams.get(id) == beam
+  } else {
+    identical(self, old self)
+  }
+
+  claim every id, other in old @beams { @beams.get(id) == other }
+
+  if not @can_carry(beam.hops, beam.from, beam.to) { return none }
+  @beams[@next_id] = beam
+  @next_id += 1
+  @next_id - 1
+}
+
+pub fn Network.hang_up(edit self, id: BeamId) {
+  claim not @beams.has(id)
+  claim every other_id, beam in old @beams { other_id == id or @beams.get(other_id) == beam }
+
+  _ = @beams.swap_remove(id)
+}

@@ -1,0 +1,61 @@
+import ./helpers { chain, colors_of, hops_through, light }
+
+// Both fibers have room, but red is free only on the first, and violet only on the second.
+fn mismatched() -> Network {
+  var network = chain([:alder, :brae, :corra])
+  light(edit network, [:alder, :brae, :corra], [:orange, :yellow, :green, :cyan, :blue])
+  light(edit network, [:alder, :brae], [:violet])
+  light(edit network, [:corra, :brae], [:red])
+  network
+}
+
+test "a fiber carries seven beams, whichever way they run, and a hang-up frees a color" {
+  var network = chain([:alder, :brae])
+  for _ in 0..4 { expect network.connect(:alder, :brae, :red) is not none }
+  for _ in 0..3 { expect network.connect(:brae, :alder, :red) is not none }
+  expect network.connect(:alder, :brae, :red) is none
+
+  network.hang_up(3)
+  id = network.connect(:brae, :alder, :red)
+  expect colors_of(network, id) == [:green]
+}
+
+test "a beam gets its favorite color if that's free" {
+  var network = chain([:alder, :brae, :corra])
+  id = network.connect(:alder, :corra, :blue)
+  expect colors_of(network, id) == [:blue, :blue]
+}
+
+test "a route is blocked though each fiber has room, until a converter joins the gaps" {
+  var network = mismatched()
+  expect network.connect(:alder, :corra, :red) is none
+
+  expect network.place_converter(:brae)
+  id = network.connect(:alder, :corra, :red)
+  expect colors_of(network, id) == [:red, :violet]
+}
+
+test "a blocked request takes a longer route" {
+  var network = mismatched()
+  network.lay_fiber(:brae, :ivel)
+  network.lay_fiber(:ivel, :corra)
+  id = network.connect(:alder, :corra, :green)
+  expect colors_of(network, id) == [:red, :red, :red]
+}
+
+test "a beam isn't added where there's no fiber, or across a change of color" {
+  var network = chain([:alder, :brae, :corra])
+  expect network.add(Beam { from: :alder, to: :corra, hops: hops_through([:alder, :corra], :red) })
+    is none
+
+  hops = hops_through([:alder, :brae], :red) + hops_through([:brae, :corra], :blue)
+  expect network.add(Beam { from: :alder, to: :corra, hops }) is none
+}
+
+test "there's one fiber between two cities, and three converters in all" {
+  var network = chain([:alder, :brae])
+  expect not network.lay_fiber(:brae, :alder) and not network.lay_fiber(:ivel, :ivel)
+  expect network.place_converter(:alder) and not network.place_converter(:alder)
+  expect network.place_converter(:brae) and network.place_converter(:corra)
+  expect not network.place_converter(:dunlin)
+}
