@@ -2,6 +2,7 @@
 // through these methods, so its rules hold whatever they do.
 import ./cities { City }
 import ./optics { Color, Fiber, Hop, color_count, is_lightpath }
+import ./routes { Route }
 import ./search
 
 pub const converter_supply = 3
@@ -10,6 +11,8 @@ pub type BeamId = Int
 
 // A connection, and the light that carries it.
 pub data Beam { from: City, to: City, hops: List<Hop> }
+
+pub fn Beam.route(self) -> Route { Route { stops: [@from] + @hops.map(hop => hop.to) } }
 
 pub type Network {
   pub readonly fibers: List<Fiber> = [],
@@ -67,6 +70,20 @@ pub fn Network.place_converter(edit self, city: City) -> ignorable Bool {
 pub fn Network.is_free(self, hop: Hop) -> Bool {
   @fibers.has(hop.fiber())
     and @beams.all((_, beam) => beam.hops.all(other => not hop.clashes_with(other)))
+}
+
+// The colors that are free on all of these fibers.
+pub fn Network.gaps(self, fibers: [Fiber]) -> List<Color> {
+  Color.all.filter(color => fibers.all(fiber => @is_free(Hop {
+    from: fiber.first,
+    to: fiber.second,
+    color,
+  })))
+}
+
+// The fibers on which at least one color is free.
+pub fn Network.fibers_with_room(self) -> List<Fiber> {
+  @fibers.filter(fiber => not @gaps([fiber]).is_empty())
 }
 
 // Whether a new beam could take these hops, with every other beam left as it is.
@@ -140,4 +157,50 @@ pub fn Network.hang_up(edit self, id: BeamId) {
   claim every other_id, beam in old @beams { other_id == id or @beams.get(other_id) == beam }
 
   _ = @beams.swap_remove(id)
+}
+
+// ## Retuning
+
+// Gives a beam a new color over the hops from `start` up to, but not including, `end`.
+pub data Retune { beam: BeamId, start: Size, end: Size, color: Color }
+
+pub fn Retune.applied_to(self, hops: [Hop]) -> List<Hop> {
+  claim have_same_route(hops, result)
+
+  List.filled_by(hops.size, i => if @start <= i < @end {
+    Hop { ..hops[i], color: @color }
+  } else {
+    hops[i]
+  })
+}
+
+pub spec fn have_same_route(hops: [Hop], others: [Hop]) -> Bool {
+  hops.size == others.size
+    and (every i in 0..hops.size {
+      hops[i].from == others[i].from and hops[i].to == others[i].to
+    })
+}
+
+// Whether every connection of `before` is still there in `after`, on the same fibers.
+pub spec fn keeps_connections(before: Network, after: Network) -> Bool {
+  every id, beam in before.beams {
+    after.beams.get(id) is some(kept)
+      and (kept.from, kept.to) == (beam.from, beam.to)
+      and have_same_route(beam.hops, kept.hops)
+  }
+}
+
+// The new color has to be free while the old one is still lit, so the beam is never dark, even for
+// a moment. Returns false if it isn't, or if the color would change where there's no converter.
+pub fn Network.retune(edit self, change: Retune) -> Bool {
+  claim keeps_connections(old self, self)
+  claim result or identical(self, old self)
+  claim every id, beam in old @beams { id == change.beam or @beams.get(id) == beam }
+
+  beam = copy @beams.get(change.beam) else return false
+  hops = change.applied_to(beam.hops)
+  if not is_lightpath(hops, beam.from, beam.to, @converters) { return false }
+  if not hops.all(hop => beam.hops.has(hop) or @is_free(hop)) { return false }
+  @beams[change.beam] = Beam { ..beam, hops }
+  true
 }

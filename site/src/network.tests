@@ -59,3 +59,17 @@ test "there's one fiber between two cities, and three converters in all" {
   expect network.place_converter(:brae) and network.place_converter(:corra)
   expect not network.place_converter(:dunlin)
 }
+
+test "a beam is retuned only to a color that's free, and only from converter to converter" {
+  var network = chain([:alder, :brae, :corra])
+  light(edit network, [:alder, :brae, :corra], [:red])
+  light(edit network, [:brae, :corra], [:blue])
+  expect not network.retune(Retune { beam: 0, start: 0, end: 2, color: :blue })
+  expect not network.retune(Retune { beam: 0, start: 0, end: 1, color: :blue })
+  expect network.retune(Retune { beam: 0, start: 0, end: 2, color: :green })
+  expect colors_of(network, 0) == [:green, :green]
+
+  network.place_converter(:brae)
+  expect network.retune(Retune { beam: 0, start: 0, end: 1, color: :blue })
+  expect colors_of(network, 0) == [:blue, :green]
+}
