@@ -1,12 +1,16 @@
 // Routes across the map, without regard to color.
 import ./cities { City }
-import ./optics { Fiber }
+import ./optics { Color, Fiber, Hop }
 
 // The cities that a route passes, from its first to its last.
 pub data Route { stops: List<City> }
 
 pub fn Route.fibers(self) -> List<Fiber> {
   List.filled_by(@stops.size - 1, i => Fiber.between(@stops[i], @stops[i + 1]))
+}
+
+pub fn Route.hops(self, color: Color) -> List<Hop> {
+  List.filled_by(@stops.size - 1, i => Hop { from: @stops[i], to: @stops[i + 1], color })
 }
 
 // The pieces into which converters cut this route. Each piece needs one color all the way.

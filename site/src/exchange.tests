@@ -1,0 +1,104 @@
+import random
+import ./helpers { chain, colors_of, light }
+import ./optics { Fiber }
+
+const alder_to_corra = Request { from: :alder, to: :corra }
+
+// Only red is free from Alder to Brae, and only violet from Brae to Corra. Beam 5 is the violet one
+// and beam 6 is the red one.
+fn mismatched() -> Network {
+  var network = chain([:alder, :brae, :corra])
+  light(edit network, [:alder, :brae, :corra], [:orange, :yellow, :green, :cyan, :blue])
+  light(edit network, [:alder, :brae], [:violet])
+  light(edit network, [:brae, :corra], [:red])
+  network
+}
+
+test "one beam moves aside, and the new one takes its color" {
+  var network = mismatched()
+  accepted = answer(edit network, alder_to_corra) else panic("refused")
+  expect accepted.retunes == [Retune { beam: 6, start: 0, end: 1, color: :violet }]
+  expect colors_of(network, accepted.id) == [:red, :red] and colors_of(network, 6) == [:violet]
+}
+
+test "nothing moves when retuning is off" {
+  var network = mismatched()
+  expect answer(edit network, Request { ..alder_to_corra, may_retune: false }) is none
+}
+
+test "a beam that's in the way pushes another aside first" {
+  var network = chain([:osprey, :alder, :brae, :corra, :dunlin])
+  light(
+    edit network,
+    [:osprey, :alder, :brae, :corra, :dunlin],
+    [:orange, :yellow, :green, :cyan, :blue],
+  )
+  light(edit network, [:osprey, :alder, :brae], [:violet])
+  light(edit network, [:osprey, :alder], [:red])
+  light(edit network, [:brae, :corra, :dunlin], [:red])
+  light(edit network, [:corra, :dunlin], [:violet])
+
+  // The outer fibers are full, so two beams would have to swap colors, and one would go dark.
+  expect answer(edit network, alder_to_corra) is none
+
+  network.hang_up(0)
+  light(edit network, [:osprey, :alder, :brae, :corra], [:orange])
+  accepted = answer(edit network, alder_to_corra) else panic("refused")
+  expect accepted.retunes.map(change => (change.beam, change.color)) == [(8, :orange), (7, :violet)]
+  expect colors_of(network, accepted.id) == [:red, :red]
+}
+
+// ## Against a slow model
+
+// Six cities, so that requests get in each other's way.
+type Place = Int where 0 <= it < 6
+
+// Tries every route that visits no city twice, and reads the colors straight from the beams.
+fn has_clear_route(network: Network, stops: [City], to: City, color: Color) -> Bool {
+  here = stops[stops.size - 1]
+  here == to or City.all.any(next => {
+    fiber = Fiber.between(here, next)
+    not stops.has(next)
+      and network.fibers.has(fiber)
+      and not lit_channels(network).has((fiber, color))
+      and has_clear_route(network, stops + [next], to, color)
+  })
+}
+
+fn lit_channels(network: Network) -> List<(Fiber, Color)> {
+  network.beams.values().flat_map(beam => beam.hops.map(hop => (hop.fiber(), hop.color)))
+}
+
+fn expect_right_answer(edit network: Network, request: Request) {
+  is_clear = Color.all.any(color => has_clear_route(network, [request.from], request.to, color))
+  has_plan = retuning.plan(network, request.from, request.to) is not none
+  count = network.beams.size
+  accepted = answer(edit network, request)
+  if is_clear { expect accepted is some(it) and it.retunes.is_empty() }
+
+  // The network would turn a bad plan away quietly, so this is what holds the planner to account.
+  if has_plan { expect accepted is not none }
+  expect network.beams.size == count + (if accepted is none { 0 } else { 1 })
+  expect Set.of(lit_channels(network)).size == lit_channels(network).size
+}
+
+test "a crowded ring gives the answers that a slow search does" (
+  seed: u8,
+  shortcut: (Place, Place),
+  converter: Place?,
+) {
+  set_time_limit(120s)
+  var network = chain(City.all[..6] + [:alder]), rng = random.new(seed)
+  network.lay_fiber(City.all[shortcut.0], City.all[shortcut.1])
+  if converter is some(place) { network.place_converter(City.all[place]) }
+  for _ in 0..60 {
+    ends = rng.sample(City.all[..6], 2)
+    expect_right_answer(edit network, Request {
+      from: ends[0],
+      to: ends[1],
+      favorite: Color.all[rng.below(7)],
+    })
+
+    if network.beams.size > 18 { network.hang_up(network.beams.keys()[rng.below(18)]) }
+  }
+}

@@ -1,0 +1,127 @@
+// Looks for beams to retune, so that a blocked request fits. Nothing here is proved, and nothing
+// needs to be: it only proposes a plan, and the network checks each step of that.
+import ./cities { City }
+import ./network { BeamId, Network, Retune }
+import ./optics { Color, Fiber, Hop }
+import ./routes { Route }
+
+const routes_to_try = 4
+
+// A beam that's in the way may push others out of its own way, but those may push no further.
+const deepest_chain = 2
+
+// The retunes have to be made in this order, and then `hops` are free.
+pub data Plan { retunes: List<Retune>, hops: List<Hop> }
+
+// The part of a beam from one converter or end to the next, which has to be retuned as a whole.
+// `start` is the position of its first hop in the beam.
+type Stretch { beam: BeamId, start: Size, fibers: List<Fiber>, color: Color }
+
+type Move { stretch: Size, from: Color, to: Color }
+
+// A scratch copy of who has which color, on which moves are tried and undone. `reserved` has what's
+// been cleared for the new beam.
+type Board {
+  stretches: List<Stretch> = [],
+  owners: Map<(Fiber, Color), Size> = Map(),
+  reserved: Set<(Fiber, Color)> = Set(),
+  moves: List<Move> = [],
+}
+
+// Of the plans that are found, this is the one with the fewest retunes and fibers together.
+pub fn plan(network: Network, from: City, to: City) -> Plan? {
+  board = Board.of(network)
+  routes.shortest(network.fibers_with_room(), from, to, routes_to_try)
+    .filter_map(route => plan_along(board, route, network.converters))
+    .min_by(found => found.retunes.size + found.hops.size)
+}
+
+fn plan_along(take board: Board, route: Route, converters: [City]) -> Plan? {
+  var hops = List<Hop>()
+  for piece in route.stretches(converters) {
+    color = try board.reserve_cheapest(piece.fibers())
+    hops.extend(piece.hops(color))
+  }
+
+  Plan { retunes: board.moves.map(move => board.stretches[move.stretch].retune_to(move.to)), hops }
+}
+
+fn Stretch.retune_to(self, color: Color) -> Retune {
+  Retune { beam: @beam, start: @start, end: @start + @fibers.size, color }
+}
+
+fn Board.of(network: Network) -> Board {
+  var board = Board {}
+  for id, beam in network.beams {
+    var start = 0
+    for piece in beam.route().stretches(network.converters) {
+      stretch = Stretch { beam: id, start, fibers: piece.fibers(), color: beam.hops[start].color }
+      for fiber in stretch.fibers { board.owners[(fiber, stretch.color)] = board.stretches.size }
+      start += stretch.fibers.size
+      board.stretches.push(stretch)
+    }
+  }
+
+  board
+}
+
+// Clears the color that takes the fewest moves on these fibers, and keeps it for the new beam.
+fn Board.reserve_cheapest(edit self, fibers: [Fiber]) -> Color? {
+  var costs = List<(Size, Color)>()
+  for color in Color.all {
+    mark = @moves.size
+    if @clear(fibers, color, []) { costs.push((@moves.size, color)) }
+    @undo_to(mark)
+  }
+
+  (_, color) = try costs.min_by(((cost, _)) => cost)
+  _ = @clear(fibers, color, [])
+  for fiber in fibers { @reserved.add((fiber, color)) }
+  color
+}
+
+// Moves every beam off this color on these fibers, or else changes nothing and returns false.
+// `pending` has the colors that the callers are still clearing, which no beam may move into.
+fn Board.clear(edit self, fibers: [Fiber], color: Color, pending: [Color]) -> Bool {
+  if fibers.any(fiber => @reserved.has((fiber, color))) { return false }
+  mark = @moves.size
+  for fiber in fibers {
+    blocker = copy @owners.get((fiber, color)) else continue
+    if pending.size == deepest_chain or not @move_aside(blocker, pending + [color]) {
+      @undo_to(mark)
+      return false
+    }
+  }
+
+  true
+}
+
+// Finds another color for a stretch, trying first those that have the fewest beams in the way.
+fn Board.move_aside(edit self, stretch: Size, pending: [Color]) -> Bool {
+  Stretch { fibers, color: from, .. } = copy @stretches[stretch]
+  choices = Color.all
+    .filter(color => not pending.has(color))
+    .sorted_by(color => fibers.count(fiber => @owners.has((fiber, color))))
+  for to in choices {
+    if @clear(fibers, to, pending) {
+      @recolor(stretch, to)
+      @moves.push(Move { stretch, from, to })
+      return true
+    }
+  }
+
+  false
+}
+
+fn Board.recolor(edit self, stretch: Size, color: Color) {
+  for fiber in @stretches[stretch].fibers {
+    _ = @owners.swap_remove((fiber, @stretches[stretch].color))
+    @owners[(fiber, color)] = stretch
+  }
+
+  @stretches[stretch].color = color
+}
+
+fn Board.undo_to(edit self, mark: Size) {
+  while @moves.size > mark and @moves.pop() is some(move) { @recolor(move.stretch, move.from) }
+}
