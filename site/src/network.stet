@@ -14,6 +14,14 @@ pub data Beam { from: City, to: City, hops: List<Hop> }
 
 pub fn Beam.route(self) -> Route { Route { stops: [@from] + @hops.map(hop => hop.to) } }
 
+pub fn Beam.crosses(self, fiber: Fiber) -> Bool { @hops.any(hop => hop.fiber() == fiber) }
+
+pub fn Beam.converts_at(self, city: City) -> Bool {
+  any i in 1..@hops.size {
+    @hops[i].from == city and @hops[i].color != @hops[i - 1].color
+  }
+}
+
 pub type Network {
   pub readonly fibers: List<Fiber> = [],
   pub readonly converters: List<City> = [],
@@ -62,6 +70,30 @@ pub fn Network.place_converter(edit self, city: City) -> ignorable Bool {
   if @converters.size == converter_supply or @converters.has(city) { return false }
   @converters.push(city)
   true
+}
+
+// Takes up a fiber, which ends the beams that ran through it and no others.
+pub fn Network.remove_fiber(edit self, fiber: Fiber) {
+  claim every other: Fiber {
+    @fibers.has(other) == (old @fibers.has(other) and other != fiber)
+  }
+
+  claim every id, beam in old @beams { beam.crosses(fiber) or @beams.get(id) == beam }
+
+  @beams.retain((_, beam) => not beam.crosses(fiber))
+  @fibers.retain(other => other != fiber)
+}
+
+// Takes a converter back, which ends the beams that changed color in it and no others.
+pub fn Network.remove_converter(edit self, city: City) {
+  claim every other: City {
+    @converters.has(other) == (old @converters.has(other) and other != city)
+  }
+
+  claim every id, beam in old @beams { beam.converts_at(city) or @beams.get(id) == beam }
+
+  @beams.retain((_, beam) => not beam.converts_at(city))
+  @converters.retain(other => other != city)
 }
 
 // ## Connecting

@@ -73,3 +73,15 @@ test "a beam is retuned only to a color that's free, and only from converter to 
   expect network.retune(Retune { beam: 0, start: 0, end: 1, color: :blue })
   expect colors_of(network, 0) == [:blue, :green]
 }
+
+test "removing a converter or a fiber ends only the beams that needed it" {
+  var network = mismatched()
+  network.place_converter(:brae)
+  expect network.connect(:alder, :corra, :red) == 7
+
+  network.remove_converter(:brae)
+  expect network.beams.keys() == [0, 1, 2, 3, 4, 5, 6] and network.converters.is_empty()
+
+  network.remove_fiber(Fiber.between(:corra, :brae))
+  expect network.beams.keys() == [5] and network.fibers == [Fiber.between(:alder, :brae)]
+}
