@@ -1,0 +1,39 @@
+// The free colors along a route, and what they say about why a request was refused.
+import ./cities { City }
+import ./network { Network }
+import ./optics { Color, Fiber }
+import ./routes { Route }
+
+// `gaps` has the free colors of each of the route's fibers, in order.
+pub data Spectrum { route: Route, gaps: List<List<Color>> }
+
+pub fn Spectrum.along(network: Network, route: Route) -> Spectrum {
+  Spectrum { route, gaps: route.fibers().map(fiber => network.gaps([fiber])) }
+}
+
+// With a mismatch every fiber has room, and `cure` is a city where one more converter would join
+// the gaps, if there is one.
+pub type Obstacle = mismatch(cure: City?) | full(Fiber) | no_route
+
+pub data Refusal { spectrum: Spectrum, obstacle: Obstacle }
+
+// Explains a request that the network has just refused. A route with room on every fiber is shown
+// if there is one, since that's the nearest that the request came to fitting.
+pub fn explain(network: Network, from: City, to: City) -> Refusal {
+  if routes.shortest(network.fibers_with_room(), from, to, 1) is [route] {
+    cure = route.stops.first_where(city => fits(network, route, network.converters + [city]))
+    return Refusal { spectrum: Spectrum.along(network, route), obstacle: :mismatch(cure) }
+  }
+
+  if routes.shortest(network.fibers, from, to, 1) is [route] {
+    fiber = route.fibers().first_where(it => network.gaps([it]).is_empty())
+      else panic("a route that has no room has a full fiber")
+    return Refusal { spectrum: Spectrum.along(network, route), obstacle: :full(fiber) }
+  }
+
+  Refusal { spectrum: Spectrum { route: Route { stops: [from] }, gaps: [] }, obstacle: :no_route }
+}
+
+fn fits(network: Network, route: Route, converters: [City]) -> Bool {
+  route.stretches(converters).all(piece => not network.gaps(piece.fibers()).is_empty())
+}
