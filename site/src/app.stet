@@ -5,7 +5,9 @@ import graphics
 import shading { Vec2, vec2 }
 import ./lens { Lens }
 import ./picture/painter { Painter }
+import ./world/world { World }
 
+var world = World(:islands)
 var screen: HTMLCanvasElement? = none
 var has_gpu: Bool? = none
 
@@ -26,11 +28,16 @@ task play {
   run while @has_gpu == true and @screen is some(canvas)
 
   painter = Painter()
+  var last_frame = await Window.next_frame()
   loop {
     now = await Window.next_frame()
+
+    // A hidden tab gets no frames, so the gap is limited.
+    @world.step(min(now - last_frame, 250.0) / 1000.0)
+    last_frame = now
     graphics.resize_to_display(canvas)
     size = vec2(F32(canvas.client_width), F32(canvas.client_height))
-    painter.draw(canvas, Lens.fitting(size, Vec2.zero(), size), F32(now / 1000.0))
+    painter.draw(canvas, @world, Lens.fitting(size, Vec2.zero(), size))
   }
 }
 

@@ -20,10 +20,10 @@ fn color_on_map(tab: BrowserTab, place: Vec2) -> TestColor {
   tab.color_at(css("canvas"), F64(point.x), F64(point.y))
 }
 
-test "the land is lighter than the sea" {
+test "the first screen has land, sea, cities and fibers" {
   set_time_limit(120s)
   tab = open_map()
-  (land, sea) =
-    (color_on_map(tab, place_of(:alder) - vec2(45, 0)), color_on_map(tab, vec2(1275, 500)))
+  (land, sea) = (color_on_map(tab, place_of(:marlow)), color_on_map(tab, vec2(1275, 500)))
   expect land.g > sea.g + 6 and sea.b > sea.r + 10
+  expect color_on_map(tab, place_of(:alder)).r > 200 and color_on_map(tab, place_of(:osprey)).r < 60
 }

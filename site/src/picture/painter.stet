@@ -1,18 +1,44 @@
 // Draws the world. A Painter holds all that lives on the GPU, so losing the GPU loses nothing else.
 import browser
 import graphics { Frame, Texture }
-import shading { black }
+import shading { black, transparent }
 import ../lens { Lens, turned_if }
+import ../world/world { World }
+import ./glass
+import ./hubs
 import ./land
+import ./paint { Shot }
+
+// Shaders get the time as an F32, so it starts again before it grows coarse.
+const clock_period = 3600.0
 
 pub type Painter { heights: Texture }
 
 pub fn Painter.new() -> Painter { Painter { heights: land.survey() } }
 
-pub fn Painter.draw(self, canvas: HTMLCanvasElement, lens: Lens, time: F32) {
-  (camera, is_turned) = (lens.camera(), lens.is_turned)
-  Frame.new(canvas).render_to_screen(black, (edit pass) => pass.fill(pixel => {
-    at = camera.top_left + turned_if(is_turned, pixel.uv) * camera.size
-    land.color_at(pixel, @heights, at, time, black)
+pub fn Painter.draw(self, canvas: HTMLCanvasElement, world: World, lens: Lens) {
+  var frame = Frame.new(canvas)
+
+  // The network is always drawn with east to the right, and only the last pass turns it.
+  is_turned = lens.is_turned
+  (width, height) = if is_turned {
+    (frame.height, frame.width)
+  } else {
+    (frame.width, frame.height)
+  }
+
+  camera = lens.camera()
+  shot = Shot { camera, pixel: camera.size.x / F32(width), time: F32(world.time % clock_period) }
+  network = frame.render_to_texture(width, height, transparent, (edit pass) => {
+    pass.camera = camera
+    glass.draw(edit pass, world, shot)
+    hubs.draw(edit pass, world, shot)
+  })
+
+  frame.render_to_screen(black, (edit pass) => pass.fill(pixel => {
+    uv = turned_if(is_turned, pixel.uv)
+    ground = land.color_at(pixel, @heights, camera.top_left + uv * camera.size, shot.time, black)
+    above = pixel.sample(network, uv)
+    ground * (1 - above.a) + above.rgb()
   }))
 }
