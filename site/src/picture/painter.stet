@@ -4,7 +4,9 @@ import graphics { Frame, Texture }
 import shading { black, transparent }
 import ../lens { Lens, turned_if }
 import ../world/world { World }
+import ./beams
 import ./glass
+import ./glow { Glow }
 import ./hubs
 import ./land
 import ./paint { Shot }
@@ -33,12 +35,16 @@ pub fn Painter.draw(self, canvas: HTMLCanvasElement, world: World, lens: Lens) {
     pass.camera = camera
     glass.draw(edit pass, world, shot)
     hubs.draw(edit pass, world, shot)
+    beams.draw(edit pass, world, shot)
   })
 
+  Glow { near, far } = Glow.of(edit frame, network)
   frame.render_to_screen(black, (edit pass) => pass.fill(pixel => {
     uv = turned_if(is_turned, pixel.uv)
-    ground = land.color_at(pixel, @heights, camera.top_left + uv * camera.size, shot.time, black)
+    spill = pixel.sample(far, uv).rgb()
+    ground = land.color_at(pixel, @heights, camera.top_left + uv * camera.size, shot.time, spill)
     above = pixel.sample(network, uv)
-    ground * (1 - above.a) + above.rgb()
+    haze = pixel.sample(near, uv).rgb() * 0.2 + spill * (0.035 * (1 - above.a))
+    glow.expose(ground * (1 - above.a) + above.rgb() + haze)
   }))
 }

@@ -1,0 +1,64 @@
+// The calls that the cities make by themselves. Traffic has its own clock, which the world can stop
+// while it shows something.
+import random { Rng }
+import ../rules/cities { City }
+import ../rules/exchange { Request }
+import ../rules/network { BeamId, Network }
+import ../rules/optics { Color, color_count }
+import ../rules/routes
+
+// `rate` is how many calls each city with a fiber makes in a second.
+pub table Pace | title: Str | rate: F64 {
+  off          | "Off"      | 0.0
+  calm         | "Calm"     | 0.045
+  busy         | "Busy"     | 0.078
+  rush         | "Rush"     | 0.12
+}
+
+const mean_call_seconds = 30.0
+
+// `owed` grows with time, and a call is made whenever it's above 0.
+pub type Traffic {
+  pub pace: Pace,
+  rng: Rng,
+  clock: F64 = 0.0,
+  owed: F64 = -1.0,
+  endings: Map<BeamId, F64> = Map(),
+}
+
+pub fn Traffic.new(pace: Pace, seed: Int) -> Traffic { Traffic { pace, rng: random.new(seed) } }
+
+// Moves the clock on, and returns the calls that are now over. With traffic off, none ever is.
+pub fn Traffic.advance(edit self, seconds: F64, network: Network) -> List<BeamId> {
+  if @pace == :off { return [] }
+  @clock += seconds
+  @owed = min(@owed + seconds * @pace.rate * F64(linked_cities(network).size), 1.0)
+  ended = @endings.keys().filter(id => @endings.get(id) is some(ending) and ending <= @clock)
+  for id in ended { _ = @endings.swap_remove(id) }
+  ended
+}
+
+// The next call, if one is due. People only call where there's some route, however crowded.
+pub fn Traffic.next_call(edit self, network: Network) -> Request? {
+  if @owed <= 0.0 { return none }
+  @owed -= 0.4 + @rng.float() * 1.2
+  from = try @rng.choice(linked_cities(network))
+  to = try @rng.choice(
+    City.all.filter(
+      city => city != from and not routes.shortest(network.fibers, from, city, 1).is_empty()
+    )
+  )
+  Request { from, to, favorite: @any_color() }
+}
+
+// If every call asked for red first, the map would be mostly red.
+pub fn Traffic.any_color(edit self) -> Color { Color.all[@rng.below(color_count)] }
+
+// Decides when a call that has just begun will end.
+pub fn Traffic.begin(edit self, id: BeamId) {
+  @endings[id] = @clock + mean_call_seconds * (0.3 + @rng.float() * 1.4)
+}
+
+pub fn linked_cities(network: Network) -> List<City> {
+  City.all.filter(city => not routes.neighbors(network.fibers, city).is_empty())
+}
