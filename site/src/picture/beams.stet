@@ -10,10 +10,10 @@ import ./paint { Shot, band_corners, hue }
 
 const pulse_spacing: F32 = 74
 const pulse_speed: F32 = 115
-const half_width: F32 = 4
+const half_width: F32 = 5
 
 // One leg of a beam. `start`, `end`, `tail` and `head` are distances from the caller, and the beam
-// is lit between the last two. `pace` is how fast its pulses run.
+// is lit between the last two. `pace` is how fast its pulses run, and `lift` how much it shines.
 data Strand {
   track: Track,
   first_lane: F32,
@@ -24,6 +24,7 @@ data Strand {
   head: F32,
   pace: F32,
   brightness: F32,
+  lift: F32,
 }
 
 pub fn draw(edit pass: RenderPass, world: World, shot: Shot) {
@@ -42,7 +43,7 @@ pub fn draw(edit pass: RenderPass, world: World, shot: Shot) {
 
 fn strands_of(light: Light, quirk: F32, world: World) -> List<Strand> {
   (tail, head) = light.lit_span(world.time)
-  light.legs(world.ribbons).map(leg => Strand {
+  light.legs(world.ribbons, world.time).map(leg => Strand {
     track: leg.track,
     first_lane: leg.first_lane,
     last_lane: leg.last_lane,
@@ -52,6 +53,7 @@ fn strands_of(light: Light, quirk: F32, world: World) -> List<Strand> {
     head,
     pace: pulse_speed * (0.8 + quirk * 0.5),
     brightness: light.brightness(world.time),
+    lift: light.lift(world.time),
   })
 }
 
@@ -62,12 +64,12 @@ fn Strand.light_at(self, at: Vec2, shot: Shot) -> Rgb {
   pulse = @pulse_at(distance, shot.time)
 
   // The thread is never drawn thinner than a pixel, or it would break up when the map is small.
-  width = max(0.95 + pulse * 0.75 + flare * 1.4, shot.pixel * 0.7)
+  width = max(0.95 + pulse * 0.75 + flare * 1.4 + @lift * 0.9, shot.pixel * 0.7)
     * mix(0.72, 1, saturate(@track.spread(at.x) - 1) / 0.7)
   profile = exp(-(at.y / width).powi(2))
   color = hue(mix(@first_lane, @last_lane, smoothstep(0.3, 0.7, at.x)))
-  core = white * ((pulse.powi(3) * 0.7 + flare * 2.5) * profile.powi(2))
-  (color * (0.62 + pulse * 2.6 + flare * 4) + core) * (profile * is_lit * @brightness)
+  core = white * ((pulse.powi(3) * 0.7 + flare * 2.5 + @lift * 0.8) * profile.powi(2))
+  (color * (0.62 + pulse * 2.6 + flare * 4 + @lift * 3) + core) * (profile * is_lit * @brightness)
 }
 
 // Pulses are comets with a sharp front. Some are left out, so that a beam seems to carry a message.

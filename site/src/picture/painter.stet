@@ -10,6 +10,7 @@ import ./glow { Glow }
 import ./hubs
 import ./land
 import ./paint { Shot }
+import ./sparks
 
 // Shaders get the time as an F32, so it starts again before it grows coarse.
 const clock_period = 3600.0
@@ -36,6 +37,7 @@ pub fn Painter.draw(self, canvas: HTMLCanvasElement, world: World, lens: Lens) {
     glass.draw(edit pass, world, shot)
     hubs.draw(edit pass, world, shot)
     beams.draw(edit pass, world, shot)
+    sparks.draw(edit pass, world, shot)
   })
 
   Glow { near, far } = Glow.of(edit frame, network)

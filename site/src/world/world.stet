@@ -1,10 +1,12 @@
 // All that's happening on the map. It's plain data, and knows nothing of the page or the GPU.
 import ../rules/cities { City }
-import ../rules/exchange { Request }
-import ../rules/network { BeamId, Network }
+import ../rules/exchange { Accepted, Request }
+import ../rules/network { Beam, BeamId, Network }
 import ../rules/optics { Fiber }
-import ./lights { Light }
-import ./ribbons { Ribbon }
+import ./flashes { Flash }
+import ./lights { Light, slide_seconds }
+import ./places { place_of }
+import ./ribbons { Ribbon, lane_of }
 import ./scenes { Scene }
 import ./traffic { Traffic }
 
@@ -12,7 +14,7 @@ import ./traffic { Traffic }
 const warm_up_seconds = 45
 
 // `time` is in seconds since the scene began. There's a light for each beam, and for those that
-// have just ended.
+// have just ended. Traffic stands still until `held_until`, so that one thing is shown at a time.
 pub type World {
   pub readonly scene: Scene,
   pub readonly network: Network,
@@ -20,7 +22,9 @@ pub type World {
   pub readonly ribbons: Map<Fiber, Ribbon>,
   pub readonly lights: Map<BeamId, Light> = Map(),
   pub readonly traffic: Traffic,
+  pub readonly flashes: List<Flash> = [],
   pub readonly time: F64 = 0.0,
+  held_until: F64 = 0.0,
 }
 
 pub fn World.new(scene: Scene, seed: Int = 1) -> World {
@@ -33,22 +37,28 @@ pub fn World.new(scene: Scene, seed: Int = 1) -> World {
     traffic: Traffic(:busy, seed),
   }
 
-  for _ in 0..warm_up_seconds * 4 { world.run_traffic(0.25) }
-  world.relight()
+  world.warm_up()
   world
 }
 
-// Gives each beam a light that has been on for a while.
-fn World.relight(edit self) {
-  @lights.clear()
-  for id, beam in @network.beams { @lights[id] = Light { beam, lit_at: -10.0 } }
+// Runs the traffic unseen, and then gives each beam a light that has been on for a while.
+fn World.warm_up(edit self) {
+  for _ in 0..warm_up_seconds * 4 { @run_traffic(0.25) }
+  @lights = Map.of(@network.beams.keys(), id => (id, Light { beam: @beam(id), lit_at: -10.0 }))
+  @flashes.clear()
+  @held_until = 0.0
+}
+
+fn World.beam(self, id: BeamId) -> Beam {
+  @network.beams.get(id) else panic("there's no such beam")
 }
 
 pub fn World.step(edit self, seconds: F64) {
   @time += seconds
-  @run_traffic(seconds)
+  if @time >= @held_until { @run_traffic(seconds) }
   time = @time
   @lights.retain((_, light) => not light.is_gone(time))
+  @flashes.retain(flash => flash.progress(time) < 1)
 }
 
 fn World.run_traffic(edit self, seconds: F64) {
@@ -57,16 +67,39 @@ fn World.run_traffic(edit self, seconds: F64) {
 }
 
 fn World.dial(edit self, request: Request) {
+  for _, edit light in @lights { light.catch_up(@time) }
   accepted = exchange.answer(edit @network, request) else return
   @traffic.begin(accepted.id)
+  @show_accepted(accepted)
+}
+
+// The beams that made room slide aside one after another, and then the new one shoots out.
+fn World.show_accepted(edit self, accepted: Accepted) {
+  var cue = @time
   for change in accepted.retunes {
-    if edit @lights.get(change.beam) is some(light) {
-      light.beam.hops = change.applied_to(light.beam.hops)
-    }
+    edit moved = @lights.get(change.beam) else panic("every beam has a light")
+    moved.retune(change, cue)
+    cue += slide_seconds
   }
 
-  beam = @network.beams.get(accepted.id) else panic("an accepted request has a beam")
-  @lights[accepted.id] = Light { beam, lit_at: @time }
+  light = Light { beam: @beam(accepted.id), lit_at: cue }
+  (first, last) = (light.beam.hops[0], light.beam.hops[light.beam.hops.size - 1])
+  @flashes.push(Flash {
+    at: place_of(first.from),
+    lane: lane_of(first.color),
+    radius: 52,
+    due: cue,
+  })
+
+  @flashes.push(Flash {
+    at: place_of(last.to),
+    lane: lane_of(last.color),
+    radius: 85,
+    due: light.arrival(@ribbons),
+  })
+
+  @lights[accepted.id] = light
+  @held_until = cue
 }
 
 pub fn World.hang_up(edit self, id: BeamId) {

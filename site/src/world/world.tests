@@ -23,3 +23,25 @@ test "the islands open busy, and stay so as calls come and go" {
   run_for(edit world, 120)
   expect world.network.beams.size > 15 and not first_beams.any(id => world.lights.has(id))
 }
+
+// The fibers and lanes in which light can be seen, leaving out beams that are between lanes.
+fn lanes_in_use(world: World) -> List<(Fiber, Int)> {
+  world.lights.values()
+    .filter(
+      light => light.ended_at is none and light.lit_at <= world.time and light.lift(world.time) == 0
+    )
+    .flat_map(light => light.legs(world.ribbons, world.time))
+    .filter_map(leg => (try leg.fiber, leg.first_lane.round().to_int_clamped()))
+}
+
+test "no two beams are ever seen resting in one lane, though many are retuned" {
+  var world = World(:islands), slides_seen = 0
+  for _ in 0..1200 {
+    world.step(0.1)
+    lanes = lanes_in_use(world)
+    expect Set.of(lanes).size == lanes.size
+    slides_seen += world.lights.count((_, light) => light.lift(world.time) == 1)
+  }
+
+  expect slides_seen > 50
+}
