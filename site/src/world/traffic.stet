@@ -11,7 +11,7 @@ import ../rules/routes
 pub table Pace | title: Str | rate: F64 {
   off          | "Off"      | 0.0
   calm         | "Calm"     | 0.045
-  busy         | "Busy"     | 0.078
+  busy         | "Busy"     | 0.072
   rush         | "Rush"     | 0.12
 }
 

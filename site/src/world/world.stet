@@ -3,15 +3,22 @@ import ../rules/cities { City }
 import ../rules/exchange { Accepted, Request }
 import ../rules/network { Beam, BeamId, Network }
 import ../rules/optics { Fiber }
+import ../rules/spectrum { Spectrum }
 import ./flashes { Flash }
 import ./lights { Light, slide_seconds }
 import ./places { place_of }
+import ./reports { Outcome, Report, Tally }
 import ./ribbons { Ribbon, lane_of }
 import ./scenes { Scene }
 import ./traffic { Traffic }
 
 // Traffic runs for this long before a scene is shown, so that it opens on a busy map.
 const warm_up_seconds = 45
+
+// How long traffic waits after a refusal, and how much longer after a person's own request.
+const refusal_seconds = 4.5
+const extra_refusal_seconds = 8.0
+const extra_answer_seconds = 2.5
 
 // `time` is in seconds since the scene began. There's a light for each beam, and for those that
 // have just ended. Traffic stands still until `held_until`, so that one thing is shown at a time.
@@ -23,18 +30,22 @@ pub type World {
   pub readonly lights: Map<BeamId, Light> = Map(),
   pub readonly traffic: Traffic,
   pub readonly flashes: List<Flash> = [],
+  pub readonly tally: Tally = Tally {},
+  pub readonly report: Report? = none,
+  pub readonly is_showing_gaps: Bool = false,
+  pub may_retune: Bool = true,
   pub readonly time: F64 = 0.0,
   held_until: F64 = 0.0,
 }
 
 pub fn World.new(scene: Scene, seed: Int = 1) -> World {
-  setup = scene.setup()
+  network = scene.network()
   var world = World {
     scene,
-    network: setup.network,
-    cities: setup.cities,
-    ribbons: Map.of(setup.network.fibers, fiber => (fiber, Ribbon.of(fiber))),
-    traffic: Traffic(:busy, seed),
+    network,
+    cities: scene.cities(),
+    ribbons: Map.of(network.fibers, fiber => (fiber, Ribbon.of(fiber))),
+    traffic: Traffic(scene.pace, seed),
   }
 
   world.warm_up()
@@ -46,7 +57,8 @@ fn World.warm_up(edit self) {
   for _ in 0..warm_up_seconds * 4 { @run_traffic(0.25) }
   @lights = Map.of(@network.beams.keys(), id => (id, Light { beam: @beam(id), lit_at: -10.0 }))
   @flashes.clear()
-  @held_until = 0.0
+  @dismiss()
+  (@tally, @held_until) = (Tally {}, 0.0)
 }
 
 fn World.beam(self, id: BeamId) -> Beam {
@@ -62,15 +74,66 @@ pub fn World.step(edit self, seconds: F64) {
 }
 
 fn World.run_traffic(edit self, seconds: F64) {
+  if @traffic.pace != :off { @is_showing_gaps = false }
   for id in @traffic.advance(seconds, @network) { @hang_up(id) }
-  if @traffic.next_call(@network) is some(request) { @dial(request) }
+  request = @traffic.next_call(@network) else return
+  report = @dial(request, is_yours: false)
+  @tally.add(report.outcome)
+  if report.outcome is :refused(_) { @report = report }
 }
 
-fn World.dial(edit self, request: Request) {
+// ## Requests
+
+// A person's own request.
+pub fn World.request(edit self, from: City, to: City) {
+  require from != to
+
+  @report = @dial(Request { from, to, favorite: @traffic.any_color() }, is_yours: true)
+  @held_until += if @is_showing_gaps { extra_refusal_seconds } else { extra_answer_seconds }
+}
+
+fn World.dial(edit self, request: Request, is_yours: Bool = false) -> Report {
   for _, edit light in @lights { light.catch_up(@time) }
-  accepted = exchange.answer(edit @network, request) else return
+  (seen, outcome) = match exchange.answer(edit @network, Request {
+    ..request,
+    may_retune: @may_retune,
+  }) {
+    some(accepted) => @accept(accepted)
+    none => @refuse(request)
+  }
+
+  @is_showing_gaps = outcome is :refused(_)
+  Report { from: request.from, to: request.to, spectrum: seen, outcome, is_yours, made_at: @time }
+}
+
+fn World.accept(edit self, accepted: Accepted) -> (Spectrum, Outcome) {
   @traffic.begin(accepted.id)
   @show_accepted(accepted)
+  beam = @beam(accepted.id)
+  colors = beam.hops.map(hop => hop.color)
+  (Spectrum.along(@network, beam.route()), :connected(accepted.id, colors, accepted.retunes.size))
+}
+
+// Traffic stops, so that the gaps that are shown stay true for as long as they're on the map.
+fn World.refuse(edit self, request: Request) -> (Spectrum, Outcome) {
+  refusal = spectrum.explain(@network, request.from, request.to)
+  @held_until = @time + refusal_seconds
+  for city in [request.from, request.to] {
+    @flashes.push(Flash { at: place_of(city), radius: 70, due: @time })
+  }
+
+  (refusal.spectrum, :refused(refusal.obstacle))
+}
+
+// Closes the report, and lets traffic go on if it was waiting for that.
+pub fn World.dismiss(edit self) {
+  @hide_gaps()
+  @report = none
+}
+
+fn World.hide_gaps(edit self) {
+  if @is_showing_gaps { @held_until = @time }
+  @is_showing_gaps = false
 }
 
 // The beams that made room slide aside one after another, and then the new one shoots out.
@@ -103,6 +166,7 @@ fn World.show_accepted(edit self, accepted: Accepted) {
 }
 
 pub fn World.hang_up(edit self, id: BeamId) {
+  @hide_gaps()
   @network.hang_up(id)
   if edit @lights.get(id) is some(light) and light.ended_at is none { light.ended_at = @time }
 }

@@ -36,7 +36,7 @@ fn lanes_in_use(world: World) -> List<(Fiber, Int)> {
 
 test "no two beams are ever seen resting in one lane, though many are retuned" {
   var world = World(:islands), slides_seen = 0
-  for _ in 0..1200 {
+  for _ in 0..3000 {
     world.step(0.1)
     lanes = lanes_in_use(world)
     expect Set.of(lanes).size == lanes.size
@@ -44,4 +44,29 @@ test "no two beams are ever seen resting in one lane, though many are retuned" {
   }
 
   expect slides_seen > 50
+}
+
+test "traffic stands still while a refusal's gaps are shown, and then goes on" {
+  var world = World(:islands)
+  while not world.is_showing_gaps { world.step(0.1) }
+  (beams, report) = (copy world.network.beams, copy world.report else panic("no report"))
+  expect world.tally.refused == 1 and not report.is_yours
+
+  run_for(edit world, 4)
+  expect world.is_showing_gaps and world.network.beams == beams
+  expect Spectrum.along(world.network, report.spectrum.route) == report.spectrum
+
+  run_for(edit world, 3)
+  expect world.network.beams != beams
+}
+
+test "with traffic off, a refusal stays until it's dismissed" {
+  var world = World(:make_room)
+  world.may_retune = false
+  world.request(:kestrel, :farrow)
+  run_for(edit world, 60)
+  expect world.is_showing_gaps and world.report?.spectrum.gaps == [[:red], [:violet]]
+
+  world.dismiss()
+  expect not world.is_showing_gaps and world.report is none and world.tally == Tally {}
 }

@@ -1,0 +1,32 @@
+// What became of requests.
+import ../rules/cities { City }
+import ../rules/network { BeamId }
+import ../rules/optics { Color }
+import ../rules/spectrum { Obstacle, Spectrum }
+
+// `colors` has the beam's color on each fiber, and `retuned` counts the moves that made room.
+pub type Outcome = connected(id: BeamId, colors: List<Color>, retuned: Size) | refused(Obstacle)
+
+// The spectrum is as it was when the request was answered. A request is `yours` if a person made
+// it.
+pub data Report {
+  from: City,
+  to: City,
+  spectrum: Spectrum,
+  outcome: Outcome,
+  is_yours: Bool,
+  made_at: F64,
+}
+
+// This counts only the calls that the cities make by themselves.
+pub data Tally { connected: Int = 0, retuned: Int = 0, refused: Int = 0 }
+
+pub fn Tally.add(edit self, outcome: Outcome) {
+  match outcome {
+    :connected(_, _, moves) => {
+      @connected += 1
+      @retuned += moves
+    }
+    :refused(_) => @refused += 1
+  }
+}
