@@ -43,6 +43,7 @@ pub fn draw(edit pass: RenderPass, world: World, shot: Shot) {
 
 fn strands_of(light: Light, quirk: F32, world: World) -> List<Strand> {
   (tail, head) = light.lit_span(world.time)
+  refused = world.refused_fibers()
   light.legs(world.ribbons, world.time).map(leg => Strand {
     track: leg.track,
     first_lane: leg.first_lane,
@@ -52,7 +53,11 @@ fn strands_of(light: Light, quirk: F32, world: World) -> List<Strand> {
     tail,
     head,
     pace: pulse_speed * (0.8 + quirk * 0.5),
-    brightness: light.brightness(world.time),
+    brightness: light.brightness(world.time) * mix(
+      1,
+      if leg.fiber is some(fiber) and refused.has(fiber) { 0.17 } else { 0.09 },
+      world.focus,
+    ),
     lift: light.lift(world.time),
   })
 }
@@ -65,7 +70,7 @@ fn Strand.light_at(self, at: Vec2, shot: Shot) -> Rgb {
 
   // The thread is never drawn thinner than a pixel, or it would break up when the map is small.
   width = max(0.95 + pulse * 0.75 + flare * 1.4 + @lift * 0.9, shot.pixel * 0.7)
-    * mix(0.72, 1, saturate(@track.spread(at.x) - 1) / 0.7)
+    * mix(0.72, 1, saturate((@track.spread(at.x) - 1) / 0.7))
   profile = exp(-(at.y / width).powi(2))
   color = hue(mix(@first_lane, @last_lane, smoothstep(0.3, 0.7, at.x)))
   core = white * ((pulse.powi(3) * 0.7 + flare * 2.5 + @lift * 0.8) * profile.powi(2))

@@ -5,6 +5,7 @@ import shading { black, transparent }
 import ../lens { Lens, turned_if }
 import ../world/world { World }
 import ./beams
+import ./gaps
 import ./glass
 import ./glow { Glow }
 import ./hubs
@@ -37,6 +38,7 @@ pub fn Painter.draw(self, canvas: HTMLCanvasElement, world: World, lens: Lens) {
     glass.draw(edit pass, world, shot)
     hubs.draw(edit pass, world, shot)
     beams.draw(edit pass, world, shot)
+    gaps.draw(edit pass, world, shot)
     sparks.draw(edit pass, world, shot)
   })
 

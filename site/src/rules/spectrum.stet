@@ -5,10 +5,40 @@ import ./optics { Color, Fiber }
 import ./routes { Route }
 
 // `gaps` has the free colors of each of the route's fibers, in order.
-pub data Spectrum { route: Route, gaps: List<List<Color>> }
+pub data Spectrum { route: Route, gaps: List<List<Color>>, converters: List<City> = [] }
 
 pub fn Spectrum.along(network: Network, route: Route) -> Spectrum {
-  Spectrum { route, gaps: route.fibers().map(fiber => network.gaps([fiber])) }
+  Spectrum {
+    route,
+    gaps: route.fibers().map(fiber => network.gaps([fiber])),
+    converters: network.converters,
+  }
+}
+
+// What one color of one fiber means to a caller. A gap is `reached` if the caller's light can get
+// into it, and is otherwise `stranded`. A beam is `blocking` if that light runs into it, and
+// otherwise the color is just `taken`.
+pub type Slot = reached | stranded | blocking | taken
+
+// `position` counts the route's fibers from 0.
+pub fn Spectrum.slot(self, position: Size, color: Color) -> Slot {
+  match (@gaps[position].has(color), @arriving(position).has(color)) {
+    (true, true) => :reached
+    (true, false) => :stranded
+    (false, true) => :blocking
+    (false, false) => :taken
+  }
+}
+
+// The colors in which the caller's light can get as far as the start of a fiber.
+fn Spectrum.arriving(self, position: Size) -> List<Color> {
+  var colors: List<Color> = Color.all
+  for i in 0..position {
+    colors.retain(color => @gaps[i].has(color))
+    if not colors.is_empty() and @converters.has(@route.stops[i + 1]) { colors = Color.all }
+  }
+
+  colors
 }
 
 // With a mismatch every fiber has room, and `cure` is a city where one more converter would join
@@ -21,7 +51,7 @@ pub data Refusal { spectrum: Spectrum, obstacle: Obstacle }
 // if there is one, since that's the nearest that the request came to fitting.
 pub fn explain(network: Network, from: City, to: City) -> Refusal {
   if routes.shortest(network.fibers_with_room(), from, to, 1) is [route] {
-    cure = route.stops.first_where(city => fits(network, route, network.converters + [city]))
+    cure = route.stops.first_where(city => fits(network, route, network.converters[..] + [city]))
     return Refusal { spectrum: Spectrum.along(network, route), obstacle: :mismatch(cure) }
   }
 

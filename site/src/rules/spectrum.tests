@@ -34,3 +34,18 @@ test "a full fiber is named, and so is the lack of any route" {
   expect explain(network, :alder, :dunlin).obstacle == :full(Fiber.between(:brae, :corra))
   expect explain(network, :alder, :ivel).obstacle == :no_route
 }
+
+test "each color runs until a beam blocks it, and starts afresh at a converter" {
+  var network = crowded()
+  light(edit network, [:alder, :brae], [:violet])
+  light(edit network, [:corra, :dunlin], [:red])
+  route = Route { stops: [:alder, :brae, :corra, :dunlin] }
+  plain = Spectrum.along(network, route)
+  expect [0, 1, 2].map(i => plain.slot(i, :red)) == [:reached, :reached, :blocking]
+  expect [0, 1, 2].map(i => plain.slot(i, :violet)) == [:blocking, :stranded, :stranded]
+  expect [0, 1, 2].map(i => plain.slot(i, :green)) == [:blocking, :taken, :taken]
+
+  network.place_converter(:corra)
+  converted = Spectrum.along(network, route)
+  expect [0, 1, 2].map(i => converted.slot(i, :violet)) == [:blocking, :stranded, :reached]
+}

@@ -33,7 +33,7 @@ pub fn Curve.length(self) -> F32 {
 // middle, so that a ribbon of them is gathered in where it meets a city.
 pub data Track { curve: Curve, offset: F32 = 0, swell: F32 = 1 }
 
-pub fn Track.spread(self, t: F32) -> F32 { mix(1, @swell, smoothstep(0, 0.26, min(t, 1 - t))) }
+pub fn Track.spread(self, t: F32) -> F32 { mix(1, @swell, smoothstep(0, 0.24, t * (1 - t))) }
 
 // The place that's `aside` kilometers to one side of the track.
 pub fn Track.point(self, t: F32, aside: F32 = 0) -> Vec2 {

@@ -9,6 +9,9 @@ import ./places { city_radius, place_of }
 pub const lane_gap: F32 = 3.5
 pub const resting_swell: F32 = 1.7
 
+// A ribbon opens this wide to show its gaps.
+pub const open_swell: F32 = 3.1
+
 // The angles, in radians, at which a fiber may leave the straight line, from the most preferred.
 const bends: [F32; _] = [
   0.2, -0.2, 0.33, -0.33, 0.46, -0.46, 0.6, -0.6, 0.75, -0.75, 0.07, -0.07, 0.9, -0.9,

@@ -1,4 +1,5 @@
 // All that's happening on the map. It's plain data, and knows nothing of the page or the GPU.
+import shading { mix }
 import ../rules/cities { City }
 import ../rules/exchange { Accepted, Request }
 import ../rules/network { Beam, BeamId, Network }
@@ -8,7 +9,7 @@ import ./flashes { Flash }
 import ./lights { Light, slide_seconds }
 import ./places { place_of }
 import ./reports { Outcome, Report, Tally }
-import ./ribbons { Ribbon, lane_of }
+import ./ribbons { Ribbon, lane_of, open_swell, resting_swell }
 import ./scenes { Scene }
 import ./traffic { Traffic }
 
@@ -33,6 +34,7 @@ pub type World {
   pub readonly tally: Tally = Tally {},
   pub readonly report: Report? = none,
   pub readonly is_showing_gaps: Bool = false,
+  pub readonly focus: F32 = 0,
   pub may_retune: Bool = true,
   pub readonly time: F64 = 0.0,
   held_until: F64 = 0.0,
@@ -68,9 +70,24 @@ fn World.beam(self, id: BeamId) -> Beam {
 pub fn World.step(edit self, seconds: F64) {
   @time += seconds
   if @time >= @held_until { @run_traffic(seconds) }
+  @ease(F32(seconds))
   time = @time
   @lights.retain((_, light) => not light.is_gone(time))
   @flashes.retain(flash => flash.progress(time) < 1)
+}
+
+// The ribbons of a refused route open up, and `focus` rises to 1 so that the rest can be dimmed.
+fn World.ease(edit self, seconds: F32) {
+  (share, opened) = (1 - (seconds * -6).exp(), @refused_fibers())
+  @focus = mix(@focus, if @is_showing_gaps { 1 } else { 0 }, share)
+  for fiber, edit ribbon in @ribbons {
+    ribbon.swell =
+      mix(ribbon.swell, if opened.has(fiber) { open_swell } else { resting_swell }, share)
+  }
+}
+
+pub fn World.refused_fibers(self) -> List<Fiber> {
+  if @is_showing_gaps and @report is some(report) { report.spectrum.route.fibers() } else { [] }
 }
 
 fn World.run_traffic(edit self, seconds: F64) {
