@@ -9,10 +9,10 @@ import ./paint { Shot, band_corners, hue }
 
 const half_width: F32 = lane_gap * 3.9
 
-data Pane { track: Track }
+data Pane { track: Track, shine: F32 }
 
 pub fn draw(edit pass: RenderPass, world: World, shot: Shot) {
-  panes = gpu.Buffer.of(world.ribbons.values().map(ribbon => Pane { track: ribbon.middle() }))
+  panes = gpu.Buffer.of(world.ribbons.values().map(ribbon => Pane { track: ribbon.middle(), shine: ribbon.shine }))
   pass.draw(
     :triangle_strip,
     band_corners,
@@ -31,5 +31,5 @@ fn Pane.color_at(self, at: Vec2, shot: Shot) -> Rgba {
   thread = shot.coverage(abs(across - lane) * lane_gap * spread - 0.3)
   edge = smoothstep(-1.2 - shot.pixel, 0, outside)
   light = rgb(0.002, 0.004, 0.01) + rgb(0.03, 0.05, 0.09) * edge + hue(lane + 3) * (thread * 0.045)
-  light.with_alpha(0.8) * shot.coverage(outside)
+  (light * (1 + @shine * 25)).with_alpha(0.8) * shot.coverage(outside)
 }

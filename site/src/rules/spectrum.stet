@@ -5,7 +5,7 @@ import ./optics { Color, Fiber }
 import ./routes { Route }
 
 // `gaps` has the free colors of each of the route's fibers, in order.
-pub data Spectrum { route: Route, gaps: List<List<Color>>, converters: List<City> = [] }
+pub data Spectrum { route: Route, gaps: List<List<Color>>, converters: List<City> }
 
 pub fn Spectrum.along(network: Network, route: Route) -> Spectrum {
   Spectrum {
@@ -61,7 +61,7 @@ pub fn explain(network: Network, from: City, to: City) -> Refusal {
     return Refusal { spectrum: Spectrum.along(network, route), obstacle: :full(fiber) }
   }
 
-  Refusal { spectrum: Spectrum { route: Route { stops: [from] }, gaps: [] }, obstacle: :no_route }
+  Refusal { spectrum: Spectrum.along(network, Route { stops: [from] }), obstacle: :no_route }
 }
 
 fn fits(network: Network, route: Route, converters: [City]) -> Bool {

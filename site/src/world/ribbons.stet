@@ -20,7 +20,8 @@ const bends: [F32; _] = [
 const wanted_clearance: F32 = 70
 
 // The curve starts at `west`, whichever end of the fiber that is, so that red is always uppermost.
-pub data Ribbon { west: City, curve: Curve, swell: F32 = resting_swell }
+// `shine` fades from 1 after the fiber is laid.
+pub data Ribbon { west: City, curve: Curve, swell: F32 = resting_swell, shine: F32 = 0 }
 
 // A fiber bends just enough to stay clear of the cities that it doesn't serve.
 pub fn Ribbon.of(fiber: Fiber) -> Ribbon {
@@ -35,6 +36,11 @@ pub fn Ribbon.of(fiber: Fiber) -> Ribbon {
   choices = bends.map(bend => arc(place_of(west), place_of(east), bend * side))
   curve = choices.min_by(choice => -min(clearance(choice, fiber), wanted_clearance)) else choices[0]
   Ribbon { west, curve }
+}
+
+// How much glass a fiber takes, in kilometers.
+pub fn glass_for(fiber: Fiber) -> Int {
+  (place_of(fiber.first) - place_of(fiber.second)).length().round().to_int_clamped()
 }
 
 // An arc from the rim of one city to the rim of another.

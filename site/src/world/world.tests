@@ -70,3 +70,111 @@ test "with traffic off, a refusal stays until it's dismissed" {
   world.dismiss()
   expect not world.is_showing_gaps and world.report is none and world.tally == Tally {}
 }
+
+// ## Building
+
+test "a fiber costs its length in glass, which comes back when it's taken up" {
+  var world = World(:islands)
+  world.lay_fiber(:farrow, :halden)
+  expect world.glass == 700 - 320
+  expect world.lay_fiber(:halden, :farrow) fails CantBuild.already_laid
+  expect world.lay_fiber(:alder, :esker) fails CantBuild.too_little_glass(1061)
+
+  expect world.remove_fiber(Fiber.between(:farrow, :halden)) == Displaced {}
+  expect world.glass == 700
+}
+
+test "a refused request is tried again as soon as something is built" {
+  var world = World(:knot)
+  world.request(:alder, :esker)
+  world.place_converter(:kestrel)
+  expect world.is_showing_gaps
+
+  world.place_converter(:larkin)
+  expect not world.is_showing_gaps and world.report?.outcome is some(:connected(_, _, 0))
+
+  world.place_converter(:farrow)
+  expect world.place_converter(:corra) fails CantBuild.no_converter_left
+  expect world.network.beams.size == 8
+  expect world.remove_converter(:farrow) == Displaced {}
+  expect world.remove_converter(:larkin) == Displaced { lost: 1 }
+}
+
+test "beams on a fiber that's taken up are redialed, or lost if there's no other way" {
+  var world = World(:bare_map)
+  for (a, b) in [(City.alder, City.brae), (:brae, :kestrel), (:kestrel, :alder)] {
+    world.lay_fiber(a, b)
+  }
+
+  world.request(:alder, :brae)
+  expect world.remove_fiber(Fiber.between(:alder, :brae)) == Displaced { redialed: 1 }
+  expect world.network.beams.values().map(beam => beam.route().stops) == [[:alder, :kestrel, :brae]]
+  expect world.remove_fiber(Fiber.between(:alder, :kestrel)) == Displaced { lost: 1 }
+  expect world.lights.is_empty() and not world.is_showing_gaps
+}
+
+test "calls earn glass, and the sixtieth wakes a city" {
+  var world = World(:islands)
+  while world.tally.connected < 59 { world.step(0.1) }
+  expect world.cities.size == 12
+
+  while world.tally.connected < 60 { world.step(0.1) }
+  expect world.cities[12..] == [:marlow] and world.glass == 700 + 240
+}
+
+// Five cities, so that a person's moves often meet.
+type Pick = Int where 0 <= it < 5
+
+type Move =
+  | request(Pick, Pick)
+  | toggle_fiber(Pick, Pick)
+  | toggle_converter(Pick)
+  | hang_up(u8)
+  | pause(u8)
+
+const picks: List<City> = [:alder, :kestrel, :larkin, :corra, :esker]
+
+fn make(edit world: World, move: Move) {
+  match move {
+    :request(a, b) => if a != b { world.request(picks[a], picks[b]) }
+    :toggle_fiber(a, b) => {
+      fiber = Fiber.between(picks[a], picks[b])
+      if world.network.fibers.has(fiber) {
+        _ = world.remove_fiber(fiber)
+      } else if a != b and ribbons.glass_for(fiber) <= world.glass {
+        world.lay_fiber(picks[a], picks[b])
+      }
+    }
+    :toggle_converter(a) => if world.network.converters.has(picks[a]) {
+      _ = world.remove_converter(picks[a])
+    } else if world.network.converters.size < 3 {
+      world.place_converter(picks[a])
+    }
+    :hang_up(id) => world.hang_up(id)
+    :pause(steps) => for _ in 0..steps % 16 { world.step(0.25) }
+  }
+}
+
+test "whatever a person does amid the traffic, the picture matches the network" (
+  moves: List<Move>,
+) {
+  set_time_limit(120s)
+  var world = World(:knot)
+  world.set_pace(:rush)
+  world.glass = 1500
+  laid = world.network.fibers.sum(ribbons.glass_for)
+  for move in moves {
+    make(edit world, move)
+    expect_lights_match(world)
+    expect world.lights.all(
+      (_, light) => light.beam.hops.all(hop => world.ribbons.has(hop.fiber()))
+    )
+    expect world.ribbons.size == world.network.fibers.size
+    expect Set.of(lanes_in_use(world)).size == lanes_in_use(world).size
+    expect world.glass + world.network.fibers.sum(ribbons.glass_for)
+      == 1500 + laid + 4 * world.tally.connected
+    if world.is_showing_gaps and world.report is some(report) {
+      expect report.spectrum == Spectrum.along(world.network, report.spectrum.route)
+    }
+  }
+}

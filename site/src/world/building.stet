@@ -1,0 +1,79 @@
+// What a person builds and takes down, and how the islands grow.
+part of world
+
+// Each call that a city gets through earns some glass, and every so often a dark city lights up.
+const glass_per_call = 4
+const calls_per_new_city = 60
+
+pub type CantBuild = already_laid | too_little_glass(needed: Int) | no_converter_left
+
+// What became of the beams that needed something that was taken down.
+pub data Displaced { redialed: Int = 0, lost: Int = 0 }
+
+pub fn World.lay_fiber(edit self, a: City, b: City) {
+  require a != b
+
+  fiber = Fiber.between(a, b)
+  needed = ribbons.glass_for(fiber)
+  if @network.fibers.has(fiber) { fail CantBuild.already_laid }
+  if needed > @glass { fail CantBuild.too_little_glass(needed) }
+  @network.lay_fiber(a, b)
+  @glass -= needed
+  @ribbons[fiber] = Ribbon { ..Ribbon.of(fiber), swell: 0.5, shine: 1 }
+  @celebrate([a, b])
+}
+
+pub fn World.place_converter(edit self, city: City) {
+  require not @network.converters.has(city)
+
+  if not @network.place_converter(city) { fail CantBuild.no_converter_left }
+  @celebrate([city])
+}
+
+// If a person's request is waiting on the map, what they built may be just what it needed.
+fn World.celebrate(edit self, places: [City]) {
+  for city in places {
+    @flashes.push(Flash { at: place_of(city), radius: 75, due: @time })
+  }
+
+  waiting = if @is_showing_gaps { copy @report } else { none }
+  @hide_gaps()
+  if waiting is some(report) and report.is_yours { @request(report.from, report.to) }
+}
+
+pub fn World.remove_fiber(edit self, fiber: Fiber) -> Displaced {
+  require @network.fibers.has(fiber)
+
+  @network.remove_fiber(fiber)
+  @glass += ribbons.glass_for(fiber)
+  _ = @ribbons.swap_remove(fiber)
+  @redial(beam => beam.crosses(fiber))
+}
+
+pub fn World.remove_converter(edit self, city: City) -> Displaced {
+  @network.remove_converter(city)
+  @redial(beam => beam.converts_at(city))
+}
+
+// Puts out the lights that can no longer be drawn, and asks again for those that were still in use.
+fn World.redial(edit self, is_broken: fn(Beam) -> Bool) -> Displaced {
+  broken = @lights.values().filter(light => is_broken(light.beam) and light.ended_at is none)
+  @lights.retain((_, light) => not is_broken(light.beam))
+  var displaced = Displaced {}
+  for light in broken {
+    Beam { from, to, hops } = light.beam
+    report = @dial(Request { from, to, favorite: hops[0].color })
+    if report.outcome is :refused(_) { displaced.lost += 1 } else { displaced.redialed += 1 }
+  }
+
+  @dismiss()
+  displaced
+}
+
+fn World.prosper(edit self) {
+  @glass += glass_per_call
+  if @tally.connected % calls_per_new_city != 0 { return }
+  city = City.all.first_where(it => not @cities.has(it)) else return
+  @cities.push(city)
+  @flashes.push(Flash { at: place_of(city), radius: 170, due: @time })
+}

@@ -1,0 +1,94 @@
+// Puts each request to the exchange, and sets the answer playing on the map.
+part of world
+
+// How long traffic waits after a refusal, and how much longer after a person's own request.
+const refusal_seconds = 4.5
+const extra_refusal_seconds = 8.0
+const extra_answer_seconds = 2.5
+
+// A person's own request.
+pub fn World.request(edit self, from: City, to: City) {
+  require from != to
+
+  @report = @dial(Request { from, to, favorite: @traffic.any_color() }, is_yours: true)
+  @held_until += if @is_showing_gaps { extra_refusal_seconds } else { extra_answer_seconds }
+}
+
+fn World.dial(edit self, request: Request, is_yours: Bool = false) -> Report {
+  for _, edit light in @lights { light.catch_up(@time) }
+  (seen, outcome) = match exchange.answer(edit @network, Request {
+    ..request,
+    may_retune: @may_retune,
+  }) {
+    some(accepted) => @accept(accepted)
+    none => @refuse(request)
+  }
+
+  @is_showing_gaps = outcome is :refused(_)
+  Report { from: request.from, to: request.to, spectrum: seen, outcome, is_yours, made_at: @time }
+}
+
+fn World.accept(edit self, accepted: Accepted) -> (Spectrum, Outcome) {
+  @traffic.begin(accepted.id)
+  @show_accepted(accepted)
+  beam = @beam(accepted.id)
+  colors = beam.hops.map(hop => hop.color)
+  (Spectrum.along(@network, beam.route()), :connected(accepted.id, colors, accepted.retunes.size))
+}
+
+// Traffic stops, so that the gaps that are shown stay true for as long as they're on the map.
+fn World.refuse(edit self, request: Request) -> (Spectrum, Outcome) {
+  refusal = spectrum.explain(@network, request.from, request.to)
+  @held_until = @time + refusal_seconds
+  for city in [request.from, request.to] {
+    @flashes.push(Flash { at: place_of(city), radius: 70, due: @time })
+  }
+
+  (refusal.spectrum, :refused(refusal.obstacle))
+}
+
+// Closes the report, and lets traffic go on if it was waiting for that.
+pub fn World.dismiss(edit self) {
+  @hide_gaps()
+  @report = none
+}
+
+fn World.hide_gaps(edit self) {
+  if @is_showing_gaps { @held_until = @time }
+  @is_showing_gaps = false
+}
+
+// The beams that made room slide aside one after another, and then the new one shoots out.
+fn World.show_accepted(edit self, accepted: Accepted) {
+  var cue = @time
+  for change in accepted.retunes {
+    edit moved = @lights.get(change.beam) else panic("every beam has a light")
+    moved.retune(change, cue)
+    cue += slide_seconds
+  }
+
+  light = Light { beam: @beam(accepted.id), lit_at: cue }
+  (first, last) = (light.beam.hops[0], light.beam.hops[light.beam.hops.size - 1])
+  @flashes.push(Flash {
+    at: place_of(first.from),
+    lane: lane_of(first.color),
+    radius: 52,
+    due: cue,
+  })
+
+  @flashes.push(Flash {
+    at: place_of(last.to),
+    lane: lane_of(last.color),
+    radius: 85,
+    due: light.arrival(@ribbons),
+  })
+
+  @lights[accepted.id] = light
+  @held_until = cue
+}
+
+pub fn World.hang_up(edit self, id: BeamId) {
+  @hide_gaps()
+  @network.hang_up(id)
+  if edit @lights.get(id) is some(light) and light.ended_at is none { light.ended_at = @time }
+}
