@@ -1,13 +1,14 @@
-// The page: it draws the map on each frame.
+// The page: it steps the world and draws it on each frame, under the controls.
 import browser
 import gpu
 import graphics
-import shading { Vec2, vec2 }
-import ./lens { Lens }
+import widgets/tooltips
+import ./page/game
+import ./page/labels { Labels }
+import ./page/panels { Heading, Scenes, Scores, Settings }
+import ./page/viewport
 import ./picture/painter { Painter }
-import ./world/world { World }
 
-var world = World(:islands)
 var screen: HTMLCanvasElement? = none
 var has_gpu: Bool? = none
 
@@ -33,17 +34,33 @@ task play {
     now = await Window.next_frame()
 
     // A hidden tab gets no frames, so the gap is limited.
-    @world.step(min(now - last_frame, 250.0) / 1000.0)
+    game.step(min(now - last_frame, 250.0) / 1000.0)
     last_frame = now
     graphics.resize_to_display(canvas)
-    size = vec2(F32(canvas.client_width), F32(canvas.client_height))
-    painter.draw(canvas, @world, Lens.fitting(size, Vec2.zero(), size))
+    viewport.measure(canvas)
+    painter.draw(canvas, game.world, viewport.lens)
   }
 }
 
 view Page() {
-  <main>
-    <canvas role="img" aria-label="A map at night" on.mount={@screen = element}></canvas>
-    if @has_gpu == false { <p>"This page needs WebGPU."</p> }
+  <main class="dark">
+    <canvas
+      role="img"
+      aria-label="Islands at night, whose cities are joined by ribbons of colored light"
+      on.mount={@screen = element}
+    ></canvas>
+    <Labels/>
+    <aside>
+      <Heading/>
+      <Scenes/>
+      <Scores/>
+    </aside>
+    <Settings/>
+    <div id="stage">
+      if @has_gpu == false {
+        <p class="alert">"This page needs WebGPU to draw its map."</p>
+      }
+    </div>
+    <tooltips.Tooltips/>
   </main>
 }

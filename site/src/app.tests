@@ -1,33 +1,63 @@
 import shading { Vec2, vec2 }
-import test_tabs { BrowserTab, TestColor, css, open_blank_tab, wait }
+import shading { Vec2 }
+import test_tabs { BrowserTab, TestColor, css, open_blank_tab, open_tab, wait }
+import ./page/viewport { point }
+import ./picture/lens { Lens }
 import ./rules/optics { Color }
-import ./world/ribbons { lane_of }
 import ./world/places { place_of }
+import ./world/ribbons { lane_of }
+import ./world/world { World }
 
 with test_tabs
 
-const window = vec2(1280, 940)
+// A tab that has a GPU, and the lens through which it shows the map.
+data Viewer { tab: BrowserTab, lens: Lens }
 
-fn open_map() -> BrowserTab {
+// The GPU is drawn in software, so it draws only when a test is about to look.
+fn open_map(width: Int = 1400, height: Int = 900) -> Viewer {
   tab = open_blank_tab()
   tab.add_gpu()
-  tab.resize(1280, 940)
+  tab.resize(width, height)
+  tab.set_frame_rate(10)
   tab.visit("/")
-  wait(50ms)
-  tab
+  wait(200ms)
+  tab.set_gpu_drawing(false)
+  stage = tab.bounding_box(css("#stage"))
+  size = point(F64(width), F64(height))
+  Viewer {
+    tab,
+    lens: Lens.fitting(size, point(stage.x, stage.y), point(stage.width, stage.height)),
+  }
 }
 
-fn color_on_map(tab: BrowserTab, place: Vec2) -> TestColor {
-  point = Lens.fitting(window, Vec2.zero(), window).to_window(place)
-  tab.color_at(css("canvas"), F64(point.x), F64(point.y))
+// Stops the traffic after some seconds, and returns a world that has been through the same.
+fn Viewer.freeze_after(self, seconds: Int) -> World {
+  wait(1s * seconds)
+  @tab.click("Off")
+  wait(3s)
+  var model = World(:islands)
+  for _ in 0..seconds * 10 { model.step(0.1) }
+  model
+}
+
+fn Viewer.look(self) {
+  @tab.set_gpu_drawing(true)
+  wait(100ms)
+  @tab.set_gpu_drawing(false)
+}
+
+fn Viewer.color_at(self, place: Vec2) -> TestColor {
+  at = @lens.to_window(place)
+  @tab.color_at(css("canvas"), F64(at.x), F64(at.y))
 }
 
 test "the first screen has land, sea, cities and fibers" {
   set_time_limit(120s)
-  tab = open_map()
-  (land, sea) = (color_on_map(tab, place_of(:marlow)), color_on_map(tab, vec2(1275, 500)))
+  viewer = open_map()
+  viewer.look()
+  (land, sea) = (viewer.color_at(place_of(:marlow)), viewer.color_at(point(1275, 500)))
   expect land.g > sea.g + 6 and sea.b > sea.r + 10
-  expect color_on_map(tab, place_of(:alder)).r > 200 and color_on_map(tab, place_of(:osprey)).r < 60
+  expect viewer.color_at(place_of(:alder)).r > 200 and viewer.color_at(place_of(:osprey)).r < 60
 }
 
 // Which of the seven colors a pixel shows, or none if it's dark.
@@ -54,12 +84,37 @@ table channels_of(color: Color) -> (Int, Int, Int) {
 
 test "each lane shows its own color if a beam has it, and is dark if it's free" {
   set_time_limit(120s)
-  (tab, model) = (open_map(), World(:islands))
+  viewer = open_map()
+  model = viewer.freeze_after(3)
+  viewer.look()
   for fiber, ribbon in model.ribbons {
     gaps = model.network.gaps([fiber])
     seen = Color.all.map(
-      color => color_seen(color_on_map(tab, ribbon.track(lane_of(color), fiber.first).point(0.5)))
+      color => color_seen(viewer.color_at(ribbon.track(lane_of(color), fiber.first).point(0.5)))
     )
     expect seen == Color.all.map(color => if gaps.has(color) { none } else { some(color) })
   }
+}
+
+test "the tally counts the cities' calls, and stops when traffic is off" {
+  set_time_limit(120s)
+  viewer = open_map(900, 600)
+  tally = viewer.freeze_after(45).tally
+  expect Set.of([tally.connected, tally.retuned, tally.refused]).size == 3
+  wait(10s)
+  expect viewer.tab.texts(css(".tally dd"))
+    == ["{tally.connected}", "{tally.retuned}", "{tally.refused}"]
+}
+
+test "each scene has its own cities, and a browser without WebGPU is told so" {
+  tab = open_tab("/")
+  expect tab.count(css(".label")) == 12 and tab.count(css(".label.unlinked")) == 0
+  expect tab.is_visible("This page needs WebGPU to draw its map.")
+
+  tab.click("The knot")
+  expect tab.texts(css(".label"))
+    == ["Alder", "Corra", "Dunlin", "Esker", "Farrow", "Kestrel", "Larkin"]
+
+  tab.click("Bare map")
+  expect tab.count(css(".label.unlinked")) == 12
 }

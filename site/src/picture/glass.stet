@@ -12,7 +12,8 @@ const half_width: F32 = lane_gap * 3.9
 data Pane { track: Track, shine: F32 }
 
 pub fn draw(edit pass: RenderPass, world: World, shot: Shot) {
-  panes = gpu.Buffer.of(world.ribbons.values().map(ribbon => Pane { track: ribbon.middle(), shine: ribbon.shine }))
+  panes = gpu.Buffer.of(world.ribbons.values()
+    .map(ribbon => Pane { track: ribbon.middle(), shine: ribbon.shine }))
   pass.draw(
     :triangle_strip,
     band_corners,

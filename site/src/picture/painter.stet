@@ -2,7 +2,7 @@
 import browser
 import graphics { Frame, Texture }
 import shading { black, transparent }
-import ../lens { Lens, turned_if }
+import ./lens { Lens, turned_if }
 import ../world/world { World }
 import ./beams
 import ./gaps

@@ -1,6 +1,6 @@
 // Converts between places on the map and points in the window, which are in CSS pixels.
 import shading { Camera2d, Vec2, vec2 }
-import ./world/places { map_size, map_top_left }
+import ../world/places { map_size, map_top_left }
 
 // `origin` is the point at which the map's (0, 0) shows, and `scale` is in pixels a kilometer. The
 // map is wider than it's tall, so on an upright screen it's turned, by swapping x and y.

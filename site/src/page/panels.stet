@@ -1,0 +1,77 @@
+// The words and the settings around the map.
+import icons { Icon }
+import widgets/tabs
+import ../world/scenes { Scene, goal_of }
+import ../world/traffic { Pace }
+import ./game
+
+table brief_of(scene: Scene) -> Str {
+  :islands   => "The cities call each other day and night. Lay fibers and place converters to get more calls through, and link each new city as it lights up."
+  :make_room => "Kestrel wants to call Farrow. Both fibers have a color to spare, but it isn't the same one. Connect them, and watch the other beams step aside."
+  :knot      => "Alder wants to call Esker. Every fiber has room, yet no retuning can help. Try it, and then find the one city where a converter undoes the knot."
+  :bare_map  => "There are twelve cities, a stock of glass and no fibers. Draw a network of your own, and the calls begin."
+}
+
+pub view Heading() {
+  <header>
+    <h1>"One Color All the Way"</h1>
+    <p>
+      "A beam keeps its color from end to end, so a route can be blocked though every fiber on it has room."
+    </p>
+  </header>
+}
+
+pub view Scenes() {
+  <tabs.Tabs
+    id="scenes"
+    aria-label="Scenes"
+    items={Scene.all}
+    selected={game.world.scene}
+    on.select={game.start(value)}
+  >
+    view label(scene) { {scene.title} }
+  </tabs.Tabs>
+  <tabs.Panel id="scenes" class="brief">{brief_of(game.world.scene)}</tabs.Panel>
+}
+
+pub view Scores() {
+  live tally = game.world.tally
+
+  if goal_of(game.world.scene) is none {
+    <dl class="tally">
+      <div><dt>"Connected"</dt><dd>{@tally.connected.with_commas()}</dd></div>
+      <div><dt>"Retuned"</dt><dd>{@tally.retuned.with_commas()}</dd></div>
+      <div><dt>"Refused"</dt><dd>{@tally.refused.with_commas()}</dd></div>
+    </dl>
+  }
+}
+
+pub view Settings() {
+  <div class="settings">
+    <span class="muted wide-only" aria-hidden="true">"Traffic"</span>
+    <div class="segmented" role="group" aria-label="Traffic">
+      for pace in Pace.all key pace {
+        <button aria-pressed={game.world.traffic.pace == pace} on.click={game.set_pace(pace)}>
+          {pace.title}
+        </button>
+      }
+    </div>
+    <label>
+      <input
+        type="checkbox"
+        role="switch"
+        checked={game.world.may_retune}
+        on.change={game.set_retuning(checked)}
+      />
+      "Retuning"
+    </label>
+    <button
+      class="icon ghost"
+      aria-label="Start over"
+      data-tip="Start over"
+      on.click={game.start(game.world.scene)}
+    >
+      <Icon name={icons.rotate_ccw}/>
+    </button>
+  </div>
+}
