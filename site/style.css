@@ -7,6 +7,7 @@ html, body { margin: 0; height: 100%; overflow: hidden; background: #040814; }
 /* The canvas fills the window. The grid lies over it, and only its controls take the pointer. */
 canvas, .labels { position: fixed; inset: 0; width: 100%; height: 100%; }
 canvas { touch-action: none; }
+canvas.pointing { cursor: pointer; }
 main {
   position: fixed; inset: 0; display: grid; background: none; color: #dfe6fa; user-select: none;
   grid-template: "side settings" auto "side stage" minmax(0, 1fr) "side tools" auto / 356px minmax(0, 1fr);
@@ -43,10 +44,18 @@ header p { color: #93a1c6; }
 
 .labels { pointer-events: none; }
 .label {
-  position: absolute; translate: -50% -50%; font-size: 0.8rem; letter-spacing: 0.1em; text-transform: uppercase;
+  position: absolute; width: auto; pointer-events: auto; translate: -50% -50%; font-size: 0.8rem; letter-spacing: 0.1em; text-transform: uppercase;
   color: #d5def5; text-shadow: 0 0 3px #02040c, 0 0 6px #02040c, 0 0 10px #02040c;
 }
 .label.unlinked { color: #ffcf8a; }
+.label:hover, .label[aria-pressed="true"] { color: white; background: none; text-decoration: underline; text-underline-offset: 4px; }
+
+.tools { grid-area: tools; position: relative; justify-self: center; display: grid; justify-items: center; gap: 6px; margin: 0 8px 14px; pointer-events: none; }
+.tools .segmented { pointer-events: auto; }
+.tools button { height: 40px; padding-inline: 16px; font-size: 1rem; }
+.tools small { color: #93a1c6; font-variant-numeric: tabular-nums; }
+.hint { margin: 0; color: #b4c0e0; text-align: center; text-shadow: 0 0 6px #02040c, 0 0 12px #02040c; }
+.toasts { --toasts-inset: 4.2rem 1rem auto auto; }
 
 /* On an upright screen the map gets the middle, and the words shrink to a header. */
 @media (max-width: 820px) and (orientation: portrait) {
@@ -59,5 +68,7 @@ header p { color: #93a1c6; }
   .settings { justify-self: stretch; justify-content: space-between; gap: 4px; margin: 8px 12px 0; }
   .settings .segmented button { padding-inline: 8px; }
   #stage { margin: 4px 16px; }
+  .hint { font-size: 0.8rem; white-space: nowrap; }
+  .tools button { flex-direction: column; gap: 0; height: 62px; width: 21vw; padding: 0; font-size: 0.86rem; line-height: 1.2; }
   .label { font-size: 0.66rem; letter-spacing: 0.04em; }
 }

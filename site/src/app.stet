@@ -2,10 +2,13 @@
 import browser
 import gpu
 import graphics
+import widgets/toasts
 import widgets/tooltips
 import ./page/game
 import ./page/labels { Labels }
 import ./page/panels { Heading, Scenes, Scores, Settings }
+import ./page/toolbar { Toolbar }
+import ./page/tools
 import ./page/viewport
 import ./picture/painter { Painter }
 
@@ -47,7 +50,13 @@ view Page() {
     <canvas
       role="img"
       aria-label="Islands at night, whose cities are joined by ribbons of colored light"
+      class.pointing={tools.hand.target is :city(_)}
       on.mount={@screen = element}
+      on.pointerdown={tools.press(event)}
+      on.pointermove={tools.move(event)}
+      on.pointerup={tools.lift(event)}
+      on.pointercancel={tools.cancel(event)}
+      on.pointerleave={tools.leave()}
     ></canvas>
     <Labels/>
     <aside>
@@ -61,6 +70,8 @@ view Page() {
         <p class="alert">"This page needs WebGPU to draw its map."</p>
       }
     </div>
+    <Toolbar/>
+    <toasts.ToastList/>
     <tooltips.Tooltips/>
   </main>
 }

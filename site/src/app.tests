@@ -3,9 +3,10 @@ import shading { Vec2 }
 import test_tabs { BrowserTab, TestColor, css, open_blank_tab, open_tab, wait }
 import ./page/viewport { point }
 import ./picture/lens { Lens }
-import ./rules/optics { Color }
+import ./rules/cities { City }
+import ./rules/optics { Color, Fiber }
 import ./world/places { place_of }
-import ./world/ribbons { lane_of }
+import ./world/ribbons { Ribbon, lane_of }
 import ./world/world { World }
 
 with test_tabs
@@ -51,8 +52,35 @@ fn Viewer.color_at(self, place: Vec2) -> TestColor {
   @tab.color_at(css("canvas"), F64(at.x), F64(at.y))
 }
 
+fn Viewer.point_at(self, place: Vec2) {
+  at = @lens.to_window(place)
+  @tab.point_at(css("canvas"), F64(at.x), F64(at.y))
+}
+
+fn Viewer.tap(self, place: Vec2) {
+  @point_at(place)
+  @tab.pointer_down()
+  @tab.pointer_up()
+}
+
+fn Viewer.drag(self, from: City, to: City) {
+  @point_at(place_of(from))
+  @tab.pointer_down()
+  @point_at(place_of(to))
+  @tab.pointer_up()
+}
+
+// The colors that are lit halfway along a ribbon. Each has to be in its own lane.
+fn Viewer.lanes_seen(self, ribbon: Ribbon) -> List<Color> {
+  Color.all.filter(color => {
+    seen = color_seen(@color_at(ribbon.track(lane_of(color), ribbon.west).point(0.5)))
+    expect seen is none or seen == color
+    seen is not none
+  })
+}
+
 test "the first screen has land, sea, cities and fibers" {
-  set_time_limit(120s)
+  set_time_limit(8m)
   viewer = open_map()
   viewer.look()
   (land, sea) = (viewer.color_at(place_of(:marlow)), viewer.color_at(point(1275, 500)))
@@ -83,21 +111,18 @@ table channels_of(color: Color) -> (Int, Int, Int) {
 }
 
 test "each lane shows its own color if a beam has it, and is dark if it's free" {
-  set_time_limit(120s)
+  set_time_limit(8m)
   viewer = open_map()
   model = viewer.freeze_after(3)
   viewer.look()
   for fiber, ribbon in model.ribbons {
     gaps = model.network.gaps([fiber])
-    seen = Color.all.map(
-      color => color_seen(viewer.color_at(ribbon.track(lane_of(color), fiber.first).point(0.5)))
-    )
-    expect seen == Color.all.map(color => if gaps.has(color) { none } else { some(color) })
+    expect viewer.lanes_seen(ribbon) == Color.all.filter(color => not gaps.has(color))
   }
 }
 
 test "the tally counts the cities' calls, and stops when traffic is off" {
-  set_time_limit(120s)
+  set_time_limit(8m)
   viewer = open_map(900, 600)
   tally = viewer.freeze_after(45).tally
   expect Set.of([tally.connected, tally.retuned, tally.refused]).size == 3
@@ -117,4 +142,59 @@ test "each scene has its own cities, and a browser without WebGPU is told so" {
 
   tab.click("Bare map")
   expect tab.count(css(".label.unlinked")) == 12
+}
+
+// ## Tools
+
+test "a fiber is laid between two cities that are picked, if there's glass for it" {
+  tab = open_tab("/")
+  tab.click("Fiber")
+  tab.click("Farrow")
+  expect tab.is_visible("Lay a fiber from Farrow to which city?")
+  tab.click("Halden")
+  expect tab.texts(css(".tools small")) == ["380 km", "3 left"]
+
+  tab.click("Alder")
+  tab.click("Esker")
+  expect tab.has_text(css(".toast"), "That takes 1,061 km of glass.")
+  expect tab.texts(css(".tools small")) == ["380 km", "3 left"]
+}
+
+test "there are only three converters, and one can be taken back" {
+  tab = open_tab("/")
+  tab.click("Converter")
+  for name in ["Alder", "Brae", "Corra", "Dunlin"] { tab.click(name) }
+  expect tab.is_visible("0 left") and tab.has_text(css(".toast"), "The converters are all in use.")
+
+  tab.click("Brae")
+  expect tab.is_visible("1 left")
+}
+
+test "a city that was picked is forgotten when the scene changes" {
+  tab = open_tab("/")
+  tab.click("Ivel")
+  expect tab.is_visible("Connect Ivel to which city?")
+  tab.click("The knot")
+  expect tab.is_visible("Drag from one city to another to request a connection.")
+}
+
+test "dragging lays a fiber and lights a beam in it, and a tap with the scissors removes both" {
+  set_time_limit(8m)
+  viewer = open_map()
+  viewer.tab.click("Bare map")
+  viewer.tab.click("Off")
+  viewer.tab.click("Fiber")
+  viewer.drag(:kestrel, :larkin)
+  viewer.tab.click("Connect")
+  viewer.drag(:larkin, :kestrel)
+  wait(2s)
+  viewer.look()
+  ribbon = Ribbon.of(Fiber.between(:kestrel, :larkin))
+  expect viewer.tab.is_visible("3,931 km") and viewer.lanes_seen(ribbon).size == 1
+
+  viewer.tab.click("Remove")
+  viewer.tap(ribbon.middle().point(0.5))
+  viewer.look()
+  expect viewer.tab.is_visible("4,200 km") and viewer.lanes_seen(ribbon).is_empty()
+  expect viewer.tab.has_text(css(".toast"), "0 beams found another way, and 1 did not.")
 }

@@ -1,10 +1,12 @@
-// The cities' names, which float over the canvas.
+// The cities' names, which float over the canvas. Each is a button that stands for its city, so
+// that the keyboard can pick one too.
 import math { tau }
 import shading { Vec2, direction, vec2 }
 import ../rules/cities { City }
 import ../rules/routes
 import ../world/places { city_radius, place_of }
 import ./game
+import ./tools
 import ./viewport
 
 pub view Labels() {
@@ -22,14 +24,16 @@ view Label(city: City) {
   live outward = (viewport.lens.to_window(place_of(city) + @side) - @hub).normalize_or_zero()
   live at = @hub + @outward * (city_radius * viewport.lens.scale) + @outward * vec2(36, 15)
 
-  <span
-    class="label"
+  <button
+    class="label plain"
+    aria-pressed={tools.hand.anchor == city}
+    on.click={tools.tap(:city(city))}
     class.unlinked={@neighbors.is_empty()}
     style.left="{@at.x}px"
     style.top="{@at.y}px"
   >
     {city.title}
-  </span>
+  </button>
 }
 
 // Of eight directions, the one that's farthest from any of the city's fibers. South wins a tie.

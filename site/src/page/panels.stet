@@ -4,12 +4,19 @@ import widgets/tabs
 import ../world/scenes { Scene, goal_of }
 import ../world/traffic { Pace }
 import ./game
+import ./tools
 
 table brief_of(scene: Scene) -> Str {
   :islands   => "The cities call each other day and night. Lay fibers and place converters to get more calls through, and link each new city as it lights up."
   :make_room => "Kestrel wants to call Farrow. Both fibers have a color to spare, but it isn't the same one. Connect them, and watch the other beams step aside."
   :knot      => "Alder wants to call Esker. Every fiber has room, yet no retuning can help. Try it, and then find the one city where a converter undoes the knot."
   :bare_map  => "There are twelve cities, a stock of glass and no fibers. Draw a network of your own, and the calls begin."
+}
+
+// A city that was picked may not be in the next scene.
+fn start(scene: Scene) {
+  tools.let_go()
+  game.start(scene)
 }
 
 pub view Heading() {
@@ -27,7 +34,7 @@ pub view Scenes() {
     aria-label="Scenes"
     items={Scene.all}
     selected={game.world.scene}
-    on.select={game.start(value)}
+    on.select={start(value)}
   >
     view label(scene) { {scene.title} }
   </tabs.Tabs>
@@ -69,7 +76,7 @@ pub view Settings() {
       class="icon ghost"
       aria-label="Start over"
       data-tip="Start over"
-      on.click={game.start(game.world.scene)}
+      on.click={start(game.world.scene)}
     >
       <Icon name={icons.rotate_ccw}/>
     </button>

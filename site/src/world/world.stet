@@ -63,7 +63,7 @@ fn World.warm_up(edit self) {
   (@tally, @glass, @held_until) = (Tally {}, @scene.glass, 0.0)
 }
 
-fn World.beam(self, id: BeamId) -> Beam {
+pub fn World.beam(self, id: BeamId) -> Beam {
   @network.beams.get(id) else panic("there's no such beam")
 }
 

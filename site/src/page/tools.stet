@@ -1,0 +1,84 @@
+// Turns presses, drags and taps on the map into what the chosen tool does.
+import extra/gestures
+import ../rules/cities { City }
+import ../world/hand { Hand, Target, Tool, target_at }
+import ./game
+import ./viewport
+
+// How far the pointer may miss by, in pixels.
+const mouse_slack: F32 = 6
+const finger_slack: F32 = 18
+
+pub var hand = Hand {}
+var pointers = gestures.Pointers.new()
+
+// The city on which the pointer went down, if a drag from it would join it to another.
+var pressed: City? = none
+
+pub fn choose(tool: Tool) { @hand = Hand { tool } }
+
+pub fn let_go() { (@hand, @pressed) = (Hand { tool: @hand.tool }, none) }
+
+fn follow(event: PointerEvent) {
+  place = viewport.lens.to_map(viewport.point(event.x, event.y))
+  slack = (if event.touch { finger_slack } else { mouse_slack }) / viewport.lens.scale
+  @hand.at = place
+  @hand.target = target_at(game.world, place, slack)
+}
+
+pub fn press(event: PointerEvent) {
+  if event.button != 0 { return }
+  @pointers.press(event)
+  follow(event)
+  @pressed = none
+  if @hand.tool.joins and @pointers.count() == 1 and @hand.target is :city(city) { @pressed = city }
+}
+
+pub fn move(event: PointerEvent) {
+  if @pointers.move(event) is not none and @pressed is some(city) { @hand.anchor = city }
+  follow(event)
+}
+
+pub fn lift(event: PointerEvent) {
+  if event.button != 0 { return }
+  is_tap = @pointers.lift(event)
+  follow(event)
+  if is_tap {
+    tap(copy @hand.target)
+  } else if @pressed is some(from) {
+    @hand.anchor = none
+    if @hand.target is :city(to) and to != from { join(from, to) }
+  }
+
+  @pressed = none
+  if event.touch { leave() }
+}
+
+pub fn cancel(event: PointerEvent) {
+  @pointers.cancel(event)
+  let_go()
+}
+
+pub fn leave() { (@hand.at, @hand.target) = (none, :nothing) }
+
+pub fn tap(target: Target) {
+  match (@hand.tool, target) {
+    (:connect | :fiber, :city(city)) => pick(city)
+    (:converter, :city(city)) => game.toggle_converter(city)
+    (:remove, :city(city)) => game.remove_converter(city)
+    (:remove, :fiber(fiber, _)) => game.remove_fiber(fiber)
+    else => @hand.anchor = none
+  }
+}
+
+// The first city that's picked waits for a second. Picking it again lets it go.
+fn pick(city: City) {
+  match @hand.anchor.take() {
+    none => @hand.anchor = city
+    some(first) => if first != city { join(first, city) }
+  }
+}
+
+fn join(from: City, to: City) {
+  if @hand.tool == :fiber { game.lay_fiber(from, to) } else { game.request(from, to) }
+}
