@@ -41,7 +41,7 @@ task play {
     last_frame = now
     graphics.resize_to_display(canvas)
     viewport.measure(canvas)
-    painter.draw(canvas, game.world, viewport.lens)
+    painter.draw(canvas, game.world, tools.hand, viewport.lens)
   }
 }
 

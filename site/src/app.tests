@@ -1,5 +1,6 @@
+import math { tau }
 import shading { Vec2, vec2 }
-import shading { Vec2 }
+import shading { Vec2, direction }
 import test_tabs { BrowserTab, TestColor, css, open_blank_tab, open_tab, wait }
 import ./page/viewport { point }
 import ./picture/lens { Lens }
@@ -197,4 +198,30 @@ test "dragging lays a fiber and lights a beam in it, and a tap with the scissors
   viewer.look()
   expect viewer.tab.is_visible("4,200 km") and viewer.lanes_seen(ribbon).is_empty()
   expect viewer.tab.has_text(css(".toast"), "0 beams found another way, and 1 did not.")
+}
+
+// The brightest channel of any pixel on a circle.
+fn Viewer.brightest_around(self, place: Vec2, radius: F32) -> Int {
+  pixels = List.filled_by(48, i => @color_at(place + direction(F32(i) * tau / 48) * radius))
+  pixels.map(pixel => max(pixel.r, max(pixel.g, pixel.b))).max() else 0
+}
+
+test "a converter is a prism, and a city that's picked is circled and tethered to the pointer" {
+  set_time_limit(8m)
+  viewer = open_map()
+  viewer.tab.click("Bare map")
+  viewer.tab.click("Converter")
+  viewer.tap(place_of(:corra))
+  viewer.tab.click("Connect")
+  viewer.tap(place_of(:juniper))
+  viewer.point_at(place_of(:juniper) + point(200, 0))
+  wait(1800ms)
+  viewer.look()
+
+  // Brae is a plain city, to compare with.
+  expect viewer.brightest_around(place_of(:brae), 34) < 150
+  expect viewer.brightest_around(place_of(:corra), 34) > 200
+  expect viewer.brightest_around(place_of(:juniper), 34) > 200
+  dots = List.filled_by(13, i => viewer.color_at(place_of(:juniper) + point(F64(120 + i), 0)))
+  expect dots.any(pixel => pixel.r > 200) and dots.any(pixel => pixel.r < 130)
 }

@@ -4,6 +4,7 @@ import gpu
 import graphics { RenderPass }
 import shading { Rgb, Vec2, exp, floor, fract, mix, saturate, smoothstep, white }
 import ../world/curves { Track }
+import ../world/hand { Hand }
 import ../world/lights { Light }
 import ../world/world { World }
 import ./paint { Shot, band_corners, hue }
@@ -27,9 +28,12 @@ data Strand {
   lift: F32,
 }
 
-pub fn draw(edit pass: RenderPass, world: World, shot: Shot) {
+pub fn draw(edit pass: RenderPass, world: World, hand: Hand, shot: Shot) {
   var all = List<Strand>()
-  for id, light in world.lights { all.append(strands_of(light, shading.random(id), world)) }
+  for id, light in world.lights {
+    all.append(strands_of(light, shading.random(id), hand.pointed_beam() == id, world))
+  }
+
   strands = gpu.Buffer.of(all)
   pass.draw(
     :triangle_strip,
@@ -41,7 +45,8 @@ pub fn draw(edit pass: RenderPass, world: World, shot: Shot) {
   )
 }
 
-fn strands_of(light: Light, quirk: F32, world: World) -> List<Strand> {
+// `quirk` runs from 0 to 1, and keeps the pulses of neighboring beams out of step.
+fn strands_of(light: Light, quirk: F32, is_pointed_at: Bool, world: World) -> List<Strand> {
   (tail, head) = light.lit_span(world.time)
   refused = world.refused_fibers()
   light.legs(world.ribbons, world.time).map(leg => Strand {
@@ -58,7 +63,7 @@ fn strands_of(light: Light, quirk: F32, world: World) -> List<Strand> {
       if leg.fiber is some(fiber) and refused.has(fiber) { 0.17 } else { 0.09 },
       world.focus,
     ),
-    lift: light.lift(world.time),
+    lift: if is_pointed_at { 0.8 } else { light.lift(world.time) },
   })
 }
 

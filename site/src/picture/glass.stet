@@ -3,6 +3,7 @@ import gpu
 import graphics { RenderPass }
 import shading { Rgba, Vec2, abs, rgb, round, smoothstep }
 import ../world/curves { Track }
+import ../world/hand { Hand }
 import ../world/ribbons { lane_gap }
 import ../world/world { World }
 import ./paint { Shot, band_corners, hue }
@@ -11,9 +12,12 @@ const half_width: F32 = lane_gap * 3.9
 
 data Pane { track: Track, shine: F32 }
 
-pub fn draw(edit pass: RenderPass, world: World, shot: Shot) {
-  panes = gpu.Buffer.of(world.ribbons.values()
-    .map(ribbon => Pane { track: ribbon.middle(), shine: ribbon.shine }))
+pub fn draw(edit pass: RenderPass, world: World, hand: Hand, shot: Shot) {
+  panes = gpu.Buffer.of(world.ribbons.map((fiber, ribbon) => Pane {
+    track: ribbon.middle(),
+    shine: if hand.doomed_fiber() == fiber { 0.7 } else { ribbon.shine },
+  }))
+
   pass.draw(
     :triangle_strip,
     band_corners,

@@ -3,6 +3,7 @@ import browser
 import graphics { Frame, Texture }
 import shading { black, transparent }
 import ./lens { Lens, turned_if }
+import ../world/hand { Hand }
 import ../world/world { World }
 import ./beams
 import ./gaps
@@ -12,6 +13,7 @@ import ./hubs
 import ./land
 import ./paint { Shot }
 import ./sparks
+import ./tether
 
 // Shaders get the time as an F32, so it starts again before it grows coarse.
 const clock_period = 3600.0
@@ -20,7 +22,7 @@ pub type Painter { heights: Texture }
 
 pub fn Painter.new() -> Painter { Painter { heights: land.survey() } }
 
-pub fn Painter.draw(self, canvas: HTMLCanvasElement, world: World, lens: Lens) {
+pub fn Painter.draw(self, canvas: HTMLCanvasElement, world: World, hand: Hand, lens: Lens) {
   var frame = Frame.new(canvas)
 
   // The network is always drawn with east to the right, and only the last pass turns it.
@@ -35,11 +37,12 @@ pub fn Painter.draw(self, canvas: HTMLCanvasElement, world: World, lens: Lens) {
   shot = Shot { camera, pixel: camera.size.x / F32(width), time: F32(world.time % clock_period) }
   network = frame.render_to_texture(width, height, transparent, (edit pass) => {
     pass.camera = camera
-    glass.draw(edit pass, world, shot)
-    hubs.draw(edit pass, world, shot)
-    beams.draw(edit pass, world, shot)
+    glass.draw(edit pass, world, hand, shot)
+    hubs.draw(edit pass, world, hand, shot)
+    beams.draw(edit pass, world, hand, shot)
     gaps.draw(edit pass, world, shot)
     sparks.draw(edit pass, world, shot)
+    tether.draw(edit pass, hand, shot)
   })
 
   Glow { near, far } = Glow.of(edit frame, network)

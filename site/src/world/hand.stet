@@ -26,6 +26,16 @@ pub data Hand {
   target: Target = :nothing,
 }
 
+// With the Connect tool, a beam lights up under the pointer.
+pub fn Hand.pointed_beam(self) -> BeamId? {
+  if @tool == :connect and @anchor is none and @target is :fiber(_, beam) { beam } else { none }
+}
+
+// The fiber that a tap would remove.
+pub fn Hand.doomed_fiber(self) -> Fiber? {
+  if @tool == :remove and @target is :fiber(fiber, _) { fiber } else { none }
+}
+
 // `slack` is how many kilometers the pointer may miss by.
 pub fn target_at(world: World, place: Vec2, slack: F32) -> Target {
   if world.cities.first_where(it => (place_of(it) - place).length() < city_radius + slack)
