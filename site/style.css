@@ -44,11 +44,11 @@ header p { color: #93a1c6; }
 
 .labels { pointer-events: none; }
 .label {
-  position: absolute; width: auto; pointer-events: auto; translate: -50% -50%; font-size: 0.8rem; letter-spacing: 0.1em; text-transform: uppercase;
+  position: absolute; width: auto; translate: -50% -50%; font-size: 0.8rem; letter-spacing: 0.1em; text-transform: uppercase;
   color: #d5def5; text-shadow: 0 0 3px #02040c, 0 0 6px #02040c, 0 0 10px #02040c;
 }
 .label.unlinked { color: #ffcf8a; }
-.label:hover, .label[aria-pressed="true"] { color: white; background: none; text-decoration: underline; text-underline-offset: 4px; }
+.label[aria-pressed="true"] { color: white; background: none; text-decoration: underline; text-underline-offset: 4px; }
 
 .tools { grid-area: tools; position: relative; justify-self: center; display: grid; justify-items: center; gap: 6px; margin: 0 8px 14px; pointer-events: none; }
 .tools .segmented { pointer-events: auto; }

@@ -147,16 +147,19 @@ test "each scene has its own cities, and a browser without WebGPU is told so" {
 
 // ## Tools
 
+// Picks a city by the keyboard, which needs no layout.
+fn pick(tab: BrowserTab, name: Str) { tab.press_in(name, "enter") }
+
 test "a fiber is laid between two cities that are picked, if there's glass for it" {
   tab = open_tab("/")
   tab.click("Fiber")
-  tab.click("Farrow")
+  pick(tab, "Farrow")
   expect tab.is_visible("Lay a fiber from Farrow to which city?")
-  tab.click("Halden")
+  pick(tab, "Halden")
   expect tab.texts(css(".tools small")) == ["380 km", "3 left"]
 
-  tab.click("Alder")
-  tab.click("Esker")
+  pick(tab, "Alder")
+  pick(tab, "Esker")
   expect tab.has_text(css(".toast"), "That takes 1,061 km of glass.")
   expect tab.texts(css(".tools small")) == ["380 km", "3 left"]
 }
@@ -164,16 +167,16 @@ test "a fiber is laid between two cities that are picked, if there's glass for i
 test "there are only three converters, and one can be taken back" {
   tab = open_tab("/")
   tab.click("Converter")
-  for name in ["Alder", "Brae", "Corra", "Dunlin"] { tab.click(name) }
+  for name in ["Alder", "Brae", "Corra", "Dunlin"] { pick(tab, name) }
   expect tab.is_visible("0 left") and tab.has_text(css(".toast"), "The converters are all in use.")
 
-  tab.click("Brae")
+  pick(tab, "Brae")
   expect tab.is_visible("1 left")
 }
 
 test "a city that was picked is forgotten when the scene changes" {
   tab = open_tab("/")
-  tab.click("Ivel")
+  pick(tab, "Ivel")
   expect tab.is_visible("Connect Ivel to which city?")
   tab.click("The knot")
   expect tab.is_visible("Drag from one city to another to request a connection.")
@@ -213,7 +216,8 @@ test "a converter is a prism, and a city that's picked is circled and tethered t
   viewer.tab.click("Converter")
   viewer.tap(place_of(:corra))
   viewer.tab.click("Connect")
-  viewer.tap(place_of(:juniper))
+  name = viewer.tab.bounding_box("Juniper")
+  viewer.tap(viewer.lens.to_map(point(name.x + 4.0, name.y + name.height / 2.0)))
   viewer.point_at(place_of(:juniper) + point(200, 0))
   wait(1800ms)
   viewer.look()

@@ -2,12 +2,16 @@
 // that the keyboard can pick one too.
 import math { tau }
 import shading { Vec2, direction, vec2 }
+import ../picture/lens { turned_if }
 import ../rules/cities { City }
 import ../rules/routes
 import ../world/places { city_radius, place_of }
 import ./game
 import ./tools
 import ./viewport
+
+// About half of a name's width and height, in pixels.
+const half_size = vec2(32, 11)
 
 pub view Labels() {
   <div class="labels">
@@ -18,22 +22,32 @@ pub view Labels() {
 }
 
 view Label(city: City) {
-  live neighbors = routes.neighbors(game.world.network.fibers, city)
-  live side = emptiest_side(city, @neighbors)
-  live hub = viewport.lens.to_window(place_of(city))
-  live outward = (viewport.lens.to_window(place_of(city) + @side) - @hub).normalize_or_zero()
-  live at = @hub + @outward * (city_radius * viewport.lens.scale) + @outward * vec2(36, 15)
+  live at = center_of(city)
+  live is_unlinked = routes.neighbors(game.world.network.fibers, city).is_empty()
 
   <button
     class="label plain"
+    class.unlinked={@is_unlinked}
     aria-pressed={tools.hand.anchor == city}
-    on.click={tools.tap(:city(city))}
-    class.unlinked={@neighbors.is_empty()}
     style.left="{@at.x}px"
     style.top="{@at.y}px"
+    on.click={tools.tap(:city(city))}
   >
     {city.title}
   </button>
+}
+
+// The pointer passes through the names to the canvas, so that a drag can begin or end on one.
+pub fn city_named_at(point: Vec2) -> City? {
+  game.world.cities.first_where(
+    city => ((center_of(city) - point) / half_size).max_abs_component() < 1
+  )
+}
+
+fn center_of(city: City) -> Vec2 {
+  side = emptiest_side(city, routes.neighbors(game.world.network.fibers, city))
+  outward = turned_if(viewport.lens.is_turned, side)
+  viewport.lens.to_window(place_of(city) + side * (city_radius + 8)) + outward * half_size
 }
 
 // Of eight directions, the one that's farthest from any of the city's fibers. South wins a tie.

@@ -3,6 +3,7 @@ import extra/gestures
 import ../rules/cities { City }
 import ../world/hand { Hand, Target, Tool, target_at }
 import ./game
+import ./labels
 import ./viewport
 
 // How far the pointer may miss by, in pixels.
@@ -20,10 +21,14 @@ pub fn choose(tool: Tool) { @hand = Hand { tool } }
 pub fn let_go() { (@hand, @pressed) = (Hand { tool: @hand.tool }, none) }
 
 fn follow(event: PointerEvent) {
-  place = viewport.lens.to_map(viewport.point(event.x, event.y))
+  point = viewport.point(event.x, event.y)
+  place = viewport.lens.to_map(point)
   slack = (if event.touch { finger_slack } else { mouse_slack }) / viewport.lens.scale
   @hand.at = place
   @hand.target = target_at(game.world, place, slack)
+  if @hand.target is not :city(_) and labels.city_named_at(point) is some(city) {
+    @hand.target = :city(city)
+  }
 }
 
 pub fn press(event: PointerEvent) {
