@@ -39,6 +39,22 @@ header p { color: #93a1c6; }
 .tally dt { font-size: 0.76rem; letter-spacing: 0.08em; text-transform: uppercase; color: #8492b8; }
 .tally dd { margin: 0; font-size: 1.5rem; font-weight: 300; line-height: 1.2; font-variant-numeric: tabular-nums; }
 
+.report { display: grid; gap: 8px; padding: 10px 12px 12px; background: var(--glass); border: 1px solid var(--edge); border-radius: 12px; }
+.report.refused { border-color: rgb(255 110 110 / 0.4); }
+.report header { display: flex; align-items: center; gap: 8px; }
+.report h2 { flex: 1; margin: 0; font-size: 1.05rem; font-weight: 500; }
+.report .row { --gap: 6px; }
+.chart { width: 100%; overflow: visible; stroke-linecap: round; }
+.chart text { fill: #c3cdea; font-size: 10.5px; text-anchor: middle; }
+.chart .stop { stroke: var(--edge); }
+.chart .stop.converter { stroke: rgb(255 255 255 / 0.55); stroke-width: 2; }
+.chart .taken { opacity: 0.38; stroke-width: 1.3; }
+.chart .gap { fill-opacity: 0.4; stroke-width: 1.3; }
+.chart .gap.stranded { fill-opacity: 0.08; stroke-dasharray: 3 3; }
+.chart .quiet .gap { fill-opacity: 0; opacity: 0.4; }
+.chart .cross { stroke-width: 1.8; }
+.chart .beam { stroke-width: 5; }
+
 .settings { grid-area: settings; position: relative; justify-self: end; display: flex; align-items: center; gap: 12px; margin: 12px 16px 0; }
 .settings label { display: flex; align-items: center; gap: 8px; }
 
@@ -64,6 +80,9 @@ header p { color: #93a1c6; }
   h1 { font-size: 1.25rem; }
   h1::after { margin: 4px 0 0; }
   header p, .tally { display: none; }
+  .report { position: fixed; inset: auto 8px 8px; z-index: 2; background: rgb(9 14 30 / 0.95); }
+  .report:not(.yours) { display: none; }
+  .chart { max-height: 110px; }
   .brief { font-size: 0.86rem; line-height: 1.3; }
   .settings { justify-self: stretch; justify-content: space-between; gap: 4px; margin: 8px 12px 0; }
   .settings .segmented button { padding-inline: 8px; }

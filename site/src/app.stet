@@ -4,6 +4,7 @@ import gpu
 import graphics
 import widgets/toasts
 import widgets/tooltips
+import ./page/card { Card }
 import ./page/game
 import ./page/labels { Labels }
 import ./page/panels { Heading, Scenes, Scores, Settings }
@@ -63,6 +64,7 @@ view Page() {
       <Heading/>
       <Scenes/>
       <Scores/>
+      if game.world.report is some(report) { <Card report={report}/> }
     </aside>
     <Settings/>
     <div id="stage">

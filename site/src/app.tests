@@ -7,7 +7,7 @@ import ./picture/lens { Lens }
 import ./rules/cities { City }
 import ./rules/optics { Color, Fiber }
 import ./world/places { place_of }
-import ./world/ribbons { Ribbon, lane_of }
+import ./world/ribbons { Ribbon, lane_of, open_swell }
 import ./world/world { World }
 
 with test_tabs
@@ -228,4 +228,113 @@ test "a converter is a prism, and a city that's picked is circled and tethered t
   expect viewer.brightest_around(place_of(:juniper), 34) > 200
   dots = List.filled_by(13, i => viewer.color_at(place_of(:juniper) + point(F64(120 + i), 0)))
   expect dots.any(pixel => pixel.r > 200) and dots.any(pixel => pixel.r < 130)
+}
+
+// ## Reports
+
+fn verdict_on(tab: BrowserTab) -> List<Text> {
+  tab.texts(css(".report h2, .report .badge, .report .verdict"))
+}
+
+test "the knot's refusal shows its mismatched gaps, and the converter that's offered undoes it" {
+  tab = open_tab("/")
+  tab.click("The knot")
+  pick(tab, "Alder")
+  pick(tab, "Esker")
+  expect verdict_on(tab) == [
+    "Alder to Esker",
+    "Refused",
+    "Every fiber on the way has a gap, but the gaps don't line up.",
+  ]
+  expect tab.texts(css(".chart text")) == ["Alder", "Kestrel", "Larkin", "Farrow", "Esker"]
+  expect tab.attribute(css(".chart"), "aria-label")
+    == "Free from Alder to Kestrel: yellow, cyan, violet. Free from Kestrel to Larkin: yellow, cyan, violet. "
+      + "Free from Larkin to Farrow: orange, blue. Free from Farrow to Esker: orange, blue."
+  expect [".gap", ".gap.stranded", ".cross", ".beam"].map(mark => tab.count(css(mark)))
+    == [10, 4, 7, 0]
+
+  tab.click("Put a converter in Larkin")
+  expect verdict_on(tab)
+    == ["Alder to Esker", "Connected", "It's violet as far as Larkin, then blue."]
+  expect tab.count(css(".beam")) == 5 and tab.count(css(".cross")) == 0 and tab.is_visible("2 left")
+
+  tab.click("Hang up")
+  expect tab.count(css(".report")) == 0
+}
+
+test "a request that's refused without retuning gets through with it, until the fiber is full" {
+  tab = open_tab("/")
+  tab.click("Make room")
+  tab.click("Retuning")
+  pick(tab, "Kestrel")
+  pick(tab, "Farrow")
+  expect verdict_on(tab)[1] == "Refused"
+
+  tab.click("Retuning")
+  tab.click("Try again")
+  expect verdict_on(tab)[2] == "It's red all the way. It took 2 retunes to make room."
+
+  pick(tab, "Kestrel")
+  pick(tab, "Larkin")
+  expect verdict_on(tab)[2].starts_with("All seven colors are taken between Kestrel and Larkin")
+}
+
+test "a request between cities that no fibers join says so" {
+  tab = open_tab("/")
+  tab.click("Bare map")
+  pick(tab, "Brae")
+  pick(tab, "Ivel")
+  expect verdict_on(tab) == ["Brae to Ivel", "Refused", "No fibers lead from Brae to Ivel."]
+  tab.click("Close")
+  expect tab.count(css(".report")) == 0
+}
+
+test "on the map, a refusal opens its ribbons, lights their gaps and dims the beams" {
+  set_time_limit(8m)
+  viewer = open_map()
+  viewer.tab.click("The knot")
+  viewer.drag(:alder, :esker)
+  wait(4s)
+  viewer.look()
+  west = Ribbon { ..Ribbon.of(Fiber.between(:alder, :kestrel)), swell: open_swell }
+  east = Ribbon { ..Ribbon.of(Fiber.between(:larkin, :farrow)), swell: open_swell }
+  expect viewer.gaps_seen(west) == [:yellow, :cyan, :violet]
+  expect viewer.gaps_seen(east) == [:orange, :blue]
+
+  // Cyan gets as far as Larkin, and is stopped just beyond it.
+  expect viewer.color_at(east.track(lane_of(:cyan), :larkin).point(0.28)).g > 220
+  expect viewer.color_at(east.track(lane_of(:green), :larkin).point(0.28)).g < 200
+}
+
+// The lanes that have the bright wall of a tube beside them.
+fn Viewer.gaps_seen(self, ribbon: Ribbon) -> List<Color> {
+  Color.all.filter(color => {
+    track = ribbon.track(lane_of(color), ribbon.west)
+    wall = List.filled_by(8, i => @color_at(track.point(0.5 + F32(i) * 0.007, 3.3)))
+    wall.any(pixel => color_seen(pixel) == color and max(pixel.r, max(pixel.g, pixel.b)) > 190)
+  })
+}
+
+test "retuned beams end up in their new lanes, and a tap on the new beam reports on it" {
+  set_time_limit(8m)
+  viewer = open_map()
+  viewer.tab.click("Make room")
+  viewer.drag(:kestrel, :farrow)
+  viewer.tab.click("Close")
+  west = Ribbon.of(Fiber.between(:kestrel, :larkin))
+  east = Ribbon.of(Fiber.between(:larkin, :farrow))
+  viewer.look()
+  expect not viewer.lanes_seen(west).has(:red) and not viewer.lanes_seen(east).has(:violet)
+
+  // The beam has just arrived, so a red ring is spreading from Farrow.
+  wait(3s)
+  viewer.look()
+  ring = List.filled_by(30, i => viewer.color_at(place_of(:farrow) + point(0, F64(45 + i))))
+  expect ring.any(pixel => color_seen(pixel) == :red)
+
+  wait(2s)
+  viewer.look()
+  expect viewer.lanes_seen(west) == Color.all and viewer.lanes_seen(east) == Color.all
+  viewer.tap(east.track(lane_of(:red), :larkin).point(0.5))
+  expect verdict_on(viewer.tab) == ["Kestrel to Farrow", "Connected", "It's red all the way."]
 }

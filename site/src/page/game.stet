@@ -1,6 +1,7 @@
 // The page's world, and all that the controls can do to it.
 import widgets/toasts
 import ../rules/cities { City }
+import ../rules/network { BeamId }
 import ../rules/optics { Fiber }
 import ../world/scenes { Scene }
 import ../world/traffic { Pace }
@@ -23,6 +24,22 @@ pub fn set_pace(pace: Pace) { @world.set_pace(pace) }
 pub fn set_retuning(may_retune: Bool) { @world.may_retune = may_retune }
 
 pub fn request(from: City, to: City) { @world.request(from, to) }
+
+pub fn inspect(id: BeamId) { @world.inspect(id) }
+
+pub fn dismiss() { @world.dismiss() }
+
+pub fn hang_up(id: BeamId) {
+  @world.hang_up(id)
+  @world.dismiss()
+}
+
+// Places a converter for a refused request, and makes that request again.
+pub fn cure(from: City, to: City, city: City) {
+  @world.dismiss()
+  toggle_converter(city)
+  @world.request(from, to)
+}
 
 pub fn lay_fiber(a: City, b: City) {
   @world.lay_fiber(a, b) catch reason { explain(reason) }

@@ -9,7 +9,7 @@ import ./tools
 table brief_of(scene: Scene) -> Str {
   :islands   => "The cities call each other day and night. Lay fibers and place converters to get more calls through, and link each new city as it lights up."
   :make_room => "Kestrel wants to call Farrow. Both fibers have a color to spare, but it isn't the same one. Connect them, and watch the other beams step aside."
-  :knot      => "Alder wants to call Esker. Every fiber has room, yet no retuning can help. Try it, and then find the one city where a converter undoes the knot."
+  :knot      => "Alder wants to call Esker. Every fiber has room, yet no retuning can help. Try it, and then see what one converter can do."
   :bare_map  => "There are twelve cities, a stock of glass and no fibers. Draw a network of your own, and the calls begin."
 }
 

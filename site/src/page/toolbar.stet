@@ -16,6 +16,7 @@ table icon_of(tool: Tool) -> icons.Drawing {
 
 fn hint_for(hand: Hand) -> Text {
   match (hand.tool, hand.anchor, hand.target) {
+    (:connect, none, :fiber(_, some(_))) => "Pick this beam to see its spectrum, or to hang it up."
     (:connect, none, _) => "Drag from one city to another to request a connection."
     (:connect, some(from), _) => "Connect {from.title} to which city?"
     (:fiber, none, _) => "Drag from one city to another to lay a fiber."

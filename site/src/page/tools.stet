@@ -69,6 +69,7 @@ pub fn leave() { (@hand.at, @hand.target) = (none, :nothing) }
 pub fn tap(target: Target) {
   match (@hand.tool, target) {
     (:connect | :fiber, :city(city)) => pick(city)
+    (:connect, :fiber(_, some(id))) if @hand.anchor is none => game.inspect(id)
     (:converter, :city(city)) => game.toggle_converter(city)
     (:remove, :city(city)) => game.remove_converter(city)
     (:remove, :fiber(fiber, _)) => game.remove_fiber(fiber)

@@ -31,9 +31,21 @@ fn World.dial(edit self, request: Request, is_yours: Bool = false) -> Report {
 fn World.accept(edit self, accepted: Accepted) -> (Spectrum, Outcome) {
   @traffic.begin(accepted.id)
   @show_accepted(accepted)
-  beam = @beam(accepted.id)
-  colors = beam.hops.map(hop => hop.color)
-  (Spectrum.along(@network, beam.route()), :connected(accepted.id, colors, accepted.retunes.size))
+  @describe(accepted.id, accepted.retunes.size)
+}
+
+fn World.describe(self, id: BeamId, retuned: Size) -> (Spectrum, Outcome) {
+  beam = @beam(id)
+  (Spectrum.along(@network, beam.route()), :connected(id, beam.hops.map(hop => hop.color), retuned))
+}
+
+// Reports on a beam that's already lit.
+pub fn World.inspect(edit self, id: BeamId) {
+  @hide_gaps()
+  (seen, outcome) = @describe(id, 0)
+  Beam { from, to, .. } = @beam(id)
+  @report = Report { from, to, spectrum: seen, outcome, is_yours: true, made_at: @time }
+  @held_until = max(@held_until, @time + extra_answer_seconds)
 }
 
 // Traffic stops, so that the gaps that are shown stay true for as long as they're on the map.

@@ -1,0 +1,58 @@
+// The card that tells what became of the latest refused request, or of a person's own.
+import icons { Icon }
+import ../rules/network { converter_supply }
+import ../rules/optics { Color }
+import ../world/reports { Report }
+import ./chart { Chart }
+import ./game
+import ./wording
+
+pub view Card(report: Report) {
+  live is_refused = report.outcome is :refused(_)
+  live path: List<Color> = if report.outcome is :connected(_, colors, _) { colors } else { [] }
+
+  <section
+    class="report"
+    class.refused={@is_refused}
+    class.yours={report.is_yours}
+    aria-label="Report"
+  >
+    <header>
+      <h2>"{report.from.title} to {report.to.title}"</h2>
+      <span class="badge {if @is_refused { "danger" } else { "success" }}">
+        if @is_refused { "Refused" } else { "Connected" }
+      </span>
+      <button class="icon ghost small" aria-label="Close" on.click={game.dismiss()}>
+        <Icon name={icons.x}/>
+      </button>
+    </header>
+    if not report.spectrum.gaps.is_empty() { <Chart spectrum={report.spectrum} path={@path}/> }
+    if @is_refused and not report.spectrum.gaps.is_empty() {
+      <small class="muted wide-only">
+        "A tube is a free color. A cross is where one is stopped."
+      </small>
+    }
+    <p class="verdict">{wording.verdict(report)}</p>
+    <div class="row"><Remedies report={report}/></div>
+  </section>
+}
+
+view Remedies(report: Report) {
+  live converters = game.world.network.converters
+
+  match report.outcome {
+    :connected(id, _, _) => if game.world.network.beams.has(id) {
+      <button class="small" on.click={game.hang_up(id)}>"Hang up"</button>
+    }
+    :refused(obstacle) => {
+      if obstacle is :mismatch(some(city))
+          and @converters.size < converter_supply
+          and not @converters.has(city) {
+        <button class="small primary" on.click={game.cure(report.from, report.to, city)}>
+          "Put a converter in {city.title}"
+        </button>
+      }
+      <button class="small" on.click={game.request(report.from, report.to)}>"Try again"</button>
+    }
+  }
+}

@@ -1,0 +1,37 @@
+// Says in words what became of a request.
+import ../rules/optics { Color }
+import ../rules/spectrum { Obstacle }
+import ../world/reports { Report }
+
+pub fn verdict(report: Report) -> Text {
+  match report.outcome {
+    :connected(_, colors, retuned) => path_of(report, colors) + moves_for(retuned)
+    :refused(obstacle) => reason_for(obstacle, report)
+  }
+}
+
+fn path_of(report: Report, colors: [Color]) -> Text {
+  var words = "It's {colors[0].name}"
+  for i in 1..colors.size {
+    if colors[i] == colors[i - 1] { continue }
+    words.add(" as far as {report.spectrum.route.stops[i].title}, then {colors[i].name}")
+  }
+
+  if colors.all(color => color == colors[0]) { "{words} all the way." } else { "{words}." }
+}
+
+fn moves_for(retuned: Size) -> Text {
+  if retuned == 0 {
+    ""
+  } else {
+    " It took {retuned.with_noun("retune", "retunes")} to make room."
+  }
+}
+
+fn reason_for(obstacle: Obstacle, report: Report) -> Text {
+  match obstacle {
+    :mismatch(_) => "Every fiber on the way has a gap, but the gaps don't line up."
+    :full(fiber) => "All seven colors are taken between {fiber.first.title} and {fiber.second.title}, and there's no room on any way round."
+    :no_route => "No fibers lead from {report.from.title} to {report.to.title}."
+  }
+}
