@@ -80,13 +80,22 @@ fn Viewer.lanes_seen(self, ribbon: Ribbon) -> List<Color> {
   })
 }
 
-test "the first screen has land, sea, cities and fibers" {
+fn Viewer.lamps_north_of(self, city: City) -> Int {
+  pixels = List.filled_by(
+    100,
+    i => @color_at(place_of(city) + point(F64(i % 25 * 2 - 25), F64(-34 - i / 25 * 2))),
+  )
+  pixels.count(pixel => pixel.r > 70 and pixel.r > pixel.b)
+}
+
+test "the first screen has land, sea, and cities with their streetlamps" {
   set_time_limit(8m)
   viewer = open_map()
   viewer.look()
   (land, sea) = (viewer.color_at(place_of(:marlow)), viewer.color_at(point(1275, 500)))
   expect land.g > sea.g + 6 and sea.b > sea.r + 10
   expect viewer.color_at(place_of(:alder)).r > 200 and viewer.color_at(place_of(:osprey)).r < 60
+  expect viewer.lamps_north_of(:dunlin) > 10 and viewer.lamps_north_of(:petrel) == 0
 }
 
 // Which of the seven colors a pixel shows, or none if it's dark.
@@ -203,10 +212,10 @@ test "dragging lays a fiber and lights a beam in it, and a tap with the scissors
   expect viewer.tab.has_text(css(".toast"), "0 beams found another way, and 1 did not.")
 }
 
-// The brightest channel of any pixel on a circle.
-fn Viewer.brightest_around(self, place: Vec2, radius: F32) -> Int {
-  pixels = List.filled_by(48, i => @color_at(place + direction(F32(i) * tau / 48) * radius))
-  pixels.map(pixel => max(pixel.r, max(pixel.g, pixel.b))).max() else 0
+// How many of 120 pixels on a circle are far brighter than a streetlamp leaves them.
+fn Viewer.bright_around(self, place: Vec2, radius: F32) -> Int {
+  pixels = List.filled_by(120, i => @color_at(place + direction(F32(i) * tau / 120) * radius))
+  pixels.count(pixel => pixel.r + pixel.g + pixel.b > 520)
 }
 
 test "a converter is a prism, and a city that's picked is circled and tethered to the pointer" {
@@ -223,9 +232,9 @@ test "a converter is a prism, and a city that's picked is circled and tethered t
   viewer.look()
 
   // Brae is a plain city, to compare with.
-  expect viewer.brightest_around(place_of(:brae), 34) < 150
-  expect viewer.brightest_around(place_of(:corra), 34) > 200
-  expect viewer.brightest_around(place_of(:juniper), 34) > 200
+  expect viewer.bright_around(place_of(:brae), 34) < 4
+  expect 6 <= viewer.bright_around(place_of(:corra), 34) < 30
+  expect viewer.bright_around(place_of(:juniper), 34) > 50
   dots = List.filled_by(13, i => viewer.color_at(place_of(:juniper) + point(F64(120 + i), 0)))
   expect dots.any(pixel => pixel.r > 200) and dots.any(pixel => pixel.r < 130)
 }

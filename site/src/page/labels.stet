@@ -46,8 +46,9 @@ pub fn city_named_at(point: Vec2) -> City? {
 
 fn center_of(city: City) -> Vec2 {
   side = emptiest_side(city, routes.neighbors(game.world.network.fibers, city))
+  clearance: F32 = if game.world.network.converters.has(city) { 22 } else { 10 }
   outward = turned_if(viewport.lens.is_turned, side)
-  viewport.lens.to_window(place_of(city) + side * (city_radius + 8)) + outward * half_size
+  viewport.lens.to_window(place_of(city) + side * (city_radius + clearance)) + outward * half_size
 }
 
 // Of eight directions, the one that's farthest from any of the city's fibers. South wins a tie.

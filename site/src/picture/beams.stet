@@ -11,7 +11,7 @@ import ./paint { Shot, band_corners, hue }
 
 const pulse_spacing: F32 = 74
 const pulse_speed: F32 = 115
-const half_width: F32 = 5
+const half_width: F32 = 6
 
 // One leg of a beam. `start`, `end`, `tail` and `head` are distances from the caller, and the beam
 // is lit between the last two. `pace` is how fast its pulses run, and `lift` how much it shines.
@@ -74,8 +74,8 @@ fn Strand.light_at(self, at: Vec2, shot: Shot) -> Rgb {
   pulse = @pulse_at(distance, shot.time)
 
   // The thread is never drawn thinner than a pixel, or it would break up when the map is small.
-  width = max(0.95 + pulse * 0.75 + flare * 1.4 + @lift * 0.9, shot.pixel * 0.7)
-    * mix(0.72, 1, saturate((@track.spread(at.x) - 1) / 0.7))
+  width = max(1.15 + pulse * 0.9 + flare * 1.4 + @lift * 0.9, shot.pixel * 0.7)
+    * mix(0.62, 1, saturate(@track.spread(at.x) - 1))
   profile = exp(-(at.y / width).powi(2))
   color = hue(mix(@first_lane, @last_lane, smoothstep(0.3, 0.7, at.x)))
   core = white * ((pulse.powi(3) * 0.7 + flare * 2.5 + @lift * 0.8) * profile.powi(2))

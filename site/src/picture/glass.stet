@@ -36,5 +36,5 @@ fn Pane.color_at(self, at: Vec2, shot: Shot) -> Rgba {
   thread = shot.coverage(abs(across - lane) * lane_gap * spread - 0.3)
   edge = smoothstep(-1.2 - shot.pixel, 0, outside)
   light = rgb(0.002, 0.004, 0.01) + rgb(0.03, 0.05, 0.09) * edge + hue(lane + 3) * (thread * 0.045)
-  (light * (1 + @shine * 25)).with_alpha(0.8) * shot.coverage(outside)
+  (light * (1 + @shine * 25)).with_alpha(0.9) * shot.coverage(outside)
 }

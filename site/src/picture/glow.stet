@@ -48,6 +48,11 @@ fn height_for(picture: Texture, width: Extent) -> Extent {
   (width * picture.height / picture.width).clamp(1, 2048)
 }
 
+// A blurred rainbow is gray, so this takes most of the gray back out.
+pub fn vivid(light: Rgb) -> Rgb {
+  (light - shading.white * (min(min(light.r, light.g), light.b) * 0.8)) * 1.3
+}
+
 // Scales all three channels together, so a bright beam keeps its color. Only the very brightest
 // light bleaches toward white.
 pub fn expose(light: Rgb) -> Rgb {

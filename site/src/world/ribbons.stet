@@ -7,10 +7,10 @@ import ./places { city_radius, place_of }
 
 // The distance between lanes where a ribbon meets a city.
 pub const lane_gap: F32 = 3.5
-pub const resting_swell: F32 = 1.7
+pub const resting_swell: F32 = 2
 
 // A ribbon opens this wide to show its gaps.
-pub const open_swell: F32 = 3.1
+pub const open_swell: F32 = 3.3
 
 // The angles, in radians, at which a fiber may leave the straight line, from the most preferred.
 const bends: [F32; _] = [
