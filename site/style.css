@@ -71,16 +71,17 @@ header p { color: #93a1c6; }
 .tools button { height: 40px; padding-inline: 16px; font-size: 1rem; }
 .tools small { color: #93a1c6; font-variant-numeric: tabular-nums; }
 .hint { margin: 0; color: #b4c0e0; text-align: center; text-shadow: 0 0 6px #02040c, 0 0 12px #02040c; }
+.help { max-width: min(30rem, 100vw - 2rem); user-select: text; }
 .toasts { --toasts-inset: 4.2rem 1rem auto auto; }
 
 /* On an upright screen the map gets the middle, and the words shrink to a header. */
 @media (max-width: 820px) and (orientation: portrait) {
   main { grid-template: "side" auto "settings" auto "stage" minmax(0, 1fr) "tools" auto / minmax(0, 1fr); }
-  aside { gap: 8px; padding: 10px 12px 0; overflow: visible; position: static; z-index: 1; background: linear-gradient(rgb(3 6 16 / 0.9), transparent); }
+  aside { gap: 8px; padding: 10px 12px 0; overflow: visible; z-index: 1; background: linear-gradient(rgb(3 6 16 / 0.9), transparent); }
   h1 { font-size: 1.25rem; }
   h1::after { margin: 4px 0 0; }
   header p, .tally { display: none; }
-  .report { position: fixed; inset: auto 8px 8px; z-index: 2; background: rgb(9 14 30 / 0.95); }
+  .report { position: fixed; inset: 6px 6px auto; z-index: 2; gap: 4px; background: #090e1e; }
   .report:not(.yours) { display: none; }
   .chart { max-height: 110px; }
   .brief { font-size: 0.86rem; line-height: 1.3; }

@@ -6,6 +6,7 @@ import widgets/toasts
 import widgets/tooltips
 import ./page/card { Card }
 import ./page/game
+import ./page/keys { Help }
 import ./page/labels { Labels }
 import ./page/panels { Heading, Scenes, Scores, Settings }
 import ./page/toolbar { Toolbar }
@@ -47,7 +48,7 @@ task play {
 }
 
 view Page() {
-  <main class="dark">
+  <main class="dark" on.keydown={keys.press(event)}>
     <canvas
       role="img"
       aria-label="Islands at night, whose cities are joined by ribbons of colored light"
@@ -57,6 +58,7 @@ view Page() {
       on.pointermove={tools.move(event)}
       on.pointerup={tools.lift(event)}
       on.pointercancel={tools.cancel(event)}
+      on.wheel={tools.scroll(event)}
       on.pointerleave={tools.leave()}
     ></canvas>
     <Labels/>
@@ -73,6 +75,7 @@ view Page() {
       }
     </div>
     <Toolbar/>
+    <Help/>
     <toasts.ToastList/>
     <tooltips.Tooltips/>
   </main>

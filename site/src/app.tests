@@ -347,3 +347,68 @@ test "retuned beams end up in their new lanes, and a tap on the new beam reports
   viewer.tap(east.track(lane_of(:red), :larkin).point(0.5))
   expect verdict_on(viewer.tab) == ["Kestrel to Farrow", "Connected", "It's red all the way."]
 }
+
+// ## Getting around
+
+test "keys choose tools, let go of a city and open the help" {
+  tab = open_tab("/")
+  tab.press("2")
+  pick(tab, "Brae")
+  expect tab.is_visible("Lay a fiber from Brae to which city?")
+  tab.press("escape")
+  expect tab.is_visible("Drag from one city to another to lay a fiber.")
+
+  tab.press("?")
+  expect tab.has_text(css("dialog"), "A fiber carries seven colors")
+  tab.click("Got it")
+  expect tab.count(css("dialog")) == 0
+}
+
+test "dragging the sea pans the map, and the wheel zooms in" {
+  set_time_limit(8m)
+  viewer = open_map(1000, 640)
+  viewer.tab.click("Bare map")
+  viewer.point_at(point(520, 660))
+  viewer.tab.pointer_down()
+  viewer.point_at(point(620, 660))
+  viewer.tab.pointer_up()
+  viewer.look()
+  expect viewer.color_at(place_of(:larkin) + point(100, 0)).r > 200
+  expect viewer.color_at(place_of(:larkin)).r < 100
+
+  viewer.tab.press("0")
+  before = viewer.tab.bounding_box("Esker").x - viewer.tab.bounding_box("Alder").x
+  viewer.tab.scroll_by(css("canvas"), 0.0, -300.0)
+  expect viewer.tab.bounding_box("Esker").x - viewer.tab.bounding_box("Alder").x > before * 1.2
+}
+
+test "on a phone the map is turned to fit, and a finger can connect two cities" {
+  set_time_limit(8m)
+  viewer = open_map(390, 800)
+  viewer.look()
+  expect viewer.lens.is_turned and viewer.color_at(place_of(:gannet)).r > 200
+  for part in [".tools", ".settings"] {
+    box = viewer.tab.bounding_box(css(part))
+    expect box.x >= 0.0
+      and box.x + box.width <= 390.0
+      and not viewer.tab.overflows_horizontally(css(part))
+  }
+
+  expect viewer.tab.bounding_box("Dunlin").x >= 0.0
+
+  (from, to) = (viewer.lens.to_window(place_of(:kestrel)), viewer.lens.to_window(place_of(:larkin)))
+  viewer.tab.finger_down(css("canvas"), F64(from.x), F64(from.y))
+  viewer.tab.finger_move(css("canvas"), F64(to.x), F64(to.y))
+  viewer.tab.finger_up()
+  expect verdict_on(viewer.tab)[..2] == ["Kestrel to Larkin", "Connected"]
+}
+
+test "the map is drawn again, as it was, after the GPU is lost" {
+  set_time_limit(8m)
+  viewer = open_map(900, 600)
+  viewer.tab.click("The knot")
+  viewer.tab.lose_gpu(missing_for: 500ms)
+  wait(3s)
+  viewer.look()
+  expect viewer.color_at(place_of(:larkin)).r > 200 and viewer.color_at(place_of(:ivel)).r < 60
+}

@@ -44,20 +44,24 @@ pub fn city_named_at(point: Vec2) -> City? {
   )
 }
 
+// A name goes on the emptiest side of its city on which it isn't cut off by the window's edge.
 fn center_of(city: City) -> Vec2 {
-  side = emptiest_side(city, routes.neighbors(game.world.network.fibers, city))
+  lens = viewport.lens
   clearance: F32 = if game.world.network.converters.has(city) { 22 } else { 10 }
-  outward = turned_if(viewport.lens.is_turned, side)
-  viewport.lens.to_window(place_of(city) + side * (city_radius + clearance)) + outward * half_size
+  choices = sides_by_room(city, routes.neighbors(game.world.network.fibers, city)).map(side => {
+    edge = lens.to_window(place_of(city) + side * (city_radius + clearance))
+    edge + turned_if(lens.is_turned, side) * half_size
+  })
+
+  choices.first_where(at => half_size.x < at.x < lens.window.x - half_size.x) else choices[0]
 }
 
-// Of eight directions, the one that's farthest from any of the city's fibers. South wins a tie.
-fn emptiest_side(city: City, neighbors: [City]) -> Vec2 {
+// Eight directions, from the one that's farthest from any of the city's fibers. South wins a tie.
+fn sides_by_room(city: City, neighbors: [City]) -> List<Vec2> {
   headings = neighbors.map(other => (place_of(other) - place_of(city)).normalize_or_zero())
   sides = List.filled_by(8, i => direction(F32(i + 2) * tau / 8))
-  sides.min_by(side => max(headings.map(heading => heading.dot(side)).max() else 0, 0.1))
-    else sides[0]
+  sides.sorted_by(side => max(headings.map(heading => heading.dot(side)).max() else 0, 0.1))
 }
 
-expect emptiest_side(:larkin, []).y > 0.99
-expect emptiest_side(:larkin, [:ivel, :halden]).y < -0.5
+expect sides_by_room(:larkin, [])[0].y > 0.99
+expect sides_by_room(:larkin, [:ivel, :halden])[0].y < 0.5

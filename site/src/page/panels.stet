@@ -4,7 +4,9 @@ import widgets/tabs
 import ../world/scenes { Scene, goal_of }
 import ../world/traffic { Pace }
 import ./game
+import ./keys
 import ./tools
+import ./viewport
 
 table brief_of(scene: Scene) -> Str {
   :islands   => "The cities call each other day and night. Lay fibers and place converters to get more calls through, and link each new city as it lights up."
@@ -16,6 +18,7 @@ table brief_of(scene: Scene) -> Str {
 // A city that was picked may not be in the next scene.
 fn start(scene: Scene) {
   tools.let_go()
+  viewport.show_all()
   game.start(scene)
 }
 
@@ -79,6 +82,9 @@ pub view Settings() {
       on.click={start(game.world.scene)}
     >
       <Icon name={icons.rotate_ccw}/>
+    </button>
+    <button class="icon ghost" aria-label="Help" data-tip="Help" on.click={keys.open_help()}>
+      <Icon name={icons.circle_question_mark}/>
     </button>
   </div>
 }

@@ -36,11 +36,15 @@ pub fn press(event: PointerEvent) {
   @pointers.press(event)
   follow(event)
   @pressed = none
+  if @pointers.count() > 1 { @hand.anchor = none }
   if @hand.tool.joins and @pointers.count() == 1 and @hand.target is :city(city) { @pressed = city }
 }
 
 pub fn move(event: PointerEvent) {
-  if @pointers.move(event) is not none and @pressed is some(city) { @hand.anchor = city }
+  if @pointers.move(event) is some(motion) {
+    if @pressed is some(city) { @hand.anchor = city } else { viewport.follow(motion) }
+  }
+
   follow(event)
 }
 
@@ -57,6 +61,11 @@ pub fn lift(event: PointerEvent) {
 
   @pressed = none
   if event.touch { leave() }
+}
+
+pub fn scroll(event: PointerEvent) {
+  event.prevent_default()
+  viewport.follow(gestures.wheel(event, always_zooms: true))
 }
 
 pub fn cancel(event: PointerEvent) {

@@ -2,16 +2,37 @@
 import browser
 import page
 import shading { Vec2, vec2 }
+import extra/gestures { Motion, Placement }
 import ../picture/lens { Lens }
+import ../world/places { map_size, map_top_left }
 
-// This stands in until the page has been laid out.
-pub var lens = Lens.fitting(vec2(1280, 720), Vec2.zero(), vec2(1280, 720))
+const most_zoom = 4.0
+
+// The lens that shows the whole map. This first one stands in until the page has been laid out.
+var fitted = Lens.fitting(vec2(1280, 720), Vec2.zero(), vec2(1280, 720))
+
+// How far a person has panned and zoomed from that.
+var placement = Placement {}
+
+pub live lens = @fitted.moved(point(@placement.x, @placement.y), F32(@placement.scale))
 
 // Fits the map to the space that the controls leave, which changes with the window.
 pub fn measure(canvas: HTMLCanvasElement) {
   stage = page.rect("#stage") else return
   size = vec2(F32(canvas.client_width), F32(canvas.client_height))
-  @lens = Lens.fitting(size, point(stage.x, stage.y), point(stage.width, stage.height))
+  @fitted = Lens.fitting(size, point(stage.x, stage.y), point(stage.width, stage.height))
 }
+
+// The map can't be lost, since some part of it always stays in the middle of the stage.
+pub fn follow(motion: Motion) {
+  @placement.follow(motion, min_scale: 1.0, max_scale: most_zoom)
+  middle = @fitted.to_window(map_top_left + map_size / 2)
+  nearest = @lens.to_map(middle).max(map_top_left).min(map_top_left + map_size)
+  correction = middle - @lens.to_window(nearest)
+  @placement.x += F64(correction.x)
+  @placement.y += F64(correction.y)
+}
+
+pub fn show_all() { @placement = Placement {} }
 
 pub fn point(x: F64, y: F64) -> Vec2 { vec2(F32(x), F32(y)) }

@@ -16,6 +16,11 @@ pub fn Lens.fitting(window: Vec2, stage_corner: Vec2, stage_size: Vec2) -> Lens 
   Lens { window, origin: stage_corner + stage_size / 2 - middle * scale, scale, is_turned }
 }
 
+// The same view, enlarged about the window's corner and then shifted by some pixels.
+pub fn Lens.moved(self, shift: Vec2, zoom: F32) -> Lens {
+  Lens { ..self, origin: @origin * zoom + shift, scale: @scale * zoom }
+}
+
 pub fn turned_if(is_turned: Bool, v: Vec2) -> Vec2 {
   if is_turned { vec2(v.y, v.x) } else { v }
 }

@@ -1,0 +1,56 @@
+// The keyboard's shortcuts, and the dialog that explains the world and lists them.
+import widgets/dialog
+import widgets/shortcuts { Command }
+import ../world/hand { Tool }
+import ./game
+import ./tools
+import ./viewport
+
+type Shortcut = tool(Tool) | let_go | show_all | help
+
+const commands: List<Command<Shortcut>> = [
+  Command { id: :tool(:connect), label: "Request a connection", keys: "1" },
+  Command { id: :tool(:fiber), label: "Lay a fiber", keys: "2" },
+  Command { id: :tool(:converter), label: "Place a converter", keys: "3" },
+  Command { id: :tool(:remove), label: "Remove something", keys: "4" },
+  Command { id: :let_go, label: "Let go, and close the report", keys: "escape" },
+  Command { id: :show_all, label: "Show the whole map", keys: "0" },
+  Command { id: :help, label: "Show this help", keys: "?" },
+]
+
+var listener = shortcuts.Listener()
+var is_helping = false
+
+pub fn press(event: KeyEvent) {
+  shortcut = @listener.press(event, commands) else return
+  match shortcut {
+    :tool(tool) => tools.choose(tool)
+    :let_go => {
+      tools.let_go()
+      game.dismiss()
+    }
+    :show_all => viewport.show_all()
+    :help => open_help()
+  }
+}
+
+pub fn open_help() { @is_helping = true }
+
+pub view Help() {
+  if @is_helping {
+    <dialog.Dialog class="help" aria-label="How it works" on.close={@is_helping = false}>
+      <h2>"How it works"</h2>
+      <p>
+        "A fiber carries seven colors, and each can serve one connection. A beam has to keep its color all the way, unless it passes through a converter."
+      </p>
+      <p>
+        "If no color is free along any route, other beams are retuned to make room. If that fails too, the request is refused, and the map shows the gaps that it couldn't join."
+      </p>
+      <p>
+        "Calls earn glass for new fibers. Scroll or pinch to zoom, and drag the sea to look around."
+      </p>
+      <shortcuts.Sheet commands={commands}/>
+      <footer><button class="primary" on.click={@is_helping = false}>"Got it"</button></footer>
+    </dialog.Dialog>
+  }
+}
