@@ -55,6 +55,15 @@ header p { color: #93a1c6; }
 .chart .cross { stroke-width: 1.8; }
 .chart .beam { stroke-width: 5; }
 
+/* The log takes whatever height is left, and fades out toward its oldest line. */
+.log { flex: 1 1 0; margin: 0; padding: 0; overflow: hidden; list-style: none; mask: linear-gradient(black 30px, transparent min(100%, 200px)); }
+.log li { display: flex; align-items: center; gap: 10px; height: 26px; margin: 0; color: #b4c0e0; }
+.log small { margin-left: auto; color: #ffd9a0; }
+.log .refused, .log .refused small { color: #ff8f8f; }
+.swatch { display: flex; gap: 2px; width: 44px; height: 4px; }
+.swatch i { flex: 1; border-radius: 2px; }
+.refused .swatch { height: 0; border-top: 2px dotted currentColor; }
+
 .settings { grid-area: settings; position: relative; justify-self: end; display: flex; align-items: center; gap: 12px; margin: 12px 16px 0; }
 .settings label { display: flex; align-items: center; gap: 8px; }
 

@@ -8,6 +8,7 @@ import ./page/card { Card }
 import ./page/game
 import ./page/keys { Help }
 import ./page/labels { Labels }
+import ./page/log { Log }
 import ./page/panels { Heading, Scenes, Scores, Settings }
 import ./page/toolbar { Toolbar }
 import ./page/tools
@@ -67,6 +68,7 @@ view Page() {
       <Scenes/>
       <Scores/>
       if game.world.report is some(report) { <Card report={report}/> }
+      <Log/>
     </aside>
     <Settings/>
     <div id="stage">

@@ -267,6 +267,9 @@ test "the knot's refusal shows its mismatched gaps, and the converter that's off
     == ["Alder to Esker", "Connected", "It's violet as far as Larkin, then blue."]
   expect tab.count(css(".beam")) == 5 and tab.count(css(".cross")) == 0 and tab.is_visible("2 left")
 
+  expect tab.texts(css(".log small")) == ["converted", "refused"]
+    and tab.count(css(".swatch i")) == 4
+
   tab.click("Hang up")
   expect tab.count(css(".report")) == 0
 }
@@ -282,6 +285,7 @@ test "a request that's refused without retuning gets through with it, until the 
   tab.click("Retuning")
   tab.click("Try again")
   expect verdict_on(tab)[2] == "It's red all the way. It took 2 retunes to make room."
+  expect tab.texts(css(".log small")) == ["2 retuned", "refused"]
 
   pick(tab, "Kestrel")
   pick(tab, "Larkin")

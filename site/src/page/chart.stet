@@ -11,7 +11,7 @@ const row_height = 14.0
 // With more stops than this, there's room only for each city's initial.
 const most_full_names = 6
 
-table ink_of(color: Color) -> Literal {
+pub table ink_of(color: Color) -> Literal {
   :red    => "#ff5252"
   :orange => "#ff9636"
   :yellow => "#f5e042"

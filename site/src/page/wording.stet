@@ -1,12 +1,25 @@
 // Says in words what became of a request.
 import ../rules/optics { Color }
 import ../rules/spectrum { Obstacle }
-import ../world/reports { Report }
+import ../world/reports { Outcome, Report }
 
 pub fn verdict(report: Report) -> Text {
   match report.outcome {
     :connected(_, colors, retuned) => path_of(report, colors) + moves_for(retuned)
     :refused(obstacle) => reason_for(obstacle, report)
+  }
+}
+
+// A word or two on anything that was out of the ordinary.
+pub fn remark(outcome: Outcome) -> Text {
+  match outcome {
+    :refused(_) => "refused"
+    :connected(_, _, retuned) if retuned > 0 => "{retuned} retuned"
+    :connected(_, colors, _) => if colors.any(color => color != colors[0]) {
+      "converted"
+    } else {
+      ""
+    }
   }
 }
 

@@ -6,6 +6,8 @@ const refusal_seconds = 4.5
 const extra_refusal_seconds = 8.0
 const extra_answer_seconds = 2.5
 
+const latest_count = 7
+
 // A person's own request.
 pub fn World.request(edit self, from: City, to: City) {
   require from != to
@@ -25,7 +27,18 @@ fn World.dial(edit self, request: Request, is_yours: Bool = false) -> Report {
   }
 
   @is_showing_gaps = outcome is :refused(_)
-  Report { from: request.from, to: request.to, spectrum: seen, outcome, is_yours, made_at: @time }
+  report = Report {
+    from: request.from,
+    to: request.to,
+    spectrum: seen,
+    outcome,
+    is_yours,
+    made_at: @time,
+  }
+
+  @latest.insert(0, report)
+  @latest.truncate(latest_count)
+  report
 }
 
 fn World.accept(edit self, accepted: Accepted) -> (Spectrum, Outcome) {

@@ -32,6 +32,7 @@ pub type World {
   pub readonly glass: Int,
   pub readonly tally: Tally = Tally {},
   pub readonly report: Report? = none,
+  pub readonly latest: List<Report> = [],
   pub readonly is_showing_gaps: Bool = false,
   pub readonly focus: F32 = 0,
   pub may_retune: Bool = true,
