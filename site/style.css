@@ -95,7 +95,9 @@ header p { color: #93a1c6; }
   .chart { max-height: 110px; }
   .brief { font-size: 0.86rem; line-height: 1.3; }
   .settings { justify-self: stretch; justify-content: space-between; gap: 4px; margin: 8px 12px 0; }
-  .settings .segmented button { padding-inline: 8px; }
+  .settings .segmented button { padding-inline: 5px; }
+  .settings label { gap: 4px; font-size: 0.86rem; }
+  .settings .icon { width: 26px; min-width: 0; padding: 0; }
   #stage { margin: 4px 16px; }
   .hint { font-size: 0.8rem; white-space: nowrap; }
   .tools button { flex-direction: column; gap: 0; height: 62px; width: 21vw; padding: 0; font-size: 0.86rem; line-height: 1.2; }

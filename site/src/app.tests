@@ -1,7 +1,7 @@
 import math { tau }
 import shading { Vec2, vec2 }
 import shading { Vec2, direction }
-import test_tabs { BrowserTab, TestColor, css, open_blank_tab, open_tab, wait }
+import test_tabs { BrowserTab, TestColor, becomes_true, css, open_blank_tab, open_tab, wait }
 import ./page/viewport { point }
 import ./picture/lens { Lens }
 import ./rules/cities { City }
@@ -415,4 +415,16 @@ test "the map is drawn again, as it was, after the GPU is lost" {
   wait(3s)
   viewer.look()
   expect viewer.color_at(place_of(:larkin)).r > 200 and viewer.color_at(place_of(:ivel)).r < 60
+}
+
+test "with the sound on, a new city lights up after a while and asks for a fiber" {
+  set_time_limit(8m)
+  tab = open_map(900, 600).tab
+  tab.set_frame_rate(4)
+  tab.click("Sound")
+  expect tab.attribute("Sound", "aria-pressed") == "true"
+  expect becomes_true(3m, () => tab.is_visible("Marlow"))
+  wait(500ms)
+  expect tab.texts(css(".label.unlinked")) == ["Marlow"]
+  expect tab.has_text(css(".toast"), "Marlow has lit up, and wants a fiber.")
 }

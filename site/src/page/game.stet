@@ -6,6 +6,7 @@ import ../rules/optics { Fiber }
 import ../world/scenes { Scene }
 import ../world/traffic { Pace }
 import ../world/world { CantBuild, Displaced, World }
+import ./sound
 
 pub var world = World(:islands)
 
@@ -17,7 +18,14 @@ pub fn start(scene: Scene) {
   @world = World(scene, @seed)
 }
 
-pub fn step(seconds: F64) { @world.step(seconds) }
+pub fn step(seconds: F64) {
+  for flash in @world.step(seconds) {
+    sound.play(flash)
+    if flash.cause == :waking {
+      toasts.show("{flash.city.title} has lit up, and wants a fiber.")
+    }
+  }
+}
 
 pub fn set_pace(pace: Pace) { @world.set_pace(pace) }
 

@@ -5,6 +5,7 @@ import ../world/scenes { Scene, goal_of }
 import ../world/traffic { Pace }
 import ./game
 import ./keys
+import ./sound
 import ./tools
 import ./viewport
 
@@ -82,6 +83,15 @@ pub view Settings() {
       on.click={start(game.world.scene)}
     >
       <Icon name={icons.rotate_ccw}/>
+    </button>
+    <button
+      class="icon ghost"
+      aria-label="Sound"
+      aria-pressed={sound.is_on}
+      data-tip="Sound"
+      on.click={sound.toggle()}
+    >
+      <Icon name={if sound.is_on { icons.volume_2 } else { icons.volume_x }}/>
     </button>
     <button class="icon ghost" aria-label="Help" data-tip="Help" on.click={keys.open_help()}>
       <Icon name={icons.circle_question_mark}/>

@@ -3,6 +3,8 @@ import gpu
 import graphics { RenderPass }
 import math { tau }
 import shading { Quad, Rgb, Vec2, direction, exp, floor, noise, rgb, vec2 }
+import ../world/places { place_of }
+import ../world/ribbons { lane_of }
 import ../world/world { World }
 import ./paint { Shot, hue }
 
@@ -12,9 +14,9 @@ data Burst { at: Vec2, color: Rgb, radius: F32, progress: F32 }
 
 pub fn draw(edit pass: RenderPass, world: World, shot: Shot) {
   bursts = world.flashes.filter(flash => flash.due <= world.time).map(flash => Burst {
-    at: flash.at,
-    color: flash.lane.map(hue) else rgb(0.8, 0.85, 1),
-    radius: flash.radius,
+    at: place_of(flash.city),
+    color: flash.color.map(color => hue(lane_of(color))) else rgb(0.8, 0.85, 1),
+    radius: flash.cause.radius,
     progress: flash.progress(world.time),
   })
 

@@ -32,9 +32,7 @@ pub fn World.place_converter(edit self, city: City) {
 
 // If a person's request is waiting on the map, what they built may be just what it needed.
 fn World.celebrate(edit self, places: [City]) {
-  for city in places {
-    @flashes.push(Flash { at: place_of(city), radius: 75, due: @time })
-  }
+  for city in places { @flashes.push(Flash { cause: :building, city, due: @time }) }
 
   waiting = if @is_showing_gaps { copy @report } else { none }
   @hide_gaps()
@@ -75,5 +73,5 @@ fn World.prosper(edit self) {
   if @tally.connected % calls_per_new_city != 0 { return }
   city = City.all.first_where(it => not @cities.has(it)) else return
   @cities.push(city)
-  @flashes.push(Flash { at: place_of(city), radius: 170, due: @time })
+  @flashes.push(Flash { cause: :waking, city, due: @time })
 }

@@ -66,7 +66,7 @@ fn World.refuse(edit self, request: Request) -> (Spectrum, Outcome) {
   refusal = spectrum.explain(@network, request.from, request.to)
   @held_until = @time + refusal_seconds
   for city in [request.from, request.to] {
-    @flashes.push(Flash { at: place_of(city), radius: 70, due: @time })
+    @flashes.push(Flash { cause: :refusal, city, due: @time })
   }
 
   (refusal.spectrum, :refused(refusal.obstacle))
@@ -94,20 +94,9 @@ fn World.show_accepted(edit self, accepted: Accepted) {
 
   light = Light { beam: @beam(accepted.id), lit_at: cue }
   (first, last) = (light.beam.hops[0], light.beam.hops[light.beam.hops.size - 1])
-  @flashes.push(Flash {
-    at: place_of(first.from),
-    lane: lane_of(first.color),
-    radius: 52,
-    due: cue,
-  })
-
-  @flashes.push(Flash {
-    at: place_of(last.to),
-    lane: lane_of(last.color),
-    radius: 85,
-    due: light.arrival(@ribbons),
-  })
-
+  arrival = light.arrival(@ribbons)
+  @flashes.push(Flash { cause: :departure, city: first.from, color: first.color, due: cue })
+  @flashes.push(Flash { cause: :arrival, city: last.to, color: last.color, due: arrival })
   @lights[accepted.id] = light
   @held_until = cue
 }

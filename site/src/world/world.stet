@@ -7,9 +7,8 @@ import ../rules/optics { Fiber }
 import ../rules/spectrum { Spectrum }
 import ./flashes { Flash }
 import ./lights { Light, slide_seconds }
-import ./places { place_of }
 import ./reports { Outcome, Report, Tally }
-import ./ribbons { Ribbon, lane_of, open_swell, resting_swell }
+import ./ribbons { Ribbon, open_swell, resting_swell }
 import ./scenes { Scene }
 import ./traffic { Pace, Traffic }
 
@@ -68,13 +67,16 @@ pub fn World.beam(self, id: BeamId) -> Beam {
   @network.beams.get(id) else panic("there's no such beam")
 }
 
-pub fn World.step(edit self, seconds: F64) {
+// Returns the flashes that have just begun.
+pub fn World.step(edit self, seconds: F64) -> ignorable List<Flash> {
+  earlier = @time
   @time += seconds
   if @time >= @held_until { @run_traffic(seconds) }
   @ease(F32(seconds))
   time = @time
   @lights.retain((_, light) => not light.is_gone(time))
   @flashes.retain(flash => flash.progress(time) < 1)
+  @flashes.filter(flash => earlier <= flash.due < time)
 }
 
 // The ribbons of a refused route open up, and `focus` rises to 1 so that the rest can be dimmed.

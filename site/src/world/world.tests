@@ -178,3 +178,14 @@ test "whatever a person does amid the traffic, the picture matches the network" 
     }
   }
 }
+
+test "each flash is announced once, when it's due" {
+  var world = World(:make_room), heard = List<Flash>()
+  world.request(:kestrel, :farrow)
+  for _ in 0..20 { heard.append(world.step(0.1)) }
+  expect heard.is_empty()
+
+  for _ in 0..40 { heard.append(world.step(0.1)) }
+  expect heard.map(flash => (flash.cause, flash.city))
+    == [(:departure, :kestrel), (:arrival, :farrow)]
+}
