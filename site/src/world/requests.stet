@@ -1,10 +1,14 @@
 // Puts each request to the exchange, and sets the answer playing on the map.
 part of world
 
-// How long traffic waits after a refusal, and how much longer after a person's own request.
-const refusal_seconds = 4.5
-const extra_refusal_seconds = 8.0
+// How long traffic waits while the map shows an answer.
+const city_refusal_seconds = 4.5
+const your_refusal_seconds = 12.0
 const extra_answer_seconds = 2.5
+
+// In a rush, refusals would keep the traffic still for most of the time. So for this long after one
+// has been shown on the map, the cities' others are shown only on the card.
+const rest_seconds = 9.0
 
 const latest_count = 7
 
@@ -12,21 +16,34 @@ const latest_count = 7
 pub fn World.request(edit self, from: City, to: City) {
   require from != to
 
-  @report = @dial(Request { from, to, favorite: @traffic.any_color() }, is_yours: true)
-  @held_until += if @is_showing_gaps { extra_refusal_seconds } else { extra_answer_seconds }
+  report = @dial(Request { from, to, favorite: @traffic.any_color() }, is_yours: true)
+  if report.outcome is :refused(_) {
+    @show_gaps(your_refusal_seconds)
+  } else {
+    @held_until += extra_answer_seconds
+  }
+
+  @report = report
 }
 
-fn World.dial(edit self, request: Request, is_yours: Bool = false) -> Report {
+// A call that a city makes by itself.
+fn World.put_through(edit self, request: Request) {
+  report = @dial(request)
+  @tally.add(report.outcome)
+  if report.outcome is not :refused(_) { return @prosper() }
+  if @time >= @resting_until { @show_gaps(city_refusal_seconds) }
+  @report = report
+}
+
+fn World.dial(edit self, take request: Request, is_yours: Bool = false) -> Report {
+  @hide_gaps()
   for _, edit light in @lights { light.catch_up(@time) }
-  (seen, outcome) = match exchange.answer(edit @network, Request {
-    ..request,
-    may_retune: @may_retune,
-  }) {
+  request.may_retune = @may_retune
+  (seen, outcome) = match exchange.answer(edit @network, request) {
     some(accepted) => @accept(accepted)
     none => @refuse(request)
   }
 
-  @is_showing_gaps = outcome is :refused(_)
   report = Report {
     from: request.from,
     to: request.to,
@@ -61,10 +78,8 @@ pub fn World.inspect(edit self, id: BeamId) {
   @held_until = max(@held_until, @time + extra_answer_seconds)
 }
 
-// Traffic stops, so that the gaps that are shown stay true for as long as they're on the map.
 fn World.refuse(edit self, request: Request) -> (Spectrum, Outcome) {
   refusal = spectrum.explain(@network, request.from, request.to)
-  @held_until = @time + refusal_seconds
   for city in [request.from, request.to] {
     @flashes.push(Flash { cause: :refusal, city, due: @time })
   }
@@ -76,6 +91,13 @@ fn World.refuse(edit self, request: Request) -> (Spectrum, Outcome) {
 pub fn World.dismiss(edit self) {
   @hide_gaps()
   @report = none
+}
+
+// Traffic stops, so that the gaps stay true for as long as they're on the map.
+fn World.show_gaps(edit self, seconds: F64) {
+  @is_showing_gaps = true
+  @held_until = @time + seconds
+  @resting_until = @held_until + rest_seconds
 }
 
 fn World.hide_gaps(edit self) {

@@ -37,6 +37,7 @@ pub type World {
   pub may_retune: Bool = true,
   pub readonly time: F64 = 0.0,
   held_until: F64 = 0.0,
+  resting_until: F64 = 0.0,
 }
 
 pub fn World.new(scene: Scene, seed: Int = 1) -> World {
@@ -60,7 +61,8 @@ fn World.warm_up(edit self) {
   @lights = Map.of(@network.beams.keys(), id => (id, Light { beam: @beam(id), lit_at: -10.0 }))
   @flashes.clear()
   @dismiss()
-  (@tally, @glass, @held_until) = (Tally {}, @scene.glass, 0.0)
+  (@tally, @glass) = (Tally {}, @scene.glass)
+  (@held_until, @resting_until) = (0.0, 0.0)
 }
 
 pub fn World.beam(self, id: BeamId) -> Beam {
@@ -97,10 +99,7 @@ pub fn World.refused_fibers(self) -> List<Fiber> {
 fn World.run_traffic(edit self, seconds: F64) {
   if @traffic.pace != :off { @is_showing_gaps = false }
   for id in @traffic.advance(seconds, @network) { @hang_up(id) }
-  request = @traffic.next_call(@network) else return
-  report = @dial(request, is_yours: false)
-  @tally.add(report.outcome)
-  if report.outcome is :refused(_) { @report = report } else { @prosper() }
+  if @traffic.next_call(@network) is some(request) { @put_through(request) }
 }
 
 pub fn World.set_pace(edit self, pace: Pace) { @traffic.pace = pace }

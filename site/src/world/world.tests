@@ -189,3 +189,16 @@ test "each flash is announced once, when it's due" {
   expect heard.map(flash => (flash.cause, flash.city))
     == [(:departure, :kestrel), (:arrival, :farrow)]
 }
+
+test "in a rush every refusal gets a report, but traffic moves for most of the time" {
+  var world = World(:islands), steps_held = 0
+  world.set_pace(:rush)
+  for _ in 0..1000 {
+    refused = world.tally.refused
+    world.step(0.1)
+    if world.tally.refused > refused { expect world.report?.made_at == world.time }
+    if world.is_showing_gaps { steps_held += 1 }
+  }
+
+  expect world.tally.refused > 10 and 150 < steps_held < 370
+}
