@@ -17,7 +17,7 @@ main {
 aside {
   grid-area: side; position: relative; display: flex; flex-direction: column; gap: 14px;
   padding: 20px 16px 16px 24px; overflow-y: auto; scrollbar-width: thin;
-  background: linear-gradient(90deg, rgb(3 6 16 / 0.88), rgb(3 6 16 / 0.7) 75%, transparent);
+  background: linear-gradient(90deg, rgb(3 6 16 / 0.9), rgb(3 6 16 / 0.8) 88%, transparent);
 }
 aside > * { flex: none; }
 aside p { margin: 0; }
@@ -80,8 +80,22 @@ header p { color: #93a1c6; }
 .tools button { height: 40px; padding-inline: 16px; font-size: 1rem; }
 .tools small { color: #93a1c6; font-variant-numeric: tabular-nums; }
 .hint { margin: 0; color: #b4c0e0; text-align: center; text-shadow: 0 0 6px #02040c, 0 0 12px #02040c; }
+.help, .toast { background: #0c1226; border-color: var(--edge); }
+.help p { color: inherit; }
 .help { max-width: min(30rem, 100vw - 2rem); user-select: text; }
 .toasts { --toasts-inset: 4.2rem 1rem auto auto; }
+
+/* In a small window the words give way to the map. */
+@media (max-width: 1040px) {
+  main { grid-template-columns: 300px minmax(0, 1fr); }
+  aside { gap: 10px; padding: 12px 8px 8px 12px; }
+  h1 { font-size: 1.4rem; }
+  .tools button { padding-inline: 8px; font-size: 0.9rem; }
+  .settings { gap: 6px; }
+}
+@media (max-height: 640px) {
+  header p { display: none; }
+}
 
 /* On an upright screen the map gets the middle, and the words shrink to a header. */
 @media (max-width: 820px) and (orientation: portrait) {

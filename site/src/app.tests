@@ -411,9 +411,11 @@ test "the map is drawn again, as it was, after the GPU is lost" {
   set_time_limit(8m)
   viewer = open_map(900, 600)
   viewer.tab.click("The knot")
+  viewer.tab.set_frame_rate(1)
+  viewer.tab.set_gpu_drawing(true)
   viewer.tab.lose_gpu(missing_for: 500ms)
-  wait(3s)
-  viewer.look()
+  wait(5s)
+  expect viewer.color_at(point(1275, 500)).g < viewer.color_at(place_of(:marlow)).g - 6
   expect viewer.color_at(place_of(:larkin)).r > 200 and viewer.color_at(place_of(:ivel)).r < 60
 }
 

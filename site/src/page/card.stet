@@ -28,9 +28,7 @@ pub view Card(report: Report) {
     </header>
     if not report.spectrum.gaps.is_empty() { <Chart spectrum={report.spectrum} path={@path}/> }
     if @is_refused and not report.spectrum.gaps.is_empty() {
-      <small class="muted wide-only">
-        "A tube is a free color. A cross is where one is stopped."
-      </small>
+      <small class="muted wide-only">"Tubes are free. A cross stops a color."</small>
     }
     <p class="verdict">{wording.verdict(report)}</p>
     <div class="row"><Remedies report={report}/></div>

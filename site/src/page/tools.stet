@@ -16,9 +16,9 @@ var pointers = gestures.Pointers.new()
 // The city on which the pointer went down, if a drag from it would join it to another.
 var pressed: City? = none
 
-pub fn choose(tool: Tool) { @hand = Hand { tool } }
+pub fn choose(tool: Tool) { (@hand, @pressed) = (Hand { tool }, none) }
 
-pub fn let_go() { (@hand, @pressed) = (Hand { tool: @hand.tool }, none) }
+pub fn let_go() { choose(@hand.tool) }
 
 fn follow(event: PointerEvent) {
   point = viewport.point(event.x, event.y)

@@ -35,11 +35,11 @@ fn World.put_through(edit self, request: Request) {
   @report = report
 }
 
-fn World.dial(edit self, take request: Request, is_yours: Bool = false) -> Report {
+fn World.dial(edit self, request: Request, is_yours: Bool = false) -> Report {
   @hide_gaps()
   for _, edit light in @lights { light.catch_up(@time) }
-  request.may_retune = @may_retune
-  (seen, outcome) = match exchange.answer(edit @network, request) {
+  answer = exchange.answer(edit @network, Request { ..request, may_retune: @may_retune })
+  (seen, outcome) = match answer {
     some(accepted) => @accept(accepted)
     none => @refuse(request)
   }
