@@ -1,0 +1,124 @@
+// Helpers that open the page with a GPU, point at its map and look at its pixels.
+import math { tau }
+import shading { Vec2, direction }
+import test_tabs { BrowserTab, TestColor, css, open_blank_tab, wait }
+import ./page/viewport { point }
+import ./picture/lens { Lens }
+import ./rules/cities { City }
+import ./rules/optics { Color }
+import ./world/places { place_of }
+import ./world/ribbons { Ribbon, lane_of }
+import ./world/world { World }
+
+// A tab that has a GPU, and the lens through which it shows the map.
+pub data Viewer { tab: BrowserTab, lens: Lens }
+
+// The GPU is drawn in software, so it draws only when a test is about to look.
+pub fn open_map(width: Int = 1400, height: Int = 900) -> Viewer {
+  tab = open_blank_tab()
+  tab.add_gpu()
+  tab.resize(width, height)
+  tab.set_frame_rate(10)
+  tab.visit("/")
+  wait(200ms)
+  tab.set_gpu_drawing(false)
+  stage = tab.bounding_box(css("#stage"))
+  size = point(F64(width), F64(height))
+  Viewer {
+    tab,
+    lens: Lens.fitting(size, point(stage.x, stage.y), point(stage.width, stage.height)),
+  }
+}
+
+// Stops the traffic after some seconds, and returns a world that has been through the same.
+pub fn Viewer.freeze_after(self, seconds: Int) -> World {
+  wait(1s * seconds)
+  @tab.click("Off")
+  wait(3s)
+  var model = World(:islands)
+  for _ in 0..seconds * 10 { model.step(0.1) }
+  model
+}
+
+pub fn Viewer.look(self) {
+  @tab.set_gpu_drawing(true)
+  wait(100ms)
+  @tab.set_gpu_drawing(false)
+}
+
+pub fn Viewer.color_at(self, place: Vec2) -> TestColor {
+  at = @lens.to_window(place)
+  @tab.color_at(css("canvas"), F64(at.x), F64(at.y))
+}
+
+pub fn Viewer.point_at(self, place: Vec2) {
+  at = @lens.to_window(place)
+  @tab.point_at(css("canvas"), F64(at.x), F64(at.y))
+}
+
+pub fn Viewer.tap(self, place: Vec2) {
+  @point_at(place)
+  @tab.pointer_down()
+  @tab.pointer_up()
+}
+
+pub fn Viewer.drag(self, from: City, to: City) {
+  @point_at(place_of(from))
+  @tab.pointer_down()
+  @point_at(place_of(to))
+  @tab.pointer_up()
+}
+
+// The colors that are lit halfway along a ribbon. Each has to be in its own lane.
+pub fn Viewer.lanes_seen(self, ribbon: Ribbon) -> List<Color> {
+  Color.all.filter(color => {
+    seen = color_seen(@color_at(ribbon.track(lane_of(color), ribbon.west).point(0.5)))
+    expect seen is none or seen == color
+    seen is not none
+  })
+}
+
+pub fn Viewer.lamps_north_of(self, city: City) -> Int {
+  pixels = List.filled_by(
+    100,
+    i => @color_at(place_of(city) + point(F64(i % 25 * 2 - 25), F64(-34 - i / 25 * 2))),
+  )
+  pixels.count(pixel => pixel.r > 70 and pixel.r > pixel.b)
+}
+
+// Which of the seven colors a pixel shows, or none if it's dark.
+pub fn color_seen(pixel: TestColor) -> Color? {
+  peak = max(pixel.r, max(pixel.g, pixel.b))
+  if peak < 125 { return none }
+  Color.all.min_by(color => {
+    (r, g, b) = channels_of(color)
+    (pixel.r * 255 / peak - r).abs()
+      + (pixel.g * 255 / peak - g).abs()
+      + (pixel.b * 255 / peak - b).abs()
+  })
+}
+
+table channels_of(color: Color) -> (Int, Int, Int) {
+  :red    => (255, 90, 90)
+  :orange => (255, 150, 70)
+  :yellow => (255, 235, 80)
+  :green  => (100, 255, 120)
+  :cyan   => (70, 230, 255)
+  :blue   => (80, 120, 255)
+  :violet => (190, 100, 255)
+}
+
+// How many of 120 pixels on a circle are far brighter than a streetlamp leaves them.
+pub fn Viewer.bright_around(self, place: Vec2, radius: F32) -> Int {
+  pixels = List.filled_by(120, i => @color_at(place + direction(F32(i) * tau / 120) * radius))
+  pixels.count(pixel => pixel.r + pixel.g + pixel.b > 520)
+}
+
+// The lanes that have the bright wall of a tube beside them.
+pub fn Viewer.gaps_seen(self, ribbon: Ribbon) -> List<Color> {
+  Color.all.filter(color => {
+    track = ribbon.track(lane_of(color), ribbon.west)
+    wall = List.filled_by(8, i => @color_at(track.point(0.5 + F32(i) * 0.007, 3.3)))
+    wall.any(pixel => color_seen(pixel) == color and max(pixel.r, max(pixel.g, pixel.b)) > 190)
+  })
+}
