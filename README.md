@@ -14,7 +14,7 @@ Islands at night, whose cities call each other over glass fibers. A fiber carrie
 - **Remove** a fiber or a converter. The beams that needed it are redialed, and lost if there's no other way.
 - Set the traffic from Off to Rush, turn retuning off to see what it was worth, turn on the chimes, and pan and zoom. Press `?` for the keys.
 
-*Islands* runs by itself, *Make room* and *The knot* are small puzzles, and *Bare map* leaves the whole network to you. While traffic is on, every call ends within a minute of its time, including yours. That time stands still while the map shows a retune or a refusal.
+*Islands* runs by itself, *Make room* and *The knot* are small puzzles, and *Bare map* leaves the whole network to you. While traffic is on, calls end by themselves, and so do yours. Traffic stands still while the map shows a retune or a refusal, and in a rush some refusals are shown only on the card.
 
 ## The rules
 

@@ -80,6 +80,11 @@ pub fn Network.remove_fiber(edit self, fiber: Fiber) {
 
   claim every id, beam in old @beams { beam.crosses(fiber) or @beams.get(id) == beam }
 
+  // No beam is lost that the other fibers could still carry.
+  claim every id, beam in old @beams {
+    if every hop in beam.hops { @fibers.has(hop.fiber()) } { @beams.get(id) == beam }
+  }
+
   @beams.retain((_, beam) => not beam.crosses(fiber))
   @fibers.retain(other => other != fiber)
 }
@@ -91,6 +96,11 @@ pub fn Network.remove_converter(edit self, city: City) {
   }
 
   claim every id, beam in old @beams { beam.converts_at(city) or @beams.get(id) == beam }
+
+  // No beam is lost that the other converters could still serve.
+  claim every id, beam in old @beams {
+    if is_lightpath(beam.hops, beam.from, beam.to, @converters) { @beams.get(id) == beam }
+  }
 
   @beams.retain((_, beam) => not beam.converts_at(city))
   @converters.retain(other => other != city)
