@@ -31,7 +31,7 @@ test "each lane shows its own color if a beam has it, and is dark if it's free" 
 test "the tally counts the cities' calls, and stops when traffic is off" {
   set_time_limit(8m)
   viewer = open_map(900, 600)
-  tally = viewer.freeze_after(45).tally
+  tally = viewer.freeze_after(53).tally
   expect Set.of([tally.connected, tally.retuned, tally.refused]).size == 3
   wait(10s)
   expect viewer.tab.texts(css(".tally dd"))
