@@ -44,6 +44,7 @@ fn carry_out(edit network: Network, plan: Plan, request: Request) -> Accepted? {
 
   var trial = copy network
   for change in plan.retunes {
+    // Every connection is there after each step, and not just at the end.
     invariant keeps_connections(network, trial)
 
     if not trial.retune(change) { return none }
