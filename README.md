@@ -34,9 +34,9 @@ Other modules can change a network only through the methods that keep rules 1 an
 - **Finding retunes.** The planner tries four routes, and lets a beam that's in the way push others aside, but no further. It never reroutes a beam, or has two swap colors at once. So it can miss a way to make room. The network checks each step that it proposes, which is why rule 4 doesn't depend on it.
 - That the path that's chosen is the cheapest, where a conversion costs as much as one and a half fibers, and that a beam doesn't double back on its own color.
 - The explanation of a refusal, the traffic, the stock of glass, and that the page passes on the request that you made.
-- That the picture matches the network. Generated sequences of moves compare the two as data. Tests with a GPU look in the pixels for land, cities, lamps, each lane's color, gaps, crosses, prisms, rings and the tether.
+- That the picture matches the network. Generated sequences of moves compare the two as data. Tests with a GPU look in the pixels for land, cities, lamps, empty fibers, each lane's color, the pulses' direction, gaps, crosses, prisms, rings and the tether.
 
-The pulses' motion and the sound of the chimes aren't tested. It has been run only on Chromium's software GPU, so its frame rate on a real one is unknown.
+How the chimes sound isn't tested. The page has been run only on Chromium's software GPU, so its frame rate on a real one is unknown.
 
 ## The code
 

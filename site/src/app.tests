@@ -109,6 +109,39 @@ test "dragging lays a fiber and lights a beam in it, and a tap with the scissors
   expect viewer.tab.has_text(css(".toast"), "0 beams found another way, and 1 did not.")
 }
 
+test "an empty fiber shows its threads, and a beam's pulses run away from the caller" {
+  set_time_limit(8m)
+  viewer = open_map()
+  viewer.tab.click("Bare map")
+  viewer.tab.click("Off")
+  viewer.look()
+  ribbon = Ribbon.of(Fiber.between(:corra, :larkin))
+  yellow_lane = ribbon.track(lane_of(:yellow), :larkin)
+  bare = viewer.brightness_along(yellow_lane).sum()
+
+  viewer.tab.click("Fiber")
+  viewer.drag(:corra, :larkin)
+  wait(2s)
+  viewer.look()
+  expect viewer.brightness_along(yellow_lane).sum() > bare * 5 / 4
+
+  viewer.tab.click("Connect")
+  viewer.drag(:larkin, :corra)
+  wait(2s)
+  viewer.look()
+  track = ribbon.track(lane_of(viewer.lanes_seen(ribbon)[0]), :larkin)
+  before = viewer.brightness_along(track)
+  viewer.look()
+  after = viewer.brightness_along(track)
+
+  // In a tenth of a second, a pulse goes from 3% to 6% of the way along this fiber.
+  shifts = List.filled_by(17, i => i - 8)
+  best = shifts.min_by(
+    shift => List.filled_by(54, i => (after[i + 8 + shift] - before[i + 8]).abs()).sum()
+  )
+  expect best is some(3..=6)
+}
+
 test "a converter is a prism, and a city that's picked is circled and tethered to the pointer" {
   set_time_limit(8m)
   viewer = open_map()

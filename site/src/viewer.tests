@@ -6,6 +6,7 @@ import ./page/viewport { point }
 import ./picture/lens { Lens }
 import ./rules/cities { City }
 import ./rules/optics { Color }
+import ./world/curves { Track }
 import ./world/places { place_of }
 import ./world/ribbons { Ribbon, lane_of }
 import ./world/world { World }
@@ -121,4 +122,10 @@ pub fn Viewer.gaps_seen(self, ribbon: Ribbon) -> List<Color> {
     wall = List.filled_by(8, i => @color_at(track.point(0.5 + F32(i) * 0.007, 3.3)))
     wall.any(pixel => color_seen(pixel) == color and max(pixel.r, max(pixel.g, pixel.b)) > 190)
   })
+}
+
+// How bright the picture is every 1% of the way along the middle of a track.
+pub fn Viewer.brightness_along(self, track: Track) -> List<Int> {
+  pixels = List.filled_by(70, i => @color_at(track.point(0.15 + F32(i) / 100)))
+  pixels.map(pixel => pixel.r + pixel.g + pixel.b)
 }
