@@ -1,6 +1,8 @@
 // Answers a request for a connection: by a free path if there is one, and otherwise by retuning.
 import ./cities { City }
-import ./network { Beam, BeamId, Network, Retune, has_gained, keeps_connections }
+import ./network {
+  Beam, BeamId, Network, Retune, are_built_alike, has_gained, is_recoloring, keeps_connections,
+}
 import ./optics { Color, Hop }
 import ./retuning { Plan }
 
@@ -10,17 +12,37 @@ pub data Request { from: City, to: City, favorite: Color = :red, may_retune: Boo
 // `retunes` are those that made room for the beam, in the order in which they were made.
 pub data Accepted { id: BeamId, retunes: List<Retune> = [] }
 
+// Whether `after` has the beam that was asked for, and differs in nothing else but the colors of
+// the beams that are said to have been retuned.
+pub spec fn is_honored(
+  before: Network,
+  after: Network,
+  request: Request,
+  accepted: Accepted,
+) -> Bool {
+  has_gained(before, after, accepted.id, request.from, request.to)
+    and keeps_connections(before, after)
+    and are_built_alike(before, after)
+    and moves_only(accepted.retunes, before, after)
+}
+
+spec fn moves_only(retunes: [Retune], before: Network, after: Network) -> Bool {
+  every id, beam in before.beams {
+    after.beams.get(id) == beam or (any change in retunes { change.beam == id })
+  }
+}
+
 pub fn answer(edit network: Network, request: Request) -> Accepted? {
   // A free path is always taken, and then no other beam is disturbed.
   claim every hops: List<Hop> {
     if (old network).can_carry(hops, request.from, request.to) {
-      result is not none and (every id, beam in old network.beams { network.beams.get(id) == beam })
+      result is some(accepted) and accepted.retunes.is_empty()
     }
   }
 
-  claim keeps_connections(old network, network)
   claim if result is some(accepted) {
-    has_gained(old network, network, accepted.id, request.from, request.to)
+    is_honored(old network, network, request, accepted)
+      and (request.may_retune or accepted.retunes.is_empty())
   } else {
     identical(network, old network)
   }
@@ -35,17 +57,17 @@ pub fn answer(edit network: Network, request: Request) -> Accepted? {
 
 // Follows a plan on a copy of the network, which is kept only if every step is allowed.
 fn carry_out(edit network: Network, plan: Plan, request: Request) -> Accepted? {
-  claim keeps_connections(old network, network)
   claim if result is some(accepted) {
-    has_gained(old network, network, accepted.id, request.from, request.to)
+    is_honored(old network, network, request, accepted)
   } else {
     identical(network, old network)
   }
 
   var trial = copy network
-  for change in plan.retunes {
+  for at, change in plan.retunes {
     // Every connection is there after each step, and not just at the end.
-    invariant keeps_connections(network, trial)
+    invariant is_recoloring(network, trial)
+    invariant moves_only(plan.retunes[..at], network, trial)
 
     if not trial.retune(change) { return none }
   }

@@ -38,6 +38,8 @@ pub type Network {
   claim every _, beam in @beams {
     every hop in beam.hops { @fibers.has(hop.fiber()) }
   }
+  // A fiber joins two different cities, and is listed in just one way.
+  claim every fiber in @fibers { Int(fiber.first) < Int(fiber.second) }
   claim @converters.size <= converter_supply
   claim every id, _ in @beams { id < @next_id }
 
@@ -47,6 +49,18 @@ pub fn are_apart(hops: [Hop], others: [Hop]) -> Bool {
 
 pub fn Network.new() -> Network { Network {} }
 
+// Whether the two have the same fibers and converters.
+pub spec fn are_built_alike(before: Network, after: Network) -> Bool {
+  after.fibers == before.fibers and after.converters == before.converters
+}
+
+// Whether `after` has no beam that's new or changed. Nor can it give out an id again, which would
+// let the end of an old call hang up a new one.
+spec fn only_loses_beams(before: Network, after: Network) -> Bool {
+  after.next_id == before.next_id
+    and (every id, beam in after.beams { before.beams.get(id) == beam })
+}
+
 // ## Building
 
 // Returns false if the two cities are the same, or already have a fiber between them.
@@ -54,7 +68,7 @@ pub fn Network.lay_fiber(edit self, a: City, b: City) -> ignorable Bool {
   spec fiber = Fiber.between(a, b)
   claim result == (a != b and not old @fibers.has(fiber))
   claim if result { @fibers == old @fibers + [fiber] } else { @fibers == old @fibers }
-  claim identical(@beams, old @beams)
+  claim identical(self, Network { ..old self, fibers: @fibers })
 
   if a == b or @fibers.has(Fiber.between(a, b)) { return false }
   @fibers.push(Fiber.between(a, b))
@@ -64,8 +78,8 @@ pub fn Network.lay_fiber(edit self, a: City, b: City) -> ignorable Bool {
 // Returns false if the city already has one, or if they're all in use.
 pub fn Network.place_converter(edit self, city: City) -> ignorable Bool {
   claim result == (old @converters.size < converter_supply and not old @converters.has(city))
-  claim if result { @converters.has(city) } else { identical(self, old self) }
-  claim identical(@beams, old @beams)
+  claim if result { @converters == old @converters + [city] } else { identical(self, old self) }
+  claim identical(self, Network { ..old self, converters: @converters })
 
   if @converters.size == converter_supply or @converters.has(city) { return false }
   @converters.push(city)
@@ -79,6 +93,7 @@ pub fn Network.remove_fiber(edit self, fiber: Fiber) {
   }
 
   claim every id, beam in old @beams { beam.crosses(fiber) or @beams.get(id) == beam }
+  claim only_loses_beams(old self, self) and @converters == old @converters
 
   // No beam is lost that the other fibers could still carry.
   claim every id, beam in old @beams {
@@ -96,6 +111,7 @@ pub fn Network.remove_converter(edit self, city: City) {
   }
 
   claim every id, beam in old @beams { beam.converts_at(city) or @beams.get(id) == beam }
+  claim only_loses_beams(old self, self) and @fibers == old @fibers
 
   // No beam is lost that the other converters could still serve.
   claim every id, beam in old @beams {
@@ -165,28 +181,32 @@ pub fn Network.connect(edit self, from: City, to: City, favorite: Color) -> Beam
   }
 
   claim every id, beam in old @beams { @beams.get(id) == beam }
+  claim are_built_alike(old self, self)
 
   hops = try search.find_path(from, to, @free_hops(favorite), @converters)
   @add(Beam { from, to, hops })
 }
 
-// Whether `after` has a connection between these cities, under an id that was unused before.
+// Whether `after` has just one new connection, between these cities and under an id that has never
+// been used.
 pub spec fn has_gained(before: Network, after: Network, id: BeamId, from: City, to: City) -> Bool {
-  not before.beams.has(id)
+  before.next_id <= id
     and after.beams.get(id) is some(beam)
     and (beam.from, beam.to) == (from, to)
+    and (every other, _ in after.beams { other == id or before.beams.has(other) })
 }
 
 // Adds a beam along exactly these hops. Returns none if they aren't a free lightpath.
 pub fn Network.add(edit self, beam: Beam) -> BeamId? {
   claim (result is not none) == (old self).can_carry(beam.hops, beam.from, beam.to)
   claim if result is some(id) {
-    not old @beams.has(id) and @beams.get(id) == beam
+    has_gained(old self, self, id, beam.from, beam.to) and @beams.get(id) == beam
   } else {
     identical(self, old self)
   }
 
   claim every id, other in old @beams { @beams.get(id) == other }
+  claim are_built_alike(old self, self)
 
   if not @can_carry(beam.hops, beam.from, beam.to) { return none }
   @beams[@next_id] = beam
@@ -197,6 +217,7 @@ pub fn Network.add(edit self, beam: Beam) -> BeamId? {
 pub fn Network.hang_up(edit self, id: BeamId) {
   claim not @beams.has(id)
   claim every other_id, beam in old @beams { other_id == id or @beams.get(other_id) == beam }
+  claim only_loses_beams(old self, self) and are_built_alike(old self, self)
 
   _ = @beams.swap_remove(id)
 }
@@ -208,6 +229,9 @@ pub data Retune { beam: BeamId, start: Size, end: Size, color: Color }
 
 pub fn Retune.applied_to(self, hops: [Hop]) -> List<Hop> {
   claim have_same_route(hops, result)
+  claim every i in 0..hops.size {
+    result[i].color == if @start <= i and i < @end { @color } else { hops[i].color }
+  }
 
   List.filled_by(hops.size, i => if @start <= i < @end {
     Hop { ..hops[i], color: @color }
@@ -232,11 +256,29 @@ pub spec fn keeps_connections(before: Network, after: Network) -> Bool {
   }
 }
 
+// Whether `after` differs from `before` at most in the colors of its beams.
+pub spec fn is_recoloring(before: Network, after: Network) -> Bool {
+  keeps_connections(before, after)
+    and are_built_alike(before, after)
+    and after.next_id == before.next_id
+    and (every id, _ in after.beams { before.beams.has(id) })
+}
+
 // The new color has to be free while the old one is still lit, so the beam is never dark, even for
 // a moment. Returns false if it isn't, or if the color would change where there's no converter.
 pub fn Network.retune(edit self, change: Retune) -> Bool {
-  claim keeps_connections(old self, self)
+  claim is_recoloring(old self, self)
   claim result or identical(self, old self)
+  claim if result {
+    (old @beams).get(change.beam) is some(beam)
+      and @beams.get(change.beam)?.hops == change.applied_to(beam.hops)
+  }
+
+  // Each hop keeps its color, or takes one that was dark.
+  claim every id, beam in @beams {
+    every hop in beam.hops { (old @beams)[id].hops.has(hop) or (old self).is_free(hop) }
+  }
+
   claim every id, beam in old @beams { id == change.beam or @beams.get(id) == beam }
 
   beam = copy @beams.get(change.beam) else return false
