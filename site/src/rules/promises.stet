@@ -1,10 +1,11 @@
-// The three rules of the world, in the plainest terms. They don't use the helpers that say what
-// clashes, what's free or what's a lightpath, so a slip in one of those can't make a rule look
-// true.
+// The first five rules of README.md, in the plainest terms. They read the network's fields, and use
+// none of the code's helpers, so a slip in one of those can't make a rule look true.
 import ./cities { City }
-import ./exchange { Request }
+import ./exchange { Accepted, Request }
 import ./network { BeamId, Network }
-import ./optics { Color, Fiber, Hop }
+import ./optics { Color, Hop }
+
+// ## The terms
 
 spec fn crosses(hop: Hop, a: City, b: City, color: Color) -> Bool {
   hop.color == color and ((hop.from == a and hop.to == b) or (hop.from == b and hop.to == a))
@@ -14,12 +15,42 @@ spec fn lights(network: Network, id: BeamId, a: City, b: City, color: Color) -> 
   network.beams.get(id) is some(beam) and (any hop in beam.hops { crosses(hop, a, b, color) })
 }
 
+spec fn has_fiber(network: Network, a: City, b: City) -> Bool {
+  any fiber in network.fibers {
+    (fiber.first == a and fiber.second == b) or (fiber.first == b and fiber.second == a)
+  }
+}
+
 spec fn has_gap(network: Network, a: City, b: City, color: Color) -> Bool {
-  network.fibers.has(Fiber.between(a, b))
+  has_fiber(network, a, b)
     and (every _, beam in network.beams {
       every hop in beam.hops { not crosses(hop, a, b, color) }
     })
 }
+
+// `colors` has a free color for each fiber between the stops, and changes only at a converter.
+spec fn is_free_way(network: Network, stops: [City], colors: [Color]) -> Bool {
+  stops.size == colors.size + 1
+    and (every i in 0..colors.size { has_gap(network, stops[i], stops[i + 1], colors[i]) })
+    and (every i in 1..colors.size {
+      colors[i - 1] == colors[i] or network.converters.has(stops[i])
+    })
+}
+
+// The request was accepted, and every other beam is just as it was.
+spec fn went_straight_through(network: Network, later: Answered) -> Bool {
+  later.accepted is not none
+    and (every id, beam in network.beams { later.network.beams.get(id) == beam })
+}
+
+type Answered { network: Network, accepted: Accepted? }
+
+fn ask(take network: Network, request: Request) -> Answered {
+  accepted = exchange.answer(edit network, request)
+  Answered { network, accepted }
+}
+
+// ## Every network
 
 pub proof fn no_color_is_shared(
   network: Network,
@@ -34,6 +65,14 @@ pub proof fn no_color_is_shared(
   }
 }
 
+pub proof fn a_beam_runs_along_fibers_from_end_to_end(network: Network) {
+  claim every _, beam in network.beams {
+    beam.hops.first()?.from == beam.from
+      and beam.hops.last()?.to == beam.to
+      and (every hop in beam.hops { has_fiber(network, hop.from, hop.to) })
+  }
+}
+
 pub proof fn color_changes_only_at_a_converter(network: Network) {
   claim every _, beam in network.beams {
     every i in 1..beam.hops.size {
@@ -44,6 +83,8 @@ pub proof fn color_changes_only_at_a_converter(network: Network) {
   }
 }
 
+// ## Every request
+
 pub proof fn a_free_color_is_never_refused(
   network: Network,
   request: Request,
@@ -53,25 +94,58 @@ pub proof fn a_free_color_is_never_refused(
   require stops.size <= Size.max_items()
   require stops.first() == request.from and stops.last() == request.to
   require every i in 1..stops.size { has_gap(network, stops[i - 1], stops[i], color) }
-  claim if is_accepted(network, request) returns accepted { accepted }
+  claim if ask(network, request) returns later { went_straight_through(network, later) }
 
   hops = range_list(1, stops.size).map(i => Hop { from: stops[i - 1], to: stops[i], color })
   prove network.can_carry(hops, request.from, request.to)
 }
 
-pub proof fn a_request_drops_no_connection(network: Network, request: Request) {
-  claim if after(network, request) returns later {
+pub proof fn converters_join_free_colors(
+  network: Network,
+  request: Request,
+  stops: List<City>,
+  colors: List<Color>,
+) {
+  require stops.size <= Size.max_items()
+  require stops.first() == request.from and stops.last() == request.to
+  require is_free_way(network, stops, colors)
+  claim if ask(network, request) returns later { went_straight_through(network, later) }
+
+  hops =
+    range_list(0, colors.size).map(i => Hop { from: stops[i], to: stops[i + 1], color: colors[i] })
+  prove network.can_carry(hops, request.from, request.to)
+}
+
+pub proof fn every_connection_keeps_its_cities_and_fibers(network: Network, request: Request) {
+  claim if ask(network, request) returns later {
     every id, beam in network.beams {
-      later.beams.get(id) is some(kept) and kept.from == beam.from and kept.to == beam.to
+      later.network.beams.get(id) is some(kept)
+        and kept.from == beam.from
+        and kept.to == beam.to
+        and kept.hops.size == beam.hops.size
+        and (every i, hop in beam.hops {
+          kept.hops[i].from == hop.from and kept.hops[i].to == hop.to
+        })
     }
   }
 }
 
-fn is_accepted(take network: Network, request: Request) -> Bool {
-  exchange.answer(edit network, request) is not none
+pub proof fn a_request_adds_its_own_beam_and_nothing_else(network: Network, request: Request) {
+  claim if ask(network, request) returns later {
+    match later.accepted {
+      none => identical(later.network, network)
+      some(accepted) => later.network.beams.get(accepted.id) is some(beam)
+        and (beam.from, beam.to) == (request.from, request.to)
+        and (every id, _ in later.network.beams { network.beams.has(id) == (id != accepted.id) })
+        and later.network.fibers == network.fibers
+        and later.network.converters == network.converters
+    }
+  }
 }
 
-fn after(take network: Network, request: Request) -> Network {
-  _ = exchange.answer(edit network, request)
-  network
+pub proof fn no_beam_moves_while_retuning_is_off(network: Network, request: Request) {
+  require not request.may_retune
+  claim if ask(network, request) returns later {
+    every id, beam in network.beams { later.network.beams.get(id) == beam }
+  }
 }
