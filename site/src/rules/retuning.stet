@@ -31,7 +31,7 @@ type Board {
 // Of the plans that are found, this is the one with the fewest retunes and fibers together.
 pub fn plan(network: Network, from: City, to: City) -> Plan? {
   board = Board.of(network)
-  routes.shortest(network.fibers_with_room(), from, to, routes_to_try)
+  routes.shortest_few(network.fibers_with_room(), from, to, routes_to_try)
     .filter_map(route => plan_along(board, route, network.converters))
     .min_by(found => found.retunes.size + found.hops.size)
 }

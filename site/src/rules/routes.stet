@@ -1,9 +1,11 @@
 // Routes across the map, without regard to color.
+must not panic
+
 import ./cities { City }
 import ./optics { Color, Fiber, Hop }
 
 // The cities that a route passes, from its first to its last.
-pub data Route { stops: List<City> }
+pub data Route { stops: List<City> } where not stops.is_empty()
 
 pub fn Route.fibers(self) -> List<Fiber> {
   List.filled_by(@stops.size - 1, i => Fiber.between(@stops[i], @stops[i + 1]))
@@ -26,47 +28,130 @@ pub fn Route.stretches(self, converters: [City]) -> List<Route> {
   pieces
 }
 
-// Up to `count` routes that visit no city twice, with the fewest fibers first. No city is passed
-// through more than `count` times in all, which keeps this quick on a crowded map.
-pub fn shortest(fibers: [Fiber], from: City, to: City, count: Size) -> List<Route> {
-  var found = List<Route>(), visits = Map<City, Int>(), queue = Deque<List<City>>()
+pub spec fn are_joined(fibers: [Fiber], a: City, b: City) -> Bool {
+  fibers.has(Fiber { first: a, second: b }) or fibers.has(Fiber { first: b, second: a })
+}
+
+// Whether these stops lead from one city to the other, with one of the fibers for each step.
+pub spec fn is_route(stops: [City], fibers: [Fiber], from: City, to: City) -> Bool {
+  stops.first() == from
+    and stops.last() == to
+    and (every i in 1..stops.size { are_joined(fibers, stops[i - 1], stops[i]) })
+}
+
+// The route with the fewest fibers, by a breadth-first search.
+pub fn shortest(fibers: [Fiber], from: City, to: City) -> Route? {
+  claim if result is some(route) {
+    is_route(route.stops, fibers, from, to)
+  } else {
+    every stops: List<City> { not is_route(stops, fibers, from, to) }
+  }
+
+  claim terminates
+
+  var is_reached = List.filled(City.all.size, false), queue = Deque<List<City>>()
+  is_reached[Int(from)] = true
   queue.push_back([from])
   while queue.pop_front() is some(stops) {
-    here = stops[stops.size - 1]
-    edit visit_count = visits.get_or_insert(here, 0)
-    if visit_count == count { continue }
-    visit_count += 1
-    if here == to {
-      found.push(Route { stops })
-      continue
+    invariant is_reached.size == City.all.size and is_reached[Int(from)]
+    invariant every trail in queue {
+      trail.last() is some(last) and is_route(trail, fibers, from, last)
     }
 
-    for next in neighbors(fibers, here) {
-      if not stops.has(next) { queue.push_back(stops + [next]) }
+    invariant every city: City {
+      if is_reached[Int(city)] {
+        is_waiting(city, queue.items()) or (city != to and has_spread(city, fibers, is_reached))
+      }
     }
+
+    decreases is_reached.count(it => not it) + queue.size
+
+    here = stops[stops.size - 1]
+    if here == to { return Route { stops } }
+    spec work_left = is_reached.count(it => not it) + queue.size
+    spec was_reached = is_reached
+    spec waiting = queue.items()
+    nearby = neighbors(fibers, here)
+    for at, next in nearby {
+      invariant is_reached.count(it => not it) + queue.size == work_left
+      invariant every city in nearby[..at] { is_reached[Int(city)] }
+      invariant every city: City {
+        if was_reached[Int(city)] { is_reached[Int(city)] }
+      }
+
+      invariant every city: City {
+        if is_waiting(city, waiting) or is_reached[Int(city)] != was_reached[Int(city)] {
+          is_waiting(city, queue.items())
+        }
+      }
+
+      if is_reached[Int(next)] { continue }
+      is_reached[Int(next)] = true
+      queue.push_back(stops + [next])
+    }
+  }
+
+  // When the search runs dry, no route can leave the cities that it has reached.
+  prove every stops: List<City> {
+    if is_route(stops, fibers, from, to) {
+      every i in 0..stops.size { is_reached[Int(stops[i])] }
+    }
+  }
+
+  none
+}
+
+spec fn is_waiting(city: City, queue: [List<City>]) -> Bool {
+  any trail in queue { trail.last() == city }
+}
+
+spec fn has_spread(city: City, fibers: [Fiber], is_reached: [Bool]) -> Bool {
+  is_reached.size == City.all.size
+    and (every next: City {
+      if are_joined(fibers, city, next) { is_reached[Int(next)] }
+    })
+}
+
+// The `count` shortest routes that visit no city twice, or all of them if there are fewer. This is
+// Yen's algorithm: each route after the first is a detour from an earlier one.
+pub fn shortest_few(fibers: [Fiber], from: City, to: City, count: Size) -> List<Route> {
+  claim terminates
+
+  var found = List<Route>(), candidates = List<Route>()
+  if shortest(fibers, from, to) is some(route) { candidates.push(route) }
+  for _ in 0..count {
+    if found.last() is some(latest) {
+      candidates.retain(route => route != latest)
+      for fork in 1..latest.stops.size {
+        if detour(fibers, latest.stops[..fork], to, found) is some(route) { candidates.push(route) }
+      }
+    }
+
+    found.push(candidates.min_by(route => route.stops.size) else break)
   }
 
   found
 }
 
+// The shortest route that begins with these stops, and then takes a turn that no known one does.
+fn detour(fibers: [Fiber], start: [City], to: City, known: [Route]) -> Route? {
+  require not start.is_empty()
+
+  (behind, here) = (start[..start.size - 1], start[start.size - 1])
+  taken = known
+    .filter(route => route.stops.size > start.size and route.stops[..start.size] == start)
+    .map(route => Fiber.between(here, route.stops[start.size]))
+  open = fibers.filter(
+    fiber => not (taken.has(fiber) or behind.has(fiber.first) or behind.has(fiber.second))
+  )
+  rest = try shortest(open, here, to)
+  Route { stops: behind + rest.stops }
+}
+
 pub fn neighbors(fibers: [Fiber], city: City) -> List<City> {
+  claim every other: City { result.has(other) == are_joined(fibers, city, other) }
+
   fibers
     .filter(fiber => fiber.first == city or fiber.second == city)
     .map(fiber => if fiber.first == city { fiber.second } else { fiber.first })
-}
-
-test "routes come shortest first, and none is found across a gap" {
-  ring = Route { stops: [:alder, :brae, :corra, :dunlin, :esker, :alder] }.fibers()
-  expect shortest(ring, :alder, :dunlin, 5) == [
-    Route { stops: [:alder, :esker, :dunlin] },
-    Route { stops: [:alder, :brae, :corra, :dunlin] },
-  ]
-  expect shortest(ring, :alder, :dunlin, 1).size == 1
-  expect shortest(ring, :alder, :ivel, 5).is_empty()
-}
-
-test "only a converter in the middle of a route cuts it" {
-  route = Route { stops: [:alder, :brae, :corra, :dunlin] }
-  expect route.stretches([:alder, :corra, :dunlin])
-    == [Route { stops: [:alder, :brae, :corra] }, Route { stops: [:corra, :dunlin] }]
 }

@@ -50,12 +50,12 @@ pub data Refusal { spectrum: Spectrum, obstacle: Obstacle }
 // Explains a request that the network has just refused. A route with room on every fiber is shown
 // if there is one, since that's the nearest that the request came to fitting.
 pub fn explain(network: Network, from: City, to: City) -> Refusal {
-  if routes.shortest(network.fibers_with_room(), from, to, 1) is [route] {
+  if routes.shortest(network.fibers_with_room(), from, to) is some(route) {
     cure = route.stops.first_where(city => fits(network, route, network.converters[..] + [city]))
     return Refusal { spectrum: Spectrum.along(network, route), obstacle: :mismatch(cure) }
   }
 
-  if routes.shortest(network.fibers, from, to, 1) is [route] {
+  if routes.shortest(network.fibers, from, to) is some(route) {
     fiber = route.fibers().first_where(it => network.gaps([it]).is_empty())
       else panic("a route that has no room has a full fiber")
     return Refusal { spectrum: Spectrum.along(network, route), obstacle: :full(fiber) }

@@ -45,7 +45,7 @@ pub fn Traffic.next_call(edit self, network: Network) -> Request? {
   from = try @rng.choice(linked_cities(network))
   to = try @rng.choice(
     City.all.filter(
-      city => city != from and not routes.shortest(network.fibers, from, city, 1).is_empty()
+      city => city != from and routes.shortest(network.fibers, from, city) is not none
     )
   )
   Request { from, to, favorite: @any_color() }
