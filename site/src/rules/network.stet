@@ -132,6 +132,11 @@ pub fn Network.is_free(self, hop: Hop) -> Bool {
 
 // The colors that are free on all of these fibers.
 pub fn Network.gaps(self, fibers: [Fiber]) -> List<Color> {
+  claim every color: Color {
+    result.has(color)
+      == (every fiber in fibers { @is_free(Hop { from: fiber.first, to: fiber.second, color }) })
+  }
+
   Color.all.filter(color => fibers.all(fiber => @is_free(Hop {
     from: fiber.first,
     to: fiber.second,
@@ -141,6 +146,12 @@ pub fn Network.gaps(self, fibers: [Fiber]) -> List<Color> {
 
 // The fibers on which at least one color is free.
 pub fn Network.fibers_with_room(self) -> List<Fiber> {
+  claim every fiber: Fiber {
+    result.has(fiber)
+      == (@fibers.has(fiber)
+        and (any color: Color { @is_free(Hop { from: fiber.first, to: fiber.second, color }) }))
+  }
+
   @fibers.filter(fiber => not @gaps([fiber]).is_empty())
 }
 

@@ -3,7 +3,9 @@
 import ./cities { City }
 import ./exchange { Accepted, Request }
 import ./network { BeamId, Network }
-import ./optics { Color, Hop }
+import ./optics { Color, Fiber, Hop }
+import ./routes
+import ./spectrum { Refusal }
 
 // ## The terms
 
@@ -15,10 +17,12 @@ spec fn lights(network: Network, id: BeamId, a: City, b: City, color: Color) -> 
   network.beams.get(id) is some(beam) and (any hop in beam.hops { crosses(hop, a, b, color) })
 }
 
+spec fn joins(fiber: Fiber, a: City, b: City) -> Bool {
+  (fiber.first == a and fiber.second == b) or (fiber.first == b and fiber.second == a)
+}
+
 spec fn has_fiber(network: Network, a: City, b: City) -> Bool {
-  any fiber in network.fibers {
-    (fiber.first == a and fiber.second == b) or (fiber.first == b and fiber.second == a)
-  }
+  any fiber in network.fibers { joins(fiber, a, b) }
 }
 
 spec fn has_gap(network: Network, a: City, b: City, color: Color) -> Bool {
@@ -147,5 +151,71 @@ pub proof fn no_beam_moves_while_retuning_is_off(network: Network, request: Requ
   require not request.may_retune
   claim if ask(network, request) returns later {
     every id, beam in network.beams { later.network.beams.get(id) == beam }
+  }
+}
+
+// ## Every refusal
+
+spec fn has_room(network: Network, a: City, b: City) -> Bool {
+  any color: Color { has_gap(network, a, b, color) }
+}
+
+spec fn is_way(network: Network, stops: [City], from: City, to: City) -> Bool {
+  stops.first() == from
+    and stops.last() == to
+    and (every i in 1..stops.size { has_fiber(network, stops[i - 1], stops[i]) })
+}
+
+spec fn has_room_all_the_way(network: Network, stops: [City]) -> Bool {
+  every i in 1..stops.size { has_room(network, stops[i - 1], stops[i]) }
+}
+
+// `other` is any other way that the request might have gone.
+spec fn is_true_obstacle(
+  network: Network,
+  refusal: Refusal,
+  from: City,
+  to: City,
+  other: [City],
+) -> Bool {
+  stops = refusal.spectrum.route.stops
+  match refusal.obstacle {
+    :mismatch(_) => is_way(network, stops, from, to) and has_room_all_the_way(network, stops)
+    :full(fiber) => is_way(network, stops, from, to)
+      and (any i in 1..stops.size { joins(fiber, stops[i - 1], stops[i]) })
+      and not has_room(network, fiber.first, fiber.second)
+      and not (is_way(network, other, from, to) and has_room_all_the_way(network, other))
+    :no_route => not is_way(network, other, from, to)
+  }
+}
+
+pub proof fn a_refusal_shows_the_true_gaps(network: Network, from: City, to: City, color: Color) {
+  claim if spectrum.explain(network, from, to) returns Refusal { spectrum: seen, .. } {
+    seen.converters == network.converters
+      and (every i, gaps in seen.gaps {
+        gaps.has(color) == has_gap(network, seen.route.stops[i], seen.route.stops[i + 1], color)
+      })
+  }
+}
+
+pub proof fn a_refusal_names_the_true_obstacle(
+  network: Network,
+  from: City,
+  to: City,
+  other: List<City>,
+) {
+  claim if spectrum.explain(network, from, to) returns refusal {
+    is_true_obstacle(network, refusal, from, to, other)
+  }
+
+  prove every a: City {
+    every b: City {
+      routes.are_joined(network.fibers_with_room(), a, b) == has_room(network, a, b)
+    }
+  }
+
+  prove is_way(network, other, from, to) == routes.is_route(other, network.fibers, from, to)
+  prove if is_way(network, other, from, to) and has_room_all_the_way(network, other) {
+    routes.is_route(other, network.fibers_with_room(), from, to)
   }
 }

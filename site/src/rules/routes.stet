@@ -1,6 +1,4 @@
 // Routes across the map, without regard to color.
-must not panic
-
 import ./cities { City }
 import ./optics { Color, Fiber, Hop }
 
@@ -47,6 +45,7 @@ pub fn shortest(fibers: [Fiber], from: City, to: City) -> Route? {
     every stops: List<City> { not is_route(stops, fibers, from, to) }
   }
 
+  claim never panics
   claim terminates
 
   var is_reached = List.filled(City.all.size, false), queue = Deque<List<City>>()
@@ -115,6 +114,7 @@ spec fn has_spread(city: City, fibers: [Fiber], is_reached: [Bool]) -> Bool {
 // The `count` shortest routes that visit no city twice, or all of them if there are fewer. This is
 // Yen's algorithm: each route after the first is a detour from an earlier one.
 pub fn shortest_few(fibers: [Fiber], from: City, to: City, count: Size) -> List<Route> {
+  claim never panics
   claim terminates
 
   var found = List<Route>(), candidates = List<Route>()

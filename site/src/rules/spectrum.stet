@@ -1,18 +1,31 @@
 // The free colors along a route, and what they say about why a request was refused.
 import ./cities { City }
 import ./network { Network }
-import ./optics { Color, Fiber }
-import ./routes { Route }
+import ./optics { Color, Fiber, Hop }
+import ./routes { Route, is_route }
 
 // `gaps` has the free colors of each of the route's fibers, in order.
 pub data Spectrum { route: Route, gaps: List<List<Color>>, converters: List<City> }
+  where gaps.size == route.stops.size - 1
 
 pub fn Spectrum.along(network: Network, route: Route) -> Spectrum {
+  claim result.route == route and result.is_true_of(network)
+
   Spectrum {
     route,
     gaps: route.fibers().map(fiber => network.gaps([fiber])),
     converters: network.converters,
   }
+}
+
+pub spec fn Spectrum.is_true_of(self, network: Network) -> Bool {
+  @converters == network.converters
+    and (every i, gaps in @gaps {
+      every color: Color {
+        gaps.has(color)
+          == network.is_free(Hop { from: @route.stops[i], to: @route.stops[i + 1], color })
+      }
+    })
 }
 
 // What one color of one fiber means to a caller. A gap is `reached` if the caller's light can get
@@ -22,6 +35,9 @@ pub type Slot = reached | stranded | blocking | taken
 
 // `position` counts the route's fibers from 0.
 pub fn Spectrum.slot(self, position: Size, color: Color) -> Slot {
+  require position < @gaps.size
+  claim never panics
+
   match (@gaps[position].has(color), @arriving(position).has(color)) {
     (true, true) => :reached
     (true, false) => :stranded
@@ -32,6 +48,8 @@ pub fn Spectrum.slot(self, position: Size, color: Color) -> Slot {
 
 // The colors in which the caller's light can get as far as the start of a fiber.
 fn Spectrum.arriving(self, position: Size) -> List<Color> {
+  require position < @gaps.size
+
   var colors: List<Color> = Color.all
   for i in 0..position {
     colors.retain(color => @gaps[i].has(color))
@@ -50,14 +68,34 @@ pub data Refusal { spectrum: Spectrum, obstacle: Obstacle }
 // Explains a request that the network has just refused. A route with room on every fiber is shown
 // if there is one, since that's the nearest that the request came to fitting.
 pub fn explain(network: Network, from: City, to: City) -> Refusal {
+  spec stops = result.spectrum.route.stops
+  claim result.spectrum.is_true_of(network)
+  claim if result.obstacle is :mismatch(_) {
+    is_route(stops, network.fibers_with_room(), from, to)
+  } else {
+    every other: List<City> { not is_route(other, network.fibers_with_room(), from, to) }
+  }
+
+  claim if result.obstacle is :full(fiber) {
+    is_route(stops, network.fibers, from, to)
+      and (any i in 1..stops.size { fiber == Fiber.between(stops[i - 1], stops[i]) })
+      and not network.fibers_with_room().has(fiber)
+  }
+
+  claim if result.obstacle == :no_route {
+    every other: List<City> { not is_route(other, network.fibers, from, to) }
+  }
+
+  claim never panics
+  claim terminates
+
   if routes.shortest(network.fibers_with_room(), from, to) is some(route) {
     cure = route.stops.first_where(city => fits(network, route, network.converters[..] + [city]))
     return Refusal { spectrum: Spectrum.along(network, route), obstacle: :mismatch(cure) }
   }
 
   if routes.shortest(network.fibers, from, to) is some(route) {
-    fiber = route.fibers().first_where(it => network.gaps([it]).is_empty())
-      else panic("a route that has no room has a full fiber")
+    fiber = route.fibers().first_where(it => network.gaps([it]).is_empty()) else never
     return Refusal { spectrum: Spectrum.along(network, route), obstacle: :full(fiber) }
   }
 
