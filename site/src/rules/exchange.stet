@@ -2,6 +2,7 @@
 import ./cities { City }
 import ./network {
   Beam, BeamId, Network, Retune, are_built_alike, has_gained, is_recoloring, keeps_connections,
+  ran_out_of_ids,
 }
 import ./optics { Color, Hop }
 import ./retuning { Plan }
@@ -46,6 +47,9 @@ pub fn answer(edit network: Network, request: Request) -> Accepted? {
   } else {
     identical(network, old network)
   }
+
+  claim never panics except [ran_out_of_ids, "deep recursion"]
+  claim terminates
 
   if network.connect(request.from, request.to, request.favorite) is some(id) {
     return Accepted { id }

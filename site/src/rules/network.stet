@@ -220,10 +220,14 @@ pub fn Network.add(edit self, beam: Beam) -> BeamId? {
   claim are_built_alike(old self, self)
 
   if not @can_carry(beam.hops, beam.from, beam.to) { return none }
-  @beams[@next_id] = beam
-  @next_id += 1
-  @next_id - 1
+  id = @next_id
+  @next_id = id.checked_add(1) else ran_out_of_ids()
+  @beams[id] = beam
+  id
 }
+
+// A million calls a second wouldn't get here in centuries.
+pub fn ran_out_of_ids() -> never { panic("there are no more ids for beams") }
 
 pub fn Network.hang_up(edit self, id: BeamId) {
   claim not @beams.has(id)

@@ -1,5 +1,5 @@
-// Looks for beams to retune, so that a blocked request fits. Nothing here is proved, and nothing
-// needs to be: it only proposes a plan, and the network checks each step of that.
+// Looks for beams to retune, so that a blocked request fits. This is proved to return, but not to
+// be right: it only proposes a plan, and the network checks each step of that.
 import ./cities { City }
 import ./network { BeamId, Network, Retune }
 import ./optics { Color, Fiber, Hop }
@@ -16,6 +16,7 @@ pub data Plan { retunes: List<Retune>, hops: List<Hop> }
 // The part of a beam from one converter or end to the next, which has to be retuned as a whole.
 // `start` is the position of its first hop in the beam.
 type Stretch { beam: BeamId, start: Size, fibers: List<Fiber>, color: Color }
+  claim @start + @fibers.size <= Size.largest()
 
 type Move { stretch: Size, from: Color, to: Color }
 
@@ -27,9 +28,15 @@ type Board {
   reserved: Set<(Fiber, Color)> = Set(),
   moves: List<Move> = [],
 }
+  claim every _, stretch in @owners { stretch < @stretches.size }
+  claim every move in @moves { move.stretch < @stretches.size }
 
 // Of the plans that are found, this is the one with the fewest retunes and fibers together.
 pub fn plan(network: Network, from: City, to: City) -> Plan? {
+  // The recursion is never more than five calls deep, as its `decreases` lines show.
+  claim never panics except ["deep recursion"]
+  claim terminates
+
   board = Board.of(network)
   routes.shortest_few(network.fibers_with_room(), from, to, routes_to_try)
     .filter_map(route => plan_along(board, route, network.converters))
@@ -54,7 +61,10 @@ fn Board.of(network: Network) -> Board {
   var board = Board {}
   for id, beam in network.beams {
     var start = 0
-    for piece in beam.route().stretches(network.converters) {
+    pieces = beam.route().stretches(network.converters)
+    for at, piece in pieces {
+      invariant start == pieces[..at].sum(done => done.stops.size - 1)
+
       stretch = Stretch { beam: id, start, fibers: piece.fibers(), color: beam.hops[start].color }
       for fiber in stretch.fibers { board.owners[(fiber, stretch.color)] = board.stretches.size }
       start += stretch.fibers.size
@@ -83,6 +93,10 @@ fn Board.reserve_cheapest(edit self, fibers: [Fiber]) -> Color? {
 // Moves every beam off this color on these fibers, or else changes nothing and returns false.
 // `pending` has the colors that the callers are still clearing, which no beam may move into.
 fn Board.clear(edit self, fibers: [Fiber], color: Color, pending: [Color]) -> Bool {
+  require pending.size <= deepest_chain
+  claim @stretches.size == old @stretches.size
+  decreases 2 * (deepest_chain - pending.size)
+
   if fibers.any(fiber => @reserved.has((fiber, color))) { return false }
   mark = @moves.size
   for fiber in fibers {
@@ -98,6 +112,10 @@ fn Board.clear(edit self, fibers: [Fiber], color: Color, pending: [Color]) -> Bo
 
 // Finds another color for a stretch, trying first those that have the fewest beams in the way.
 fn Board.move_aside(edit self, stretch: Size, pending: [Color]) -> Bool {
+  require stretch < @stretches.size and pending.size <= deepest_chain
+  claim @stretches.size == old @stretches.size
+  decreases 2 * (deepest_chain - pending.size) + 1
+
   Stretch { fibers, color: from, .. } = copy @stretches[stretch]
   choices = Color.all
     .filter(color => not pending.has(color))
@@ -114,6 +132,8 @@ fn Board.move_aside(edit self, stretch: Size, pending: [Color]) -> Bool {
 }
 
 fn Board.recolor(edit self, stretch: Size, color: Color) {
+  require stretch < @stretches.size
+
   for fiber in @stretches[stretch].fibers {
     _ = @owners.swap_remove((fiber, @stretches[stretch].color))
     @owners[(fiber, color)] = stretch

@@ -15,8 +15,14 @@ pub fn Route.hops(self, color: Color) -> List<Hop> {
 
 // The pieces into which converters cut this route. Each piece needs one color all the way.
 pub fn Route.stretches(self, converters: [City]) -> List<Route> {
+  claim every piece in result { piece.stops.size > 1 }
+  claim result.sum(piece => piece.stops.size - 1) == @stops.size - 1
+
   var pieces = List<Route>(), start = 0
   for i in 1..@stops.size {
+    invariant start == pieces.sum(piece => piece.stops.size - 1)
+    invariant start < i and (i < @stops.size or start == i - 1)
+
     if i == @stops.size - 1 or converters.has(@stops[i]) {
       pieces.push(Route { stops: @stops[start..=i] })
       start = i

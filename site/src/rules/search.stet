@@ -9,6 +9,7 @@ const conversion_cost = 3
 
 // The cheapest way found so far from the start through some hop.
 type Trail { hops: List<Hop>, cost: Int }
+  claim 0 <= @cost <= @hops.size * (hop_cost + conversion_cost)
 
 pub spec fn is_open_path(
   hops: [Hop],
