@@ -219,3 +219,19 @@ pub proof fn a_refusal_names_the_true_obstacle(
     routes.is_route(other, network.fibers_with_room(), from, to)
   }
 }
+
+// If there's a converter to place where the refusal says, the request then goes through.
+pub proof fn a_cure_works(network: Network, request: Request, city: City) {
+  require network.converters.size < 3 and not network.converters.has(city)
+  claim if spectrum.explain(network, request.from, request.to) returns refusal
+      and refusal.obstacle == :mismatch(city)
+      and with_converter(network, city) returns cured
+      and ask(cured, request) returns later {
+    went_straight_through(network, later)
+  }
+}
+
+fn with_converter(take network: Network, city: City) -> Network {
+  network.place_converter(city)
+  network
+}

@@ -17,11 +17,20 @@ pub fn Route.hops(self, color: Color) -> List<Hop> {
 pub fn Route.stretches(self, converters: [City]) -> List<Route> {
   claim every piece in result { piece.stops.size > 1 }
   claim result.sum(piece => piece.stops.size - 1) == @stops.size - 1
+  claim if @stops.size > 1 {
+    leads(result, @stops[0], @stops[@stops.size - 1], converters)
+  }
 
   var pieces = List<Route>(), start = 0
   for i in 1..@stops.size {
     invariant start == pieces.sum(piece => piece.stops.size - 1)
     invariant start < i and (i < @stops.size or start == i - 1)
+    invariant if pieces.is_empty() {
+      start == 0
+    } else {
+      leads(pieces, @stops[0], @stops[start], converters)
+        and (start == @stops.size - 1 or converters.has(@stops[start]))
+    }
 
     if i == @stops.size - 1 or converters.has(@stops[i]) {
       pieces.push(Route { stops: @stops[start..=i] })
@@ -30,6 +39,16 @@ pub fn Route.stretches(self, converters: [City]) -> List<Route> {
   }
 
   pieces
+}
+
+// Whether the pieces lead from one city to the other, and meet only at converters.
+pub spec fn leads(pieces: [Route], from: City, to: City, converters: [City]) -> Bool {
+  not pieces.is_empty()
+    and pieces[0].stops[0] == from
+    and pieces[pieces.size - 1].stops.last() == to
+    and (every i in 1..pieces.size {
+      pieces[i - 1].stops.last() == pieces[i].stops[0] and converters.has(pieces[i].stops[0])
+    })
 }
 
 pub spec fn are_joined(fibers: [Fiber], a: City, b: City) -> Bool {

@@ -1,7 +1,7 @@
 // The free colors along a route, and what they say about why a request was refused.
 import ./cities { City }
 import ./network { Network }
-import ./optics { Color, Fiber, Hop }
+import ./optics { Color, Fiber, Hop, is_lightpath }
 import ./routes { Route, is_route }
 
 // `gaps` has the free colors of each of the route's fibers, in order.
@@ -76,6 +76,10 @@ pub fn explain(network: Network, from: City, to: City) -> Refusal {
     every other: List<City> { not is_route(other, network.fibers_with_room(), from, to) }
   }
 
+  claim if from != to and result.obstacle is :mismatch(some(city)) {
+    has_free_path(network, from, to, network.converters + [city])
+  }
+
   claim if result.obstacle is :full(fiber) {
     is_route(stops, network.fibers, from, to)
       and (any i in 1..stops.size { fiber == Fiber.between(stops[i - 1], stops[i]) })
@@ -102,6 +106,31 @@ pub fn explain(network: Network, from: City, to: City) -> Refusal {
   Refusal { spectrum: Spectrum.along(network, Route { stops: [from] }), obstacle: :no_route }
 }
 
+// Whether the route would have a free path along it, given these converters.
 fn fits(network: Network, route: Route, converters: [City]) -> Bool {
-  route.stretches(converters).all(piece => not network.gaps(piece.fibers()).is_empty())
+  claim if result and route.stops.size > 1 {
+    has_free_path(network, route.stops[0], route.stops[route.stops.size - 1], converters)
+  }
+
+  spec var hops: [Hop] = []
+  pieces = route.stretches(converters)
+  for at, piece in pieces {
+    invariant every hop in hops { network.is_free(hop) }
+    invariant hops.size == pieces[..at].sum(done => done.stops.size - 1)
+    invariant if at > 0 {
+      pieces[at - 1].stops.last() is some(end)
+        and is_lightpath(hops, route.stops[0], end, converters)
+    }
+
+    color = network.gaps(piece.fibers()).first() else return false
+    spec hops = hops + piece.hops(color)
+  }
+
+  true
+}
+
+pub spec fn has_free_path(network: Network, from: City, to: City, converters: [City]) -> Bool {
+  any hops: List<Hop> {
+    is_lightpath(hops, from, to, converters) and (every hop in hops { network.is_free(hop) })
+  }
 }
