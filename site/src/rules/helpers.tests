@@ -1,5 +1,7 @@
 // Short ways to build networks in tests.
+import random { Rng }
 import ./cities { City }
+import ./exchange { Request }
 import ./network { Beam, BeamId, Network }
 import ./optics { Color, Hop }
 
@@ -25,4 +27,31 @@ pub fn light(edit built: Network, stops: [City], colors: [Color]) {
 pub fn colors_of(built: Network, id: BeamId?) -> List<Color> {
   beam = built.beams.get(id else return []) else return []
   beam.hops.map(hop => hop.color)
+}
+
+// Few enough cities that requests get in each other's way.
+const places: List<City> = City.all[..8]
+
+// A ring with up to three shortcuts, and up to three converters.
+pub fn any_network(edit rng: Rng) -> Network {
+  var built = chain(places + [places[0]])
+  for _ in 0..rng.below(4) {
+    ends = rng.sample(places, 2)
+    built.lay_fiber(ends[0], ends[1])
+  }
+
+  for city in rng.sample(places, rng.below(4)) { built.place_converter(city) }
+  built
+}
+
+pub fn any_request(edit rng: Rng) -> Request {
+  ends = rng.sample(places, 2)
+  Request { from: ends[0], to: ends[1], favorite: Color.all[rng.below(7)] }
+}
+
+// Hangs up at random until a fifth of the spectrum is free, which is when gaps tend to mismatch.
+pub fn thin_out(edit built: Network, edit rng: Rng) {
+  while built.beams.values().sum(beam => beam.hops.size) * 5 > built.fibers.size * 7 * 4 {
+    built.hang_up(built.beams.keys()[rng.below(built.beams.size)])
+  }
 }

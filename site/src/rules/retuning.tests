@@ -1,0 +1,87 @@
+import random
+import ./exchange { Request }
+import ./helpers { any_network, any_request, chain, colors_of, light, thin_out }
+import ./model { Model }
+
+// Joins Alder to Brae by a hub. Red to yellow are taken on one side of it and the rest on the
+// other, and all seven beams go on into a full spur, so none of them can move.
+fn add_knot(edit network: Network, hub: City, spur: City) {
+  for end in [City.alder, :brae, spur] { network.lay_fiber(hub, end) }
+  light(edit network, [:alder, hub, spur], Color.all[..3])
+  light(edit network, [:brae, hub, spur], Color.all[3..])
+}
+
+test "room is made on the fourth route, when none can be made on the first three" {
+  var network = chain([:alder, :ivel, :juniper, :brae])
+  light(edit network, [:alder, :ivel], Color.all[..3])
+  light(edit network, [:juniper, :brae], Color.all[3..])
+  add_knot(edit network, :corra, :dunlin)
+  add_knot(edit network, :esker, :farrow)
+  add_knot(edit network, :gannet, :halden)
+  accepted =
+    exchange.answer(edit network, Request { from: :alder, to: :brae }) else panic("refused")
+  expect accepted.retunes.size == 1
+  expect network.beams[accepted.id].route().stops == [:alder, :ivel, :juniper, :brae]
+}
+
+test "room is made where it takes both a converter and a retune" {
+  var network = chain([:alder, :corra, :brae, :ivel, :juniper])
+  add_knot(edit network, :corra, :dunlin)
+  network.place_converter(:corra)
+  network.place_converter(:brae)
+
+  // Beyond Brae, red is free only on the first fiber, and violet only on the second.
+  light(edit network, [:brae, :ivel], Color.all[1..])
+  light(edit network, [:ivel, :juniper], Color.all[..6])
+  accepted =
+    exchange.answer(edit network, Request { from: :alder, to: :juniper }) else panic("refused")
+  expect accepted.retunes.size == 1
+  expect colors_of(network, accepted.id) == [:green, :red, :red, :red]
+}
+
+test "a beam that's in the way is retuned only from its converter on" {
+  var network = chain([:osprey, :alder, :brae, :corra])
+  network.place_converter(:alder)
+  light(edit network, [:osprey, :alder, :brae, :corra], Color.all[1..6])
+  light(edit network, [:osprey, :alder], [:violet])
+  light(edit network, [:osprey, :alder, :brae], [:red])
+  light(edit network, [:brae, :corra], [:violet])
+  accepted =
+    exchange.answer(edit network, Request { from: :alder, to: :corra }) else panic("refused")
+  expect accepted.retunes == [Retune { beam: 6, start: 1, end: 2, color: :violet }]
+  expect colors_of(network, 6) == [:red, :violet]
+}
+
+// ## Against a slow model
+
+// The routes with room that are among the four shortest, however ties are broken.
+fn routes_owed_a_try(model: Model, request: Request) -> List<List<City>> {
+  open = model.routes_with_room(request.from, request.to)
+  open.filter(stops => open.count(other => other.size <= stops.size) <= 4)
+}
+
+fn can_be_cleared(model: Model, stops: [City], retunes: Int) -> Bool {
+  model.is_clear(stops)
+    or (retunes > 0 and model.retuned().any(next => can_be_cleared(next, stops, retunes - 1)))
+}
+
+test "room is made wherever a slow search can make it with two retunes" (seed: u32) {
+  set_time_limit(120s)
+  var rng = random.new(seed), network = any_network(edit rng)
+  for _ in 0..60 {
+    (request, before) = (any_request(edit rng), Model.of(network))
+    answer = exchange.answer(edit network, request)
+    for stops in routes_owed_a_try(before, request) {
+      if answer is none { expect not can_be_cleared(before, stops, 2) }
+
+      // Where one retune would do, the plan has no more retunes and fibers together than that.
+      if answer is some(accepted)
+          and not accepted.retunes.is_empty()
+          and can_be_cleared(before, stops, 1) {
+        expect accepted.retunes.size + network.beams[accepted.id].hops.size <= stops.size
+      }
+    }
+
+    thin_out(edit network, edit rng)
+  }
+}
