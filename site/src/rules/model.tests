@@ -89,3 +89,23 @@ pub fn Model.retuned(self) -> List<Model> {
 
   found
 }
+
+// What the cheapest free path costs, at 2 for a fiber and 3 for a conversion. It may double back.
+pub fn Model.least_cost(self, from: City, to: City) -> Int? {
+  var costs = Map<(City, Color), Int>(), offers = Color.all.map(color => (from, color, 0))
+  while offers.pop() is some((here, color, cost)) {
+    if costs.get((here, color)) is some(known) and known <= cost { continue }
+    costs[(here, color)] = cost
+    if @converters.has(here) {
+      offers.extend(Color.all.map(other => (here, other, cost + 3)))
+    }
+
+    for next in City.all {
+      if @fibers.any(fiber => joins(fiber, here, next)) and @gaps(here, next).has(color) {
+        offers.push((next, color, cost + 2))
+      }
+    }
+  }
+
+  Color.all.filter_map(color => copy costs.get((to, color))).min()
+}

@@ -1,4 +1,6 @@
-import ./helpers { chain, colors_of, hops_through, light }
+import random
+import ./helpers { any_network, any_request, chain, colors_of, hops_through, light, thin_out }
+import ./model { Model }
 
 // Both fibers have room, but red is free only on the first, and violet only on the second.
 fn mismatched() -> Network {
@@ -41,6 +43,35 @@ test "a blocked request takes a longer route" {
   network.lay_fiber(:ivel, :corra)
   id = network.connect(:alder, :corra, :green)
   expect colors_of(network, id) == [:red, :red, :red]
+}
+
+test "a beam doubles back through a converter on a spur, in another color" {
+  var network = mismatched()
+  network.lay_fiber(:brae, :ivel)
+  network.place_converter(:ivel)
+  id = network.connect(:alder, :corra, :red) else panic("refused")
+  expect network.beams[id].route().stops == [:alder, :brae, :ivel, :brae, :corra]
+  expect colors_of(network, id) == [:red, :red, :violet, :violet]
+}
+
+test "a beam takes the cheapest path that a slow search finds" (seed: u32) {
+  set_time_limit(120s)
+  var rng = random.new(seed), network = any_network(edit rng)
+  for _ in 0..40 {
+    request = any_request(edit rng)
+    least = Model.of(network).least_cost(request.from, request.to)
+    if network.connect(request.from, request.to, request.favorite) is some(id) {
+      hops = network.beams[id].hops
+      conversions =
+        List.filled_by(hops.size - 1, i => hops[i].color != hops[i + 1].color).count(it => it)
+      expect least == 2 * hops.size + 3 * conversions
+      expect Set.of(hops.map(hop => (hop.fiber(), hop.color))).size == hops.size
+    } else {
+      expect least is none
+    }
+
+    thin_out(edit network, edit rng)
+  }
 }
 
 test "a beam isn't added where there's no fiber, or across a change of color" {
