@@ -12,9 +12,30 @@ const rest_seconds = 9.0
 
 const latest_count = 7
 
+// Whether the report tells what became of a request, which dropped no connection and was refused
+// only if there was no free path.
+pub spec fn is_fair_report(
+  report: Report,
+  from: City,
+  to: City,
+  before: Network,
+  after: Network,
+) -> Bool {
+  (report.from, report.to) == (from, to)
+    and report.spectrum.is_true_of(after)
+    and match report.outcome {
+      :connected(id, colors, _) => has_gained(before, after, id, from, to)
+        and keeps_connections(before, after)
+        and colors == after.beams[id].hops.map(hop => hop.color)
+      :refused(_) => identical(after, before)
+        and (every hops: List<Hop> { not before.can_carry(hops, from, to) })
+    }
+}
+
 // A person's own request.
 pub fn World.request(edit self, from: City, to: City) {
   require from != to
+  claim @report is some(shown) and is_fair_report(shown, from, to, old @network, @network)
 
   report = @dial(Request { from, to, favorite: @traffic.any_color() }, is_yours: true)
   if report.outcome is :refused(_) {
@@ -36,6 +57,8 @@ fn World.put_through(edit self, request: Request) {
 }
 
 fn World.dial(edit self, request: Request, is_yours: Bool = false) -> Report {
+  claim is_fair_report(result, request.from, request.to, old @network, @network)
+
   @hide_gaps()
   for _, edit light in @lights { light.catch_up(@time) }
   answer = exchange.answer(edit @network, Request { ..request, may_retune: @may_retune })

@@ -2,8 +2,8 @@
 import shading { mix }
 import ../rules/cities { City }
 import ../rules/exchange { Accepted, Request }
-import ../rules/network { Beam, BeamId, Network }
-import ../rules/optics { Fiber }
+import ../rules/network { Beam, BeamId, Network, has_gained, keeps_connections }
+import ../rules/optics { Fiber, Hop }
 import ../rules/spectrum { Spectrum }
 import ./flashes { Flash }
 import ./lights { Light, slide_seconds }
