@@ -18,6 +18,10 @@ test "room is made on the fourth route, when none can be made on the first three
   add_knot(edit network, :corra, :dunlin)
   add_knot(edit network, :esker, :farrow)
   add_knot(edit network, :gannet, :halden)
+
+  // A route that's full doesn't count as one of the four.
+  network.lay_fiber(:alder, :brae)
+  light(edit network, [:alder, :brae], Color.all)
   accepted =
     exchange.answer(edit network, Request { from: :alder, to: :brae }) else panic("refused")
   expect accepted.retunes.size == 1
@@ -50,6 +54,52 @@ test "a beam that's in the way is retuned only from its converter on" {
     exchange.answer(edit network, Request { from: :alder, to: :corra }) else panic("refused")
   expect accepted.retunes == [Retune { beam: 6, start: 1, end: 2, color: :violet }]
   expect colors_of(network, 6) == [:red, :violet]
+}
+
+test "one more retune is better than two more fibers" {
+  // Two beams have to move on the short way, and only one on the long way.
+  var network = chain([:alder, :corra, :dunlin, :esker, :brae])
+  for stops in [[City.alder, :corra], [:corra, :dunlin]] {
+    light(edit network, stops, Color.all[..3])
+  }
+
+  for stops in [[City.dunlin, :esker], [:esker, :brae]] {
+    light(edit network, stops, Color.all[3..])
+  }
+
+  long_way = [City.alder, :farrow, :gannet, :halden, :ivel, :juniper, :brae]
+  for i in 1..long_way.size { network.lay_fiber(long_way[i - 1], long_way[i]) }
+  light(edit network, long_way[..2], Color.all[..3])
+  light(edit network, long_way[5..], Color.all[3..])
+  found = plan(network, :alder, :brae) else panic("no plan")
+  expect (found.retunes.size, found.hops.size) == (2, 4)
+}
+
+// The long ways round matter here, since a beam that takes a shortcut can meet one of them twice.
+test "along any route, the network allows every step of a plan" (seed: u32) {
+  set_time_limit(120s)
+  var rng = random.new(seed), network = any_network(edit rng)
+  for _ in 0..40 {
+    request = any_request(edit rng)
+    for stops in Model.of(network).routes_with_room(request.from, request.to) {
+      found = plan_along(Board.of(network), Route { stops }, network.converters) else continue
+      var trial = copy network
+      for change in found.retunes { expect trial.retune(change) }
+      expect trial.can_carry(found.hops, request.from, request.to)
+    }
+
+    _ = exchange.answer(edit network, request)
+    thin_out(edit network, edit rng)
+  }
+}
+
+test "no beam is left moved when a color can't be cleared after all" {
+  var network = chain([:osprey, :alder, :corra])
+  add_knot(edit network, :corra, :dunlin)
+  light(edit network, [:osprey, :alder], [:red])
+  var board = Board.of(network)
+  expect not board.clear(Route { stops: [:osprey, :alder, :corra] }.fibers(), :red, [])
+  expect board == Board.of(network)
 }
 
 // ## Against a slow model
