@@ -27,7 +27,10 @@ pub spec fn is_fair_report(
       :connected(id, colors, _) => has_gained(before, after, id, from, to)
         and keeps_connections(before, after)
         and colors == after.beams[id].hops.map(hop => hop.color)
-      :refused(_) => identical(after, before)
+      :refused(obstacle) => identical(after, before)
+        and (if spectrum.explain(after, from, to) returns refusal {
+          (report.spectrum, obstacle) == (refusal.spectrum, refusal.obstacle)
+        })
         and (every hops: List<Hop> { not before.can_carry(hops, from, to) })
     }
 }
