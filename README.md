@@ -18,22 +18,31 @@ Islands at night, whose cities call each other over glass fibers. A fiber carrie
 
 ## The rules
 
-These are proved for every network, of calls that return. `rules/promises.stet` states the first four in plain terms.
+These are proved for every network. `rules/promises.stet` states the first six in plain terms, without the code's own helpers.
 
 1. Two connections never use the same color on one fiber, whichever way each one runs.
 2. A beam runs unbroken from end to end, only where there's a fiber, and changes color only at a converter.
 3. A request is accepted whenever a free color runs the whole way along some route, however long. So is one for which converters can join free colors. In both cases no other beam is touched.
-4. Retuning never drops a connection. After any request, every connection that was there still joins the same cities over the same fibers.
-5. A refused request leaves the network exactly as it was.
-6. There are never more than three converters. Removing a converter or a fiber, or hanging up, ends only the beams that it has to.
+4. Retuning never drops a connection. After any request, every connection that was there still joins the same cities over the same fibers. With retuning off, it keeps its colors too.
+5. An accepted request adds one beam, between the cities that were asked for, and changes no fiber or converter. A refused request leaves the network exactly as it was.
+6. A refusal shows the true gaps on its route. It says that they don't line up only if each fiber there has one. It calls a fiber full only if it is, and there's no room on any way round. It says that no fibers lead there only if none do. A converter that it offers lets the request through, if it's placed before anything else changes.
+7. There are never more than three converters. Removing a converter or a fiber, or hanging up, ends only the beams that it has to. It adds or changes no beam, and leaves the rest of what was built. Laying a fiber or placing a converter changes nothing else.
+8. Every request gets an answer, and every refusal an explanation. The search, the planner and the explanation always end, and can't panic, short of running out of memory, of stack or of ids for beams.
 
 Other modules can change a network only through the methods that keep rules 1 and 2, so those hold whatever the page does.
 
+### Where the proofs stop
+
+Rules 3 to 8 are about the code in `rules`. Of the code above that, one thing is proved: when the world takes a request, it accepts it if there's a free path, drops no connection, and reports the beam that was lit or the explanation of the refusal. That's of calls that return, since nothing proves that the animations can't panic. The card's wording, the controls and the redialing that follows a removal are only tested.
+
+Each step of a retuning plan is checked as it runs, and a plan with a bad step is dropped whole. That's why rule 4 doesn't depend on the planner.
+
 ### What's only tested
 
-- **Finding retunes.** The planner tries four routes, and lets a beam that's in the way push others aside, but no further. It never reroutes a beam, or has two swap colors at once. So it can miss a way to make room. The network checks each step that it proposes, which is why rule 4 doesn't depend on it.
-- That the path that's chosen is the cheapest, where a conversion costs as much as one and a half fibers, and that a beam doesn't double back on its own color.
-- The explanation of a refusal, the traffic, the stock of glass, and that the page passes on the request that you made.
+- **Finding retunes.** The planner tries the four shortest routes that have room, and lets a beam that's in the way push others aside, but no further. It never reroutes a beam, has two swap colors at once, or reconsiders the color that it chose before a converter. So it can miss a way to make room, or use more retunes than it had to. On generated, crowded networks, it has to make room wherever a slow search can with two retunes on those routes, and none of its steps may be a bad one.
+- That the path that's chosen is the cheapest, where a conversion costs as much as one and a half fibers, and that a beam doesn't double back on its own color. Generated networks compare this with a slow search.
+- That a refusal shows the shortest route of its kind, offers a converter whenever one on that route would do, and marks how far each color gets. These are compared with a slow model too.
+- The traffic, the stock of glass, and that the page passes on the request that you made.
 - That the picture matches the network. Generated sequences of moves compare the two as data. Tests with a GPU look in the pixels for land, cities, lamps, empty fibers, each lane's color, the pulses' direction, gaps, crosses, prisms, rings and the tether.
 
 How the chimes sound isn't tested. The page has been run only on Chromium's software GPU, so its frame rate on a real one is unknown.
@@ -44,7 +53,7 @@ It's all in `site/src`, and each folder uses only those above it.
 
 | Folder | What it has |
 |-|-|
-| `rules` | The network, the search, retuning and the reasons for a refusal, all in whole numbers. Start with `network.stet` and `exchange.stet`. |
+| `rules` | The network, the search, retuning and the reasons for a refusal, all in whole numbers. Start with `network.stet` and `exchange.stet`. The tests' slow model is `model.tests`. |
 | `world` | Scenes, traffic, and where each ribbon and light is at each moment. It's plain data. |
 | `picture` | The shaders. `painter.stet` draws them in order. |
 | `page` | The controls, the card and the sound, which `app.stet` puts together. |

@@ -1,4 +1,4 @@
-// The first five rules of README.md, in the plainest terms. They read the network's fields, and use
+// Rules 1 to 6 of README.md, in the plainest terms. The claims read the network's fields, and use
 // none of the code's helpers, so a slip in one of those can't make a rule look true.
 import ./cities { City }
 import ./exchange { Accepted, Request }

@@ -92,6 +92,8 @@ pub fn shortest(fibers: [Fiber], from: City, to: City) -> Route? {
 
     here = stops[stops.size - 1]
     if here == to { return Route { stops } }
+
+    // Each city that's newly reached goes on the queue, and nothing leaves it in this loop.
     spec work_left = is_reached.count(it => not it) + queue.size
     spec was_reached = is_reached
     spec waiting = queue.items()
