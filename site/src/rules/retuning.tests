@@ -28,6 +28,31 @@ test "room is made on the fourth route, when none can be made on the first three
   expect network.beams[accepted.id].route().stops == [:alder, :ivel, :juniper, :brae]
 }
 
+test "room is made on a fifth route, when none can be made on the first four" {
+  var network = chain([:alder, :ivel, :juniper, :brae])
+  light(edit network, [:alder, :ivel], Color.all[..3])
+  light(edit network, [:juniper, :brae], Color.all[3..])
+  add_knot(edit network, :corra, :dunlin)
+  add_knot(edit network, :esker, :farrow)
+  add_knot(edit network, :gannet, :halden)
+  add_knot(edit network, :kestrel, :larkin)
+  accepted =
+    exchange.answer(edit network, Request { from: :alder, to: :brae }) else panic("refused")
+  expect accepted.retunes.size == 1
+  expect network.beams[accepted.id].route().stops == [:alder, :ivel, :juniper, :brae]
+}
+
+test "room is made for a beam to double back through a converter on a spur" {
+  var network = chain([:corra, :ivel])
+  add_knot(edit network, :corra, :dunlin)
+  network.place_converter(:ivel)
+  light(edit network, [:corra, :ivel], Color.all[..3])
+  accepted =
+    exchange.answer(edit network, Request { from: :alder, to: :brae }) else panic("refused")
+  expect accepted.retunes.size == 1
+  expect network.beams[accepted.id].route().stops == [:alder, :corra, :ivel, :corra, :brae]
+}
+
 test "room is made where it takes both a converter and a retune" {
   var network = chain([:alder, :corra, :brae, :ivel, :juniper])
   add_knot(edit network, :corra, :dunlin)
