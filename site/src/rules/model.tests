@@ -90,6 +90,25 @@ pub fn Model.retuned(self) -> List<Model> {
   found
 }
 
+// The cities that light can get to from this one, by any way at all.
+pub fn Model.reached_from(self, from: City) -> Set<City> {
+  var seen = Set<(City, Color)>(), cities = Set<City>()
+  var waiting = Color.all.map(color => (from, color))
+  while waiting.pop() is some((here, color)) {
+    if seen.has((here, color)) { continue }
+    seen.add((here, color))
+    cities.add(here)
+    if @converters.has(here) { waiting.extend(Color.all.map(other => (here, other))) }
+    for fiber in @fibers {
+      if fiber.first != here and fiber.second != here { continue }
+      next = if fiber.first == here { fiber.second } else { fiber.first }
+      if not @lit.has(Hop { from: here, to: next, color }) { waiting.push((next, color)) }
+    }
+  }
+
+  cities
+}
+
 // What the cheapest free path costs, at 2 for a fiber and 3 for a conversion. It may double back.
 pub fn Model.least_cost(self, from: City, to: City) -> Int? {
   var costs = Map<(City, Color), Int>(), offers = Color.all.map(color => (from, color, 0))

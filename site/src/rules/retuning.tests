@@ -1,4 +1,4 @@
-import random
+import random { Rng }
 import ./exchange { Request }
 import ./helpers { any_network, any_request, chain, colors_of, light, thin_out }
 import ./model { Model }
@@ -155,6 +155,41 @@ test "room is made wherever a slow search can make it with two retunes" (seed: u
           and can_be_cleared(before, stops, 1) {
         expect accepted.retunes.size + network.beams[accepted.id].hops.size <= stops.size
       }
+    }
+
+    thin_out(edit network, edit rng)
+  }
+}
+
+// A ring of twelve cities with many shortcuts, so that there are far more than four ways to go.
+fn any_tangle(edit rng: Rng) -> Network {
+  places = City.all[..12]
+  var network = chain(places + [places[0]])
+  for _ in 0..6 + rng.below(6) {
+    ends = rng.sample(places, 2)
+    network.lay_fiber(ends[0], ends[1])
+  }
+
+  for city in rng.sample(places, rng.below(4)) { network.place_converter(city) }
+  network
+}
+
+fn can_be_connected(model: Model, request: Request, retunes: Int) -> Bool {
+  model.reached_from(request.from).has(request.to)
+    or (retunes > 0 and model.retuned().any(next => can_be_connected(next, request, retunes - 1)))
+}
+
+test "no request is refused that one or two retunes would let through, by any way" (seed: u32) {
+  set_time_limit(5m)
+  var rng = random.new(seed), network = any_tangle(edit rng)
+  for _ in 0..150 {
+    ends = rng.sample(City.all[..12], 2)
+    request = Request { from: ends[0], to: ends[1], favorite: Color.all[rng.below(7)] }
+    if exchange.answer(edit network, request) is none {
+      // No retune changes how many colors a fiber has free, and this saves most of the work.
+      model = Model.of(network)
+      expect model.routes_with_room(request.from, request.to).is_empty()
+        or not can_be_connected(model, request, 2)
     }
 
     thin_out(edit network, edit rng)
