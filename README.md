@@ -39,7 +39,7 @@ Each step of a retuning plan is checked as it runs, and a plan with a bad step i
 
 ### What's only tested
 
-- **Finding retunes.** The planner tries the four shortest routes that have room, and lets a beam that's in the way push others aside, but no further. It never reroutes a beam, has two swap colors at once, or reconsiders the color that it chose before a converter. So it can miss a way to make room, or use more retunes than it had to. On generated, crowded networks, it has to make room wherever a slow search can with two retunes on those routes, and none of its steps may be a bad one.
+- **Finding retunes.** On generated, crowded networks, a request has to be accepted wherever a slow search finds one or two retunes that would let it through, by any way at all, and no step of a plan may be a bad one. The planner first tries to clear each of the four shortest routes that have room. If that fails, it sweeps through every retune and every pair of them, and then through longer chains up to a limit. So it can miss a way that takes three or more, or use more retunes than it had to. It never reroutes a beam, or has two swap colors at once.
 - That the path that's chosen is the cheapest, where a conversion costs as much as one and a half fibers, and that a beam doesn't double back on its own color. Generated networks compare this with a slow search.
 - That a refusal shows the shortest route of its kind, offers a converter whenever one on that route would do, and marks how far each color gets. These are compared with a slow model too.
 - The traffic, the stock of glass, and that the page passes on the request that you made.

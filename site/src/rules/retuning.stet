@@ -2,8 +2,11 @@
 // be right: it only proposes a plan, and the network checks each step of that.
 import ./cities { City }
 import ./network { BeamId, Network, Retune }
-import ./optics { Color, Fiber, Hop }
+import ./optics { Color, Fiber, Hop, color_count }
 import ./routes { Route }
+import ./search
+
+part sweep
 
 const routes_to_try = 4
 
@@ -31,16 +34,21 @@ type Board {
   claim every _, stretch in @owners { stretch < @stretches.size }
   claim every move in @moves { move.stretch < @stretches.size }
 
-// Of the plans that are found, this is the one with the fewest retunes and fibers together.
+// Of the plans that are found along the shortest routes, this is the one with the fewest retunes
+// and fibers together. If there are none, the sweep looks everywhere else.
 pub fn plan(network: Network, from: City, to: City) -> Plan? {
   // The recursion is never more than five calls deep, as its `decreases` lines show.
   claim never panics except ["deep recursion"]
   claim terminates
 
+  // No retune makes room on a fiber that's full.
+  shortest = routes.shortest_few(network.fibers_with_room(), from, to, routes_to_try)
+  if shortest.is_empty() { return none }
+
   board = Board.of(network)
-  routes.shortest_few(network.fibers_with_room(), from, to, routes_to_try)
-    .filter_map(route => plan_along(board, route, network.converters))
-    .min_by(found => found.retunes.size + found.hops.size)
+  plans = shortest.filter_map(route => plan_along(board, route, network.converters))
+  if plans.is_empty() { return sweep(network, board.stretches, from, to) }
+  plans.min_by(found => found.retunes.size + found.hops.size)
 }
 
 fn plan_along(take board: Board, route: Route, converters: [City]) -> Plan? {

@@ -190,8 +190,13 @@ test "no request is refused that one or two retunes would let through, by any wa
       model = Model.of(network)
       expect model.routes_with_room(request.from, request.to).is_empty()
         or not can_be_connected(model, request, 2)
+
+      // A plan with a bad step would be dropped quietly.
+      expect plan(network, request.from, request.to) is none
     }
 
+    // Nor does a beam that doubles back ever meet its own color.
+    expect Model.of(network).lit.size == 2 * network.beams.values().sum(beam => beam.hops.size)
     thin_out(edit network, edit rng)
   }
 }
