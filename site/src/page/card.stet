@@ -1,6 +1,5 @@
 // The card that tells what became of the latest refused request, or of a person's own.
 import icons { Icon }
-import ../rules/network { converter_supply }
 import ../rules/optics { Color }
 import ../world/reports { Report }
 import ./chart { Chart }
@@ -36,17 +35,13 @@ pub view Card(report: Report) {
 }
 
 view Remedies(report: Report) {
-  live converters = game.world.network.converters
-
   match report.outcome {
     :connected(id, _, _) => if game.world.network.beams.has(id) {
       <button class="small" on.click={game.hang_up(id)}>"Hang up"</button>
     }
-    :refused(obstacle) => {
-      if obstacle is :mismatch(some(city))
-          and @converters.size < converter_supply
-          and not @converters.has(city) {
-        <button class="small primary" on.click={game.cure(report.from, report.to, city)}>
+    :refused(_) => {
+      if game.world.cure() is some(city) {
+        <button class="small primary" on.click={game.take_cure()}>
           "Put a converter in {city.title}"
         </button>
       }

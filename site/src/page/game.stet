@@ -42,12 +42,7 @@ pub fn hang_up(id: BeamId) {
   @world.dismiss()
 }
 
-// Places a converter for a refused request, and makes that request again.
-pub fn cure(from: City, to: City, city: City) {
-  @world.dismiss()
-  toggle_converter(city)
-  @world.request(from, to)
-}
+pub fn take_cure() { @world.take_cure() }
 
 pub fn lay_fiber(a: City, b: City) {
   @world.lay_fiber(a, b) catch reason { explain(reason) }

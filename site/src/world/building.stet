@@ -30,6 +30,23 @@ pub fn World.place_converter(edit self, city: City) {
   @celebrate([city])
 }
 
+// The city in which the report offers a converter, to let its refused request through.
+pub fn World.cure(self) -> City? {
+  :refused(:mismatch(some(city))) = (try @report).outcome else return none
+  if @network.converters.size == converter_supply or @network.converters.has(city) { return none }
+  city
+}
+
+// Places the converter that's offered, and makes the refused request again.
+pub fn World.take_cure(edit self) {
+  city = @cure() else return
+  Report { from, to, .. } = copy @report else never
+  @dismiss()
+  @network.place_converter(city)
+  @celebrate([city])
+  @request(from, to)
+}
+
 // If a person's request is waiting on the map, what they built may be just what it needed.
 fn World.celebrate(edit self, places: [City]) {
   for city in places { @flashes.push(Flash { cause: :building, city, due: @time }) }

@@ -100,6 +100,15 @@ test "a refused request is tried again as soon as something is built" {
   expect world.remove_converter(:larkin) == Displaced { lost: 1 }
 }
 
+test "a converter is no longer offered once other calls have filled the gaps" {
+  var world = World(:knot)
+  world.request(:alder, :esker)
+  expect world.cure() == :larkin
+
+  for _ in 0..3 { world.put_through(Request { from: :alder, to: :kestrel }) }
+  expect world.report?.to == :esker and world.cure() is none
+}
+
 test "beams on a fiber that's taken up are redialed, or lost if there's no other way" {
   var world = World(:bare_map)
   for (a, b) in [(City.alder, City.brae), (:brae, :kestrel), (:kestrel, :alder)] {
