@@ -39,6 +39,16 @@ pub fn World.cure(self) -> City? {
 
 // Places the converter that's offered, and makes the refused request again.
 pub fn World.take_cure(edit self) {
+  // An offer is always good, whatever has happened since the refusal.
+  claim if (old self).cure() is some(city) and old @report is some(refused) {
+    @network.converters == old @network.converters + [city]
+      and @report is some(shown)
+      and (shown.from, shown.to) == (refused.from, refused.to)
+      and shown.outcome is :connected(_, _, _)
+  } else {
+    identical(self, old self)
+  }
+
   city = @cure() else return
   Report { from, to, .. } = copy @report else never
   @dismiss()
