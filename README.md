@@ -10,7 +10,7 @@ Islands at night, whose cities call each other over glass fibers. A fiber carrie
 
 - **Connect** two cities by dragging from one to the other, or by picking each in turn. Pick a beam to see its spectrum, or to hang it up.
 - **Lay fibers** from a stock of glass. Each of the cities' calls that gets through earns more, and every sixtieth lights up a new city, until there are sixteen.
-- **Place converters.** There are only three. When one more would join the gaps of a refused route, its card says where.
+- **Place converters.** There are only three. When one more would join the gaps of a refused route, its card says where, for as long as that stays true.
 - **Remove** a fiber or a converter. The beams that needed it are redialed, and lost if there's no other way.
 - Set the traffic from Off to Rush, turn retuning off to see what it was worth, turn on the chimes, and pan and zoom. Press `?` for the keys.
 
@@ -33,7 +33,7 @@ Other modules can change a network only through the methods that keep rules 1 an
 
 ### Where the proofs stop
 
-Rules 3 to 8 are about the code in `rules`. Of the code above that, one thing is proved: when the world takes a request, it accepts it if there's a free path, drops no connection, and reports the beam that was lit or the explanation of the refusal. That's of calls that return, since nothing proves that the animations can't panic. The card's wording, the controls and the redialing that follows a removal are only tested.
+Rules 3 to 8 are about the code in `rules`. Of the code above that, two things are proved. The converter that the card offers lets its request through, whatever has happened since the refusal. And when the world takes a request, it accepts it if there's a free path, drops no connection, and reports the beam that was lit or the explanation of the refusal. That's of calls that return, since nothing proves that the animations can't panic. The card's wording, the controls and the redialing that follows a removal are only tested.
 
 Each step of a retuning plan is checked as it runs, and a plan with a bad step is dropped whole. That's why rule 4 doesn't depend on the planner.
 

@@ -40,12 +40,13 @@ view Remedies(report: Report) {
       <button class="small" on.click={game.hang_up(id)}>"Hang up"</button>
     }
     :refused(_) => {
+      // This comes first, so that it stays put when the offer is withdrawn.
+      <button class="small" on.click={game.request(report.from, report.to)}>"Try again"</button>
       if game.world.cure() is some(city) {
         <button class="small primary" on.click={game.take_cure()}>
           "Put a converter in {city.title}"
         </button>
       }
-      <button class="small" on.click={game.request(report.from, report.to)}>"Try again"</button>
     }
   }
 }

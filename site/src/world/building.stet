@@ -30,10 +30,13 @@ pub fn World.place_converter(edit self, city: City) {
   @celebrate([city])
 }
 
-// The city in which the report offers a converter, to let its refused request through.
+// The city in which the report offers a converter, to let its refused request through. Calls come
+// and go while a report is open, so the offer stands only while the same one would be made afresh.
 pub fn World.cure(self) -> City? {
-  :refused(:mismatch(some(city))) = (try @report).outcome else return none
+  report = try @report
+  :refused(:mismatch(some(city))) = report.outcome else return none
   if @network.converters.size == converter_supply or @network.converters.has(city) { return none }
+  if spectrum.explain(@network, report.from, report.to).obstacle != :mismatch(city) { return none }
   city
 }
 
@@ -51,9 +54,8 @@ pub fn World.take_cure(edit self) {
 
   city = @cure() else return
   Report { from, to, .. } = copy @report else never
-  @dismiss()
   @network.place_converter(city)
-  @celebrate([city])
+  @flashes.push(Flash { cause: :building, city, due: @time })
   @request(from, to)
 }
 

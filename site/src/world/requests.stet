@@ -26,6 +26,7 @@ pub spec fn is_fair_report(
     and match report.outcome {
       :connected(id, colors, _) => has_gained(before, after, id, from, to)
         and keeps_connections(before, after)
+        and are_built_alike(before, after)
         and colors == after.beams[id].hops.map(hop => hop.color)
       :refused(obstacle) => identical(after, before)
         and (if spectrum.explain(after, from, to) returns refusal {

@@ -2,7 +2,9 @@
 import shading { mix }
 import ../rules/cities { City }
 import ../rules/exchange { Accepted, Request }
-import ../rules/network { Beam, BeamId, Network, converter_supply, has_gained, keeps_connections }
+import ../rules/network {
+  Beam, BeamId, Network, are_built_alike, converter_supply, has_gained, keeps_connections,
+}
 import ../rules/optics { Fiber, Hop }
 import ../rules/spectrum { Spectrum }
 import ./flashes { Flash }
