@@ -19,6 +19,20 @@ test "cities call at the pace that's set, and only where there's a route" {
   expect calls_in(100, :off, network).is_empty() and calls_in(100, :rush, Network()).is_empty()
 }
 
+test "a call that was already due isn't made once traffic is off" {
+  // Slow frames in a rush on a full map can bring two calls due at once.
+  var traffic = Traffic(:rush, 9)
+  network = chain(City.all)
+  for _ in 0..3 {
+    _ = traffic.advance(0.25, network)
+    _ = traffic.next_call(network)
+  }
+
+  expect traffic.owed > 0.0
+  traffic.pace = :off
+  expect traffic.next_call(network) is none
+}
+
 test "a call ends once, within a minute, but not while traffic is off" {
   var traffic = Traffic(:off, 1)
   traffic.begin(4)
