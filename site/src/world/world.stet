@@ -73,6 +73,11 @@ pub fn World.beam(self, id: BeamId) -> Beam {
 
 // Returns the flashes that have just begun.
 pub fn World.step(edit self, seconds: F64) -> ignorable List<Flash> {
+  // With traffic off, nothing happens to the network or the report unless a person does it.
+  claim if old @traffic.pace == :off {
+    identical(@network, old @network) and identical(@report, old @report)
+  }
+
   earlier = @time
   @time += seconds
   if @time >= @held_until { @run_traffic(seconds) }
