@@ -33,7 +33,13 @@ Other modules can change a network only through the methods that keep rules 1 an
 
 ### Where the proofs stop
 
-Rules 3 to 8 are about the code in `rules`. Of the code above that, two things are proved. The converter that the card offers lets its request through, whatever has happened since the refusal. And when the world takes a request, it accepts it if there's a free path, drops no connection, and reports the beam that was lit or the explanation of the refusal. That's of calls that return, since nothing proves that the animations can't panic. The card's wording, the controls and the redialing that follows a removal are only tested.
+Rules 3 to 8 are about the code in `rules`. Of the code above that, these things are proved:
+
+- When the world takes a request, it accepts it if there's a free path, drops no connection, and reports the beam that was lit or the explanation of the refusal.
+- The converter that the card offers lets its request through, whatever has happened since the refusal.
+- With traffic off, the passing of time changes neither the network nor the card.
+
+That's of calls that return, since nothing proves that the animations can't panic. The card's wording, the controls and the redialing that follows a removal are only tested.
 
 Each step of a retuning plan is checked as it runs, and a plan with a bad step is dropped whole. That's why rule 4 doesn't depend on the planner.
 

@@ -40,7 +40,7 @@ pub fn Traffic.advance(edit self, seconds: F64, network: Network) -> List<BeamId
 
 // The next call, if one is due. People only call where there's some route, however crowded.
 pub fn Traffic.next_call(edit self, network: Network) -> Request? {
-  if @owed <= 0.0 { return none }
+  if @pace == :off or @owed <= 0.0 { return none }
   @owed -= 0.4 + @rng.float() * 1.2
   from = try @rng.choice(linked_cities(network))
   to = try @rng.choice(
