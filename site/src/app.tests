@@ -283,6 +283,57 @@ test "keys choose tools, let go of a city and open the help" {
   expect tab.count(css("dialog")) == 0
 }
 
+// Runs the first command that these words find.
+fn find(tab: BrowserTab, words: Str) {
+  tab.press("f")
+  tab.type(css("dialog input"), words)
+  tab.press("enter")
+}
+
+test "the keyboard can hang up a beam and remove a fiber" {
+  tab = open_tab("/")
+  tab.click("The knot")
+  find(tab, "green beam")
+  expect verdict_on(tab) == ["Alder to Esker", "Connected", "It's green all the way."]
+  tab.press_in("Hang up", "enter")
+
+  find(tab, "Remove the fiber between Alder and Kestrel")
+  expect tab.has_text(css(".toast"), "0 beams found another way, and 3 did not.")
+  expect tab.texts(css(".label.unlinked")) == ["Alder"]
+}
+
+test "the keyboard can find out what a fiber would take, before it's laid" {
+  tab = open_tab("/")
+  tab.press("2")
+  pick(tab, "Farrow")
+  tab.focus("Halden")
+  expect tab.is_visible("A fiber from Farrow to Halden takes 320 km of glass.")
+  tab.focus("Help")
+  expect tab.is_visible("Lay a fiber from Farrow to which city?")
+}
+
+test "keys zoom the map and pan it" {
+  set_time_limit(8m)
+  tab = open_map(1000, 640).tab
+  tab.click("The knot")
+  (west, east) = (tab.bounding_box("Alder"), tab.bounding_box("Esker"))
+  tab.press("+")
+  expect tab.bounding_box("Esker").x - tab.bounding_box("Alder").x > (east.x - west.x) * 1.1
+  tab.press("-")
+  expect (tab.bounding_box("Esker").x - east.x).abs() < 1.0
+
+  before = tab.bounding_box("Larkin")
+  tab.press("d")
+  tab.press("s")
+  expect tab.bounding_box("Larkin").x < before.x - 20.0
+  expect tab.bounding_box("Larkin").y < before.y - 20.0
+
+  tab.press("a")
+  tab.press("w")
+  expect (tab.bounding_box("Larkin").x - before.x).abs() < 1.0
+  expect (tab.bounding_box("Larkin").y - before.y).abs() < 1.0
+}
+
 test "dragging the sea pans the map, and the wheel zooms in" {
   set_time_limit(8m)
   viewer = open_map(1000, 640)
