@@ -4,6 +4,8 @@ import ./rules/optics { Color, Fiber }
 import ./viewer { color_seen, open_map }
 import ./world/places { place_of }
 import ./world/ribbons { Ribbon, lane_of, open_swell }
+import ./world/scenes { Scene }
+import ./world/world { World }
 
 with test_tabs
 
@@ -300,6 +302,43 @@ test "the keyboard can hang up a beam and remove a fiber" {
   find(tab, "Remove the fiber between Alder and Kestrel")
   expect tab.has_text(css(".toast"), "0 beams found another way, and 3 did not.")
   expect tab.texts(css(".label.unlinked")) == ["Alder"]
+}
+
+// All that the keyboard's list has in it.
+fn listed(tab: BrowserTab) -> List<Text> {
+  tab.press("f")
+  entries = tab.texts(css("dialog [role=option]"))
+  tab.press("escape")
+  entries
+}
+
+test "every beam and every fiber on the map can be reached by the keyboard" {
+  set_time_limit(120s)
+  tab = open_tab("/")
+  scene = each(Scene.islands, Scene.make_room, Scene.knot)
+  tab.click(scene.title)
+  network = World(scene).network
+  entries = listed(tab)
+  expect Set.of(entries).size == network.fibers.size + network.beams.size
+
+  var shown = List<Text>()
+  for entry in entries.filter(it => it.starts_with("Show")) {
+    find(tab, entry)
+    shown.push(tab.texts(css(".chart text")).join(" ") + tab.texts(css(".verdict"))[0])
+  }
+
+  expect shown.sorted()
+    == network.beams.values()
+      .map(beam => {
+        stops = beam.route().stops
+        names =
+          stops.map(city => if stops.size > 6 { city.title.first_bytes(1) } else { city.title })
+        "{names.join(" ")}It's {beam.hops[0].color.name} all the way."
+      })
+      .sorted()
+
+  for entry in entries.filter(it => it.starts_with("Remove")) { find(tab, entry) }
+  expect tab.count(css(".label.unlinked")) == tab.count(css(".label"))
 }
 
 test "the keyboard can find out what a fiber would take, before it's laid" {
