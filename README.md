@@ -12,7 +12,7 @@ Islands at night, whose cities call each other over glass fibers. A fiber carrie
 - **Lay fibers** from a stock of glass. Each of the cities' calls that gets through earns more, and every sixtieth lights up a new city, until there are sixteen.
 - **Place converters.** There are only three. When one more would join the gaps of a refused route, its card says where, for as long as that stays true.
 - **Remove** a fiber or a converter. The beams that needed it are redialed, and lost if there's no other way.
-- Set the traffic from Off to Rush, turn retuning off to see what it was worth, turn on the chimes, and pan and zoom. Press `?` for the keys.
+- Set the traffic from Off to Rush, turn retuning off to see what it was worth, turn on the chimes, and pan and zoom. The keyboard can do all of this: Tab goes to the cities, `f` lists the beams and fibers, and `?` shows the other keys.
 
 *Islands* runs by itself, *Make room* and *The knot* are small puzzles, and *Bare map* leaves the whole network to you. While traffic is on, calls end by themselves, and so do yours. Traffic stands still while the map shows a retune or a refusal, and in a rush some refusals are shown only on the card.
 

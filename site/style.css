@@ -80,7 +80,8 @@ header p { color: #93a1c6; }
 .tools button { height: 40px; padding-inline: 16px; font-size: 1rem; }
 .tools small { color: #93a1c6; font-variant-numeric: tabular-nums; }
 .hint { margin: 0; color: #b4c0e0; text-align: center; text-shadow: 0 0 6px #02040c, 0 0 12px #02040c; }
-.help, .toast { background: #0c1226; border-color: var(--edge); }
+dialog, .toast { background: #0c1226; border-color: var(--edge); }
+.help h2 { outline: none; }
 .help p { color: inherit; }
 .help { max-width: min(30rem, 100vw - 2rem); user-select: text; }
 .toasts { --toasts-inset: 4.2rem 1rem auto auto; }

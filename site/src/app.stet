@@ -5,6 +5,7 @@ import graphics
 import widgets/toasts
 import widgets/tooltips
 import ./page/card { Card }
+import ./page/finder { Finder }
 import ./page/game
 import ./page/keys { Help }
 import ./page/labels { Labels }
@@ -77,6 +78,7 @@ view Page() {
       }
     </div>
     <Toolbar/>
+    <Finder/>
     <Help/>
     <toasts.ToastList/>
     <tooltips.Tooltips/>

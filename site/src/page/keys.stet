@@ -2,33 +2,47 @@
 import widgets/dialog
 import widgets/shortcuts { Command }
 import ../world/hand { Tool }
+import ./finder
 import ./game
 import ./tools
 import ./viewport
 
-type Shortcut = tool(Tool) | let_go | show_all | help
+type Shortcut = tool(Tool) | find | let_go | zoom(F64) | look(right: F64, down: F64) | show_all | help
 
 const commands: List<Command<Shortcut>> = [
   Command { id: :tool(:connect), label: "Request a connection", keys: "1" },
   Command { id: :tool(:fiber), label: "Lay a fiber", keys: "2" },
   Command { id: :tool(:converter), label: "Place a converter", keys: "3" },
   Command { id: :tool(:remove), label: "Remove something", keys: "4" },
+  Command { id: :find, label: "Find a beam, or a fiber to remove", keys: "f" },
   Command { id: :let_go, label: "Let go, and close the report", keys: "escape" },
+  Command { id: :zoom(1.25), label: "Zoom in", keys: "plus" },
+  Command { id: :zoom(0.8), label: "Zoom out", keys: "-" },
+  Command { id: :look(0.0, -1.0), label: "Look up", keys: "w" },
+  Command { id: :look(-1.0, 0.0), label: "Look left", keys: "a" },
+  Command { id: :look(0.0, 1.0), label: "Look down", keys: "s" },
+  Command { id: :look(1.0, 0.0), label: "Look right", keys: "d" },
   Command { id: :show_all, label: "Show the whole map", keys: "0" },
   Command { id: :help, label: "Show this help", keys: "?" },
 ]
+
+// Many keyboards need Shift for a plus, which isn't worth a line of the help.
+const shifted_plus = Command { id: Shortcut.zoom(1.25), label: "Zoom in", keys: "shift+plus" }
 
 var listener = shortcuts.Listener()
 var is_helping = false
 
 pub fn press(event: KeyEvent) {
-  shortcut = @listener.press(event, commands) else return
+  shortcut = @listener.press(event, commands + [shifted_plus]) else return
   match shortcut {
     :tool(tool) => tools.choose(tool)
+    :find => finder.open()
     :let_go => {
       tools.let_go()
       game.dismiss()
     }
+    :zoom(scale) => viewport.zoom(scale)
+    :look(right, down) => viewport.look(right, down)
     :show_all => viewport.show_all()
     :help => open_help()
   }
@@ -39,7 +53,8 @@ pub fn open_help() { @is_helping = true }
 pub view Help() {
   if @is_helping {
     <dialog.Dialog class="help" aria-label="How it works" on.close={@is_helping = false}>
-      <h2>"How it works"</h2>
+      // With the focus on its button, a short window would open this scrolled to the end.
+      <h2 tabindex="-1" autofocus>"How it works"</h2>
       <p>
         "A fiber carries seven colors, and each can serve one connection. A beam has to keep its color all the way, unless it passes through a converter."
       </p>

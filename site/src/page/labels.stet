@@ -31,6 +31,8 @@ view Label(city: City) {
     aria-pressed={tools.hand.anchor == city}
     style.left="{@at.x}px"
     style.top="{@at.y}px"
+    on.focus={tools.aim_at(city)}
+    on.blur={tools.leave()}
     on.click={tools.tap(:city(city))}
   >
     {city.title}

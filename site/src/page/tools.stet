@@ -73,6 +73,9 @@ pub fn cancel(event: PointerEvent) {
   let_go()
 }
 
+// The keyboard's focus points at a city, as the pointer does.
+pub fn aim_at(city: City) { (@hand.at, @hand.target) = (none, :city(city)) }
+
 pub fn leave() { (@hand.at, @hand.target) = (none, :nothing) }
 
 pub fn tap(target: Target) {

@@ -8,6 +8,9 @@ import ../world/places { map_size, map_top_left }
 
 const most_zoom = 4.0
 
+// How far a key moves the map, in pixels.
+const key_step = 80.0
+
 // The lens that shows the whole map. This first one stands in until the page has been laid out.
 var fitted = Lens.fitting(vec2(1280, 720), Vec2.zero(), vec2(1280, 720))
 
@@ -15,6 +18,9 @@ var fitted = Lens.fitting(vec2(1280, 720), Vec2.zero(), vec2(1280, 720))
 var placement = Placement {}
 
 pub live lens = @fitted.moved(point(@placement.x, @placement.y), F32(@placement.scale))
+
+// The middle of the stage.
+live middle = @fitted.to_window(map_top_left + map_size / 2)
 
 // Fits the map to the space that the controls leave, which changes with the window.
 pub fn measure(canvas: HTMLCanvasElement) {
@@ -26,11 +32,16 @@ pub fn measure(canvas: HTMLCanvasElement) {
 // The map can't be lost, since some part of it always stays in the middle of the stage.
 pub fn follow(motion: Motion) {
   @placement.follow(motion, min_scale: 1.0, max_scale: most_zoom)
-  middle = @fitted.to_window(map_top_left + map_size / 2)
-  nearest = @lens.to_map(middle).max(map_top_left).min(map_top_left + map_size)
-  correction = middle - @lens.to_window(nearest)
+  nearest = @lens.to_map(@middle).max(map_top_left).min(map_top_left + map_size)
+  correction = @middle - @lens.to_window(nearest)
   @placement.x += F64(correction.x)
   @placement.y += F64(correction.y)
+}
+
+pub fn zoom(scale: F64) { follow(Motion { x: F64(@middle.x), y: F64(@middle.y), scale }) }
+
+pub fn look(right: F64, down: F64) {
+  follow(Motion { x: 0.0, y: 0.0, dx: -right * key_step, dy: -down * key_step })
 }
 
 pub fn show_all() { @placement = Placement {} }
