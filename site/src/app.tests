@@ -269,6 +269,49 @@ test "retuned beams end up in their new lanes, and a tap on the new beam reports
   expect verdict_on(viewer.tab) == ["Kestrel to Farrow", "Connected", "It's red all the way."]
 }
 
+// ## Keeping what's built
+
+// The Islands, with one more fiber and a converter.
+fn open_and_build() -> BrowserTab {
+  tab = open_tab("/")
+  tab.click("Fiber")
+  pick(tab, "Farrow")
+  pick(tab, "Halden")
+  tab.click("Converter")
+  pick(tab, "Alder")
+  tab
+}
+
+fn stock(tab: BrowserTab) -> List<Text> { tab.texts(css(".tools small")) }
+
+test "what's built is still there after an arrow key has gone to the next scene and back" {
+  tab = open_and_build()
+  tab.press_in("Islands", "right")
+  expect stock(tab) == ["0 km", "3 left"]
+  tab.press("left")
+  expect stock(tab) == ["380 km", "2 left"]
+}
+
+test "what's built is still there after a reload" {
+  tab = open_and_build()
+  tab.reload()
+  expect stock(tab) == ["380 km", "2 left"]
+}
+
+test "starting over asks first, and is then for good" {
+  tab = open_and_build()
+  tab.click("Start over")
+  expect stock(tab) == ["380 km", "2 left"]
+  tab.click("Keep it")
+  expect stock(tab) == ["380 km", "2 left"]
+
+  tab.click("Start over")
+  tab.click("Clear it")
+  expect stock(tab) == ["700 km", "3 left"]
+  tab.reload()
+  expect stock(tab) == ["700 km", "3 left"]
+}
+
 // ## Getting around
 
 test "keys choose tools, let go of a city and open the help" {
