@@ -298,6 +298,76 @@ test "what's built is still there after a reload" {
   expect stock(tab) == ["380 km", "2 left"]
 }
 
+type Deed =
+  | lay_fiber
+  | remove_fiber
+  | place_converter
+  | remove_converter
+  | request
+  | hang_up
+  | take_cure
+  | set_pace
+  | set_retuning
+
+// Each of these ends with the change that it's named for, in the knot.
+fn carry_out(tab: BrowserTab, deed: Deed) {
+  match deed {
+    :lay_fiber => {
+      carry_out(tab, :remove_fiber)
+      tab.click("Fiber")
+      for name in ["Kestrel", "Alder"] { pick(tab, name) }
+    }
+    :remove_fiber => find(tab, "Remove the fiber between Alder and Kestrel")
+    :place_converter => {
+      tab.click("Converter")
+      pick(tab, "Corra")
+    }
+    :remove_converter => {
+      carry_out(tab, :take_cure)
+      carry_out(tab, :place_converter)
+      tab.click("Remove")
+      pick(tab, "Larkin")
+    }
+    :request => for name in ["Alder", "Kestrel"] { pick(tab, name) }
+    :hang_up => {
+      find(tab, "green beam")
+      tab.click("Hang up")
+    }
+    :take_cure => {
+      for name in ["Alder", "Esker"] { pick(tab, name) }
+      tab.click("Put a converter in Larkin")
+    }
+    :set_pace => tab.click("Calm")
+    :set_retuning => tab.click("Retuning")
+  }
+}
+
+fn all_that_was_made(tab: BrowserTab) -> (List<Text>, List<Text>, List<Text>, Bool) {
+  (
+    listed(tab),
+    stock(tab),
+    tab.texts(css(".settings [aria-pressed=true]")),
+    tab.is_checked("Retuning"),
+  )
+}
+
+test "whatever a person does last is kept, for another tab, a reload and a return to the scene" {
+  set_time_limit(120s)
+  (tab, other) = (open_tab("/"), open_tab("/"))
+  for it in [tab, other] { it.click("The knot") }
+  fresh = all_that_was_made(tab)
+  carry_out(tab, Deed.all[each(0..Deed.all.size)])
+  made = all_that_was_made(tab)
+  expect made != fresh and all_that_was_made(other) == made
+
+  // Work in another scene doesn't write over it.
+  other.click("Make room")
+  other.click("Rush")
+  tab.reload()
+  for scene in ["The knot", "Bare map", "The knot"] { tab.click(scene) }
+  expect all_that_was_made(tab) == made
+}
+
 test "starting over asks first, and is then for good" {
   tab = open_and_build()
   tab.click("Start over")
