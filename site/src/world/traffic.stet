@@ -59,6 +59,8 @@ pub fn Traffic.begin(edit self, id: BeamId) {
   @endings[id] = @clock + mean_call_seconds * (0.3 + @rng.float() * 1.4)
 }
 
+pub fn Traffic.will_end(self, id: BeamId) -> Bool { @endings.has(id) }
+
 pub fn linked_cities(network: Network) -> List<City> {
   City.all.filter(city => not routes.neighbors(network.fibers, city).is_empty())
 }

@@ -1,4 +1,5 @@
 // All that's happening on the map. It's plain data, and knows nothing of the page or the GPU.
+import json { Json }
 import shading { mix }
 import ../rules/cities { City }
 import ../rules/exchange { Accepted, Request }
@@ -14,7 +15,7 @@ import ./ribbons { Ribbon, open_swell, resting_swell }
 import ./scenes { Scene }
 import ./traffic { Pace, Traffic }
 
-part requests, building
+part requests, building, saving
 
 // Traffic runs for this long before a scene is shown, so that it opens on a busy map.
 const warm_up_seconds = 45
@@ -48,7 +49,7 @@ pub fn World.new(scene: Scene, seed: Int = 1) -> World {
     scene,
     network,
     cities: scene.cities(),
-    ribbons: Map.of(network.fibers, fiber => (fiber, Ribbon.of(fiber))),
+    ribbons: ribbons_of(network),
     traffic: Traffic(scene.pace, seed),
     glass: scene.glass,
   }
@@ -57,14 +58,23 @@ pub fn World.new(scene: Scene, seed: Int = 1) -> World {
   world
 }
 
-// Runs the traffic unseen, and then gives each beam a light that has been on for a while.
+fn ribbons_of(network: Network) -> Map<Fiber, Ribbon> {
+  Map.of(network.fibers, fiber => (fiber, Ribbon.of(fiber)))
+}
+
+// Runs the traffic unseen.
 fn World.warm_up(edit self) {
   for _ in 0..warm_up_seconds * 4 { @run_traffic(0.25) }
-  @lights = Map.of(@network.beams.keys(), id => (id, Light { beam: @beam(id), lit_at: -10.0 }))
+  @light_up()
   @flashes.clear()
   @dismiss()
   (@tally, @glass) = (Tally {}, @scene.glass)
   (@held_until, @resting_until) = (0.0, 0.0)
+}
+
+// Gives each beam a light that has been on for a while.
+fn World.light_up(edit self) {
+  @lights = Map.of(@network.beams.keys(), id => (id, Light { beam: @beam(id), lit_at: -10.0 }))
 }
 
 pub fn World.beam(self, id: BeamId) -> Beam {

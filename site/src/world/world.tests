@@ -188,6 +188,50 @@ test "whatever a person does amid the traffic, the picture matches the network" 
   }
 }
 
+test "whatever a person does amid the traffic, the world reads back as it was saved" (
+  moves: List<Move>,
+) {
+  set_time_limit(120s)
+  var world = World(:knot)
+  world.set_pace(:rush)
+  (world.glass, world.may_retune) = (1500, moves.size % 2 == 0)
+  for move in moves { make(edit world, move) }
+
+  saved = json.decode<Saved>(json.encode(world.saved()))
+  later = World.restored(:knot, saved) else panic("it wasn't restored")
+  expect later.network.fibers == world.network.fibers
+    and later.network.converters == world.network.converters
+    and later.network.beams.values() == world.network.beams.values()
+  expect (later.glass, later.tally, later.may_retune, later.traffic.pace)
+    == (world.glass, world.tally, world.may_retune, :rush)
+  expect later.cities == world.cities and later.ribbons.size == world.ribbons.size
+  expect_lights_match(later)
+}
+
+test "a restored world has its new cities, and its calls end but a puzzle's beams don't" {
+  var world = World(:knot)
+  world.request(:alder, :kestrel)
+  world.cities.push(:petrel)
+  world.set_pace(:calm)
+  var later = World.restored(:knot, world.saved()) else panic("it wasn't restored")
+  run_for(edit later, 120)
+  expect later.cities.has(:petrel) and not later.network.beams.has(7)
+  expect every id in 0..7 { later.network.beams.has(id) }
+}
+
+test "a saved world that breaks a rule isn't restored" {
+  saved = World(:knot).saved()
+  for broken in [
+    Saved { ..saved, calls: saved.calls + [saved.calls[0]] },
+    Saved { ..saved, fibers: saved.fibers[1..] },
+    Saved { ..saved, fibers: saved.fibers + [saved.fibers[0]] },
+    Saved { ..saved, cities: saved.cities + [:alder] },
+    Saved { ..saved, converters: City.all[..4] },
+  ] {
+    expect World.restored(:knot, broken) is none
+  }
+}
+
 test "each flash is announced once, when it's due" {
   var world = World(:make_room), heard = List<Flash>()
   world.request(:kestrel, :farrow)
