@@ -14,7 +14,9 @@ Islands at night, whose cities call each other over glass fibers. A fiber carrie
 - **Remove** a fiber or a converter. The beams that needed it are redialed, and lost if there's no other way.
 - Set the traffic from Off to Rush, turn retuning off to see what it was worth, turn on the chimes, and pan and zoom. The keyboard can do all of this: Tab goes to the cities, `f` lists the beams and fibers, and `?` shows the other keys.
 
-*Islands* runs by itself, *Make room* and *The knot* are small puzzles, and *Bare map* leaves the whole network to you. While traffic is on, calls end by themselves, and so do yours. Traffic stands still while the map shows a retune or a refusal, and in a rush some refusals are shown only on the card.
+*Islands* runs by itself, *Make room* and *The knot* are small puzzles, and *Bare map* leaves the whole network to you. While traffic is on, calls end by themselves, and so do yours, but the beams that a puzzle begins with stay. Traffic stands still while the map shows a retune or a refusal, and in a rush some refusals are shown only on the card.
+
+Each scene is kept in the browser as you left it, until you start it over, and open tabs share it. It's saved whenever you change it or leave it, and when a city lights up. So a reload can lose the calls and the glass that have come since then, but nothing that you did. The page always opens on the Islands.
 
 ## The rules
 
@@ -48,6 +50,7 @@ Each step of a retuning plan is checked as it runs, and a plan with a bad step i
 - **Finding retunes.** On generated, crowded networks, a request has to be accepted wherever a slow search finds one or two retunes that would let it through, by any way at all, and no step of a plan may be a bad one. The planner first tries to clear each of the four shortest routes that have room. If that fails, it sweeps through every retune and every pair of them, and then through longer chains up to a limit. So it can miss a way that takes three or more, or use more retunes than it had to. It never reroutes a beam, or has two swap colors at once.
 - That the path that's chosen is the cheapest, where a conversion costs as much as one and a half fibers, and that a beam doesn't double back on its own color. Generated networks compare this with a slow search.
 - That a refusal shows the shortest route of its kind, offers a converter whenever one on that route would do, and marks how far each color gets. These are compared with a slow model too.
+- That a scene reads back as it was saved, after each kind of change. One that breaks rule 1 or 2 opens afresh.
 - The traffic, the stock of glass, and that the page passes on the request that you made.
 - That the picture matches the network. Generated sequences of moves compare the two as data. Tests with a GPU look in the pixels for land, cities, lamps, empty fibers, each lane's color, the pulses' direction, gaps, crosses, prisms, rings and the tether.
 

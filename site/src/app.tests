@@ -382,6 +382,23 @@ test "starting over asks first, and is then for good" {
   expect stock(tab) == ["700 km", "3 left"]
 }
 
+test "what's built survives a change of scene though the browser's storage is full" {
+  tab = open_tab("/")
+  tab.set_storage_full(true)
+  tab.click("Converter")
+  pick(tab, "Alder")
+  for scene in ["The knot", "Islands"] { tab.click(scene) }
+  expect stock(tab) == ["700 km", "2 left"]
+}
+
+test "a scene whose saved world is damaged opens afresh" {
+  tab = open_and_build()
+  saved = tab.stored(:local, "worlds") else panic("nothing was saved")
+  tab.store(:local, "worlds", each("[", saved.replace(`"red"`, `"blue"`)))
+  tab.reload()
+  expect stock(tab) == ["700 km", "3 left"]
+}
+
 // ## Getting around
 
 test "keys choose tools, let go of a city and open the help" {

@@ -1,21 +1,64 @@
 // The page's world, and all that the controls can do to it.
+import json { Json }
+import storage
 import widgets/toasts
 import ../rules/cities { City }
 import ../rules/network { BeamId }
 import ../rules/optics { Fiber }
 import ../world/scenes { Scene }
 import ../world/traffic { Pace }
-import ../world/world { CantBuild, Displaced, World }
+import ../world/world { CantBuild, Displaced, Saved, World }
 import ./sound
+import ./tools
 
-pub var world = World(:islands)
+data Shelf { worlds: Map<Scene, Saved> = Map() }
+Shelf is Json
 
-// Each scene that's started gets new traffic.
+// Each scene as it was when a person last changed it or left it, in any of the browser's tabs.
+live shelf = storage.slot("worlds", Shelf {}, on.outside_change: catch_up())
+
+pub var world = world_from(:islands, @shelf.value, 1)
+
+// What the shelf had for this scene when this tab last read it or wrote it.
+var shelved: Saved? = copy @shelf.value.worlds.get(:islands)
+
+// Each scene that's opened gets new traffic.
 var seed = 1
 
-pub fn start(scene: Scene) {
+fn world_from(scene: Scene, from: Shelf, new_seed: Int) -> World {
+  saved = from.worlds.get(scene) else return World(scene, new_seed)
+  World.restored(scene, saved, new_seed) else World(scene, new_seed)
+}
+
+fn open(scene: Scene) {
+  // A city that was picked may not be in the next world.
+  tools.let_go()
   @seed += 1
-  @world = World(scene, @seed)
+  @world = world_from(scene, @shelf.value, @seed)
+  @shelved = copy @shelf.value.worlds.get(scene)
+}
+
+// A tab takes up another's changes to its scene, or its own next save would erase them.
+fn catch_up() {
+  if @shelf.value.worlds.get(@world.scene) != @shelved { open(@world.scene) }
+}
+
+// The cities' calls aren't saved as they come, or two open tabs would keep undoing each other.
+fn save() {
+  (scene, saved) = (@world.scene, @world.saved())
+  @shelf.change(it => it.worlds[scene] = copy saved)
+  @shelved = saved
+}
+
+pub fn go_to(scene: Scene) {
+  save()
+  open(scene)
+}
+
+pub fn start_over() {
+  scene = @world.scene
+  @shelf.change(it => _ = it.worlds.swap_remove(scene))
+  open(scene)
 }
 
 pub fn step(seconds: F64) {
@@ -23,41 +66,64 @@ pub fn step(seconds: F64) {
     sound.play(flash)
     if flash.cause == :waking {
       toasts.show("{flash.city.title} has lit up, and wants a fiber.")
+      save()
     }
   }
 }
-
-pub fn set_pace(pace: Pace) { @world.set_pace(pace) }
-
-pub fn set_retuning(may_retune: Bool) { @world.may_retune = may_retune }
-
-pub fn request(from: City, to: City) { @world.request(from, to) }
 
 pub fn inspect(id: BeamId) { @world.inspect(id) }
 
 pub fn dismiss() { @world.dismiss() }
 
+// ## Changes, each of which is saved
+
+pub fn set_pace(pace: Pace) {
+  @world.set_pace(pace)
+  save()
+}
+
+pub fn set_retuning(may_retune: Bool) {
+  @world.may_retune = may_retune
+  save()
+}
+
+pub fn request(from: City, to: City) {
+  @world.request(from, to)
+  save()
+}
+
 pub fn hang_up(id: BeamId) {
   @world.hang_up(id)
   @world.dismiss()
+  save()
 }
 
-pub fn take_cure() { @world.take_cure() }
+pub fn take_cure() {
+  @world.take_cure()
+  save()
+}
 
 pub fn lay_fiber(a: City, b: City) {
-  @world.lay_fiber(a, b) catch reason { explain(reason) }
+  @world.lay_fiber(a, b) catch reason { return explain(reason) }
+  save()
 }
 
 pub fn toggle_converter(city: City) {
   if @world.network.converters.has(city) { return remove_converter(city) }
-  @world.place_converter(city) catch reason { explain(reason) }
+  @world.place_converter(city) catch reason { return explain(reason) }
+  save()
 }
 
 pub fn remove_converter(city: City) {
-  if @world.network.converters.has(city) { announce(@world.remove_converter(city)) }
+  if not @world.network.converters.has(city) { return }
+  announce(@world.remove_converter(city))
+  save()
 }
 
-pub fn remove_fiber(fiber: Fiber) { announce(@world.remove_fiber(fiber)) }
+pub fn remove_fiber(fiber: Fiber) {
+  announce(@world.remove_fiber(fiber))
+  save()
+}
 
 fn explain(reason: CantBuild) {
   words: Text = match reason {

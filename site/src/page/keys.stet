@@ -7,7 +7,14 @@ import ./game
 import ./tools
 import ./viewport
 
-type Shortcut = tool(Tool) | find | let_go | zoom(F64) | look(right: F64, down: F64) | show_all | help
+type Shortcut =
+  | tool(Tool)
+  | find
+  | let_go
+  | zoom(F64)
+  | look(right: F64, down: F64)
+  | show_all
+  | help
 
 const commands: List<Command<Shortcut>> = [
   Command { id: :tool(:connect), label: "Request a connection", keys: "1" },

@@ -1,12 +1,12 @@
 // The words and the settings around the map.
 import icons { Icon }
+import widgets/dialog
 import widgets/tabs
 import ../world/scenes { Scene, goal_of }
 import ../world/traffic { Pace }
 import ./game
 import ./keys
 import ./sound
-import ./tools
 import ./viewport
 
 table brief_of(scene: Scene) -> Str {
@@ -16,11 +16,24 @@ table brief_of(scene: Scene) -> Str {
   :bare_map  => "There are twelve cities, a stock of glass and no fibers. Draw a network of your own, and the calls begin."
 }
 
-// A city that was picked may not be in the next scene.
-fn start(scene: Scene) {
-  tools.let_go()
+fn go_to(scene: Scene) {
   viewport.show_all()
-  game.start(scene)
+  game.go_to(scene)
+}
+
+action start_over() {
+  skip if running
+
+  is_sure = await dialog.confirm(
+    "Start this scene over?",
+    detail: "All that you've built in it will be cleared.",
+    accept: "Clear it",
+    decline: "Keep it",
+    is_destructive: true,
+  )
+  if not is_sure { return }
+  viewport.show_all()
+  game.start_over()
 }
 
 pub view Heading() {
@@ -38,7 +51,7 @@ pub view Scenes() {
     aria-label="Scenes"
     items={Scene.all}
     selected={game.world.scene}
-    on.select={start(value)}
+    on.select={go_to(value)}
   >
     view label(scene) { {scene.title} }
   </tabs.Tabs>
@@ -80,7 +93,7 @@ pub view Settings() {
       class="icon ghost"
       aria-label="Start over"
       data-tip="Start over"
-      on.click={start(game.world.scene)}
+      on.click={start_over()}
     >
       <Icon name={icons.rotate_ccw}/>
     </button>

@@ -38,7 +38,9 @@ pub fn follow(motion: Motion) {
   @placement.y += F64(correction.y)
 }
 
-pub fn zoom(scale: F64) { follow(Motion { x: F64(@middle.x), y: F64(@middle.y), scale }) }
+pub fn zoom(scale: F64) {
+  follow(Motion { x: F64(@middle.x), y: F64(@middle.y), scale })
+}
 
 pub fn look(right: F64, down: F64) {
   follow(Motion { x: 0.0, y: 0.0, dx: -right * key_step, dy: -down * key_step })
