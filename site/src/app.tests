@@ -542,6 +542,19 @@ test "on a phone the map is turned to fit, and a finger can connect two cities" 
   expect verdict_on(viewer.tab)[..2] == ["Kestrel to Larkin", "Connected"]
 }
 
+test "on a phone, a city's refusal that the map doesn't show has its gaps on the card" {
+  set_time_limit(8m)
+  tab = open_map(390, 800).tab
+  var model = World(:islands), tenths = 0
+  while model.report is none or model.is_showing_gaps or model.report?.made_at != model.time {
+    model.step(0.1)
+    tenths += 1
+  }
+
+  wait(100ms * tenths)
+  expect tab.is_visible(css(".report.refused .chart"))
+}
+
 test "the map is drawn again, as it was, after the GPU is lost" {
   set_time_limit(8m)
   viewer = open_map(900, 600)
