@@ -555,6 +555,35 @@ test "on a phone, a city's refusal that the map doesn't show has its gaps on the
   expect tab.is_visible(css(".report.refused .chart"))
 }
 
+test "in any window, each refusal's gaps can be seen, and leave the controls uncovered" {
+  set_time_limit(8m)
+  (width, height) = each((390, 800), (768, 1024), (844, 390), (1280, 720))
+  tab = open_map(width, height).tab
+  var model = World(:islands)
+  while model.tally.refused < 3 {
+    var tenths = 0
+    refused = model.tally.refused
+    while model.tally.refused == refused {
+      model.step(0.1)
+      tenths += 1
+    }
+
+    wait(100ms * tenths)
+    expect tab.is_visible(css(".chart"))
+    expect tab.texts(css(".report h2"))
+      == [model.report.map(it => "{it.from.title} to {it.to.title}") else ""]
+
+    (chart, card) = (tab.bounding_box(css(".chart")), tab.bounding_box(css(".report")))
+    expect chart.height > 70.0 and chart.y >= 0.0 and chart.y + chart.height <= F64(height)
+    for control in ["[role=tablist]", ".settings", ".tools"] {
+      box = tab.bounding_box(css(control))
+      expect box.y >= card.y + card.height
+        or box.y + box.height <= card.y
+        or box.x >= card.x + card.width
+    }
+  }
+}
+
 test "the map is drawn again, as it was, after the GPU is lost" {
   set_time_limit(8m)
   viewer = open_map(900, 600)
