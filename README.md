@@ -14,7 +14,7 @@ Islands at night, whose cities call each other over glass fibers. A fiber carrie
 - **Remove** a fiber or a converter. The beams that needed it are redialed, and lost if there's no other way.
 - Set the traffic from Off to Rush, turn retuning off to see what it was worth, turn on the chimes, and pan and zoom. The keyboard can do all of this: Tab goes to the cities, `f` lists the beams and fibers, and `?` shows the other keys.
 
-*Islands* runs by itself, *Make room* and *The knot* are small puzzles, and *Bare map* leaves the whole network to you. While traffic is on, calls end by themselves, and so do yours, but the beams that a puzzle begins with stay. Traffic stands still while the map shows a retune or a refusal, and in a rush some refusals are shown only on the card.
+*Islands* runs by itself, *Make room* and *The knot* are small puzzles, and *Bare map* leaves the whole network to you. While traffic is on, calls end by themselves, and so do yours, but the beams that a puzzle begins with stay. Traffic stands still while the map shows a retune or a refusal. So that it can move on, the cities' refusals in the nine seconds after a refusal are shown only on the card. That's about half of them at the Busy pace, and three in four in a rush. Yours are always shown on the map.
 
 Each scene is kept in the browser as you left it, until you start it over, and open tabs share it. It's saved whenever you change it or leave it, and when a city lights up. So a reload can lose the calls and the glass that have come since then, but nothing that you did. The page always opens on the Islands.
 

@@ -96,6 +96,7 @@ dialog, .toast { background: #0c1226; border-color: var(--edge); }
 }
 @media (max-height: 640px) {
   header p { display: none; }
+  .tally, .log { order: 1; }
 }
 
 /* On an upright screen the map gets the middle, and the words shrink to a header. */
@@ -106,9 +107,15 @@ dialog, .toast { background: #0c1226; border-color: var(--edge); }
   h1::after { margin: 4px 0 0; }
   header p, .tally { display: none; }
   .report { position: fixed; inset: 6px 6px auto; z-index: 2; gap: 4px; background: #090e1e; }
-  .report:not(.yours) { display: none; }
   .chart { max-height: 110px; }
-  .brief { font-size: 0.86rem; line-height: 1.3; }
+  .brief { min-height: 84px; font-size: 0.86rem; line-height: 1.3; }
+
+  /* A city's refusal takes the brief's place for a moment, where it covers no control. */
+  .report:not(.yours) { position: absolute; inset: auto 6px 0; height: 84px; padding: 4px 10px; grid-template: 100% / 1fr 2fr; }
+  .report:not(.yours) header { flex-direction: column; align-items: start; gap: 2px; }
+  .report:not(.yours) h2 { font-size: 0.9rem; }
+  .report:not(.yours) .chart { height: 100%; }
+  .report:not(.yours) :is(button, .verdict, .row, small), .report:not(.yours, .recent) { display: none; }
   .settings { justify-self: stretch; justify-content: space-between; gap: 4px; margin: 8px 12px 0; }
   .settings .segmented button { padding-inline: 5px; }
   .settings label { gap: 4px; font-size: 0.86rem; }

@@ -6,6 +6,9 @@ import ./chart { Chart }
 import ./game
 import ./wording
 
+// On an upright screen a city's refusal covers the scene's brief, but only for this long.
+const recent_seconds = 5.0
+
 pub view Card(report: Report) {
   live is_refused = report.outcome is :refused(_)
   live path: List<Color> = if report.outcome is :connected(_, colors, _) { colors } else { [] }
@@ -14,6 +17,7 @@ pub view Card(report: Report) {
     class="report"
     class.refused={@is_refused}
     class.yours={report.is_yours}
+    class.recent={game.world.time < report.made_at + recent_seconds}
     aria-label="Report"
   >
     <header>
