@@ -37,7 +37,7 @@ Other modules can change a network only through the methods that keep rules 1 an
 
 Rules 3 to 8 are about the code in `rules`. Of the code above that, these things are proved:
 
-- When the world takes a request, it accepts it if there's a free path, drops no connection, and reports the beam that was lit or the explanation of the refusal.
+- When the world takes a request, it accepts it if there's a free path, drops no connection, retunes nothing if retuning is off, and reports the beam that was lit, along its own route, or the explanation of the refusal.
 - The converter that the card offers lets its request through, whatever has happened since the refusal.
 - With traffic off, the passing of time changes neither the network nor the card.
 

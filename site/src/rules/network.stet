@@ -284,6 +284,14 @@ pub spec fn is_recoloring(before: Network, after: Network) -> Bool {
 pub fn Network.retune(edit self, change: Retune) -> Bool {
   claim is_recoloring(old self, self)
   claim result or identical(self, old self)
+
+  // A whole beam can always move to a color that's dark along its way.
+  claim if (old @beams).get(change.beam) is some(beam)
+      and (change.start, change.end) == (0, beam.hops.size)
+      and (every hop in beam.hops { (old self).is_free(Hop { ..hop, color: change.color }) }) {
+    result
+  }
+
   claim if result {
     (old @beams).get(change.beam) is some(beam)
       and @beams.get(change.beam)?.hops == change.applied_to(beam.hops)

@@ -27,6 +27,7 @@ pub spec fn is_fair_report(
       :connected(id, colors, _) => has_gained(before, after, id, from, to)
         and keeps_connections(before, after)
         and are_built_alike(before, after)
+        and report.spectrum.route == after.beams[id].route()
         and colors == after.beams[id].hops.map(hop => hop.color)
       :refused(obstacle) => identical(after, before)
         and (if spectrum.explain(after, from, to) returns refusal {
@@ -40,6 +41,9 @@ pub spec fn is_fair_report(
 pub fn World.request(edit self, from: City, to: City) {
   require from != to
   claim @report is some(shown) and is_fair_report(shown, from, to, old @network, @network)
+  claim if not old @may_retune {
+    every id, beam in old @network.beams { @network.beams.get(id) == beam }
+  }
 
   report = @dial(Request { from, to, favorite: @traffic.any_color() }, is_yours: true)
   if report.outcome is :refused(_) {
@@ -62,6 +66,9 @@ fn World.put_through(edit self, request: Request) {
 
 fn World.dial(edit self, request: Request, is_yours: Bool = false) -> Report {
   claim is_fair_report(result, request.from, request.to, old @network, @network)
+  claim if not old @may_retune {
+    every id, beam in old @network.beams { @network.beams.get(id) == beam }
+  }
 
   @hide_gaps()
   for _, edit light in @lights { light.catch_up(@time) }
