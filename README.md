@@ -41,7 +41,7 @@ Rules 3 to 8 are about the code in `rules`. Of the code above that, these things
 - The converter that the card offers lets its request through, whatever has happened since the refusal.
 - With traffic off, the passing of time changes neither the network nor the card.
 
-That's of calls that return, since nothing proves that the animations can't panic. The card's wording, the controls and the redialing that follows a removal are only tested.
+That's of calls that return, since nothing proves that the animations can't panic, though long generated games in each scene try them. The card's wording, the controls and the redialing that follows a removal are only tested.
 
 Each step of a retuning plan is checked as it runs, and a plan with a bad step is dropped whole. That's why rule 4 doesn't depend on the planner.
 

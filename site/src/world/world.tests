@@ -1,3 +1,5 @@
+import random { Rng }
+
 fn run_for(edit world: World, seconds: Int) {
   for _ in 0..seconds * 10 {
     world.step(0.1)
@@ -229,6 +231,45 @@ test "a saved world that breaks a rule isn't restored" {
     Saved { ..saved, converters: City.all[..4] },
   ] {
     expect World.restored(:knot, broken) is none
+  }
+}
+
+// Anything that the controls can do, anywhere on the map.
+fn play(edit world: World, edit rng: Rng) {
+  ends = rng.sample(world.cities, 2)
+  (fiber, beam) = (copy rng.choice(world.network.fibers), rng.choice(world.network.beams.keys()))
+  match rng.below(40) {
+    0 | 1 => world.lay_fiber(ends[0], ends[1]) catch CantBuild(_) {}
+    2 => if fiber is some(doomed) { _ = world.remove_fiber(doomed) }
+    3 | 4 => if world.network.converters.has(ends[0]) {
+      _ = world.remove_converter(ends[0])
+    } else if world.network.converters.size < 3 {
+      world.place_converter(ends[0])
+    }
+    5 => if beam is some(id) { world.inspect(id) }
+    6 => if beam is some(id) { world.hang_up(id) }
+    7 => world.take_cure()
+    8 => world.dismiss()
+    9 => world.set_pace(Pace.all[rng.below(4)])
+    10 => world.may_retune = rng.below(4) > 0
+    11 => world = World.restored(world.scene, world.saved()) else panic("it wasn't restored")
+    12..=24 => world.request(ends[0], ends[1])
+    else => world.step(rng.float() * 0.25)
+  }
+}
+
+test "through a long game in any scene, every light and every refusal can be drawn" (seed: u32) {
+  set_time_limit(120s)
+  var rng = random.new(seed), world = World(Scene.all[rng.below(4)], seed)
+  world.glass = 9000
+  for _ in 0..400 {
+    play(edit world, edit rng)
+    expect_lights_match(world)
+    expect world.lights.all((_, light) => light.arrival(world.ribbons) > light.lit_at)
+    expect world.refused_fibers().all(fiber => world.ribbons.has(fiber))
+    if world.is_showing_gaps and world.report is some(report) {
+      expect report.spectrum == Spectrum.along(world.network, report.spectrum.route)
+    }
   }
 }
 
