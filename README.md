@@ -6,6 +6,13 @@ Islands at night, whose cities call each other over glass fibers. A fiber carrie
     stet prove   # proves the rules
     stet test    # runs the tests, some of them in Chromium
 
+## Open questions for the owner
+
+1. **How hard should it look for retunes?** It finds any way that takes one or two, and most that take three. An unlimited search could freeze the page, so a refusal doesn't mean that no longer chain exists. Nor does it always choose the fewest retunes.
+2. **May a retune move a beam to other fibers?** Today it only changes colors. Rerouting would accept more requests, but would change rule 4.
+3. **Should every refusal open up on the map?** Some of the cities' are shown only on the card, and a beam that's lost after a removal gets only a notice and a line in the log. Showing them all would stop the traffic for most of a rush.
+4. **Should your own calls and your own card stay?** While traffic is on, your calls end within a minute of traffic, and the next city's refusal replaces your card. They could stay until you close them.
+
 ## What you can do
 
 - **Connect** two cities by dragging from one to the other, or by picking each in turn. Pick a beam to see its spectrum, or to hang it up.
@@ -14,7 +21,7 @@ Islands at night, whose cities call each other over glass fibers. A fiber carrie
 - **Remove** a fiber or a converter. The beams that needed it are redialed, and lost if there's no other way.
 - Set the traffic from Off to Rush, turn retuning off to see what it was worth, turn on the chimes, and pan and zoom. The keyboard can do all of this: Tab goes to the cities, `f` lists the beams and fibers, and `?` shows the other keys.
 
-*Islands* runs by itself, *Make room* and *The knot* are small puzzles, and *Bare map* leaves the whole network to you. While traffic is on, calls end by themselves, and so do yours, but the beams that a puzzle begins with stay. Traffic stands still while the map shows a retune or a refusal. So that it can move on, the cities' refusals in the nine seconds after a refusal are shown only on the card. That's about half of them at the Busy pace, and three in four in a rush. Yours are always shown on the map.
+*Islands* runs by itself, *Make room* and *The knot* are small puzzles, and *Bare map* leaves the whole network to you. While traffic is on, calls end by themselves, and so do yours, but the beams that a puzzle begins with stay. Traffic stands still while the map shows a retune or a refusal. For nine seconds after a refusal has had its time there, the cities' others are shown only on the card, so that traffic can move on. That's about half of them at the Busy pace, and three in four in a rush. Yours are always shown on the map. A card's spectrum is as it was when the request was answered.
 
 Each scene is kept in the browser as you left it, until you start it over, and open tabs share it. It's saved whenever you change it or leave it, and when a city lights up. So a reload can lose the calls and the glass that have come since then, but nothing that you did. The page always opens on the Islands.
 
@@ -63,8 +70,10 @@ It's all in `site/src`, and each folder uses only those above it.
 | Folder | What it has |
 |-|-|
 | `rules` | The network, the search, retuning and the reasons for a refusal, all in whole numbers. Start with `network.stet` and `exchange.stet`. The tests' slow model is `model.tests`. |
-| `world` | Scenes, traffic, and where each ribbon and light is at each moment. It's plain data. |
+| `world` | Scenes, traffic, where each ribbon and light is at each moment, and what's saved of it all. It's plain data. |
 | `picture` | The shaders. `painter.stet` draws them in order. |
-| `page` | The controls, the card and the sound, which `app.stet` puts together. |
+| `page` | The controls, the card, the sound and the browser's storage, which `app.stet` puts together. |
 
-The page uses Stet's look, icons, tabs, dialog, toasts, tooltips, shortcuts and extra/gestures. It leaves extra/zoomable, which scales an element, where this map has to be drawn afresh at each zoom and needs drags for its tools. It leaves extra/data_table too, since the spectrum is a diagram and the latest calls are a short list with nothing to sort.
+The types that browsers have saved are recorded in `saved/`, so run `stet accept` after changing one.
+
+The page uses Stet's look, icons, tabs, dialog, toasts, tooltips, shortcuts with its palette, and extra/gestures. It leaves extra/zoomable, which scales an element, where this map has to be drawn afresh at each zoom and needs drags for its tools. It leaves extra/data_table too, since the spectrum is a diagram and the latest calls are a short list with nothing to sort.
