@@ -6,13 +6,6 @@ Islands at night, whose cities call each other over glass fibers. A fiber carrie
     stet prove   # proves the rules
     stet test    # runs the tests, some of them in Chromium
 
-## Open questions for the owner
-
-1. **How hard should it look for retunes?** It finds any way that takes one or two, and most that take three. An unlimited search could freeze the page, so a refusal doesn't mean that no longer chain exists. Nor does it always choose the fewest retunes.
-2. **May a retune move a beam to other fibers?** Today it only changes colors. Rerouting would accept more requests, but would change rule 4.
-3. **Should every refusal open up on the map?** Some of the cities' are shown only on the card, and a beam that's lost after a removal gets only a notice and a line in the log. Showing them all would stop the traffic for most of a rush.
-4. **Should your own calls and your own card stay?** While traffic is on, your calls end within a minute of traffic, and the next city's refusal replaces your card. They could stay until you close them.
-
 ## What you can do
 
 - **Connect** two cities by dragging from one to the other, or by picking each in turn. Pick a beam to see its spectrum, or to hang it up.
@@ -21,9 +14,23 @@ Islands at night, whose cities call each other over glass fibers. A fiber carrie
 - **Remove** a fiber or a converter. The beams that needed it are redialed, and lost if there's no other way.
 - Set the traffic from Off to Rush, turn retuning off to see what it was worth, turn on the chimes, and pan and zoom. The keyboard can do all of this: Tab goes to the cities, `f` lists the beams and fibers, and `?` shows the other keys.
 
-*Islands* runs by itself, *Make room* and *The knot* are small puzzles, and *Bare map* leaves the whole network to you. While traffic is on, calls end by themselves, and so do yours, but the beams that a puzzle begins with stay. Traffic stands still while the map shows a retune or a refusal. For nine seconds after a refusal has had its time there, the cities' others are shown only on the card, so that traffic can move on. That's about half of them at the Busy pace, and three in four in a rush. Yours are always shown on the map. A card's spectrum is as it was when the request was answered.
+*Islands* runs by itself, *Make room* and *The knot* are small puzzles, and *Bare map* leaves the whole network to you. A scene that opens with no fibers has the Fiber tool chosen.
 
-Each scene is kept in the browser as you left it, until you start it over, and open tabs share it. It's saved whenever you change it or leave it, and when a city lights up. So a reload can lose the calls and the glass that have come since then, but nothing that you did. The page always opens on the Islands.
+### Your calls
+
+While traffic is on, the cities' calls end by themselves. The beams that a puzzle begins with stay, and so does a connection that you request. That one is yours, as its card and the keyboard's list say, through retuning, redialing, a change of scene and a reload. It ends only when you hang it up, or remove something that it needs and there's no other way.
+
+A redial never changes whose a beam is, or whether it ends by itself. After a removal, yours are redialed before any others. The notice names each of yours that was lost, and the card and the map show the refusal of one of them, with its gaps as they stand once the redialing is over. It's then like any request of yours that was refused.
+
+### Your card
+
+A card that you open, by a request or by picking a beam, is never closed or replaced by a city's call. A beam's card gives its present colors, and closes when the beam ends. A refusal's card has the spectrum as it was when the request was answered. With the whole map in view, your card covers no city on its route, nor its name.
+
+Traffic stands still while the map shows a retune or a refusal, but doesn't wait for your card to close. Your refusals are always shown on the map, and the cities' take turns there. For nine seconds after a refusal has had its time on the map, the cities' others are shown only on the card, so that traffic can move on. That's about half of them at the Busy pace, and three in four in a rush. While your own card is open they go without it, and are only counted and logged.
+
+### What's saved
+
+Each scene is kept in the browser as you left it, until you start it over, and open tabs share it. It's saved whenever you change it or leave it, and when a city lights up. So a reload can lose the calls and the glass that have come since then, but nothing that you did. The page always opens on the Islands. In a scene that was saved before calls could be yours, none is.
 
 ## The rules
 
