@@ -124,6 +124,29 @@ test "beams on a fiber that's taken up are redialed, or lost if there's no other
   expect world.lights.is_empty() and not world.is_showing_gaps
 }
 
+// Make room, with a second way from Alder to Larkin.
+fn room_with_a_bypass() -> World {
+  var world = World(:make_room)
+  _ = world.remove_fiber(Fiber.between(:alder, :brae))
+  _ = world.remove_fiber(Fiber.between(:esker, :gannet))
+  expect world.glass == 632
+  world.lay_fiber(:alder, :larkin)
+  world
+}
+
+test "a puzzle's beams still stay after they've found another way" {
+  var world = room_with_a_bypass()
+  before = world.network.beams.keys()
+  expect world.remove_fiber(Fiber.between(:kestrel, :larkin)) == Displaced { redialed: 3 }
+  redialed = world.network.beams.keys().filter(id => not before.has(id))
+  expect redialed.map(id => (world.beam(id).from, world.beam(id).to))
+    == [(:alder, :farrow), (:alder, :esker), (:alder, :esker)]
+
+  world.set_pace(:calm)
+  run_for(edit world, 120)
+  expect redialed.all(id => world.network.beams.has(id))
+}
+
 test "calls earn glass, and the sixtieth wakes a city" {
   var world = World(:islands)
   while world.tally.connected < 59 { world.step(0.1) }
