@@ -296,6 +296,46 @@ test "through a long game in any scene, every light and every refusal can be dra
   }
 }
 
+// Each beam's two cities, and whether it ends by itself.
+fn terms_of(world: World) -> List<(City, City, Bool)> {
+  world.network.beams.map((id, beam) => (beam.from, beam.to, world.traffic.will_end(id)))
+}
+
+// Each way in which one fiber or converter could be removed, and what would come of it.
+fn removals_from(world: World) -> List<(World, Displaced)> {
+  var found = List<(World, Displaced)>()
+  for fiber in world.network.fibers {
+    var after = copy world
+    displaced = after.remove_fiber(fiber)
+    found.push((after, displaced))
+  }
+
+  for city in world.network.converters {
+    var after = copy world
+    displaced = after.remove_converter(city)
+    found.push((after, displaced))
+  }
+
+  found
+}
+
+test "at any point in a game, each beam that outlives a removal does so on the same terms" (
+  seed: u32,
+) {
+  set_time_limit(120s)
+  var rng = random.new(seed), world = World(Scene.all[rng.below(4)], seed)
+  world.glass = 9000
+  for _ in 0..rng.below(200) { play(edit world, edit rng) }
+  for (after, displaced) in removals_from(world) {
+    var missing = terms_of(world)
+    for terms in terms_of(after) {
+      _ = missing.remove(missing.find(terms) else panic("no beam had these terms before"))
+    }
+
+    expect missing.size == displaced.lost
+  }
+}
+
 test "each flash is announced once, when it's due" {
   var world = World(:make_room), heard = List<Flash>()
   world.request(:kestrel, :farrow)
