@@ -84,12 +84,13 @@ pub fn World.remove_converter(edit self, city: City) -> Displaced {
 
 // Puts out the lights that can no longer be drawn, and asks again for those that were still in use.
 fn World.redial(edit self, is_broken: fn(Beam) -> Bool) -> Displaced {
-  broken = @lights.values().filter(light => is_broken(light.beam) and light.ended_at is none)
+  broken = @lights.keys().filter(id => is_broken(@lights[id].beam) and @lights[id].ended_at is none)
+  calls = broken.map(id => Call { beam: @lights[id].beam, will_end: @traffic.will_end(id) })
   @lights.retain((_, light) => not is_broken(light.beam))
   var displaced = Displaced {}
-  for light in broken {
-    Beam { from, to, hops } = light.beam
-    report = @dial(Request { from, to, favorite: hops[0].color })
+  for call in calls {
+    Beam { from, to, hops } = call.beam
+    report = @dial(Request { from, to, favorite: hops[0].color }, will_end: call.will_end)
     if report.outcome is :refused(_) { displaced.lost += 1 } else { displaced.redialed += 1 }
   }
 

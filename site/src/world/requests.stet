@@ -64,7 +64,12 @@ fn World.put_through(edit self, request: Request) {
   @report = report
 }
 
-fn World.dial(edit self, request: Request, is_yours: Bool = false) -> Report {
+fn World.dial(
+  edit self,
+  request: Request,
+  is_yours: Bool = false,
+  will_end: Bool = true,
+) -> Report {
   claim is_fair_report(result, request.from, request.to, old @network, @network)
   claim if not old @may_retune {
     every id, beam in old @network.beams { @network.beams.get(id) == beam }
@@ -74,7 +79,7 @@ fn World.dial(edit self, request: Request, is_yours: Bool = false) -> Report {
   for _, edit light in @lights { light.catch_up(@time) }
   answer = exchange.answer(edit @network, Request { ..request, may_retune: @may_retune })
   (seen, outcome) = match answer {
-    some(accepted) => @accept(accepted)
+    some(accepted) => @accept(accepted, will_end)
     none => @refuse(request)
   }
 
@@ -92,8 +97,8 @@ fn World.dial(edit self, request: Request, is_yours: Bool = false) -> Report {
   report
 }
 
-fn World.accept(edit self, accepted: Accepted) -> (Spectrum, Outcome) {
-  @traffic.begin(accepted.id)
+fn World.accept(edit self, accepted: Accepted, will_end: Bool) -> (Spectrum, Outcome) {
+  if will_end { @traffic.begin(accepted.id) }
   @show_accepted(accepted)
   @describe(accepted.id, accepted.retunes.size)
 }
