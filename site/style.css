@@ -44,6 +44,7 @@ header p { color: #93a1c6; }
 .report header { display: flex; align-items: center; gap: 8px; }
 .report h2 { flex: 1; margin: 0; font-size: 1.05rem; font-weight: 500; }
 .report .row { --gap: 6px; }
+.report .owner { color: #ffd9a0; }
 .chart { width: 100%; overflow: visible; stroke-linecap: round; }
 .chart text { fill: #c3cdea; font-size: 10.5px; text-anchor: middle; }
 .chart .stop { stroke: var(--edge); }

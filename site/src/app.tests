@@ -391,6 +391,50 @@ test "what's built survives a change of scene though the browser's storage is fu
   expect stock(tab) == ["700 km", "2 left"]
 }
 
+fn listed_as_yours(tab: BrowserTab) -> List<Text> {
+  listed(tab).filter(entry => entry.ends_with("(yours)"))
+}
+
+test "the card and the keyboard's list say which beam is yours, wherever you've been since" {
+  tab = open_tab("/")
+  tab.click("The knot")
+  find(tab, "green beam")
+  expect tab.is_visible("Hang up") and not tab.has_text(css(".report"), "yours")
+
+  carry_out(tab, :take_cure)
+  expect tab.has_text(css(".report"), "It's yours until you hang up.")
+  tab.reload()
+  for scene in ["The knot", "Make room", "The knot"] { tab.click(scene) }
+  expect listed_as_yours(tab)
+    == ["Show the violet beam from Alder to Esker, by Kestrel, Larkin, Farrow (yours)"]
+
+  find(tab, "(yours)")
+  expect tab.has_text(css(".report"), "It's yours until you hang up.")
+}
+
+test "a scene that was saved before calls had owners opens, and none of its calls is yours" {
+  tab = open_tab("/")
+  calls = [("red", true), ("blue", false)].map(
+    ((color, will_end)) => `{"beam":{"from":"alder","to":"brae",`
+      + `"hops":[{"from":"alder","to":"brae","color":"`
+      + color
+      + `"}]},"will_end":`
+      + "{will_end}\}"
+  )
+  saved = `{"worlds":[["islands",{"cities":["alder","brae"],"converters":[],"glass":5,`
+    + `"fibers":[{"first":"alder","second":"brae"}],"calls":[`
+    + calls.join(",")
+    + `],`
+    + `"tally":{"connected":0,"retuned":0,"refused":0},"pace":"off","may_retune":true}]]}`
+  tab.store(:local, "worlds", saved)
+  tab.reload()
+  expect listed(tab) == [
+    "Show the blue beam from Alder to Brae",
+    "Show the red beam from Alder to Brae",
+    "Remove the fiber between Alder and Brae",
+  ]
+}
+
 test "a scene whose saved world is damaged opens afresh" {
   tab = open_and_build()
   saved = tab.stored(:local, "worlds") else panic("nothing was saved")

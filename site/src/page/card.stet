@@ -42,6 +42,7 @@ view Remedies(report: Report) {
   match report.outcome {
     :connected(id, _, _) => if game.world.network.beams.has(id) {
       <button class="small" on.click={game.hang_up(id)}>"Hang up"</button>
+      if game.world.is_yours(id) { <small class="owner">"It's yours until you hang up."</small> }
     }
     :refused(_) => {
       // This comes first, so that it stays put when the offer is withdrawn.

@@ -13,7 +13,7 @@ var choices: List<Command<Choice>>? = none
 pub fn open() {
   beams = game.world.network.beams.map((id, beam) => Command {
     id: Choice.show(id),
-    label: "Show the {name_of(beam)}",
+    label: "Show the {name_of(beam)}{if game.world.is_yours(id) { " (yours)" } else { "" }}",
   })
 
   fibers = game.world.network.fibers.map(fiber => Command {

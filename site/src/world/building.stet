@@ -85,12 +85,13 @@ pub fn World.remove_converter(edit self, city: City) -> Displaced {
 // Puts out the lights that can no longer be drawn, and asks again for those that were still in use.
 fn World.redial(edit self, is_broken: fn(Beam) -> Bool) -> Displaced {
   broken = @lights.keys().filter(id => is_broken(@lights[id].beam) and @lights[id].ended_at is none)
-  calls = broken.map(id => Call { beam: @lights[id].beam, will_end: @traffic.will_end(id) })
+  calls = broken.map(id => (@lights[id].beam, @traffic.owner_of(id)))
+  for id in broken { @traffic.forget(id) }
   @lights.retain((_, light) => not is_broken(light.beam))
   var displaced = Displaced {}
-  for call in calls {
-    Beam { from, to, hops } = call.beam
-    report = @dial(Request { from, to, favorite: hops[0].color }, will_end: call.will_end)
+  for (beam, owner) in calls {
+    Beam { from, to, hops } = beam
+    report = @dial(Request { from, to, favorite: hops[0].color }, owner)
     if report.outcome is :refused(_) { displaced.lost += 1 } else { displaced.redialed += 1 }
   }
 

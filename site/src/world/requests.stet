@@ -45,7 +45,7 @@ pub fn World.request(edit self, from: City, to: City) {
     every id, beam in old @network.beams { @network.beams.get(id) == beam }
   }
 
-  report = @dial(Request { from, to, favorite: @traffic.any_color() }, is_yours: true)
+  report = @dial(Request { from, to, favorite: @traffic.any_color() }, :person)
   if report.outcome is :refused(_) {
     @show_gaps(your_refusal_seconds)
   } else {
@@ -57,19 +57,14 @@ pub fn World.request(edit self, from: City, to: City) {
 
 // A call that a city makes by itself.
 fn World.put_through(edit self, request: Request) {
-  report = @dial(request)
+  report = @dial(request, :city)
   @tally.add(report.outcome)
   if report.outcome is not :refused(_) { return @prosper() }
   if @time >= @resting_until { @show_gaps(city_refusal_seconds) }
   @report = report
 }
 
-fn World.dial(
-  edit self,
-  request: Request,
-  is_yours: Bool = false,
-  will_end: Bool = true,
-) -> Report {
+fn World.dial(edit self, request: Request, owner: Owner) -> Report {
   claim is_fair_report(result, request.from, request.to, old @network, @network)
   claim if not old @may_retune {
     every id, beam in old @network.beams { @network.beams.get(id) == beam }
@@ -79,7 +74,7 @@ fn World.dial(
   for _, edit light in @lights { light.catch_up(@time) }
   answer = exchange.answer(edit @network, Request { ..request, may_retune: @may_retune })
   (seen, outcome) = match answer {
-    some(accepted) => @accept(accepted, will_end)
+    some(accepted) => @accept(accepted, owner)
     none => @refuse(request)
   }
 
@@ -88,7 +83,7 @@ fn World.dial(
     to: request.to,
     spectrum: seen,
     outcome,
-    is_yours,
+    is_yours: owner == :person,
     made_at: @time,
   }
 
@@ -97,8 +92,8 @@ fn World.dial(
   report
 }
 
-fn World.accept(edit self, accepted: Accepted, will_end: Bool) -> (Spectrum, Outcome) {
-  if will_end { @traffic.begin(accepted.id) }
+fn World.accept(edit self, accepted: Accepted, owner: Owner) -> (Spectrum, Outcome) {
+  @traffic.begin(accepted.id, owner)
   @show_accepted(accepted)
   @describe(accepted.id, accepted.retunes.size)
 }
@@ -165,5 +160,6 @@ fn World.show_accepted(edit self, accepted: Accepted) {
 pub fn World.hang_up(edit self, id: BeamId) {
   @hide_gaps()
   @network.hang_up(id)
+  @traffic.forget(id)
   if edit @lights.get(id) is some(light) and light.ended_at is none { light.ended_at = @time }
 }

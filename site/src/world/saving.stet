@@ -1,8 +1,16 @@
 // What's kept of a world while it isn't on the screen. The animations and the reports aren't.
 part of world
 
-// The beams that a puzzle begins with never end by themselves.
-pub data Call { beam: Beam, will_end: Bool } where beam.from != beam.to
+// A beam that isn't yours and never ends is a puzzle's. Older saves have no `is_yours`.
+pub data Call { beam: Beam, will_end: Bool, is_yours: Bool = false } where beam.from != beam.to
+
+fn Call.owner(self) -> Owner {
+  if @is_yours { :person } else if @will_end { :city } else { :puzzle }
+}
+
+fn World.call(self, id: BeamId) -> Call {
+  Call { beam: @beam(id), will_end: @traffic.owner_of(id) == :city, is_yours: @is_yours(id) }
+}
 
 pub data Saved {
   cities: List<City>,
@@ -23,7 +31,7 @@ pub fn World.saved(self) -> Saved {
     cities: @cities,
     fibers: @network.fibers,
     converters: @network.converters,
-    calls: @network.beams.map((id, beam) => Call { beam, will_end: @traffic.will_end(id) }),
+    calls: @network.beams.keys().map(id => @call(id)),
     glass: @glass,
     tally: @tally,
     pace: @traffic.pace,
@@ -45,7 +53,7 @@ pub fn World.restored(scene: Scene, saved: Saved, seed: Int = 1) -> World? {
 
   for call in saved.calls {
     id = try network.add(call.beam)
-    if call.will_end { restarted.begin(id) }
+    restarted.begin(id, call.owner())
   }
 
   var world = World {

@@ -17,13 +17,20 @@ pub table Pace | title: Str | rate: F64 {
 
 const mean_call_seconds = 30.0
 
-// `owed` grows with time, and a call is made whenever it's above 0.
+// Whose a beam is. Only a city's ends by itself.
+pub type Owner = person | city | puzzle
+
+// A call lasts until some time on the traffic's clock, or for as long as a person keeps it.
+type Term = until(F64) | kept
+
+// `owed` grows with time, and a call is made whenever it's above 0. A puzzle's beams aren't calls,
+// so they have no term.
 pub type Traffic {
   pub pace: Pace,
   rng: Rng,
   clock: F64 = 0.0,
   owed: F64 = -1.0,
-  endings: Map<BeamId, F64> = Map(),
+  terms: Map<BeamId, Term> = Map(),
 }
 
 pub fn Traffic.new(pace: Pace, seed: Int) -> Traffic { Traffic { pace, rng: random.new(seed) } }
@@ -33,8 +40,8 @@ pub fn Traffic.advance(edit self, seconds: F64, network: Network) -> List<BeamId
   if @pace == :off { return [] }
   @clock += seconds
   @owed = min(@owed + seconds * @pace.rate * F64(linked_cities(network).size), 1.0)
-  ended = @endings.keys().filter(id => @endings.get(id) is some(ending) and ending <= @clock)
-  for id in ended { _ = @endings.swap_remove(id) }
+  ended = @terms.keys().filter(id => @terms.get(id) is some(:until(ending)) and ending <= @clock)
+  for id in ended { @forget(id) }
   ended
 }
 
@@ -54,12 +61,24 @@ pub fn Traffic.next_call(edit self, network: Network) -> Request? {
 // If every call asked for red first, the map would be mostly red.
 pub fn Traffic.any_color(edit self) -> Color { Color.all[@rng.below(color_count)] }
 
-// Decides when a call that has just begun will end.
-pub fn Traffic.begin(edit self, id: BeamId) {
-  @endings[id] = @clock + mean_call_seconds * (0.3 + @rng.float() * 1.4)
+// Decides how long a beam that has just been lit will last.
+pub fn Traffic.begin(edit self, id: BeamId, owner: Owner) {
+  match owner {
+    :person => @terms[id] = :kept
+    :city => @terms[id] = :until(@clock + mean_call_seconds * (0.3 + @rng.float() * 1.4))
+    :puzzle => @forget(id)
+  }
 }
 
-pub fn Traffic.will_end(self, id: BeamId) -> Bool { @endings.has(id) }
+pub fn Traffic.forget(edit self, id: BeamId) { _ = @terms.swap_remove(id) }
+
+pub fn Traffic.owner_of(self, id: BeamId) -> Owner {
+  match @terms.get(id) {
+    some(:kept) => :person
+    some(:until(_)) => :city
+    none => :puzzle
+  }
+}
 
 pub fn linked_cities(network: Network) -> List<City> {
   City.all.filter(city => not routes.neighbors(network.fibers, city).is_empty())

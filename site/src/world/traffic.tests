@@ -35,7 +35,7 @@ test "a call that was already due isn't made once traffic is off" {
 
 test "a call ends once, within a minute, but not while traffic is off" {
   var traffic = Traffic(:off, 1)
-  traffic.begin(4)
+  traffic.begin(4, :city)
   expect traffic.advance(100.0, Network()).is_empty()
 
   traffic.pace = :calm

@@ -13,7 +13,7 @@ import ./lights { Light, slide_seconds }
 import ./reports { Outcome, Report, Tally }
 import ./ribbons { Ribbon, open_swell, resting_swell }
 import ./scenes { Scene }
-import ./traffic { Pace, Traffic }
+import ./traffic { Owner, Pace, Traffic }
 
 part requests, building, saving
 
@@ -80,6 +80,8 @@ fn World.light_up(edit self) {
 pub fn World.beam(self, id: BeamId) -> Beam {
   @network.beams.get(id) else panic("there's no such beam")
 }
+
+pub fn World.is_yours(self, id: BeamId) -> Bool { @traffic.owner_of(id) == :person }
 
 // Returns the flashes that have just begun.
 pub fn World.step(edit self, seconds: F64) -> ignorable List<Flash> {

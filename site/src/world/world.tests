@@ -73,6 +73,23 @@ test "with traffic off, a refusal stays until it's dismissed" {
   expect not world.is_showing_gaps and world.report is none and world.tally == Tally {}
 }
 
+test "a person's calls outlast a rush, in which they're retuned like any others" {
+  var world = World(:islands), retuned = 0
+  for to in [City.corra, City.farrow, City.ivel] { world.request(:kestrel, to) }
+  yours = world.network.beams.keys().filter(id => world.is_yours(id))
+  expect yours.size == 3
+
+  world.set_pace(:rush)
+  for _ in 0..3000 {
+    before = yours.map(id => world.beam(id))
+    world.step(0.1)
+    if yours.map(id => world.beam(id)) != before { retuned += 1 }
+  }
+
+  expect retuned > 0
+  expect world.network.beams.keys().filter(id => world.is_yours(id)).sorted() == yours.sorted()
+}
+
 // ## Building
 
 test "a fiber costs its length in glass, which comes back when it's taken up" {
@@ -144,7 +161,7 @@ test "a puzzle's beams still stay after they've found another way" {
 
   world.set_pace(:calm)
   run_for(edit world, 120)
-  expect redialed.all(id => world.network.beams.has(id))
+  expect redialed.all(id => world.network.beams.has(id) and not world.is_yours(id))
 }
 
 test "calls earn glass, and the sixtieth wakes a city" {
@@ -229,19 +246,23 @@ test "whatever a person does amid the traffic, the world reads back as it was sa
     and later.network.beams.values() == world.network.beams.values()
   expect (later.glass, later.tally, later.may_retune, later.traffic.pace)
     == (world.glass, world.tally, world.may_retune, :rush)
+  expect terms_of(later) == terms_of(world)
   expect later.cities == world.cities and later.ribbons.size == world.ribbons.size
   expect_lights_match(later)
 }
 
-test "a restored world has its new cities, and its calls end but a puzzle's beams don't" {
+test "a restored world has its new cities, and only the cities' calls end" {
   var world = World(:knot)
+  world.put_through(Request { from: :alder, to: :kestrel })
   world.request(:alder, :kestrel)
   world.cities.push(:petrel)
   world.set_pace(:calm)
   var later = World.restored(:knot, world.saved()) else panic("it wasn't restored")
+  expect later.network.beams.size == 9
   run_for(edit later, 120)
   expect later.cities.has(:petrel) and not later.network.beams.has(7)
   expect every id in 0..7 { later.network.beams.has(id) }
+  expect later.network.beams.keys().filter(id => later.is_yours(id)) == [8]
 }
 
 test "a saved world that breaks a rule isn't restored" {
@@ -296,9 +317,9 @@ test "through a long game in any scene, every light and every refusal can be dra
   }
 }
 
-// Each beam's two cities, and whether it ends by itself.
-fn terms_of(world: World) -> List<(City, City, Bool)> {
-  world.network.beams.map((id, beam) => (beam.from, beam.to, world.traffic.will_end(id)))
+// Each beam's two cities, and its owner, which decides whether it ends by itself.
+fn terms_of(world: World) -> List<(City, City, Owner)> {
+  world.network.beams.map((id, beam) => (beam.from, beam.to, world.traffic.owner_of(id)))
 }
 
 // Each way in which one fiber or converter could be removed, and what would come of it.
