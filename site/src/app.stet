@@ -69,7 +69,7 @@ view Page() {
       <Heading/>
       <Scenes/>
       <Scores/>
-      if game.world.report is some(report) { <Card report={report}/> }
+      if game.world.card() is some(report) { <Card report={report}/> }
       <Log/>
     </aside>
     <Settings/>

@@ -269,6 +269,58 @@ test "retuned beams end up in their new lanes, and a tap on the new beam reports
   expect verdict_on(viewer.tab) == ["Kestrel to Farrow", "Connected", "It's red all the way."]
 }
 
+// ## Your calls and your card, amid the traffic
+
+fn count_of_refusals(tab: BrowserTab) -> Int {
+  tab.texts(css(".tally dd"))[2].to_int() else panic("it isn't a number")
+}
+
+test "your call and its card outlast five minutes of a rush, and the call a reload too" {
+  set_time_limit(15m)
+  tab = open_map(900, 600).tab
+  tab.set_frame_rate(4)
+  tab.click("Off")
+  for name in ["Kestrel", "Larkin"] { pick(tab, name) }
+  tab.click("Rush")
+  wait(5m)
+  expect count_of_refusals(tab) > 20 and tab.has_text(css(".report"), "It's yours")
+  [title, _, verdict] = verdict_on(tab) else panic("there's no card")
+  [entry] = listed_as_yours(tab) else panic("just one beam should be yours")
+  color = entry.words().list()[2]
+  expect entry == "Show the {color} beam from Kestrel to Larkin (yours)"
+  expect (title, verdict) == ("Kestrel to Larkin", "It's {color} all the way.")
+
+  tab.reload()
+  wait(2m)
+  expect listed_as_yours(tab).map(it => it.contains("from Kestrel to Larkin")) == [true]
+  find(tab, "(yours)")
+  tab.click("Hang up")
+  expect listed_as_yours(tab).is_empty() and tab.count(css(".report")) == 0
+}
+
+test "the map shows a city's refusal while the card stays on the beam that you picked" {
+  set_time_limit(8m)
+  viewer = open_map()
+  viewer.tab.click("The knot")
+  find(viewer.tab, "green beam")
+  viewer.tab.click("Rush")
+  expect becomes_true(1m, () => viewer.tab.texts(css(".log small")).first() == "refused")
+  viewer.tab.click("Off")
+  wait(2s)
+  viewer.look()
+
+  // The second scene that a page opens has the second seed.
+  var model = World(:knot, 2)
+  model.set_pace(:rush)
+  while model.on_map is none { model.step(0.1) }
+  for fiber in model.refused_fibers() {
+    expect viewer.gaps_seen(Ribbon { ..Ribbon.of(fiber), swell: open_swell })
+      == model.network.gaps([fiber])
+  }
+
+  expect verdict_on(viewer.tab)[..2] == ["Alder to Esker", "Connected"]
+}
+
 // ## Keeping what's built
 
 // The Islands, with one more fiber and a converter.
@@ -590,7 +642,7 @@ test "on a phone, a city's refusal that the map doesn't show has its gaps on the
   set_time_limit(8m)
   tab = open_map(390, 800).tab
   var model = World(:islands), tenths = 0
-  while model.report is none or model.is_showing_gaps or model.report?.made_at != model.time {
+  while model.card() is none or model.is_showing_gaps() or model.card()?.made_at != model.time {
     model.step(0.1)
     tenths += 1
   }
@@ -615,7 +667,7 @@ test "in any window, each refusal's gaps can be seen, and leave the controls unc
     wait(100ms * tenths)
     expect tab.is_visible(css(".chart"))
     expect tab.texts(css(".report h2"))
-      == [model.report.map(it => "{it.from.title} to {it.to.title}") else ""]
+      == [model.card().map(it => "{it.from.title} to {it.to.title}") else ""]
 
     (chart, card) = (tab.bounding_box(css(".chart")), tab.bounding_box(css(".report")))
     expect chart.height > 70.0 and chart.y >= 0.0 and chart.y + chart.height <= F64(height)

@@ -1,4 +1,5 @@
-// The card that tells what became of the latest refused request, or of a person's own.
+// The card that tells of a person's request or the beam that they picked, or else of a city's
+// refusal.
 import icons { Icon }
 import ../rules/optics { Color }
 import ../world/reports { Report }
@@ -40,7 +41,7 @@ pub view Card(report: Report) {
 
 view Remedies(report: Report) {
   match report.outcome {
-    :connected(id, _, _) => if game.world.network.beams.has(id) {
+    :connected(id, _, _) => {
       <button class="small" on.click={game.hang_up(id)}>"Hang up"</button>
       if game.world.is_yours(id) { <small class="owner">"It's yours until you hang up."</small> }
     }

@@ -23,8 +23,7 @@ data Gap { track: Track, color: Rgb, probe: F32, is_reached: Bool }
 data Cross { at: Vec2, color: Rgb, probe: F32 }
 
 pub fn draw(edit pass: RenderPass, world: World, shot: Shot) {
-  report = world.report else return
-  if not world.is_showing_gaps { return }
+  report = world.on_map else return
   (tubes, crosses) = shapes_of(report.spectrum, F32(world.time - report.made_at), world)
   (gaps, focus) = (gpu.Buffer.of(tubes), world.focus)
   pass.draw(

@@ -45,9 +45,7 @@ fn marked_cities(world: World, hand: Hand) -> List<City> {
   var cities = List<City>()
   if hand.anchor is some(city) { cities.push(city) }
   if hand.target is :city(city) { cities.push(city) }
-  if world.is_showing_gaps and world.report is some(report) {
-    cities.extend([report.from, report.to])
-  }
+  if world.on_map is some(report) { cities.extend([report.from, report.to]) }
 
   if hand.pointed_beam() is some(id) and world.network.beams.get(id) is some(beam) {
     cities.extend([beam.from, beam.to])

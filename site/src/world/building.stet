@@ -63,7 +63,7 @@ pub fn World.take_cure(edit self) {
 fn World.celebrate(edit self, places: [City]) {
   for city in places { @flashes.push(Flash { cause: :building, city, due: @time }) }
 
-  waiting = if @is_showing_gaps { copy @report } else { none }
+  waiting = copy @on_map
   @hide_gaps()
   if waiting is some(report) and report.is_yours { @request(report.from, report.to) }
 }

@@ -7,8 +7,8 @@ import ../rules/spectrum { Obstacle, Spectrum }
 // `colors` has the beam's color on each fiber, and `retuned` counts the moves that made room.
 pub type Outcome = connected(id: BeamId, colors: List<Color>, retuned: Size) | refused(Obstacle)
 
-// The spectrum is as it was when the request was answered. A request is `yours` if a person made
-// it.
+// The spectrum is as it was when the request was answered. A report is `yours` if a person
+// asked for it, by a request or by picking a beam, whoever's that beam is.
 pub data Report {
   from: City,
   to: City,

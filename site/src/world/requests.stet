@@ -7,7 +7,7 @@ const your_refusal_seconds = 12.0
 const extra_answer_seconds = 2.5
 
 // In a rush, refusals would keep the traffic still for most of the time. So for this long after one
-// has been shown on the map, the cities' others are shown only on the card.
+// has been shown on the map, the cities' others are shown only on the card, if that's free.
 const rest_seconds = 9.0
 
 const latest_count = 7
@@ -47,7 +47,7 @@ pub fn World.request(edit self, from: City, to: City) {
 
   report = @dial(Request { from, to, favorite: @traffic.any_color() }, :person)
   if report.outcome is :refused(_) {
-    @show_gaps(your_refusal_seconds)
+    @show_gaps(report, your_refusal_seconds)
   } else {
     @held_until += extra_answer_seconds
   }
@@ -60,8 +60,8 @@ fn World.put_through(edit self, request: Request) {
   report = @dial(request, :city)
   @tally.add(report.outcome)
   if report.outcome is not :refused(_) { return @prosper() }
-  if @time >= @resting_until { @show_gaps(city_refusal_seconds) }
-  @report = report
+  if @time >= @resting_until { @show_gaps(report, city_refusal_seconds) }
+  if @card()?.is_yours != true { @report = report }
 }
 
 fn World.dial(edit self, request: Request, owner: Owner) -> Report {
@@ -103,6 +103,15 @@ fn World.describe(self, id: BeamId, retuned: Size) -> (Spectrum, Outcome) {
   (Spectrum.along(@network, beam.route()), :connected(id, beam.hops.map(hop => hop.color), retuned))
 }
 
+// What the card shows. A beam's card follows the beam, and closes when that ends.
+pub fn World.card(self) -> Report? {
+  report = try @report
+  :connected(id, _, retuned) = report.outcome else return report
+  if not @network.beams.has(id) { return none }
+  (seen, outcome) = @describe(id, retuned)
+  Report { ..report, spectrum: seen, outcome }
+}
+
 // Reports on a beam that's already lit.
 pub fn World.inspect(edit self, id: BeamId) {
   @hide_gaps()
@@ -128,15 +137,15 @@ pub fn World.dismiss(edit self) {
 }
 
 // Traffic stops, so that the gaps stay true for as long as they're on the map.
-fn World.show_gaps(edit self, seconds: F64) {
-  @is_showing_gaps = true
+fn World.show_gaps(edit self, refusal: Report, seconds: F64) {
+  @on_map = refusal
   @held_until = @time + seconds
   @resting_until = @held_until + rest_seconds
 }
 
 fn World.hide_gaps(edit self) {
-  if @is_showing_gaps { @held_until = @time }
-  @is_showing_gaps = false
+  if @is_showing_gaps() { @held_until = @time }
+  @on_map = none
 }
 
 // The beams that made room slide aside one after another, and then the new one shoots out.

@@ -22,7 +22,8 @@ const warm_up_seconds = 45
 
 // `time` is in seconds since the scene began, and `glass` is in kilometers. There's a light for
 // each beam, and for those that have just ended. Traffic stands still until `held_until`, so that
-// one thing is shown at a time.
+// one thing is shown at a time. `report` is what the card was last opened on, and `on_map` is the
+// refusal whose gaps the map is showing, which may be another.
 pub type World {
   pub readonly scene: Scene,
   pub readonly network: Network,
@@ -33,9 +34,9 @@ pub type World {
   pub readonly flashes: List<Flash> = [],
   pub readonly glass: Int,
   pub readonly tally: Tally = Tally {},
-  pub readonly report: Report? = none,
+  report: Report? = none,
   pub readonly latest: List<Report> = [],
-  pub readonly is_showing_gaps: Bool = false,
+  pub readonly on_map: Report? = none,
   pub readonly focus: F32 = 0,
   pub may_retune: Bool = true,
   pub readonly time: F64 = 0.0,
@@ -103,7 +104,7 @@ pub fn World.step(edit self, seconds: F64) -> ignorable List<Flash> {
 // The ribbons of a refused route open up, and `focus` rises to 1 so that the rest can be dimmed.
 fn World.ease(edit self, seconds: F32) {
   (share, opened) = (1 - (seconds * -6).exp(), @refused_fibers())
-  @focus = mix(@focus, if @is_showing_gaps { 1 } else { 0 }, share)
+  @focus = mix(@focus, if @is_showing_gaps() { 1 } else { 0 }, share)
   for fiber, edit ribbon in @ribbons {
     ribbon.shine = max(ribbon.shine - seconds, 0.0)
     ribbon.swell =
@@ -111,12 +112,14 @@ fn World.ease(edit self, seconds: F32) {
   }
 }
 
+pub fn World.is_showing_gaps(self) -> Bool { @on_map is not none }
+
 pub fn World.refused_fibers(self) -> List<Fiber> {
-  if @is_showing_gaps and @report is some(report) { report.spectrum.route.fibers() } else { [] }
+  if @on_map is some(report) { report.spectrum.route.fibers() } else { [] }
 }
 
 fn World.run_traffic(edit self, seconds: F64) {
-  if @traffic.pace != :off { @is_showing_gaps = false }
+  if @traffic.pace != :off { @on_map = none }
   for id in @traffic.advance(seconds, @network) { @hang_up(id) }
   if @traffic.next_call(@network) is some(request) { @put_through(request) }
 }

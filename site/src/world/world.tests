@@ -1,4 +1,5 @@
 import random { Rng }
+import ../rules/optics { Color }
 
 fn run_for(edit world: World, seconds: Int) {
   for _ in 0..seconds * 10 {
@@ -50,12 +51,12 @@ test "no two beams are ever seen resting in one lane, though many are retuned" {
 
 test "traffic stands still while a refusal's gaps are shown, and then goes on" {
   var world = World(:islands)
-  while not world.is_showing_gaps { world.step(0.1) }
-  (beams, report) = (copy world.network.beams, copy world.report else panic("no report"))
+  while not world.is_showing_gaps() { world.step(0.1) }
+  (beams, report) = (copy world.network.beams, world.card() else panic("no report"))
   expect world.tally.refused == 1 and not report.is_yours
 
   run_for(edit world, 4)
-  expect world.is_showing_gaps and world.network.beams == beams
+  expect world.is_showing_gaps() and world.network.beams == beams
   expect Spectrum.along(world.network, report.spectrum.route) == report.spectrum
 
   run_for(edit world, 3)
@@ -67,10 +68,10 @@ test "with traffic off, a refusal stays until it's dismissed" {
   world.may_retune = false
   world.request(:kestrel, :farrow)
   run_for(edit world, 60)
-  expect world.is_showing_gaps and world.report?.spectrum.gaps == [[:red], [:violet]]
+  expect world.is_showing_gaps() and world.card()?.spectrum.gaps == [[:red], [:violet]]
 
   world.dismiss()
-  expect not world.is_showing_gaps and world.report is none and world.tally == Tally {}
+  expect not world.is_showing_gaps() and world.card() is none and world.tally == Tally {}
 }
 
 test "a person's calls outlast a rush, in which they're retuned like any others" {
@@ -90,6 +91,78 @@ test "a person's calls outlast a rush, in which they're retuned like any others"
   expect world.network.beams.keys().filter(id => world.is_yours(id)).sorted() == yours.sorted()
 }
 
+// ## A person's card
+
+fn colors_of(world: World, id: BeamId) -> List<Color> { world.beam(id).hops.map(hop => hop.color) }
+
+fn beam_on_card(world: World) -> BeamId {
+  some(:connected(id, _, _)) = world.card()?.outcome else panic("no beam is on the card")
+  id
+}
+
+test "a person's card stays through a rush, and follows its beam from color to color" {
+  var world = World(:islands), seen = Set<List<Color>>()
+  world.request(:kestrel, :larkin)
+  id = beam_on_card(world)
+  world.set_pace(:rush)
+  for _ in 0..3000 {
+    world.step(0.1)
+    expect world.card()?.outcome is some(:connected(shown, colors, _))
+      and (shown, colors) == (id, colors_of(world, id))
+    expect world.card()?.spectrum == Spectrum.along(world.network, world.beam(id).route())
+    seen.add(colors_of(world, id))
+  }
+
+  expect seen.size > 1
+  world.hang_up(id)
+  expect world.card() is none
+}
+
+test "the traffic, the log and the map go on just the same whether a person's card is open or not" {
+  var watched = World(:islands), turns = 0
+  watched.set_pace(:rush)
+  watched.request(:kestrel, each(City.larkin, City.marlow))
+  var closed = World { ..watched, report: none }
+  for _ in 0..2000 {
+    watched.step(0.1)
+    closed.step(0.1)
+    expect (watched.tally, watched.latest, watched.on_map)
+      == (closed.tally, closed.latest, closed.on_map)
+    expect watched.card()?.made_at == 0.0
+    if watched.on_map?.made_at == watched.time { turns += 1 }
+  }
+
+  expect 3 < turns < watched.tally.refused
+}
+
+test "a city's beam keeps the card until it ends, and the next refusal then gets the card" {
+  var world = World(:islands)
+  id = world.network.beams.keys().max() else panic("no beams")
+  world.inspect(id)
+  while world.network.beams.has(id) {
+    expect beam_on_card(world) == id and not world.is_yours(id)
+    world.step(0.1)
+  }
+
+  refused = world.tally.refused
+  expect refused > 0
+  while world.tally.refused == refused {
+    expect world.card() is none
+    world.step(0.1)
+  }
+
+  expect world.card() == world.latest[0] and not world.latest[0].is_yours
+}
+
+test "building while a city's refusal is on the map doesn't repeat a person's request" {
+  var world = World(:islands)
+  world.request(:kestrel, each(City.larkin, City.marlow))
+  while world.on_map?.is_yours != false { world.step(0.1) }
+  latest = copy world.latest
+  world.place_converter(:brae)
+  expect world.latest == latest and world.card()?.made_at == 0.0
+}
+
 // ## Building
 
 test "a fiber costs its length in glass, which comes back when it's taken up" {
@@ -107,10 +180,10 @@ test "a refused request is tried again as soon as something is built" {
   var world = World(:knot)
   world.request(:alder, :esker)
   world.place_converter(:kestrel)
-  expect world.is_showing_gaps
+  expect world.is_showing_gaps()
 
   world.place_converter(:larkin)
-  expect not world.is_showing_gaps and world.report?.outcome is some(:connected(_, _, 0))
+  expect not world.is_showing_gaps() and world.card()?.outcome is some(:connected(_, _, 0))
 
   world.place_converter(:farrow)
   expect world.place_converter(:corra) fails CantBuild.no_converter_left
@@ -125,7 +198,7 @@ test "a converter is no longer offered once other calls have filled the gaps" {
   expect world.cure() == :larkin
 
   for _ in 0..3 { world.put_through(Request { from: :alder, to: :kestrel }) }
-  expect world.report?.to == :esker and world.cure() is none
+  expect world.card()?.to == :esker and world.cure() is none
 }
 
 test "beams on a fiber that's taken up are redialed, or lost if there's no other way" {
@@ -138,7 +211,7 @@ test "beams on a fiber that's taken up are redialed, or lost if there's no other
   expect world.remove_fiber(Fiber.between(:alder, :brae)) == Displaced { redialed: 1 }
   expect world.network.beams.values().map(beam => beam.route().stops) == [[:alder, :kestrel, :brae]]
   expect world.remove_fiber(Fiber.between(:alder, :kestrel)) == Displaced { lost: 1 }
-  expect world.lights.is_empty() and not world.is_showing_gaps
+  expect world.lights.is_empty() and not world.is_showing_gaps()
 }
 
 // Make room, with a second way from Alder to Larkin.
@@ -224,7 +297,7 @@ test "whatever a person does amid the traffic, the picture matches the network" 
     expect Set.of(lanes_in_use(world)).size == lanes_in_use(world).size
     expect world.glass + world.network.fibers.sum(ribbons.glass_for)
       == 1500 + laid + 4 * world.tally.connected
-    if world.is_showing_gaps and world.report is some(report) {
+    if world.on_map is some(report) {
       expect report.spectrum == Spectrum.along(world.network, report.spectrum.route)
     }
   }
@@ -311,7 +384,7 @@ test "through a long game in any scene, every light and every refusal can be dra
     expect_lights_match(world)
     expect world.lights.all((_, light) => light.arrival(world.ribbons) > light.lit_at)
     expect world.refused_fibers().all(fiber => world.ribbons.has(fiber))
-    if world.is_showing_gaps and world.report is some(report) {
+    if world.on_map is some(report) {
       expect report.spectrum == Spectrum.along(world.network, report.spectrum.route)
     }
   }
@@ -374,8 +447,8 @@ test "in a rush every refusal gets a report, but traffic moves for most of the t
   for _ in 0..1000 {
     refused = world.tally.refused
     world.step(0.1)
-    if world.tally.refused > refused { expect world.report?.made_at == world.time }
-    if world.is_showing_gaps { steps_held += 1 }
+    if world.tally.refused > refused { expect world.card()?.made_at == world.time }
+    if world.is_showing_gaps() { steps_held += 1 }
   }
 
   expect world.tally.refused > 10 and 150 < steps_held < 370
