@@ -1,7 +1,7 @@
 import test_tabs { BrowserTab, becomes_true, css, open_tab, wait }
 import ./page/viewport { point }
 import ./rules/optics { Color, Fiber }
-import ./viewer { color_seen, open_map }
+import ./viewer { Viewer, color_seen, open_map }
 import ./world/places { place_of }
 import ./world/ribbons { Ribbon, lane_of, open_swell }
 import ./world/scenes { Scene }
@@ -171,11 +171,7 @@ fn verdict_on(tab: BrowserTab) -> List<Text> {
   tab.texts(css(".report h2, .report .badge, .report .verdict"))
 }
 
-test "the knot's refusal shows its mismatched gaps, and the converter that's offered undoes it" {
-  tab = open_tab("/")
-  tab.click("The knot")
-  pick(tab, "Alder")
-  pick(tab, "Esker")
+fn expect_the_knots_refusal(tab: BrowserTab) {
   expect verdict_on(tab) == [
     "Alder to Esker",
     "Refused",
@@ -187,6 +183,14 @@ test "the knot's refusal shows its mismatched gaps, and the converter that's off
       + "Free from Larkin to Farrow: orange, blue. Free from Farrow to Esker: orange, blue."
   expect [".gap", ".gap.stranded", ".cross", ".beam"].map(mark => tab.count(css(mark)))
     == [10, 4, 7, 0]
+}
+
+test "the knot's refusal shows its mismatched gaps, and the converter that's offered undoes it" {
+  tab = open_tab("/")
+  tab.click("The knot")
+  pick(tab, "Alder")
+  pick(tab, "Esker")
+  expect_the_knots_refusal(tab)
 
   tab.click("Put a converter in Larkin")
   expect verdict_on(tab)
@@ -198,6 +202,36 @@ test "the knot's refusal shows its mismatched gaps, and the converter that's off
 
   tab.click("Hang up")
   expect tab.count(css(".report")) == 0
+}
+
+test "a removal that loses your beam names it, shows its refusal and offers a way back" {
+  set_time_limit(8m)
+  viewer = open_map()
+  tab = viewer.tab
+  tab.click("The knot")
+  carry_out(tab, :take_cure)
+  tab.click("Remove")
+  pick(tab, "Larkin")
+  expect tab.has_text(
+    css(".toast"),
+    "0 beams found another way, and 1 did not. You lost Alder to Esker.",
+  )
+  expect_the_knots_refusal(tab)
+  expect_the_knots_gaps(viewer)
+
+  tab.click("Put a converter in Larkin")
+  expect verdict_on(tab)[..2] == ["Alder to Esker", "Connected"] and listed_as_yours(tab).size == 1
+}
+
+test "the notice names each of your beams that's lost, and no one else's" {
+  tab = open_tab("/")
+  tab.click("The knot")
+  for name in ["Alder", "Kestrel", "Larkin", "Alder"] { pick(tab, name) }
+  find(tab, "Remove the fiber between Alder and Kestrel")
+  expect tab.has_text(
+    css(".toast"),
+    "0 beams found another way, and 6 did not. You lost Alder to Kestrel, and Larkin to Alder.",
+  )
 }
 
 test "a request that's refused without retuning gets through with it, until the fiber is full" {
@@ -228,11 +262,7 @@ test "a request between cities that no fibers join says so" {
   expect tab.count(css(".report")) == 0
 }
 
-test "on the map, a refusal opens its ribbons, lights their gaps and dims the beams" {
-  set_time_limit(8m)
-  viewer = open_map()
-  viewer.tab.click("The knot")
-  viewer.drag(:alder, :esker)
+fn expect_the_knots_gaps(viewer: Viewer) {
   wait(4s)
   viewer.look()
   west = Ribbon { ..Ribbon.of(Fiber.between(:alder, :kestrel)), swell: open_swell }
@@ -243,6 +273,14 @@ test "on the map, a refusal opens its ribbons, lights their gaps and dims the be
   // Cyan gets as far as Larkin, and is stopped just beyond it.
   expect viewer.color_at(east.track(lane_of(:cyan), :larkin).point(0.28)).g > 220
   expect viewer.color_at(east.track(lane_of(:green), :larkin).point(0.28)).g < 200
+}
+
+test "on the map, a refusal opens its ribbons, lights their gaps and dims the beams" {
+  set_time_limit(8m)
+  viewer = open_map()
+  viewer.tab.click("The knot")
+  viewer.drag(:alder, :esker)
+  expect_the_knots_gaps(viewer)
 }
 
 test "retuned beams end up in their new lanes, and a tap on the new beam reports on it" {

@@ -10,6 +10,7 @@ import ../world/traffic { Pace }
 import ../world/world { CantBuild, Displaced, Saved, World }
 import ./sound
 import ./tools
+import ./wording
 
 data Shelf { worlds: Map<Scene, Saved> = Map() }
 Shelf is Json
@@ -137,7 +138,5 @@ fn explain(reason: CantBuild) {
 }
 
 fn announce(displaced: Displaced) {
-  Displaced { redialed, lost } = displaced
-  if redialed + lost == 0 { return }
-  toasts.show("{redialed.with_noun("beam", "beams")} found another way, and {lost} did not.")
+  if displaced != Displaced {} { toasts.show(wording.notice(displaced)) }
 }

@@ -1,7 +1,8 @@
-// Says in words what became of a request.
+// Says in words what became of a request, or of the beams that a removal cut.
 import ../rules/optics { Color }
 import ../rules/spectrum { Obstacle }
 import ../world/reports { Outcome, Report }
+import ../world/world { Displaced }
 
 pub fn verdict(report: Report) -> Text {
   match report.outcome {
@@ -21,6 +22,13 @@ pub fn remark(outcome: Outcome) -> Text {
       ""
     }
   }
+}
+
+pub fn notice(displaced: Displaced) -> Text {
+  Displaced { redialed, lost, yours_lost } = displaced
+  counts = "{redialed.with_noun("beam", "beams")} found another way, and {lost} did not."
+  names = yours_lost.map(((from, to)) => "{from.title} to {to.title}")
+  if names.is_empty() { counts } else { "{counts} You lost {names.join(", and ")}." }
 }
 
 fn path_of(report: Report, colors: [Color]) -> Text {

@@ -1,4 +1,4 @@
-// What a person builds and takes down, and how the islands grow.
+// What a person builds, and how the islands grow.
 part of world
 
 // Each call that a city gets through earns some glass, and every so often a dark city lights up.
@@ -6,9 +6,6 @@ const glass_per_call = 4
 const calls_per_new_city = 60
 
 pub type CantBuild = already_laid | too_little_glass(needed: Int) | no_converter_left
-
-// What became of the beams that needed something that was taken down.
-pub data Displaced { redialed: Int = 0, lost: Int = 0 }
 
 pub fn World.lay_fiber(edit self, a: City, b: City) {
   require a != b
@@ -66,37 +63,6 @@ fn World.celebrate(edit self, places: [City]) {
   waiting = copy @on_map
   @hide_gaps()
   if waiting is some(report) and report.is_yours { @request(report.from, report.to) }
-}
-
-pub fn World.remove_fiber(edit self, fiber: Fiber) -> Displaced {
-  require @network.fibers.has(fiber)
-
-  @network.remove_fiber(fiber)
-  @glass += ribbons.glass_for(fiber)
-  _ = @ribbons.swap_remove(fiber)
-  @redial(beam => beam.crosses(fiber))
-}
-
-pub fn World.remove_converter(edit self, city: City) -> Displaced {
-  @network.remove_converter(city)
-  @redial(beam => beam.converts_at(city))
-}
-
-// Puts out the lights that can no longer be drawn, and asks again for those that were still in use.
-fn World.redial(edit self, is_broken: fn(Beam) -> Bool) -> Displaced {
-  broken = @lights.keys().filter(id => is_broken(@lights[id].beam) and @lights[id].ended_at is none)
-  calls = broken.map(id => (@lights[id].beam, @traffic.owner_of(id)))
-  for id in broken { @traffic.forget(id) }
-  @lights.retain((_, light) => not is_broken(light.beam))
-  var displaced = Displaced {}
-  for (beam, owner) in calls {
-    Beam { from, to, hops } = beam
-    report = @dial(Request { from, to, favorite: hops[0].color }, owner)
-    if report.outcome is :refused(_) { displaced.lost += 1 } else { displaced.redialed += 1 }
-  }
-
-  @dismiss()
-  displaced
 }
 
 fn World.prosper(edit self) {

@@ -46,6 +46,11 @@ pub fn World.request(edit self, from: City, to: City) {
   }
 
   report = @dial(Request { from, to, favorite: @traffic.any_color() }, :person)
+  @present(report)
+}
+
+// A person's answer always gets the card, and a refusal the map too.
+fn World.present(edit self, report: Report) {
   if report.outcome is :refused(_) {
     @show_gaps(report, your_refusal_seconds)
   } else {
@@ -70,14 +75,36 @@ fn World.dial(edit self, request: Request, owner: Owner) -> Report {
     every id, beam in old @network.beams { @network.beams.get(id) == beam }
   }
 
+  @connect(request, owner) else @refuse(request, owner)
+}
+
+// Returns none, and reports nothing, if the exchange finds no way.
+fn World.connect(edit self, request: Request, owner: Owner) -> Report? {
   @hide_gaps()
   for _, edit light in @lights { light.catch_up(@time) }
-  answer = exchange.answer(edit @network, Request { ..request, may_retune: @may_retune })
-  (seen, outcome) = match answer {
-    some(accepted) => @accept(accepted, owner)
-    none => @refuse(request)
+  accepted = try exchange.answer(edit @network, Request { ..request, may_retune: @may_retune })
+  @traffic.begin(accepted.id, owner)
+  @show_accepted(accepted)
+  (seen, outcome) = @describe(accepted.id, accepted.retunes.size)
+  @log(request, owner, seen, outcome)
+}
+
+fn World.refuse(edit self, request: Request, owner: Owner) -> Report {
+  refusal = spectrum.explain(@network, request.from, request.to)
+  for city in [request.from, request.to] {
+    @flashes.push(Flash { cause: :refusal, city, due: @time })
   }
 
+  @log(request, owner, refusal.spectrum, :refused(refusal.obstacle))
+}
+
+fn World.log(
+  edit self,
+  request: Request,
+  owner: Owner,
+  seen: Spectrum,
+  outcome: Outcome,
+) -> Report {
   report = Report {
     from: request.from,
     to: request.to,
@@ -90,12 +117,6 @@ fn World.dial(edit self, request: Request, owner: Owner) -> Report {
   @latest.insert(0, report)
   @latest.truncate(latest_count)
   report
-}
-
-fn World.accept(edit self, accepted: Accepted, owner: Owner) -> (Spectrum, Outcome) {
-  @traffic.begin(accepted.id, owner)
-  @show_accepted(accepted)
-  @describe(accepted.id, accepted.retunes.size)
 }
 
 fn World.describe(self, id: BeamId, retuned: Size) -> (Spectrum, Outcome) {
@@ -119,15 +140,6 @@ pub fn World.inspect(edit self, id: BeamId) {
   Beam { from, to, .. } = @beam(id)
   @report = Report { from, to, spectrum: seen, outcome, is_yours: true, made_at: @time }
   @held_until = max(@held_until, @time + extra_answer_seconds)
-}
-
-fn World.refuse(edit self, request: Request) -> (Spectrum, Outcome) {
-  refusal = spectrum.explain(@network, request.from, request.to)
-  for city in [request.from, request.to] {
-    @flashes.push(Flash { cause: :refusal, city, due: @time })
-  }
-
-  (refusal.spectrum, :refused(refusal.obstacle))
 }
 
 // Closes the report, and lets traffic go on if it was waiting for that.

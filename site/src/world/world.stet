@@ -15,7 +15,7 @@ import ./ribbons { Ribbon, open_swell, resting_swell }
 import ./scenes { Scene }
 import ./traffic { Owner, Pace, Traffic }
 
-part requests, building, saving
+part requests, building, removing, saving
 
 // Traffic runs for this long before a scene is shown, so that it opens on a busy map.
 const warm_up_seconds = 45

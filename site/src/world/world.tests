@@ -1,4 +1,5 @@
 import random { Rng }
+import ../rules/model { Model }
 import ../rules/optics { Color }
 
 fn run_for(edit world: World, seconds: Int) {
@@ -189,7 +190,7 @@ test "a refused request is tried again as soon as something is built" {
   expect world.place_converter(:corra) fails CantBuild.no_converter_left
   expect world.network.beams.size == 8
   expect world.remove_converter(:farrow) == Displaced {}
-  expect world.remove_converter(:larkin) == Displaced { lost: 1 }
+  expect world.remove_converter(:larkin) == Displaced { lost: 1, yours_lost: [(:alder, :esker)] }
 }
 
 test "a converter is no longer offered once other calls have filled the gaps" {
@@ -210,8 +211,9 @@ test "beams on a fiber that's taken up are redialed, or lost if there's no other
   world.request(:alder, :brae)
   expect world.remove_fiber(Fiber.between(:alder, :brae)) == Displaced { redialed: 1 }
   expect world.network.beams.values().map(beam => beam.route().stops) == [[:alder, :kestrel, :brae]]
-  expect world.remove_fiber(Fiber.between(:alder, :kestrel)) == Displaced { lost: 1 }
-  expect world.lights.is_empty() and not world.is_showing_gaps()
+  expect world.remove_fiber(Fiber.between(:alder, :kestrel))
+    == Displaced { lost: 1, yours_lost: [(:alder, :brae)] }
+  expect world.lights.is_empty() and world.on_map?.outcome == :refused(:no_route)
 }
 
 // Make room, with a second way from Alder to Larkin.
@@ -235,6 +237,29 @@ test "a puzzle's beams still stay after they've found another way" {
   world.set_pace(:calm)
   run_for(edit world, 120)
   expect redialed.all(id => world.network.beams.has(id) and not world.is_yours(id))
+}
+
+test "a person's beam is redialed before older ones that would take the last of the room" {
+  var world = room_with_a_bypass()
+  for _ in 0..5 { world.request(:alder, :larkin) }
+  world.request(:kestrel, :larkin)
+  expect world.remove_fiber(Fiber.between(:kestrel, :larkin)) == Displaced { redialed: 2, lost: 2 }
+  yours = world.network.beams.keys().filter(id => world.is_yours(id)).sorted()
+  expect yours.size == 6 and world.beam(yours[5]).route().stops == [:kestrel, :alder, :larkin]
+  expect world.card() is none and world.on_map is none
+}
+
+test "a person's beam that was lost waits on the map like any refused request of theirs" {
+  var world = World(:knot)
+  world.place_converter(:larkin)
+  world.request(:alder, :esker)
+  _ = world.remove_converter(:larkin)
+  world.set_pace(:rush)
+  run_for(edit world, 11)
+  expect world.on_map?.to == :esker and world.on_map == world.card() and world.tally == Tally {}
+
+  world.place_converter(:larkin)
+  expect world.is_yours(beam_on_card(world))
 }
 
 test "calls earn glass, and the sixtieth wakes a city" {
@@ -413,7 +438,27 @@ fn removals_from(world: World) -> List<(World, Displaced)> {
   found
 }
 
-test "at any point in a game, each beam that outlives a removal does so on the same terms" (
+// Each of a person's beams that's missing is named and has no way left, and one's refusal is shown.
+fn expect_losses_shown(world: World, displaced: Displaced, missing: [(City, City, Owner)]) {
+  yours = missing.filter(it => it.2 == :person).map(it => (it.0, it.1))
+  expect yours.size == displaced.yours_lost.size
+  for ends in yours {
+    expect displaced.yours_lost.count(it => it == ends) == yours.count(it => it == ends)
+    expect not Model.of(world.network).reached_from(ends.0).has(ends.1)
+    var retried = copy world
+    retried.request(ends.0, ends.1)
+    expect retried.card()?.outcome is some(:refused(_))
+  }
+
+  expect world.on_map == world.card() and (world.card() is none) == yours.is_empty()
+  if world.card() is some(card) {
+    refusal = spectrum.explain(world.network, card.from, card.to)
+    expect card.is_yours and yours.has((card.from, card.to))
+    expect (card.spectrum, card.outcome) == (refusal.spectrum, :refused(refusal.obstacle))
+  }
+}
+
+test "at any point in a game, a removal changes no owner, and shows what a person has lost" (
   seed: u32,
 ) {
   set_time_limit(120s)
@@ -427,6 +472,7 @@ test "at any point in a game, each beam that outlives a removal does so on the s
     }
 
     expect missing.size == displaced.lost
+    expect_losses_shown(after, displaced, missing)
   }
 }
 
