@@ -458,13 +458,7 @@ fn expect_losses_shown(world: World, displaced: Displaced, missing: [(City, City
   }
 }
 
-test "at any point in a game, a removal changes no owner, and shows what a person has lost" (
-  seed: u32,
-) {
-  set_time_limit(120s)
-  var rng = random.new(seed), world = World(Scene.all[rng.below(4)], seed)
-  world.glass = 9000
-  for _ in 0..rng.below(200) { play(edit world, edit rng) }
+fn expect_fair_removals(world: World) {
   for (after, displaced) in removals_from(world) {
     var missing = terms_of(world)
     for terms in terms_of(after) {
@@ -474,6 +468,33 @@ test "at any point in a game, a removal changes no owner, and shows what a perso
     expect missing.size == displaced.lost
     expect_losses_shown(after, displaced, missing)
   }
+}
+
+test "at any point in a game, a removal changes no owner, and shows what a person has lost" (
+  seed: u32,
+) {
+  set_time_limit(120s)
+  var rng = random.new(seed), world = World(Scene.all[rng.below(4)], seed)
+  world.glass = 9000
+  for _ in 0..rng.below(200) { play(edit world, edit rng) }
+  expect_fair_removals(world)
+}
+
+test "a person's beam isn't lost if the redials after it have retuned it a way through" {
+  // A search found this game, as about one in a thousand that are this crowded has such a removal.
+  var rng = random.new(1382), world = World(:islands, 1382)
+  world.glass = 9000
+  for _ in 0..rng.below(4) {
+    ends = rng.sample(world.cities, 2)
+    world.lay_fiber(ends[0], ends[1]) catch CantBuild(_) {}
+  }
+
+  for _ in 0..20 {
+    ends = rng.sample(world.cities, 2)
+    world.request(ends[0], ends[1])
+  }
+
+  expect_fair_removals(world)
 }
 
 test "each flash is announced once, when it's due" {
