@@ -30,7 +30,7 @@ Traffic stands still while the map shows a retune or a refusal, but doesn't wait
 
 ### What's saved
 
-Each scene is kept in the browser as you left it, until you start it over, and open tabs share it. It's saved whenever you change it or leave it, and when a city lights up. So a reload can lose the calls and the glass that have come since then, but nothing that you did. The page always opens on the Islands. In a scene that was saved before calls could be yours, none is.
+Each scene is kept in the browser as you left it, until you start it over, and open tabs share it. A change that you make in one closes the card in the others, but a city that lights up there doesn't. It's saved whenever you change it or leave it, and when a city lights up. So a reload can lose the calls and the glass that have come since then, but nothing that you did. The page always opens on the Islands. In a scene that was saved before calls could be yours, none is.
 
 ## The rules
 

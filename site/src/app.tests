@@ -458,6 +458,18 @@ test "whatever a person does last is kept, for another tab, a reload and a retur
   expect all_that_was_made(tab) == made
 }
 
+test "a city that lights up in another tab doesn't take your card away" {
+  tab = open_tab("/")
+  tab.click("Off")
+  for name in ["Kestrel", "Larkin"] { pick(tab, name) }
+  wanted = each("Connected", "Refused")
+  while verdict_on(tab)[1] != wanted { carry_out(tab, :request) }
+  card = verdict_on(tab)
+  saved = tab.stored(:local, "worlds") else panic("nothing was saved")
+  tab.store(:local, "worlds", saved.replace(`"larkin"],"fibers"`, `"larkin","marlow"],"fibers"`))
+  expect tab.is_visible("Marlow") and verdict_on(tab) == card
+}
+
 test "starting over asks first, and is then for good" {
   tab = open_and_build()
   tab.click("Start over")

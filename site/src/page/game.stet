@@ -41,7 +41,12 @@ fn open(scene: Scene) {
 
 // A tab takes up another's changes to its scene, or its own next save would erase them.
 fn catch_up() {
-  if @shelf.value.worlds.get(@world.scene) != @shelved { open(@world.scene) }
+  if @shelf.value.worlds.get(@world.scene) == @shelved { return }
+  earlier = copy @world
+  open(earlier.scene)
+
+  // A city that lights up in the other tab saves the scene, and mustn't take this tab's card away.
+  if @world.cities.size > earlier.cities.size { @world.keep_card_of(earlier) }
 }
 
 // The cities' calls aren't saved as they come, or two open tabs would keep undoing each other.

@@ -70,3 +70,19 @@ pub fn World.restored(scene: Scene, saved: Saved, seed: Int = 1) -> World? {
   world.light_up()
   world
 }
+
+// Opens the card that a person had open in another copy of this scene. Ids aren't saved, so a beam
+// is known by its owner and its route, and among twins by its colors.
+pub fn World.keep_card_of(edit self, other: World) {
+  var card = other.card() else return
+  if not card.is_yours { return }
+  if card.outcome is :connected(id, _, retuned) {
+    twins = @network.beams.keys().filter(
+      it => @is_yours(it) == other.is_yours(id) and @beam(it).route() == other.beam(id).route()
+    )
+    twin = twins.min_by(it => @beam(it) != other.beam(id)) else return
+    (card.spectrum, card.outcome) = @describe(twin, retuned)
+  }
+
+  @report = card
+}

@@ -363,6 +363,20 @@ test "a restored world has its new cities, and only the cities' calls end" {
   expect later.network.beams.keys().filter(id => later.is_yours(id)) == [8]
 }
 
+test "a person's card can be carried over to a restored world, if its beam is there too" {
+  var world = World(:knot)
+  world.hang_up(0)
+  for _ in 0..3 { world.request(:alder, :kestrel) }
+  world.inspect(each(world.network.beams.keys()))
+  var later = World.restored(:knot, world.saved()) else panic("it wasn't restored")
+  later.keep_card_of(world)
+  expect later.beam(beam_on_card(later)) == world.beam(beam_on_card(world))
+
+  var bare = World(:bare_map)
+  bare.keep_card_of(world)
+  expect bare.card() is none
+}
+
 test "a saved world that breaks a rule isn't restored" {
   saved = World(:knot).saved()
   for broken in [
