@@ -14,7 +14,7 @@ Islands at night, whose cities call each other over glass fibers. A fiber carrie
 - **Remove** a fiber or a converter. The beams that needed it are redialed, and lost if there's no other way.
 - Set the traffic from Off to Rush, turn retuning off to see what it was worth, turn on the chimes, and pan and zoom. The keyboard can do all of this: Tab goes to the cities, `f` lists the beams and fibers, and `?` shows the other keys.
 
-*Islands* runs by itself, *Make room* and *The knot* are small puzzles, and *Bare map* leaves the whole network to you. A scene that opens with no fibers has the Fiber tool chosen.
+*Islands* runs by itself, *Make room* and *The knot* are small puzzles, and *Bare map* leaves the whole network to you. A scene that opens with no fibers has the Fiber tool chosen, and any other leaves your tool as it was.
 
 ### Your calls
 

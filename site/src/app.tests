@@ -90,6 +90,34 @@ test "a city that was picked is forgotten when the scene changes" {
   expect tab.is_visible("Drag from one city to another to request a connection.")
 }
 
+fn chosen_tool(tab: BrowserTab) -> Text? {
+  tab.attribute(css(".tools [aria-pressed=true]"), "aria-label")
+}
+
+test "a scene that opens with no fibers has the Fiber tool chosen, and others leave the tool be" {
+  tab = open_tab("/")
+  tab.click("Bare map")
+  expect tab.is_visible("Drag from one city to another to lay a fiber.")
+  for name in ["Alder", "Brae"] { pick(tab, name) }
+  tab.click("Converter")
+  for scene in ["The knot", "Bare map"] {
+    tab.click(scene)
+    expect chosen_tool(tab) == "Converter"
+  }
+
+  tab.click("Start over")
+  tab.click("Clear it")
+  expect chosen_tool(tab) == "Fiber"
+}
+
+test "the page opens with the Fiber tool if the Islands have no fibers left" {
+  tab = open_tab("/")
+  expect chosen_tool(tab) == "Connect"
+  for _ in 0..World(:islands).network.fibers.size { find(tab, "Remove the fiber") }
+  tab.reload()
+  expect chosen_tool(tab) == "Fiber"
+}
+
 test "dragging lays a fiber and lights a beam in it, and a tap with the scissors removes both" {
   set_time_limit(8m)
   viewer = open_map()
@@ -255,6 +283,7 @@ test "a request that's refused without retuning gets through with it, until the 
 test "a request between cities that no fibers join says so" {
   tab = open_tab("/")
   tab.click("Bare map")
+  tab.click("Connect")
   pick(tab, "Brae")
   pick(tab, "Ivel")
   expect verdict_on(tab) == ["Brae to Ivel", "Refused", "No fibers lead from Brae to Ivel."]

@@ -32,11 +32,10 @@ fn world_from(scene: Scene, from: Shelf, new_seed: Int) -> World {
 }
 
 fn open(scene: Scene) {
-  // A city that was picked may not be in the next world.
-  tools.let_go()
   @seed += 1
   @world = world_from(scene, @shelf.value, @seed)
   @shelved = copy @shelf.value.worlds.get(scene)
+  tools.begin_scene()
 }
 
 // A tab takes up another's changes to its scene, or its own next save would erase them.

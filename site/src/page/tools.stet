@@ -20,6 +20,14 @@ pub fn choose(tool: Tool) { (@hand, @pressed) = (Hand { tool }, none) }
 
 pub fn let_go() { choose(@hand.tool) }
 
+// A city that was picked may not be in a scene that has just opened, and with no fibers there's
+// nothing to do but lay one.
+pub fn begin_scene() {
+  choose(if game.world.network.fibers.is_empty() { :fiber } else { @hand.tool })
+}
+
+task begin_first_scene { begin_scene() }
+
 fn follow(event: PointerEvent) {
   point = viewport.point(event.x, event.y)
   place = viewport.lens.to_map(point)
