@@ -251,6 +251,38 @@ test "a removal that loses your beam names it, shows its refusal and offers a wa
   expect verdict_on(tab)[..2] == ["Alder to Esker", "Connected"] and listed_as_yours(tab).size == 1
 }
 
+test "your beam is redialed when its converter is removed, and is still yours" {
+  tab = open_tab("/")
+  tab.click("The knot")
+  carry_out(tab, :take_cure)
+  find(tab, "Show the red beam from Alder to Esker")
+  tab.click("Hang up")
+  tab.click("Remove")
+  pick(tab, "Larkin")
+  expect tab.has_text(css(".toast"), "1 beam found another way, and 0 did not.")
+  find(tab, "(yours)")
+  expect verdict_on(tab) == ["Alder to Esker", "Connected", "It's red all the way."]
+  expect tab.has_text(css(".report"), "It's yours")
+}
+
+test "the card offers the last converter, and none once they're all in use" {
+  tab = open_tab("/")
+  tab.click("The knot")
+  tab.click("Converter")
+  for name in ["Corra", "Kestrel", "Dunlin"] { pick(tab, name) }
+  tab.click("Connect")
+  for name in ["Alder", "Esker"] { pick(tab, name) }
+  expect tab.texts(css(".report .row button")) == ["Try again"]
+
+  tab.click("Remove")
+  pick(tab, "Dunlin")
+  tab.click("Connect")
+  for name in ["Alder", "Esker"] { pick(tab, name) }
+  expect verdict_on(tab)[1] == "Refused"
+  tab.click("Put a converter in Larkin")
+  expect verdict_on(tab)[..2] == ["Alder to Esker", "Connected"] and tab.is_visible("0 left")
+}
+
 test "the notice names each of your beams that's lost, and no one else's" {
   tab = open_tab("/")
   tab.click("The knot")
@@ -485,6 +517,24 @@ test "whatever a person does last is kept, for another tab, a reload and a retur
   tab.reload()
   for scene in ["The knot", "Bare map", "The knot"] { tab.click(scene) }
   expect all_that_was_made(tab) == made
+}
+
+test "what the cities' calls have earned is saved when you leave the scene, and when one lights up" {
+  set_time_limit(8m)
+  tab = open_map(900, 600).tab
+  tab.set_frame_rate(4)
+  wait(10s)
+  earned = (tab.texts(css(".tally dd")), stock(tab))
+  expect earned.0[0] != "0" and earned.1[0] != "700 km"
+  for scene in ["The knot", "Islands"] { tab.click(scene) }
+  expect (tab.texts(css(".tally dd")), stock(tab)) == earned
+
+  tab.click("Start over")
+  tab.click("Clear it")
+  expect becomes_true(3m, () => tab.has_text(css("body"), "Marlow has lit up"))
+  tab.reload()
+  expect tab.is_visible("Marlow")
+  expect stock(tab)[0].replace(" km", "").to_int() is some(glass) and glass >= 940
 }
 
 test "a city that lights up in another tab doesn't take your card away" {

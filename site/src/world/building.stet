@@ -30,6 +30,16 @@ pub fn World.place_converter(edit self, city: City) {
 // The city in which the report offers a converter, to let its refused request through. Calls come
 // and go while a report is open, so the offer stands only while the same one would be made afresh.
 pub fn World.cure(self) -> City? {
+  // The offer is never held back while it's good and there's a converter left.
+  claim if @report is some(shown)
+      and shown.outcome is :refused(:mismatch(some(helpful)))
+      and spectrum.explain(@network, shown.from, shown.to) returns afresh
+      and afresh.obstacle == :mismatch(helpful)
+      and @network.converters.size < 3
+      and not @network.converters.has(helpful) {
+    result == helpful
+  }
+
   report = try @report
   :refused(:mismatch(some(city))) = report.outcome else return none
   if @network.converters.size == converter_supply or @network.converters.has(city) { return none }
