@@ -809,6 +809,16 @@ test "in any window, each refusal's gaps can be seen, and leave the controls unc
   }
 }
 
+test "on a phone, the card for the knot's request doesn't hide Alder's name" {
+  set_time_limit(8m)
+  viewer = open_map(390, 800)
+  viewer.tab.click("The knot")
+  viewer.drag(:alder, :esker)
+  wait(200ms)
+  card = viewer.tab.bounding_box(css(".report"))
+  expect card.y + card.height <= viewer.tab.bounding_box("Alder").y
+}
+
 test "the map is drawn again, as it was, after the GPU is lost" {
   set_time_limit(8m)
   viewer = open_map(900, 600)
