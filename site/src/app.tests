@@ -1,11 +1,13 @@
-import test_tabs { BrowserTab, becomes_true, css, open_tab, wait }
+import json
+import test_tabs { BoundingBox, BrowserTab, becomes_true, css, open_tab, wait }
 import ./page/viewport { point }
+import ./rules/cities { City }
 import ./rules/optics { Color, Fiber }
-import ./viewer { Viewer, color_seen, open_map }
-import ./world/places { place_of }
+import ./viewer { Viewer, color_seen, lens_of, open_map }
+import ./world/places { city_radius, place_of }
 import ./world/ribbons { Ribbon, lane_of, open_swell }
 import ./world/scenes { Scene }
-import ./world/world { World }
+import ./world/world { Saved, World }
 
 with test_tabs
 
@@ -817,6 +819,61 @@ test "on a phone, the card for the knot's request doesn't hide Alder's name" {
   wait(200ms)
   card = viewer.tab.bounding_box(css(".report"))
   expect card.y + card.height <= viewer.tab.bounding_box("Alder").y
+}
+
+// The Islands with every city lit and linked, converters where they push names furthest toward the
+// card, and a full fiber from Osprey.
+fn store_the_widest_map(tab: BrowserTab) {
+  saved = World(:islands).saved()
+  links = [(City.osprey, City.brae), (:marlow, :juniper), (:norrin, :dunlin), (:petrel, :halden)]
+  grown = Saved {
+    ..saved,
+    cities: City.all,
+    fibers: saved.fibers + links.map(((a, b)) => Fiber.between(a, b)),
+    converters: [:alder, :osprey, :marlow],
+    calls: [],
+    pace: :off,
+  }
+
+  var world = World.restored(:islands, grown) else panic("it wasn't restored")
+  for _ in 0..7 { world.request(:osprey, :brae) }
+  tab.store(:local, "worlds", `{"worlds":[["islands",` + json.encode(world.saved()) + "]]\}")
+}
+
+fn are_apart(one: BoundingBox, other: BoundingBox) -> Bool {
+  one.x >= other.x + other.width
+    or other.x >= one.x + one.width
+    or one.y >= other.y + other.height
+    or other.y >= one.y + one.height
+}
+
+test "in any window, each kind of card of yours leaves every city and name uncovered" {
+  set_time_limit(8m)
+  (width, height) = each((390, 800), (320, 568), (768, 1024), (844, 390), (1024, 768), (1280, 720))
+  tab = open_map(width, height).tab
+  store_the_widest_map(tab)
+  for (scene, from, to, answer) in [
+    (Scene.islands, "Marlow", "Norrin", "It's"),
+    (:islands, "Osprey", "Petrel", "All seven"),
+    (:knot, "Alder", "Esker", "Every fiber"),
+  ] {
+    tab.click(scene.title)
+    for name in [from, to] { pick(tab, name) }
+    wait(100ms)
+    expect verdict_on(tab)[2].starts_with(answer)
+    (card, lens) = (tab.bounding_box(css(".report")), lens_of(tab, width, height))
+    for city in City.all.filter(it => scene == :islands or scene.cities().has(it)) {
+      (at, radius) = (lens.to_window(place_of(city)), F64(city_radius * lens.scale))
+      (x, y) = (F64(at.x) - radius, F64(at.y) - radius)
+      expect are_apart(card, BoundingBox { x, y, width: radius * 2.0, height: radius * 2.0 })
+      expect are_apart(card, tab.bounding_box(city.title))
+    }
+
+    // The card stays while the traffic is changed, so it can't cover those controls either.
+    expect are_apart(card, tab.bounding_box(css(".settings")))
+    expect not tab.overflows_horizontally(css(".report"))
+    tab.click("Close")
+  }
 }
 
 test "the map is drawn again, as it was, after the GPU is lost" {

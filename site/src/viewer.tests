@@ -23,12 +23,14 @@ pub fn open_map(width: Int = 1400, height: Int = 900) -> Viewer {
   tab.visit("/")
   wait(200ms)
   tab.set_gpu_drawing(false)
+  Viewer { tab, lens: lens_of(tab, width, height) }
+}
+
+// The lens that shows the whole map in a window of this size, as the page is now laid out.
+pub fn lens_of(tab: BrowserTab, width: Int, height: Int) -> Lens {
   stage = tab.bounding_box(css("#stage"))
   size = point(F64(width), F64(height))
-  Viewer {
-    tab,
-    lens: Lens.fitting(size, point(stage.x, stage.y), point(stage.width, stage.height)),
-  }
+  Lens.fitting(size, point(stage.x, stage.y), point(stage.width, stage.height))
 }
 
 // Stops the traffic after some seconds, and returns a world that has been through the same.
