@@ -107,9 +107,19 @@ dialog, .toast { background: #0c1226; border-color: var(--edge); }
   h1 { font-size: 1.25rem; }
   h1::after { margin: 4px 0 0; }
   header p, .tally { display: none; }
-  .report { position: fixed; inset: 6px 6px auto; z-index: 2; gap: 4px; background: #090e1e; }
+  .report { gap: 4px; background: #090e1e; }
   .chart { max-height: 110px; }
   .brief { min-height: 84px; font-size: 0.86rem; line-height: 1.3; }
+
+  /* Your card takes the header's place. If it needs more room than that, the map makes way. */
+  aside:has(.yours) { padding: 6px 6px 0; }
+  aside:has(.yours) > :not(.report) { display: none; }
+  .report.yours { min-height: 170px; padding: 4px 10px 8px; grid-template-rows: auto 1fr auto; align-items: center; }
+  .report.yours:has(.chart) { grid-template-columns: 3fr 2fr; column-gap: 10px; }
+  .report.yours :is(header, .row) { grid-column: 1 / -1; }
+  .report.yours .chart { max-height: 92px; }
+  .report.yours .verdict { font-size: 0.86rem; line-height: 1.25; }
+  main:has(.yours) .toasts { --toasts-inset: 168px 1rem auto auto; }
 
   /* A city's refusal takes the brief's place for a moment, where it covers no control. */
   .report:not(.yours) { position: absolute; inset: auto 6px 0; height: 84px; padding: 4px 10px; grid-template: 100% / 1fr 2fr; }

@@ -847,10 +847,30 @@ fn are_apart(one: BoundingBox, other: BoundingBox) -> Bool {
     or other.y >= one.y + one.height
 }
 
+fn expect_cities_uncovered(tab: BrowserTab, cities: [City], width: Int, height: Int) {
+  tab.resize(width, height)
+  wait(100ms)
+  (card, lens) = (tab.bounding_box(css(".report")), lens_of(tab, width, height))
+  for city in cities {
+    (at, radius) = (lens.to_window(place_of(city)), F64(city_radius * lens.scale))
+    (x, y) = (F64(at.x) - radius, F64(at.y) - radius)
+    expect are_apart(card, BoundingBox { x, y, width: radius * 2.0, height: radius * 2.0 })
+    expect are_apart(card, tab.bounding_box(city.title))
+  }
+
+  // The card stays while the traffic is changed, so it can't cover those controls either.
+  expect are_apart(card, tab.bounding_box(css(".settings")))
+  expect not tab.overflows_horizontally(css(".report"))
+}
+
+const windows = [
+  (390, 800), (320, 568), (768, 1024), (844, 390), (900, 1200), (1024, 768), (1024, 900),
+  (1280, 720),
+]
+
 test "in any window, each kind of card of yours leaves every city and name uncovered" {
   set_time_limit(8m)
-  (width, height) = each((390, 800), (320, 568), (768, 1024), (844, 390), (1024, 768), (1280, 720))
-  tab = open_map(width, height).tab
+  tab = open_map(900, 600).tab
   store_the_widest_map(tab)
   for (scene, from, to, answer) in [
     (Scene.islands, "Marlow", "Norrin", "It's"),
@@ -859,20 +879,9 @@ test "in any window, each kind of card of yours leaves every city and name uncov
   ] {
     tab.click(scene.title)
     for name in [from, to] { pick(tab, name) }
-    wait(100ms)
     expect verdict_on(tab)[2].starts_with(answer)
-    (card, lens) = (tab.bounding_box(css(".report")), lens_of(tab, width, height))
-    for city in City.all.filter(it => scene == :islands or scene.cities().has(it)) {
-      (at, radius) = (lens.to_window(place_of(city)), F64(city_radius * lens.scale))
-      (x, y) = (F64(at.x) - radius, F64(at.y) - radius)
-      expect are_apart(card, BoundingBox { x, y, width: radius * 2.0, height: radius * 2.0 })
-      expect are_apart(card, tab.bounding_box(city.title))
-    }
-
-    // The card stays while the traffic is changed, so it can't cover those controls either.
-    expect are_apart(card, tab.bounding_box(css(".settings")))
-    expect not tab.overflows_horizontally(css(".report"))
-    tab.click("Close")
+    cities = City.all.filter(city => scene == :islands or scene.cities().has(city))
+    for (width, height) in windows { expect_cities_uncovered(tab, cities, width, height) }
   }
 }
 

@@ -46,7 +46,8 @@ pub fn city_named_at(point: Vec2) -> City? {
   )
 }
 
-// A name goes on the emptiest side of its city on which it isn't cut off by the window's edge.
+// A name goes on the emptiest side of its city on which it isn't cut off by the window's edge,
+// or by the panel that holds the card.
 fn center_of(city: City) -> Vec2 {
   lens = viewport.lens
   clearance: F32 = if game.world.network.converters.has(city) { 22 } else { 10 }
@@ -55,7 +56,11 @@ fn center_of(city: City) -> Vec2 {
     edge + turned_if(lens.is_turned, side) * half_size
   })
 
-  choices.first_where(at => half_size.x < at.x < lens.window.x - half_size.x) else choices[0]
+  clear_of_panel = viewport.panel_corner + half_size
+  choices.first_where(
+    at => half_size.x < at.x < lens.window.x - half_size.x
+      and (at.x > clear_of_panel.x or at.y > clear_of_panel.y)
+  ) else choices[0]
 }
 
 // Eight directions, from the one that's farthest from any of the city's fibers. South wins a tie.

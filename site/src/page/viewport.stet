@@ -14,6 +14,9 @@ const key_step = 80.0
 // The lens that shows the whole map. This first one stands in until the page has been laid out.
 var fitted = Lens.fitting(vec2(1280, 720), Vec2.zero(), vec2(1280, 720))
 
+// The bottom right corner of the panel that holds the card, in the window's top left.
+pub var panel_corner = Vec2.zero()
+
 // How far a person has panned and zoomed from that.
 var placement = Placement {}
 
@@ -27,6 +30,7 @@ pub fn measure(canvas: HTMLCanvasElement) {
   stage = page.rect("#stage") else return
   size = vec2(F32(canvas.client_width), F32(canvas.client_height))
   @fitted = Lens.fitting(size, point(stage.x, stage.y), point(stage.width, stage.height))
+  if page.rect("aside") is some(panel) { @panel_corner = point(panel.width, panel.height) }
 }
 
 // The map can't be lost, since some part of it always stays in the middle of the stage.
