@@ -56,7 +56,7 @@ pub spec fn are_built_alike(before: Network, after: Network) -> Bool {
 
 // Whether `after` has no beam that's new or changed. Nor can it give out an id again, which would
 // let the end of an old call hang up a new one.
-spec fn only_loses_beams(before: Network, after: Network) -> Bool {
+pub spec fn only_loses_beams(before: Network, after: Network) -> Bool {
   after.next_id == before.next_id
     and (every id, beam in after.beams { before.beams.get(id) == beam })
 }

@@ -41,6 +41,10 @@ pub spec fn is_fair_report(
 pub fn World.request(edit self, from: City, to: City) {
   require from != to
   claim @report is some(shown) and is_fair_report(shown, from, to, old @network, @network)
+  claim @report is some(shown)
+    and shown.is_yours
+    and (if shown.outcome is :connected(id, _, _) { @is_yours(id) })
+  claim keeps_lasting_beams(old self, self)
   claim if not old @may_retune {
     every id, beam in old @network.beams { @network.beams.get(id) == beam }
   }
@@ -62,6 +66,14 @@ fn World.present(edit self, report: Report) {
 
 // A call that a city makes by itself.
 fn World.put_through(edit self, request: Request) {
+  claim keeps_lasting_beams(old self, self)
+  claim keeps_connections(old @network, @network)
+  claim every id, _ in @network.beams {
+    (old @network).beams.has(id) or has_gained(old @network, @network, id, request.from, request.to)
+  }
+
+  claim keeps_your_card(old self, self)
+
   report = @dial(request, :city)
   @tally.add(report.outcome)
   if report.outcome is not :refused(_) { return @prosper() }
@@ -78,8 +90,36 @@ fn World.dial(edit self, request: Request, owner: Owner) -> Report {
   @connect(request, owner) else @refuse(request, owner)
 }
 
+// Whether every connection is kept with its owner, and any new one is this owner's request.
+spec fn adds_only_for(owner: Owner, request: Request, before: World, after: World) -> Bool {
+  keeps_connections(before.network, after.network)
+    and (every id, beam in after.network.beams {
+      if before.network.beams.has(id) {
+        after.traffic.owner_of(id) == before.traffic.owner_of(id)
+      } else {
+        (beam.from, beam.to, after.traffic.owner_of(id)) == (request.from, request.to, owner)
+      }
+    })
+}
+
 // Returns none, and reports nothing, if the exchange finds no way.
 fn World.connect(edit self, request: Request, owner: Owner) -> Report? {
+  claim if result is some(report) {
+    is_fair_report(report, request.from, request.to, old @network, @network)
+      and report.is_yours == (owner == :person)
+  } else {
+    identical(@network, old @network)
+      and (every hops: List<Hop> { not @network.can_carry(hops, request.from, request.to) })
+  }
+
+  claim adds_only_for(owner, request, old self, self)
+  claim result is none or result?.outcome is some(:connected(_, _, _))
+  claim if not old @may_retune {
+    every id, beam in old @network.beams { @network.beams.get(id) == beam }
+  }
+
+  claim @on_map is none
+
   @hide_gaps()
   for _, edit light in @lights { light.catch_up(@time) }
   accepted = try exchange.answer(edit @network, Request { ..request, may_retune: @may_retune })
@@ -126,6 +166,23 @@ fn World.describe(self, id: BeamId, retuned: Size) -> (Spectrum, Outcome) {
 
 // What the card shows. A beam's card follows the beam, and closes when that ends.
 pub fn World.card(self) -> Report? {
+  claim match @report {
+    none => result is none
+    some(opened) => if opened.outcome is :connected(id, _, _) {
+      (result is not none) == @network.beams.has(id)
+        and (if result is some(shown) {
+          (shown.from, shown.to, shown.is_yours) == (opened.from, opened.to, opened.is_yours)
+            and shown.outcome is :connected(shown_id, colors, _)
+            and shown_id == id
+            and colors == @network.beams[id].hops.map(hop => hop.color)
+            and shown.spectrum.route == @network.beams[id].route()
+            and shown.spectrum.is_true_of(@network)
+        })
+    } else {
+      identical(result, some(opened))
+    }
+  }
+
   report = try @report
   :connected(id, _, retuned) = report.outcome else return report
   if not @network.beams.has(id) { return none }
@@ -179,6 +236,15 @@ fn World.show_accepted(edit self, accepted: Accepted) {
 }
 
 pub fn World.hang_up(edit self, id: BeamId) {
+  claim every other, beam in old @network.beams {
+    if other == id {
+      not @network.beams.has(id)
+    } else {
+      @network.beams.get(other) == beam
+        and @traffic.owner_of(other) == (old @traffic).owner_of(other)
+    }
+  }
+
   @hide_gaps()
   @network.hang_up(id)
   @traffic.forget(id)

@@ -37,6 +37,10 @@ pub fn Traffic.new(pace: Pace, seed: Int) -> Traffic { Traffic { pace, rng: rand
 
 // Moves the clock on, and returns the calls that are now over. With traffic off, none ever is.
 pub fn Traffic.advance(edit self, seconds: F64, network: Network) -> List<BeamId> {
+  claim @pace == old @pace and (if @pace == :off { result.is_empty() })
+  claim every id in result { (old self).owner_of(id) == :city }
+  claim every id: BeamId { result.has(id) or @owner_of(id) == (old self).owner_of(id) }
+
   if @pace == :off { return [] }
   @clock += seconds
   @owed = min(@owed + seconds * @pace.rate * F64(linked_cities(network).size), 1.0)
@@ -47,6 +51,8 @@ pub fn Traffic.advance(edit self, seconds: F64, network: Network) -> List<BeamId
 
 // The next call, if one is due. People only call where there's some route, however crowded.
 pub fn Traffic.next_call(edit self, network: Network) -> Request? {
+  claim identical(@terms, old @terms) and (if old @pace == :off { result is none })
+
   if @pace == :off or @owed <= 0.0 { return none }
   @owed -= 0.4 + @rng.float() * 1.2
   from = try @rng.choice(linked_cities(network))

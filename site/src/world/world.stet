@@ -4,7 +4,8 @@ import shading { mix }
 import ../rules/cities { City }
 import ../rules/exchange { Accepted, Request }
 import ../rules/network {
-  Beam, BeamId, Network, are_built_alike, converter_supply, has_gained, keeps_connections,
+  Beam, BeamId, Network, are_built_alike, converter_supply, has_gained, have_same_route,
+  keeps_connections, only_loses_beams,
 }
 import ../rules/optics { Fiber, Hop }
 import ../rules/spectrum { Spectrum }
@@ -84,12 +85,47 @@ pub fn World.beam(self, id: BeamId) -> Beam {
 
 pub fn World.is_yours(self, id: BeamId) -> Bool { @traffic.owner_of(id) == :person }
 
+// Whether every beam that isn't a city's is still there, on the same fibers and with the same
+// owner.
+spec fn keeps_lasting_beams(before: World, after: World) -> Bool {
+  every id, beam in before.network.beams {
+    if before.traffic.owner_of(id) != :city {
+      after.traffic.owner_of(id) == before.traffic.owner_of(id)
+        and after.network.beams.get(id) is some(kept)
+        and (kept.from, kept.to) == (beam.from, beam.to)
+        and have_same_route(beam.hops, kept.hops)
+    }
+  }
+}
+
+// Whether a card that a person opened is still open on the same thing, unless that was a city's
+// beam which has ended.
+spec fn keeps_your_card(before: World, after: World) -> Bool {
+  if before.report is some(opened) and opened.is_yours {
+    if opened.outcome is :connected(id, _, _) {
+      if before.network.beams.has(id) {
+        if after.network.beams.has(id) {
+          identical(after.report, before.report)
+        } else {
+          before.traffic.owner_of(id) == :city
+        }
+      }
+    } else {
+      identical(after.report, before.report)
+    }
+  }
+}
+
 // Returns the flashes that have just begun.
 pub fn World.step(edit self, seconds: F64) -> ignorable List<Flash> {
   // With traffic off, nothing happens to the network or the report unless a person does it.
   claim if old @traffic.pace == :off {
     identical(@network, old @network) and identical(@report, old @report)
   }
+
+  // Nothing that the cities do ends a person's beam or a puzzle's, or takes a person's card away.
+  claim keeps_lasting_beams(old self, self)
+  claim keeps_your_card(old self, self)
 
   earlier = @time
   @time += seconds
@@ -119,8 +155,23 @@ pub fn World.refused_fibers(self) -> List<Fiber> {
 }
 
 fn World.run_traffic(edit self, seconds: F64) {
+  claim if old @traffic.pace == :off {
+    identical(@network, old @network) and identical(@report, old @report)
+  }
+
+  claim keeps_lasting_beams(old self, self)
+  claim keeps_your_card(old self, self)
+
   if @traffic.pace != :off { @on_map = none }
-  for id in @traffic.advance(seconds, @network) { @hang_up(id) }
+  ended = @traffic.advance(seconds, @network)
+  for id in ended {
+    invariant keeps_lasting_beams(old self, self)
+    invariant only_loses_beams(old @network, @network)
+    invariant if ended.is_empty() { identical(@network, old @network) }
+
+    @hang_up(id)
+  }
+
   if @traffic.next_call(@network) is some(request) { @put_through(request) }
 }
 
