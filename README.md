@@ -24,13 +24,13 @@ A redial never changes whose a beam is, or whether it ends by itself. After a re
 
 ### Your card
 
-A card that you open, by a request or by picking a beam, is never closed or replaced by a city's call. A beam's card gives its present colors, and closes when the beam ends. A refusal's card has the spectrum as it was when the request was answered. With the whole map in view, your card covers no city on its route, nor its name.
+A card that you open, by a request or by picking a beam, is never closed or replaced by a city's call. A beam's card gives its present colors, and closes when the beam ends. Any removal closes the card too, or gives it to a beam that you've lost. A refusal's card has the spectrum as it was when the request was answered. With the whole map in view, your card covers no city on its route, nor its name. On an upright screen it takes the header's place, so close it to change the scene.
 
 Traffic stands still while the map shows a retune or a refusal, but doesn't wait for your card to close. Your refusals are always shown on the map, and the cities' take turns there. For nine seconds after a refusal has had its time on the map, the cities' others are shown only on the card, so that traffic can move on. That's about half of them at the Busy pace, and three in four in a rush. While your own card is open they go without it, and are only counted and logged.
 
 ### What's saved
 
-Each scene is kept in the browser as you left it, until you start it over, and open tabs share it. A change that you make in one closes the card in the others, but a city that lights up there doesn't. It's saved whenever you change it or leave it, and when a city lights up. So a reload can lose the calls and the glass that have come since then, but nothing that you did. The page always opens on the Islands. In a scene that was saved before calls could be yours, none is.
+Each scene is kept in the browser as you left it, until you start it over, and open tabs share it. It's saved whenever you change it or leave it, and when a city lights up. So a reload can lose the cities' calls and the glass that have come since then, but nothing that you did. What you do in one tab closes the card in the others, but a city that lights up there doesn't. The page always opens on the Islands. In a scene that was saved before calls could be yours, none is.
 
 ## The rules
 
@@ -51,11 +51,16 @@ Other modules can change a network only through the methods that keep rules 1 an
 
 Rules 3 to 8 are about the code in `rules`. Of the code above that, these things are proved:
 
-- When the world takes a request, it accepts it if there's a free path, drops no connection, retunes nothing if retuning is off, and reports the beam that was lit, along its own route, or the explanation of the refusal.
-- The converter that the card offers lets its request through, whatever has happened since the refusal.
+- When the world takes a request, it accepts it if there's a free path, drops no connection, retunes nothing if retuning is off, and reports the beam that was lit, along its own route, or the explanation of the refusal. That beam is yours, and so is the card.
+- Nothing that the cities do ends a beam of yours or a puzzle's, moves it to other fibers or changes its owner. Nor does it close or replace your card, unless that's on a city's call which has ended.
+- A beam's card gives the beam's present colors and the present gaps along it, and is never shown once the beam has ended.
+- Hanging up ends that one beam. A removal leaves you each beam that didn't need what was removed. For each that did, you have a beam between the same cities afterwards, or those cities are named as lost.
+- No free path is left between cities that are named as lost, and the card and the map have the true refusal of one such pair, as things stand after the redialing.
+- After a removal, each beam has the owner that it had, or the owner and the cities of one that was cut. Only a city's ends by itself.
+- The converter that the card offers lets its request through, whatever has happened since the refusal. It's offered whenever one is left and a fresh refusal would name the same city, unless that has one already.
 - With traffic off, the passing of time changes neither the network nor the card.
 
-That's of calls that return, since nothing proves that the animations can't panic, though long generated games in each scene try them. The card's wording, the controls and the redialing that follows a removal are only tested.
+That's of calls that return, since nothing proves that the animations can't panic, though long generated games in each scene try them. The card's wording and the controls are only tested.
 
 Each step of a retuning plan is checked as it runs, and a plan with a bad step is dropped whole. That's why rule 4 doesn't depend on the planner.
 
@@ -64,7 +69,10 @@ Each step of a retuning plan is checked as it runs, and a plan with a bad step i
 - **Finding retunes.** On generated, crowded networks, a request has to be accepted wherever a slow search finds one or two retunes that would let it through, by any way at all, and no step of a plan may be a bad one. The planner first tries to clear each of the four shortest routes that have room. If that fails, it sweeps through every retune and every pair of them, and then through longer chains up to a limit. So it can miss a way that takes three or more, or use more retunes than it had to. It never reroutes a beam, or has two swap colors at once.
 - That the path that's chosen is the cheapest, where a conversion costs as much as one and a half fibers, and that a beam doesn't double back on its own color. Generated networks compare this with a slow search.
 - That a refusal shows the shortest route of its kind, offers a converter whenever one on that route would do, and marks how far each color gets. These are compared with a slow model too.
-- That a scene reads back as it was saved, after each kind of change. One that breaks rule 1 or 2 opens afresh.
+- That your beams are redialed first, that twins between the same cities are each accounted for, and that one is lost only if the search for retunes finds no way either. Generated games try every removal for the last two.
+- That picking a beam makes the card yours, and that the traffic, the log and the map go on as they would without your card.
+- That your card covers no city or name, which is tried in eight sizes of window, and that it outlasts a city's lighting up in another tab.
+- That a scene reads back as it was saved, owners and all, after each kind of change. One that breaks rule 1 or 2 opens afresh.
 - The traffic, the stock of glass, and that the page passes on the request that you made.
 - That the picture matches the network. Generated sequences of moves compare the two as data. Tests with a GPU look in the pixels for land, cities, lamps, empty fibers, each lane's color, the pulses' direction, gaps, crosses, prisms, rings and the tether.
 
