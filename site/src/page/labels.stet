@@ -2,7 +2,7 @@
 // that the keyboard can pick one too.
 import math { tau }
 import shading { Vec2, direction, vec2 }
-import ../picture/lens { turned_if }
+import ../picture/lens { Lens, turned_if }
 import ../rules/cities { City }
 import ../rules/routes
 import ../world/places { city_radius, place_of }
@@ -46,21 +46,28 @@ pub fn city_named_at(point: Vec2) -> City? {
   )
 }
 
-// A name goes on the emptiest side of its city on which it isn't cut off by the window's edge,
-// or by the panel that holds the card.
+// A name goes on the emptiest side of its city on which it isn't cut off by the window's edge, or
+// by the panel that holds the card.
 fn center_of(city: City) -> Vec2 {
   lens = viewport.lens
-  clearance: F32 = if game.world.network.converters.has(city) { 22 } else { 10 }
-  choices = sides_by_room(city, routes.neighbors(game.world.network.fibers, city)).map(side => {
-    edge = lens.to_window(place_of(city) + side * (city_radius + clearance))
-    edge + turned_if(lens.is_turned, side) * half_size
-  })
+  sides = sides_by_room(city, routes.neighbors(game.world.network.fibers, city))
+  side = sides.first_where(
+    it => half_size.x < center_beside(city, it, lens).x < lens.window.x - half_size.x
+      and is_clear_of_panel(city, it)
+  )
+  center_beside(city, side else sides[0], lens)
+}
 
-  clear_of_panel = viewport.panel_corner + half_size
-  choices.first_where(
-    at => half_size.x < at.x < lens.window.x - half_size.x
-      and (at.x > clear_of_panel.x or at.y > clear_of_panel.y)
-  ) else choices[0]
+// This goes by the view of the whole map, so that a name doesn't hop about as a person zooms.
+fn is_clear_of_panel(city: City, side: Vec2) -> Bool {
+  corner = center_beside(city, side, viewport.fitted) - half_size
+  corner.x > viewport.panel_corner.x or corner.y > viewport.panel_corner.y
+}
+
+fn center_beside(city: City, side: Vec2, lens: Lens) -> Vec2 {
+  clearance: F32 = if game.world.network.converters.has(city) { 22 } else { 10 }
+  edge = lens.to_window(place_of(city) + side * (city_radius + clearance))
+  edge + turned_if(lens.is_turned, side) * half_size
 }
 
 // Eight directions, from the one that's farthest from any of the city's fibers. South wins a tie.

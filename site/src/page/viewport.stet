@@ -12,7 +12,7 @@ const most_zoom = 4.0
 const key_step = 80.0
 
 // The lens that shows the whole map. This first one stands in until the page has been laid out.
-var fitted = Lens.fitting(vec2(1280, 720), Vec2.zero(), vec2(1280, 720))
+pub var fitted = Lens.fitting(vec2(1280, 720), Vec2.zero(), vec2(1280, 720))
 
 // The bottom right corner of the panel that holds the card, in the window's top left.
 pub var panel_corner = Vec2.zero()
