@@ -28,6 +28,26 @@ A card that you open, by a request or by picking a beam, is never closed or repl
 
 Traffic stands still while the map shows a retune or a refusal, but doesn't wait for your card to close. Your refusals are always shown on the map, and the cities' take turns there. For nine seconds after a refusal has had its time on the map, the cities' others are shown only on the card, so that traffic can move on. That's about half of them at the Busy pace, and three in four in a rush. While your own card is open they go without it, and are only counted and logged.
 
+### Surveys
+
+A survey says where to build, and whether it helped. It plays 5,000 calls out of sight, once with retuning and once without, on the network as it stands when you start it. Your beams and a puzzle's are there throughout, and the cities' present calls aren't. The calls come as often and last as long as the cities' own, at the chosen pace, or at Busy if traffic is off. Each is between any two lit cities, whether or not fibers join them. The same lit cities and pace always get the same calls.
+
+The map and the controls go on meanwhile. If you stop it, leave the scene or start over, it leaves no result.
+
+The result has each run's share of refusals, and how many calls got through at once, got through by retuning, and were refused for mismatched gaps, a full fiber or no route. The rest follows the Retuning switch:
+
+- Each fiber is marked with the refusals that named it as full, and each city with those that a converter there would have let through, even if none is left. Zeros aren't marked, and the marks give way while the map shows a refusal's gaps.
+- The three worst fibers and the three best cities are listed, with ties in alphabetical order.
+- It's compared with the scene's previous survey, if that had the same calls. A difference under 25 is "about the same".
+
+A result is out of date, and its marks leave the map, while the fibers, converters, lit cities, survey's pace or lasting beams differ from those that it ran on. A retune or a city's call is no difference. You can close the result and open it again. It never closes your card, no city's call closes it, and it's saved with its scene until you start over.
+
+Three things must always hold:
+
+- A survey changes nothing in your scene: no beam, color, count, glass, card or city, nor which calls the cities make next.
+- Each of the 5,000 calls is counted exactly once in each run, and the fibers' marks add up to the refusals for a full fiber.
+- The same fibers, converters, lit cities, pace and lasting beams, in the same colors, always give the same numbers, whatever order you built them in.
+
 ### What's saved
 
 Each scene is kept in the browser as you left it, until you start it over, and open tabs share it. It's saved whenever you change it or leave it, and when a city lights up. So a reload can lose the cities' calls and the glass that have come since then, but nothing that you did. What you do in one tab closes the card in the others, but a city that lights up there doesn't. The page always opens on the Islands. In a scene that was saved before calls could be yours, none is.
