@@ -17,6 +17,11 @@ pub table Pace | title: Str | rate: F64 {
 
 const mean_call_seconds = 30.0
 
+// The wait from one call to the next, as a multiple of the mean wait.
+pub fn any_interval(edit rng: Rng) -> F64 { 0.4 + rng.float() * 1.2 }
+
+pub fn any_call_seconds(edit rng: Rng) -> F64 { mean_call_seconds * (0.3 + rng.float() * 1.4) }
+
 // Whose a beam is. Only a city's ends by itself.
 pub type Owner = person | city | puzzle
 
@@ -54,7 +59,7 @@ pub fn Traffic.next_call(edit self, network: Network) -> Request? {
   claim identical(@terms, old @terms) and (if old @pace == :off { result is none })
 
   if @pace == :off or @owed <= 0.0 { return none }
-  @owed -= 0.4 + @rng.float() * 1.2
+  @owed -= any_interval(edit @rng)
   from = try @rng.choice(linked_cities(network))
   to = try @rng.choice(
     City.all.filter(
@@ -71,7 +76,7 @@ pub fn Traffic.any_color(edit self) -> Color { Color.all[@rng.below(color_count)
 pub fn Traffic.begin(edit self, id: BeamId, owner: Owner) {
   match owner {
     :person => @terms[id] = :kept
-    :city => @terms[id] = :until(@clock + mean_call_seconds * (0.3 + @rng.float() * 1.4))
+    :city => @terms[id] = :until(@clock + any_call_seconds(edit @rng))
     :puzzle => @forget(id)
   }
 }
