@@ -1,0 +1,48 @@
+// What became of the calls in one run of a survey.
+import ../rules/cities { City }
+import ../rules/exchange { Accepted }
+import ../rules/optics { Fiber }
+import ../rules/spectrum { Obstacle }
+
+// `by_fiber` counts the refusals that named each fiber as full, and `by_city` those that a
+// converter in each city would have let through.
+pub type Counts {
+  pub readonly at_once: Int = 0,
+  pub readonly by_retuning: Int = 0,
+  pub readonly mismatched: Int = 0,
+  pub readonly full: Int = 0,
+  pub readonly no_route: Int = 0,
+  pub readonly by_fiber: Map<Fiber, Int> = Map(),
+  pub readonly by_city: Map<City, Int> = Map(),
+}
+  claim @at_once >= 0 and @by_retuning >= 0 and @mismatched >= 0 and @full >= 0 and @no_route >= 0
+  // The fibers' marks add up to the refusals for a full fiber, and no call counts for two cities.
+  claim @by_fiber.values().sum() == @full
+  claim @by_city.values().sum() <= @mismatched
+  // Zeros aren't marked.
+  claim every _, count in @by_fiber { count > 0 }
+  claim every _, count in @by_city { count > 0 }
+
+pub fn Counts.new() -> Counts { Counts {} }
+
+pub fn Counts.refused(self) -> Int { @mismatched + @full + @no_route }
+
+pub fn Counts.add_accepted(edit self, accepted: Accepted) {
+  if accepted.retunes.is_empty() { @at_once += 1 } else { @by_retuning += 1 }
+}
+
+pub fn Counts.add_refused(edit self, obstacle: Obstacle) {
+  match obstacle {
+    :mismatch(cure) => {
+      @mismatched += 1
+      if cure is some(city) { @by_city.get_or_insert(city, 0) += 1 }
+    }
+    :full(fiber) => {
+      @full += 1
+      @by_fiber.get_or_insert(fiber, 0) += 1
+    }
+    :no_route => @no_route += 1
+  }
+}
+
+pub spec fn Counts.total(self) -> Int { @at_once + @by_retuning + @mismatched + @full + @no_route }
