@@ -46,3 +46,34 @@ pub fn Counts.add_refused(edit self, obstacle: Obstacle) {
 }
 
 pub spec fn Counts.total(self) -> Int { @at_once + @by_retuning + @mismatched + @full + @no_route }
+
+const listed_count = 3
+
+// Both lists have the highest first, and ties in alphabetical order.
+pub fn Counts.worst_fibers(self) -> List<(Fiber, Int)> {
+  ranked = @by_fiber
+    .map((fiber, count) => (fiber, count))
+    .sorted_by(((fiber, count)) => (-count, fiber.first.title, fiber.second.title))
+  ranked[..min(ranked.size, listed_count)]
+}
+
+pub fn Counts.best_cities(self) -> List<(City, Int)> {
+  ranked =
+    @by_city.map((city, count) => (city, count)).sorted_by(((city, count)) => (-count, city.title))
+  ranked[..min(ranked.size, listed_count)]
+}
+
+test "the lists have at most three, highest first, with ties in alphabetical order" {
+  var counts = Counts()
+  counts.add_refused(:mismatch(none))
+  expect counts.worst_fibers().is_empty() and counts.best_cities().is_empty()
+
+  for city in [City.larkin, :ivel, :petrel, :esker, :petrel, :brae] {
+    counts.add_refused(:mismatch(city))
+    counts.add_refused(:full(Fiber.between(city, :corra)))
+  }
+
+  expect counts.best_cities() == [(:petrel, 2), (:brae, 1), (:esker, 1)]
+  expect counts.worst_fibers().map(((fiber, count)) => (fiber.first, fiber.second, count))
+    == [(:corra, :petrel, 2), (:brae, :corra, 1), (:corra, :esker, 1)]
+}

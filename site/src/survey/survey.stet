@@ -75,3 +75,7 @@ pub fn Survey.findings(self) -> Findings? {
     without_retuning: @without_retuning.counts,
   }
 }
+
+pub fn Findings.counts(self, may_retune: Bool) -> Counts {
+  if may_retune { @with_retuning } else { @without_retuning }
+}

@@ -6,18 +6,7 @@ import ../rules/optics { Color, Fiber }
 import ../world/traffic { Pace }
 import ../world/world { World }
 import ./calls { Demand }
-
-fn findings_on(subject: Subject) -> Findings {
-  var survey = Survey(subject)
-  survey.play(call_count)
-  survey.findings() else panic("it isn't over")
-}
-
-fn survey_of(world: World) -> Findings { findings_on(Subject.of(world)) }
-
-fn five_of(counts: Counts) -> List<Int> {
-  [counts.at_once, counts.by_retuning, counts.mismatched, counts.full, counts.no_route]
-}
+import ./whole { findings_on, five_of, survey_of }
 
 test "the Islands refuse about one call in twenty with retuning, and one in eleven without" {
   set_time_limit(120s)
