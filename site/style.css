@@ -65,12 +65,13 @@ header p { color: #93a1c6; }
 .swatch i { flex: 1; border-radius: 2px; }
 .refused .swatch { height: 0; border-top: 2px dotted currentColor; }
 
-.settings { grid-area: settings; position: relative; justify-self: end; display: flex; align-items: center; gap: 12px; margin: 12px 16px 0; }
+.settings { grid-area: settings; position: relative; justify-self: end; display: flex; flex-wrap: wrap; justify-content: end; gap: 4px 12px; margin: 12px 16px 0; }
+.settings > div { display: flex; flex-wrap: wrap; justify-content: end; align-items: center; gap: inherit; }
 .settings label { display: flex; align-items: center; gap: 8px; }
 
 .labels { pointer-events: none; }
 .label {
-  position: absolute; width: auto; translate: -50% -50%; font-size: 0.8rem; letter-spacing: 0.1em; text-transform: uppercase;
+  position: absolute; width: auto; translate: -50% -50%; font-size: 0.8rem; line-height: 1; letter-spacing: 0.1em; text-transform: uppercase;
   color: #d5def5; text-shadow: 0 0 3px #02040c, 0 0 6px #02040c, 0 0 10px #02040c;
 }
 .label.unlinked { color: #ffcf8a; }
@@ -93,11 +94,25 @@ dialog, .toast { background: #0c1226; border-color: var(--edge); }
   aside { gap: 10px; padding: 12px 8px 8px 12px; }
   h1 { font-size: 1.4rem; }
   .tools button { padding-inline: 8px; font-size: 0.9rem; }
-  .settings { gap: 6px; }
+  .settings { gap: 4px 6px; }
 }
 @media (max-height: 640px) {
   header p { display: none; }
   .tally, .log { order: 1; }
+}
+@media (max-width: 820px) {
+  .settings .segmented button { padding-inline: 5px; }
+  .settings label { gap: 4px; font-size: 0.86rem; }
+  .settings .icon { width: 26px; min-width: 0; padding: 0; }
+  .hint { font-size: 0.8rem; }
+  .tools button { flex-direction: column; gap: 0; padding: 0; font-size: 0.86rem; line-height: 1.2; }
+  .label { font-size: 0.66rem; letter-spacing: 0.04em; }
+}
+@media (max-width: 820px) and (orientation: landscape) {
+  .settings { margin: 6px 8px 0 0; }
+  .tools { margin: 0 0 6px; }
+  .tools button { width: min(80px, 25vw - 80px); }
+  .tools svg { display: none; }
 }
 
 /* On an upright screen the map gets the middle, and the words shrink to a header. */
@@ -127,12 +142,9 @@ dialog, .toast { background: #0c1226; border-color: var(--edge); }
   .report:not(.yours) h2 { font-size: 0.9rem; }
   .report:not(.yours) .chart { height: 100%; }
   .report:not(.yours) :is(button, .verdict, .row, small), .report:not(.yours, .recent) { display: none; }
-  .settings { justify-self: stretch; justify-content: space-between; gap: 4px; margin: 8px 12px 0; }
-  .settings .segmented button { padding-inline: 5px; }
-  .settings label { gap: 4px; font-size: 0.86rem; }
-  .settings .icon { width: 26px; min-width: 0; padding: 0; }
+  .settings { justify-self: stretch; gap: 4px; margin: 8px 12px 0; }
+  .settings > div { flex-grow: 1; justify-content: space-between; }
   #stage { margin: 4px 16px; }
-  .hint { font-size: 0.8rem; white-space: nowrap; }
-  .tools button { flex-direction: column; gap: 0; height: 62px; width: 21vw; padding: 0; font-size: 0.86rem; line-height: 1.2; }
-  .label { font-size: 0.66rem; letter-spacing: 0.04em; }
+  .hint { white-space: nowrap; }
+  .tools button { height: 62px; width: 21vw; }
 }

@@ -3,7 +3,7 @@ import test_tabs { BoundingBox, BrowserTab, becomes_true, css, open_tab, wait }
 import ./page/viewport { point }
 import ./rules/cities { City }
 import ./rules/optics { Color, Fiber }
-import ./viewer { Viewer, color_seen, lens_of, open_map }
+import ./viewer { Viewer, are_apart, color_seen, expect_controls_apart, lens_of, open_map }
 import ./world/places { city_radius, place_of }
 import ./world/ribbons { Ribbon, lane_of, open_swell }
 import ./world/scenes { Scene }
@@ -840,13 +840,6 @@ fn store_the_widest_map(tab: BrowserTab) {
   tab.store(:local, "worlds", `{"worlds":[["islands",` + json.encode(world.saved()) + "]]\}")
 }
 
-fn are_apart(one: BoundingBox, other: BoundingBox) -> Bool {
-  one.x >= other.x + other.width
-    or other.x >= one.x + one.width
-    or one.y >= other.y + other.height
-    or other.y >= one.y + one.height
-}
-
 fn expect_cities_uncovered(tab: BrowserTab, cities: [City], width: Int, height: Int) {
   tab.resize(width, height)
   wait(100ms)
@@ -882,6 +875,17 @@ test "in any window, each kind of card of yours leaves every city and name uncov
     expect verdict_on(tab)[2].starts_with(answer)
     cities = City.all.filter(city => scene == :islands or scene.cities().has(city))
     for (width, height) in windows { expect_cities_uncovered(tab, cities, width, height) }
+  }
+}
+
+test "no control covers another, down to 320 pixels wide" {
+  set_time_limit(8m)
+  tab = open_map(900, 600).tab
+  if each(false, true) { store_the_widest_map(tab) }
+  for (width, height) in windows[..] + [(320, 640), (360, 640), (667, 375), (568, 320)] {
+    tab.resize(width, height)
+    wait(100ms)
+    expect_controls_apart(tab, width, height)
   }
 }
 

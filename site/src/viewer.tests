@@ -1,7 +1,7 @@
 // Helpers that open the page with a GPU, point at its map and look at its pixels.
 import math { tau }
 import shading { Vec2, direction }
-import test_tabs { BrowserTab, TestColor, css, open_blank_tab, wait }
+import test_tabs { BoundingBox, BrowserTab, TestColor, css, open_blank_tab, wait }
 import ./page/viewport { point }
 import ./picture/lens { Lens }
 import ./rules/cities { City }
@@ -130,4 +130,37 @@ pub fn Viewer.gaps_seen(self, ribbon: Ribbon) -> List<Color> {
 pub fn Viewer.brightness_along(self, track: Track) -> List<Int> {
   pixels = List.filled_by(70, i => @color_at(track.point(0.15 + F32(i) / 100)))
   pixels.map(pixel => pixel.r + pixel.g + pixel.b)
+}
+
+pub fn are_apart(one: BoundingBox, other: BoundingBox) -> Bool {
+  one.x >= other.x + other.width
+    or other.x >= one.x + one.width
+    or one.y >= other.y + other.height
+    or other.y >= one.y + one.height
+}
+
+pub fn is_inside(inner: BoundingBox, outer: BoundingBox) -> Bool {
+  inner.x >= outer.x
+    and inner.y >= outer.y
+    and inner.x + inner.width <= outer.x + outer.width
+    and inner.y + inner.height <= outer.y + outer.height
+}
+
+// The boxes of all that shows and matches, each with its text to tell it by.
+pub fn boxes_of(tab: BrowserTab, selector: Str) -> List<(Text, BoundingBox)> {
+  (texts, boxes) = (tab.texts(css(selector)), tab.bounding_boxes(css(selector)))
+  expect texts.size == boxes.size
+  List.filled_by(texts.size, i => (texts[i], boxes[i]))
+}
+
+// The cities' names are controls too.
+pub fn expect_controls_apart(tab: BrowserTab, width: Int, height: Int) {
+  controls = boxes_of(tab, "button, .settings label")
+  window = BoundingBox { x: 0.0, y: 0.0, width: F64(width), height: F64(height) }
+  expect controls.size > 20 and not tab.overflows_horizontally(css(".settings label"))
+  for i, (name, box) in controls {
+    place = "in {width} by {height}, {name}"
+    expect controls[..i].filter(it => not are_apart(box, it.1)).map(it => "{place} covers {it.0}") == []
+    expect (place, is_inside(box, window)) == (place, true)
+  }
 }

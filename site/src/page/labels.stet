@@ -7,30 +7,32 @@ import ../rules/cities { City }
 import ../rules/routes
 import ../world/places { city_radius, place_of }
 import ./game
+import ./patches { Patch }
 import ./tools
 import ./viewport
 
 // About half of a name's width and height, in pixels.
 const half_size = vec2(32, 11)
 
+pub live names = place_names()
+
 pub view Labels() {
   <div class="labels">
     for city in game.world.cities key city {
-      <Label city={city}/>
+      <Label city={city} at={@names[city].center}/>
     }
   </div>
 }
 
-view Label(city: City) {
-  live at = center_of(city)
+view Label(city: City, at: Vec2) {
   live is_unlinked = routes.neighbors(game.world.network.fibers, city).is_empty()
 
   <button
     class="label plain"
     class.unlinked={@is_unlinked}
     aria-pressed={tools.hand.anchor == city}
-    style.left="{@at.x}px"
-    style.top="{@at.y}px"
+    style.left="{at.x}px"
+    style.top="{at.y}px"
     on.focus={tools.aim_at(city)}
     on.blur={tools.leave()}
     on.click={tools.tap(:city(city))}
@@ -41,21 +43,41 @@ view Label(city: City) {
 
 // The pointer passes through the names to the canvas, so that a drag can begin or end on one.
 pub fn city_named_at(point: Vec2) -> City? {
-  game.world.cities.first_where(
-    city => ((center_of(city) - point) / half_size).max_abs_component() < 1
-  )
+  game.world.cities.first_where(city => ((@names[city].center - point) / half_size).max_abs_component() < 1)
+}
+
+// On a small map the names could cover each other or the controls, so each takes the first of its
+// sides that's free. In the second round, one can make way for another that had none.
+fn place_names() -> Map<City, Patch> {
+  var placed = Map<City, Patch>(), fitted = Map<City, Patch>()
+  for city in game.world.cities + game.world.cities {
+    _ = fitted.swap_remove(city)
+    taken = viewport.controls + fitted.values()
+    side = sides_for(city).min_by(it => name_beside(city, it, viewport.fitted).overlap(taken))
+      else panic("every name has a side")
+    fitted[city] = name_beside(city, side, viewport.fitted)
+    placed[city] = name_beside(city, side, viewport.lens)
+  }
+
+  placed
 }
 
 // A name goes on the emptiest side of its city on which it isn't cut off by the window's edge, or
 // by the panel that holds the card.
-fn center_of(city: City) -> Vec2 {
+fn sides_for(city: City) -> List<Vec2> {
   lens = viewport.lens
   sides = sides_by_room(city, routes.neighbors(game.world.network.fibers, city))
-  side = sides.first_where(
+  uncut = sides.filter(
     it => half_size.x < center_beside(city, it, lens).x < lens.window.x - half_size.x
       and is_clear_of_panel(city, it)
   )
-  center_beside(city, side else sides[0], lens)
+  if uncut.is_empty() { [sides[0]] } else { uncut }
+}
+
+// The letters are smaller in a narrow window, as style.css has it.
+fn name_beside(city: City, side: Vec2, lens: Lens) -> Patch {
+  letter = if lens.window.x <= 820 { vec2(7.8, 11) } else { vec2(10.2, 13) }
+  Patch { center: center_beside(city, side, lens), size: letter * vec2(F32(city.title.size), 1) }
 }
 
 // This goes by the view of the whole map, so that a name doesn't hop about as a person zooms.

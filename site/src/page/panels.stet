@@ -70,44 +70,49 @@ pub view Scores() {
   }
 }
 
+// In a narrow window, each of the two groups has a line.
 pub view Settings() {
   <div class="settings">
-    <span class="muted wide-only" aria-hidden="true">"Traffic"</span>
-    <div class="segmented" role="group" aria-label="Traffic">
-      for pace in Pace.all key pace {
-        <button aria-pressed={game.world.traffic.pace == pace} on.click={game.set_pace(pace)}>
-          {pace.title}
-        </button>
-      }
+    <div>
+      <span class="muted wide-only" aria-hidden="true">"Traffic"</span>
+      <div class="segmented" role="group" aria-label="Traffic">
+        for pace in Pace.all key pace {
+          <button aria-pressed={game.world.traffic.pace == pace} on.click={game.set_pace(pace)}>
+            {pace.title}
+          </button>
+        }
+      </div>
+      <label>
+        <input
+          type="checkbox"
+          role="switch"
+          checked={game.world.may_retune}
+          on.change={game.set_retuning(checked)}
+        />
+        "Retuning"
+      </label>
     </div>
-    <label>
-      <input
-        type="checkbox"
-        role="switch"
-        checked={game.world.may_retune}
-        on.change={game.set_retuning(checked)}
-      />
-      "Retuning"
-    </label>
-    <button
-      class="icon ghost"
-      aria-label="Start over"
-      data-tip="Start over"
-      on.click={start_over()}
-    >
-      <Icon name={icons.rotate_ccw}/>
-    </button>
-    <button
-      class="icon ghost"
-      aria-label="Sound"
-      aria-pressed={sound.is_on}
-      data-tip="Sound"
-      on.click={sound.toggle()}
-    >
-      <Icon name={if sound.is_on { icons.volume_2 } else { icons.volume_x }}/>
-    </button>
-    <button class="icon ghost" aria-label="Help" data-tip="Help" on.click={keys.open_help()}>
-      <Icon name={icons.circle_question_mark}/>
-    </button>
+    <div>
+      <button
+        class="icon ghost"
+        aria-label="Start over"
+        data-tip="Start over"
+        on.click={start_over()}
+      >
+        <Icon name={icons.rotate_ccw}/>
+      </button>
+      <button
+        class="icon ghost"
+        aria-label="Sound"
+        aria-pressed={sound.is_on}
+        data-tip="Sound"
+        on.click={sound.toggle()}
+      >
+        <Icon name={if sound.is_on { icons.volume_2 } else { icons.volume_x }}/>
+      </button>
+      <button class="icon ghost" aria-label="Help" data-tip="Help" on.click={keys.open_help()}>
+        <Icon name={icons.circle_question_mark}/>
+      </button>
+    </div>
   </div>
 }

@@ -5,6 +5,7 @@ import shading { Vec2, vec2 }
 import extra/gestures { Motion, Placement }
 import ../picture/lens { Lens }
 import ../world/places { map_size, map_top_left }
+import ./patches { Patch }
 
 const most_zoom = 4.0
 
@@ -16,6 +17,9 @@ pub var fitted = Lens.fitting(vec2(1280, 720), Vec2.zero(), vec2(1280, 720))
 
 // The bottom right corner of the panel that holds the card, in the window's top left.
 pub var panel_corner = Vec2.zero()
+
+// The settings and the tools, which lie just above the stage and just below it.
+pub var controls = List<Patch>()
 
 // How far a person has panned and zoomed from that.
 var placement = Placement {}
@@ -31,6 +35,11 @@ pub fn measure(canvas: HTMLCanvasElement) {
   size = vec2(F32(canvas.client_width), F32(canvas.client_height))
   @fitted = Lens.fitting(size, point(stage.x, stage.y), point(stage.width, stage.height))
   if page.rect("aside") is some(panel) { @panel_corner = point(panel.width, panel.height) }
+  @controls = [page.rect(".settings"), page.rect(".tools")].filter_map(found => {
+    rect = try found
+    extent = point(rect.width, rect.height)
+    Patch { center: point(rect.x, rect.y) + extent / 2, size: extent }
+  })
 }
 
 // The map can't be lost, since some part of it always stays in the middle of the stage.
