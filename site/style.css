@@ -56,6 +56,19 @@ header p { color: #93a1c6; }
 .chart .cross { stroke-width: 1.8; }
 .chart .beam { stroke-width: 5; }
 
+.result { display: grid; gap: 6px; padding: 6px 12px 10px; background: var(--glass); border: 1px solid var(--edge); border-radius: 12px; font-size: 0.9rem; line-height: 1.3; }
+.result header { display: flex; align-items: center; gap: 8px; }
+.result h2 { flex: 1; margin: 0; font-size: 1.05rem; font-weight: 500; }
+.result .runs { background: none; border: 0; }
+.result .runs table { width: 100%; min-width: 0; table-layout: auto; font-size: inherit; }
+.result .runs :is(thead, tr, th, td) { height: auto; min-width: 0; padding: 0; background: none; border: 0; box-shadow: none; font-size: inherit; line-height: inherit; white-space: nowrap; }
+.result .runs th { color: #8492b8; }
+.result .runs :is(th, td) + :is(th, td) { padding-left: 5px; }
+
+/* The third line is the share that was refused, and those below it say why. */
+.result .runs tbody tr:nth-child(3) td { border-top: 1px solid var(--edge); font-weight: 600; color: white; }
+.result .runs tbody tr:nth-child(n + 4) td:first-child { padding-left: 0.5em; }
+
 /* The log takes whatever height is left, and fades out toward its oldest line. */
 .log { flex: 1 1 0; margin: 0; padding: 0; overflow: hidden; list-style: none; mask: linear-gradient(black 30px, transparent min(100%, 200px)); }
 .log li { display: flex; align-items: center; gap: 10px; height: 26px; margin: 0; color: #b4c0e0; }
@@ -68,6 +81,10 @@ header p { color: #93a1c6; }
 .settings { grid-area: settings; position: relative; justify-self: end; display: flex; flex-wrap: wrap; justify-content: end; gap: 4px 12px; margin: 12px 16px 0; }
 .settings > div { display: flex; flex-wrap: wrap; justify-content: end; align-items: center; gap: inherit; }
 .settings label { display: flex; align-items: center; gap: 8px; }
+
+.surveying { position: relative; display: flex; }
+.surveying button { width: 76px; padding: 0; gap: 4px; background: var(--glass); border: 1px solid var(--edge); font-variant-numeric: tabular-nums; }
+.surveying progress { position: absolute; inset: auto 6px 2px; width: auto; height: 3px; pointer-events: none; }
 
 .labels { pointer-events: none; }
 .label {

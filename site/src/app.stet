@@ -12,6 +12,8 @@ import ./page/keys { Help }
 import ./page/labels { Labels }
 import ./page/log { Log }
 import ./page/panels { Heading, Scenes, Scores, Settings }
+import ./page/result { ResultPanel }
+import ./page/surveyor
 import ./page/toolbar { Toolbar }
 import ./page/tools
 import ./page/viewport
@@ -70,6 +72,7 @@ view Page() {
       <Scenes/>
       <Scores/>
       if game.world.card() is some(report) { <Card report={report}/> }
+      if surveyor.result is some(result) { <ResultPanel result={result}/> }
       <Log/>
     </aside>
     <Settings/>

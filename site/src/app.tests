@@ -1,5 +1,6 @@
 import json
 import test_tabs { BoundingBox, BrowserTab, becomes_true, css, open_tab, wait }
+import ./driver { find, listed, pick, stock, verdict_on }
 import ./page/viewport { point }
 import ./rules/cities { City }
 import ./rules/optics { Color, Fiber }
@@ -56,9 +57,6 @@ test "each scene has its own cities, and a browser without WebGPU is told so" {
 }
 
 // ## Tools
-
-// Picks a city by the keyboard, which needs no layout.
-fn pick(tab: BrowserTab, name: Str) { tab.press_in(name, "enter") }
 
 test "a fiber is laid between two cities that are picked, if there's glass for it" {
   tab = open_tab("/")
@@ -196,10 +194,6 @@ test "a converter is a prism, and a city that's picked is circled and tethered t
 }
 
 // ## Reports
-
-fn verdict_on(tab: BrowserTab) -> List<Text> {
-  tab.texts(css(".report h2, .report .badge, .report .verdict"))
-}
 
 fn expect_the_knots_refusal(tab: BrowserTab) {
   expect verdict_on(tab) == [
@@ -435,8 +429,6 @@ fn open_and_build() -> BrowserTab {
   tab
 }
 
-fn stock(tab: BrowserTab) -> List<Text> { tab.texts(css(".tools small")) }
-
 test "what's built is still there after an arrow key has gone to the next scene and back" {
   tab = open_and_build()
   tab.press_in("Islands", "right")
@@ -642,13 +634,6 @@ test "keys choose tools, let go of a city and open the help" {
   expect tab.count(css("dialog")) == 0
 }
 
-// Runs the first command that these words find.
-fn find(tab: BrowserTab, words: Str) {
-  tab.press("f")
-  tab.type(css("dialog input"), words)
-  tab.press("enter")
-}
-
 test "the keyboard can hang up a beam and remove a fiber" {
   tab = open_tab("/")
   tab.click("The knot")
@@ -659,14 +644,6 @@ test "the keyboard can hang up a beam and remove a fiber" {
   find(tab, "Remove the fiber between Alder and Kestrel")
   expect tab.has_text(css(".toast"), "0 beams found another way, and 3 did not.")
   expect tab.texts(css(".label.unlinked")) == ["Alder"]
-}
-
-// All that the keyboard's list has in it.
-fn listed(tab: BrowserTab) -> List<Text> {
-  tab.press("f")
-  entries = tab.texts(css("dialog [role=option]"))
-  tab.press("escape")
-  entries
 }
 
 test "every beam and every fiber on the map can be reached by the keyboard" {

@@ -160,7 +160,8 @@ pub fn expect_controls_apart(tab: BrowserTab, width: Int, height: Int) {
   expect controls.size > 20 and not tab.overflows_horizontally(css(".settings label"))
   for i, (name, box) in controls {
     place = "in {width} by {height}, {name}"
-    expect controls[..i].filter(it => not are_apart(box, it.1)).map(it => "{place} covers {it.0}") == []
+    expect controls[..i].filter(it => not are_apart(box, it.1)).map(it => "{place} covers {it.0}")
+      == []
     expect (place, is_inside(box, window)) == (place, true)
   }
 }

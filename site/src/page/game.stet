@@ -9,6 +9,7 @@ import ../world/scenes { Scene }
 import ../world/traffic { Pace }
 import ../world/world { CantBuild, Displaced, Saved, World }
 import ./sound
+import ./surveyor
 import ./tools
 import ./wording
 
@@ -44,6 +45,9 @@ fn catch_up() {
   earlier = copy @world
   open(earlier.scene)
 
+  // The other tab has started the scene over.
+  if @shelved is none { surveyor.stop() }
+
   // A city that lights up in the other tab saves the scene, and mustn't take this tab's card away.
   if @world.cities.size > earlier.cities.size { @world.keep_card_of(earlier) }
 }
@@ -56,6 +60,7 @@ fn save() {
 }
 
 pub fn go_to(scene: Scene) {
+  if scene != @world.scene { surveyor.stop() }
   save()
   open(scene)
 }
@@ -63,6 +68,7 @@ pub fn go_to(scene: Scene) {
 pub fn start_over() {
   scene = @world.scene
   @shelf.change(it => _ = it.worlds.swap_remove(scene))
+  surveyor.forget(scene)
   open(scene)
 }
 

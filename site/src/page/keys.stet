@@ -4,12 +4,14 @@ import widgets/shortcuts { Command }
 import ../world/hand { Tool }
 import ./finder
 import ./game
+import ./surveyor
 import ./tools
 import ./viewport
 
 type Shortcut =
   | tool(Tool)
   | find
+  | survey
   | let_go
   | zoom(F64)
   | look(right: F64, down: F64)
@@ -22,6 +24,7 @@ const commands: List<Command<Shortcut>> = [
   Command { id: :tool(:converter), label: "Place a converter", keys: "3" },
   Command { id: :tool(:remove), label: "Remove something", keys: "4" },
   Command { id: :find, label: "Find a beam, or a fiber to remove", keys: "f" },
+  Command { id: :survey, label: "Start a survey, or stop it", keys: "v" },
   Command { id: :let_go, label: "Let go, and close the report", keys: "escape" },
   Command { id: :zoom(1.25), label: "Zoom in", keys: "plus" },
   Command { id: :zoom(0.8), label: "Zoom out", keys: "-" },
@@ -44,6 +47,7 @@ pub fn press(event: KeyEvent) {
   match shortcut {
     :tool(tool) => tools.choose(tool)
     :find => finder.open()
+    :survey => if not event.repeat { surveyor.start_or_stop() }
     :let_go => {
       tools.let_go()
       game.dismiss()

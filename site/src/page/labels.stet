@@ -43,7 +43,9 @@ view Label(city: City, at: Vec2) {
 
 // The pointer passes through the names to the canvas, so that a drag can begin or end on one.
 pub fn city_named_at(point: Vec2) -> City? {
-  game.world.cities.first_where(city => ((@names[city].center - point) / half_size).max_abs_component() < 1)
+  game.world.cities.first_where(
+    city => ((@names[city].center - point) / half_size).max_abs_component() < 1
+  )
 }
 
 // On a small map the names could cover each other or the controls, so each takes the first of its

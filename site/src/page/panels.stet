@@ -6,6 +6,7 @@ import ../world/scenes { Scene, goal_of }
 import ../world/traffic { Pace }
 import ./game
 import ./keys
+import ./result { SurveyControls }
 import ./sound
 import ./viewport
 
@@ -93,6 +94,7 @@ pub view Settings() {
       </label>
     </div>
     <div>
+      <SurveyControls/>
       <button
         class="icon ghost"
         aria-label="Start over"

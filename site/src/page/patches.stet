@@ -13,6 +13,7 @@ pub fn Patch.overlap(self, others: [Patch]) -> F32 {
 }
 
 test "patches overlap by the area that they share" {
-  others = [vec2(8, 3), vec2(10, 0), vec2(-30, -30)].map(center => Patch { center, size: vec2(10, 4) })
+  others =
+    [vec2(8, 3), vec2(10, 0), vec2(-30, -30)].map(center => Patch { center, size: vec2(10, 4) })
   expect Patch { center: Vec2.zero(), size: vec2(10, 4) }.overlap(others) == 2
 }

@@ -1,4 +1,5 @@
 // What became of the calls in one run of a survey.
+import json { Json }
 import ../rules/cities { City }
 import ../rules/exchange { Accepted }
 import ../rules/optics { Fiber }
@@ -22,6 +23,8 @@ pub type Counts {
   // Zeros aren't marked.
   claim every _, count in @by_fiber { count > 0 }
   claim every _, count in @by_city { count > 0 }
+
+pub Counts is Json
 
 pub fn Counts.new() -> Counts { Counts {} }
 

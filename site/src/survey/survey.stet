@@ -1,4 +1,5 @@
 // Plays a survey's calls on copies of the network, a few at a time.
+import json { Json }
 import ../rules/exchange { Request }
 import ../rules/network { BeamId, Network }
 import ../rules/spectrum
@@ -65,6 +66,8 @@ pub type Findings {
 }
   // Each call is counted exactly once in each run.
   claim @with_retuning.total() == call_count and @without_retuning.total() == call_count
+
+pub Findings is Json
 
 // There are none until every call has been played.
 pub fn Survey.findings(self) -> Findings? {

@@ -1,0 +1,26 @@
+// Helpers that work the page by the keyboard and read it back, with no need of a GPU.
+import test_tabs { BrowserTab, css }
+
+// Picks a city by the keyboard, which needs no layout.
+pub fn pick(tab: BrowserTab, name: Str) { tab.press_in(name, "enter") }
+
+// Runs the first command that these words find.
+pub fn find(tab: BrowserTab, words: Str) {
+  tab.press("f")
+  tab.type(css("dialog input"), words)
+  tab.press("enter")
+}
+
+// All that the keyboard's list has in it.
+pub fn listed(tab: BrowserTab) -> List<Text> {
+  tab.press("f")
+  entries = tab.texts(css("dialog [role=option]"))
+  tab.press("escape")
+  entries
+}
+
+pub fn stock(tab: BrowserTab) -> List<Text> { tab.texts(css(".tools small")) }
+
+pub fn verdict_on(tab: BrowserTab) -> List<Text> {
+  tab.texts(css(".report h2, .report .badge, .report .verdict"))
+}
