@@ -64,10 +64,18 @@ header p { color: #93a1c6; }
 .result .runs :is(thead, tr, th, td) { height: auto; min-width: 0; padding: 0; background: none; border: 0; box-shadow: none; font-size: inherit; line-height: inherit; white-space: nowrap; }
 .result .runs th { color: #8492b8; }
 .result .runs :is(th, td) + :is(th, td) { padding-left: 5px; }
+.result:not(.without) .runs tr > :nth-child(3), .result.without .runs tr > :nth-child(2) { opacity: 0.7; }
 
 /* The third line is the share that was refused, and those below it say why. */
 .result .runs tbody tr:nth-child(3) td { border-top: 1px solid var(--edge); font-weight: 600; color: white; }
 .result .runs tbody tr:nth-child(n + 4) td:first-child { padding-left: 0.5em; }
+.rankings { display: grid; grid-template-columns: 1fr 1fr; gap: 2px 16px; }
+.rankings h3 { margin: 0; font: inherit; white-space: nowrap; color: #8492b8; }
+.rankings ol { margin: 0; padding: 0; list-style: none; }
+.rankings li { display: flex; justify-content: space-between; gap: 4px; margin: 0; white-space: nowrap; }
+.rankings b { color: var(--ink); font-weight: 600; font-variant-numeric: tabular-nums; }
+.fibers { --ink: #ff8f8f; }
+.cities { --ink: #ffe08a; }
 
 /* The log takes whatever height is left, and fades out toward its oldest line. */
 .log { flex: 1 1 0; margin: 0; padding: 0; overflow: hidden; list-style: none; mask: linear-gradient(black 30px, transparent min(100%, 200px)); }

@@ -72,7 +72,7 @@ view Page() {
       <Scenes/>
       <Scores/>
       if game.world.card() is some(report) { <Card report={report}/> }
-      if surveyor.result is some(result) { <ResultPanel result={result}/> }
+      if surveyor.result is some(result) and result.is_open { <ResultPanel result={result}/> }
       <Log/>
     </aside>
     <Settings/>

@@ -1,6 +1,6 @@
 import json
 import test_tabs { BoundingBox, BrowserTab, becomes_true, css, open_tab, wait }
-import ./driver { find, listed, pick, stock, verdict_on }
+import ./driver { count_of_refusals, find, listed, pick, stock, verdict_on }
 import ./page/viewport { point }
 import ./rules/cities { City }
 import ./rules/optics { Color, Fiber }
@@ -365,10 +365,6 @@ test "retuned beams end up in their new lanes, and a tap on the new beam reports
 }
 
 // ## Your calls and your card, amid the traffic
-
-fn count_of_refusals(tab: BrowserTab) -> Int {
-  tab.texts(css(".tally dd"))[2].to_int() else panic("it isn't a number")
-}
 
 test "your call and its card outlast five minutes of a rush, and the call a reload too" {
   set_time_limit(15m)

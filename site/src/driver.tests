@@ -24,3 +24,7 @@ pub fn stock(tab: BrowserTab) -> List<Text> { tab.texts(css(".tools small")) }
 pub fn verdict_on(tab: BrowserTab) -> List<Text> {
   tab.texts(css(".report h2, .report .badge, .report .verdict"))
 }
+
+pub fn count_of_refusals(tab: BrowserTab) -> Int {
+  tab.texts(css(".tally dd"))[2].to_int() else panic("it isn't a number")
+}

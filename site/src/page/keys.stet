@@ -12,6 +12,7 @@ type Shortcut =
   | tool(Tool)
   | find
   | survey
+  | result
   | let_go
   | zoom(F64)
   | look(right: F64, down: F64)
@@ -25,6 +26,7 @@ const commands: List<Command<Shortcut>> = [
   Command { id: :tool(:remove), label: "Remove something", keys: "4" },
   Command { id: :find, label: "Find a beam, or a fiber to remove", keys: "f" },
   Command { id: :survey, label: "Start a survey, or stop it", keys: "v" },
+  Command { id: :result, label: "Close the survey's result, or open it", keys: "r" },
   Command { id: :let_go, label: "Let go, and close the report", keys: "escape" },
   Command { id: :zoom(1.25), label: "Zoom in", keys: "plus" },
   Command { id: :zoom(0.8), label: "Zoom out", keys: "-" },
@@ -48,6 +50,7 @@ pub fn press(event: KeyEvent) {
     :tool(tool) => tools.choose(tool)
     :find => finder.open()
     :survey => if not event.repeat { surveyor.start_or_stop() }
+    :result => if not event.repeat { surveyor.open_or_close() }
     :let_go => {
       tools.let_go()
       game.dismiss()

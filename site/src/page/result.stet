@@ -1,10 +1,14 @@
 // The controls for a survey, and the panel that has its result.
 import fields
+import icons { Icon }
 import extra/data_table
 import ../survey/calls { call_count }
+import ../survey/comparison
 import ../survey/counts { Counts }
 import ../survey/survey { Findings }
+import ./game
 import ./surveyor { Result }
+import ./wording
 
 pub view SurveyControls() {
   <div class="surveying">
@@ -23,13 +27,71 @@ pub view SurveyControls() {
       <progress aria-label="The survey's progress" max="100" value={percent}></progress>
     }
   </div>
+
+  // This keeps its place even with no result, so that the others don't shift when one comes.
+  <button
+    id="open-result"
+    class="icon ghost"
+    aria-label="Survey's result"
+    aria-pressed={surveyor.result?.is_open == true}
+    data-tip="Survey's result"
+    disabled={surveyor.result is none}
+    on.click={surveyor.open_or_close()}
+  >
+    <Icon name={icons.clipboard_list}/>
+  </button>
 }
 
 pub view ResultPanel(result: Result) {
-  <section class="result" aria-label="Survey's result">
-    <header><h2>"Survey"</h2></header>
+  live may_retune = game.world.may_retune
+  live counted = result.latest.counts(@may_retune)
+  live since = comparison.compare(result.latest, result.previous, @may_retune)
+
+  fn close() {
+    surveyor.set_open(false)
+    Window.focus("open-result")
+  }
+
+  <section class="result" class.without={not @may_retune} aria-labelledby="result-title">
+    <header>
+      <h2 id="result-title">"Survey of {call_count.with_commas()} calls"</h2>
+      if surveyor.is_out_of_date { <span class="badge warning">"Out of date"</span> }
+      <button class="icon ghost small" aria-label="Close the result" on.click={close()}>
+        <Icon name={icons.x}/>
+      </button>
+    </header>
+    <p class="change" class.success={@since is :fewer(_)} class.danger={@since is :more(_)}>
+      {wording.change(@since, @may_retune)}
+    </p>
     <Runs findings={result.latest}/>
+    <div class="rankings">
+      <Ranking
+        kind="fibers"
+        title="Worst fibers"
+        entries={@counted.worst_fibers().map(it => (wording.name_of(it.0), it.1))}
+      />
+      <Ranking
+        kind="cities"
+        title="Best for a converter"
+        entries={@counted.best_cities().map(it => (Text(it.0.title), it.1))}
+      />
+    </div>
   </section>
+}
+
+view Ranking(kind: Literal, title: Str, entries: [(Text, Int)]) {
+  <div class={kind}>
+    <h3>{title}</h3>
+    if entries.is_empty() {
+      <p class="muted">"None"</p>
+    } else {
+      <ol>
+        for i, entry in entries key i {
+          <li>"{entry.0} " <b>{entry.1.with_commas()}</b></li>
+        }
+      </ol>
+    }
+  </div>
 }
 
 data Line { outcome: Text, on: Text, off: Text }

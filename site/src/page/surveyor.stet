@@ -22,6 +22,9 @@ live results = storage.slot("surveys", Results {})
 
 pub live result: Result? = @results.value.by_scene.get(game.world.scene)
 
+pub live is_out_of_date =
+  @result is some(shown) and not shown.latest.subject.is_like(Subject.of(game.world))
+
 var played = 0
 
 // This is none unless a survey is running.
@@ -60,6 +63,14 @@ pub fn start_or_stop() {
 }
 
 pub fn stop() { run.stop() }
+
+pub fn set_open(is_open: Bool) {
+  if @result is none { return }
+  scene = game.world.scene
+  @results.change(it => if edit it.by_scene.get(scene) is some(found) { found.is_open = is_open })
+}
+
+pub fn open_or_close() { set_open(@result?.is_open == false) }
 
 pub fn forget(scene: Scene) {
   stop()

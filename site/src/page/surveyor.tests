@@ -1,5 +1,6 @@
 import test_tabs { BrowserTab, becomes_true, css, open_tab, wait }
-import ../driver { find, listed, pick, stock, verdict_on }
+import ../driver { count_of_refusals, find, listed, pick, stock, verdict_on }
+import ../rules/cities { City }
 import ../survey/whole { five_of, survey_of }
 import ../viewer { open_map }
 import ../world/world { World }
@@ -36,6 +37,24 @@ fn counts_in(tab: BrowserTab) -> (List<Int>, List<Int>) {
   (rows.map(row => number_in(cells[row * 3 + 1])), rows.map(row => number_in(cells[row * 3 + 2])))
 }
 
+fn refused_of(counts: [Int]) -> Int { counts[2..].sum() }
+
+fn change_in(tab: BrowserTab) -> Text { tab.texts(css(".change")).join(" ") }
+
+fn lists_in(tab: BrowserTab) -> (List<Text>, List<Text>) {
+  (tab.texts(css(".rankings .fibers li")), tab.texts(css(".rankings .cities li")))
+}
+
+fn is_stale(tab: BrowserTab) -> Bool {
+  expect tab.is_visible(css(".result"))
+  tab.is_visible("Out of date")
+}
+
+fn use_tool(tab: BrowserTab, tool: Str, cities: [Str]) {
+  tab.click(tool)
+  for name in cities { pick(tab, name) }
+}
+
 fn scene_in(tab: BrowserTab) -> List<Text> {
   listed(tab) + stock(tab) + tab.texts(css(".tally dd, .label, .log li, .report"))
 }
@@ -56,7 +75,13 @@ test "a survey gives each run's counts and share side by side, and leaves the sc
     "Full fiber 108 11",
     "No route 0 0",
   ]
-  expect scene_in(tab) == before
+  expect lists_in(tab)
+    == (
+      ["Esker–Gannet 20", "Halden–Ivel 19", "Corra–Dunlin 11"],
+      ["Ivel 18", "Corra 16", "Esker 16"],
+    )
+  expect change_in(tab) == "There's no earlier survey to compare it with."
+  expect scene_in(tab) == before and not is_stale(tab)
 }
 
 test "the cities make the same calls whether or not a survey is run meanwhile" {
@@ -100,4 +125,183 @@ test "another tab's changes don't stop a survey, and its result takes neither ta
   await_result(tab)
   expect table_in(other) == table_in(tab) and table_in(tab).size == 18
   expect verdict_on(tab)[1] == "Connected" and verdict_on(other)[1] == "Refused"
+}
+
+// ## The result
+
+test "a result outlasts the traffic and a reload, and a new survey gives the same" {
+  set_time_limit(8m)
+  tab = open_map(900, 600).tab
+  tab.set_frame_rate(4)
+  tab.click("Off")
+  take_survey(tab)
+  first = (table_in(tab), lists_in(tab))
+  tab.click("Busy")
+  wait(20s)
+  tab.click("Off")
+  tab.reload()
+  expect (table_in(tab), lists_in(tab)) == first and not is_stale(tab)
+
+  take_survey(tab)
+  tab.reload()
+  expect (table_in(tab), lists_in(tab)) == first
+  expect change_in(tab) == "With retuning, about the same as last time."
+}
+
+test "a result says how much a fiber helped, and how much taking it up hurt" {
+  set_time_limit(5m)
+  tab = open_scene("Islands")
+  take_survey(tab)
+  (first, lists) = (counts_in(tab), lists_in(tab))
+  use_tool(tab, "Fiber", ["Farrow", "Halden"])
+  expect is_stale(tab)
+
+  take_survey(tab)
+  saved = refused_of(first.0) - refused_of(counts_in(tab).0)
+  expect saved >= 50 and not is_stale(tab)
+  expect change_in(tab) == "With retuning, {saved} fewer refused than last time."
+
+  for ends in ["Farrow and Halden", "Alder and Brae"] {
+    find(tab, "Remove the fiber between {ends}")
+  }
+
+  use_tool(tab, "Fiber", ["Alder", "Brae"])
+  take_survey(tab)
+  expect counts_in(tab) == first and lists_in(tab) == lists
+  expect change_in(tab) == "With retuning, {saved} more refused than last time."
+}
+
+test "the comparison and the lists follow the Retuning switch, with no new run" {
+  set_time_limit(5m)
+  tab = open_scene("Islands")
+  take_survey(tab)
+  first = counts_in(tab)
+  use_tool(tab, "Converter", ["Corra", "Larkin", "Ivel"])
+  take_survey(tab)
+  second = counts_in(tab)
+  expect second.0[1] * 3 <= first.0[1] * 2
+
+  tab.click("Retuning")
+  saved = refused_of(first.1) - refused_of(second.1)
+  expect saved >= 100 and counts_in(tab) == second and not is_stale(tab)
+  expect change_in(tab) == "Without retuning, {saved} fewer refused than last time."
+
+  var model = World(:islands)
+  for city in [City.corra, :larkin, :ivel] { model.place_converter(city) }
+  without = survey_of(model).without_retuning
+  expect lists_in(tab)
+    == (
+      without.worst_fibers().map(it => "{it.0.first.title}–{it.0.second.title} {it.1}"),
+      without.best_cities().map(it => "{it.0.title} {it.1}"),
+    )
+  expect without.best_cities().size == 3 and tab.is_visible("0 left")
+  expect not model.network.converters.any(city => without.by_city.has(city))
+}
+
+test "on the bare map nothing has a route, until a fiber is laid, which your beams then fill" {
+  set_time_limit(5m)
+  tab = open_scene("Bare map")
+  take_survey(tab)
+  expect counts_in(tab) == ([0, 0, 0, 0, 5000], [0, 0, 0, 0, 5000])
+  expect table_in(tab)[7..9] == ["100.0%", "100.0%"] and lists_in(tab) == ([], [])
+
+  use_tool(tab, "Fiber", ["Alder", "Brae"])
+  take_survey(tab)
+  through = counts_in(tab).0[0]
+  expect 40 <= through <= 120 and counts_in(tab).0 == [through, 0, 0, 0, 5000 - through]
+
+  for _ in 0..7 { use_tool(tab, "Connect", ["Alder", "Brae"]) }
+  beams = listed(tab)
+  expect is_stale(tab) and beams.count(it => it.ends_with("(yours)")) == 7
+  take_survey(tab)
+  expect counts_in(tab) == ([0, 0, 0, through, 5000 - through], [0, 0, 0, through, 5000 - through])
+  expect lists_in(tab) == (["Alder–Brae {through}"], []) and listed(tab) == beams
+}
+
+test "in the knot a survey points to Larkin, and leaves your card and its offer alone" {
+  set_time_limit(5m)
+  tab = open_scene("The knot")
+  use_tool(tab, "Connect", ["Alder", "Esker"])
+  before = scene_in(tab)
+  take_survey(tab)
+  [city, count] = lists_in(tab).1[0].words().list() else panic("it isn't a name and a number")
+  expect city == "Larkin" and number_in(count) > 1000 and scene_in(tab) == before
+
+  for button in ["Close the result", "Survey's result"] { tab.click(button) }
+  tab.click("Put a converter in Larkin")
+  expect verdict_on(tab)[..2] == ["Alder to Esker", "Connected"] and is_stale(tab)
+}
+
+test "a result is out of date at another pace or with a new city, and then can't be compared" {
+  set_time_limit(8m)
+  tab = open_map(900, 600).tab
+  tab.set_frame_rate(4)
+  tab.click("Off")
+  take_survey(tab)
+  tab.click("Calm")
+  expect is_stale(tab)
+  tab.click("Busy")
+  expect not is_stale(tab)
+
+  expect becomes_true(3m, () => tab.is_visible("Marlow"))
+  expect is_stale(tab) and count_of_refusals(tab) > 0
+  take_survey(tab)
+  expect 650 <= counts_in(tab).0[4] <= 900 and counts_in(tab).1[4] == counts_in(tab).0[4]
+  expect change_in(tab) == "The last survey had different calls, so the two can't be compared."
+}
+
+test "a result is of the network as the survey began, and stays with its scene until it's cleared" {
+  set_time_limit(5m)
+  tab = open_scene("Islands")
+  take_survey(tab)
+  first = table_in(tab)
+  tab.click("Survey")
+  wait(200ms)
+  tab.click("Stop the survey")
+  wait(5s)
+  expect table_in(tab) == first and change_in(tab).contains("no earlier survey")
+
+  tab.click("Survey")
+  use_tool(tab, "Fiber", ["Farrow", "Halden"])
+  await_result(tab)
+  expect table_in(tab) == first and is_stale(tab) and change_in(tab).contains("about the same")
+
+  for button in ["Survey", "The knot"] { tab.click(button) }
+  wait(5s)
+  expect table_in(tab).is_empty() and tab.is_disabled("Survey's result")
+  tab.click("Islands")
+  expect table_in(tab) == first and change_in(tab).contains("about the same")
+
+  for button in ["Start over", "Clear it"] { tab.click(button) }
+  expect table_in(tab).is_empty()
+  tab.reload()
+  expect table_in(tab).is_empty() and tab.is_disabled("Survey's result")
+}
+
+test "a closed result stays closed through a reload, and opens again with no new run" {
+  set_time_limit(5m)
+  tab = open_scene("Bare map")
+  take_survey(tab)
+  first = table_in(tab)
+  tab.press("escape")
+  tab.press_in("Close the result", "enter")
+  expect table_in(tab).is_empty() and tab.is_focused(css("#open-result"))
+
+  tab.reload()
+  tab.click("Bare map")
+  expect table_in(tab).is_empty()
+  tab.press("r")
+  expect table_in(tab) == first and tab.is_visible("Survey")
+}
+
+test "a saved result whose counts don't add up is dropped, and the scene is kept" {
+  set_time_limit(5m)
+  tab = open_scene("Bare map")
+  tab.click("Calm")
+  take_survey(tab)
+  saved = tab.stored(:local, "surveys") else panic("nothing was saved")
+  tab.store(:local, "surveys", saved.replace(`"no_route":5000`, `"no_route":4999`))
+  tab.reload()
+  tab.click("Bare map")
+  expect tab.is_disabled("Survey's result") and tab.attribute("Calm", "aria-pressed") == "true"
 }

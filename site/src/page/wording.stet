@@ -1,6 +1,7 @@
-// Says in words what became of a request, or of the beams that a removal cut.
-import ../rules/optics { Color }
+// Says in words what became of a request, of the beams that a removal cut, or of a survey's calls.
+import ../rules/optics { Color, Fiber }
 import ../rules/spectrum { Obstacle }
+import ../survey/comparison { Comparison }
 import ../world/reports { Outcome, Report }
 import ../world/world { Displaced }
 
@@ -30,6 +31,19 @@ pub fn notice(displaced: Displaced) -> Text {
   names = yours_lost.map(((from, to)) => "{from.title} to {to.title}")
   if names.is_empty() { counts } else { "{counts} You lost {names.join(", and ")}." }
 }
+
+pub fn change(since: Comparison, may_retune: Bool) -> Text {
+  run = if may_retune { "With retuning" } else { "Without retuning" }
+  match since {
+    :first => "There's no earlier survey to compare it with."
+    :other_calls => "The last survey had different calls, so the two can't be compared."
+    :about_the_same => "{run}, about the same as last time."
+    :fewer(count) => "{run}, {count.with_commas()} fewer refused than last time."
+    :more(count) => "{run}, {count.with_commas()} more refused than last time."
+  }
+}
+
+pub fn name_of(fiber: Fiber) -> Text { "{fiber.first.title}–{fiber.second.title}" }
 
 fn path_of(report: Report, colors: [Color]) -> Text {
   var words = "It's {colors[0].name}"
