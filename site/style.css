@@ -5,7 +5,7 @@
 html, body { margin: 0; height: 100%; overflow: hidden; background: #040814; }
 
 /* The canvas fills the window. The grid lies over it, and only its controls take the pointer. */
-canvas, .labels { position: fixed; inset: 0; width: 100%; height: 100%; }
+canvas, .labels, .marks { position: fixed; inset: 0; width: 100%; height: 100%; }
 canvas { touch-action: none; }
 canvas.pointing { cursor: pointer; }
 main {
@@ -94,13 +94,22 @@ header p { color: #93a1c6; }
 .surveying button { width: 76px; padding: 0; gap: 4px; background: var(--glass); border: 1px solid var(--edge); font-variant-numeric: tabular-nums; }
 .surveying progress { position: absolute; inset: auto 6px 2px; width: auto; height: 3px; pointer-events: none; }
 
-.labels { pointer-events: none; }
+.labels, .marks { pointer-events: none; }
 .label {
   position: absolute; width: auto; translate: -50% -50%; font-size: 0.8rem; line-height: 1; letter-spacing: 0.1em; text-transform: uppercase;
   color: #d5def5; text-shadow: 0 0 3px #02040c, 0 0 6px #02040c, 0 0 10px #02040c;
 }
 .label.unlinked { color: #ffcf8a; }
 .label[aria-pressed="true"] { color: white; background: none; text-decoration: underline; text-underline-offset: 4px; }
+
+/* A fiber's mark is a box, and a city's is round. The highest are the largest, and are filled. */
+.mark {
+  position: absolute; translate: -50% -50%; box-sizing: border-box; display: grid; place-content: center; line-height: 1; font-weight: 600;
+  color: var(--ink); background: #090e1e; border: 1px solid var(--ink); border-radius: 3px;
+}
+.mark.cities { border-radius: 12px; }
+.mark.slight { font-weight: 400; border-color: color-mix(in srgb, var(--ink) 35%, transparent); }
+.mark.worst { color: #090e1e; background: var(--ink); box-shadow: 0 0 0 1px #090e1e, 0 0 14px 2px var(--ink); }
 
 .tools { grid-area: tools; position: relative; justify-self: center; display: grid; justify-items: center; gap: 6px; margin: 0 8px 14px; pointer-events: none; }
 .tools .segmented { pointer-events: auto; }
@@ -124,6 +133,12 @@ dialog, .toast { background: #0c1226; border-color: var(--edge); }
 @media (max-height: 640px) {
   header p { display: none; }
   .tally, .log { order: 1; }
+}
+
+/* A result is below your card and above a city's, whose comings and goings then don't shift it. */
+aside:has(.result) :is(.report:not(.yours), .log) { order: 1; }
+@media (max-height: 900px) and (orientation: landscape) {
+  aside:has(.result) :is(header:has(h1) p, .brief) { display: none; }
 }
 @media (max-width: 820px) {
   .settings .segmented button { padding-inline: 5px; }

@@ -11,6 +11,7 @@ import ./page/game
 import ./page/keys { Help }
 import ./page/labels { Labels }
 import ./page/log { Log }
+import ./page/marks { Marks }
 import ./page/panels { Heading, Scenes, Scores, Settings }
 import ./page/result { ResultPanel }
 import ./page/surveyor
@@ -67,6 +68,7 @@ view Page() {
       on.pointerleave={tools.leave()}
     ></canvas>
     <Labels/>
+    <Marks/>
     <aside>
       <Heading/>
       <Scenes/>

@@ -1,9 +1,13 @@
 import test_tabs { BrowserTab, becomes_true, css, open_tab, wait }
 import ../driver { count_of_refusals, find, listed, pick, stock, verdict_on }
 import ../rules/cities { City }
+import ../survey/counts { Counts }
 import ../survey/whole { five_of, survey_of }
-import ../viewer { open_map }
+import ../viewer { boxes_of, open_map }
+import ../world/places { place_of }
+import ../world/ribbons { Ribbon }
 import ../world/world { World }
+import ./viewport { point }
 
 with test_tabs
 
@@ -45,8 +49,22 @@ fn lists_in(tab: BrowserTab) -> (List<Text>, List<Text>) {
   (tab.texts(css(".rankings .fibers li")), tab.texts(css(".rankings .cities li")))
 }
 
+// Each mark's meaning, as a screen reader has it.
+fn marks_in(tab: BrowserTab) -> List<Text> {
+  List
+    .filled_by(tab.count(css(".mark")), i => tab.name_of(css(".mark:nth-child({i + 1})")))
+    .sorted()
+}
+
+fn marks_for(counted: Counts) -> List<Text> {
+  cities = counted.by_city.map((city, n) => "A converter in {city.title} would let {n} through")
+  fibers = counted.by_fiber.map((it, n) => "{it.first.title}–{it.second.title} was full for {n}")
+  (cities + fibers).sorted()
+}
+
 fn is_stale(tab: BrowserTab) -> Bool {
   expect tab.is_visible(css(".result"))
+  if tab.is_visible("Out of date") { expect marks_in(tab).is_empty() }
   tab.is_visible("Out of date")
 }
 
@@ -81,6 +99,8 @@ test "a survey gives each run's counts and share side by side, and leaves the sc
       ["Ivel 18", "Corra 16", "Esker 16"],
     )
   expect change_in(tab) == "There's no earlier survey to compare it with."
+  expect marks_in(tab) == marks_for(found.with_retuning)
+  expect tab.texts(css(".mark.fibers")).sum(text => number_in(text)) == 108
   expect scene_in(tab) == before and not is_stale(tab)
 }
 
@@ -135,16 +155,16 @@ test "a result outlasts the traffic and a reload, and a new survey gives the sam
   tab.set_frame_rate(4)
   tab.click("Off")
   take_survey(tab)
-  first = (table_in(tab), lists_in(tab))
+  first = (table_in(tab), lists_in(tab), marks_in(tab))
   tab.click("Busy")
   wait(20s)
   tab.click("Off")
   tab.reload()
-  expect (table_in(tab), lists_in(tab)) == first and not is_stale(tab)
+  expect (table_in(tab), lists_in(tab), marks_in(tab)) == first and not is_stale(tab)
 
   take_survey(tab)
   tab.reload()
-  expect (table_in(tab), lists_in(tab)) == first
+  expect (table_in(tab), lists_in(tab), marks_in(tab)) == first
   expect change_in(tab) == "With retuning, about the same as last time."
 }
 
@@ -152,7 +172,7 @@ test "a result says how much a fiber helped, and how much taking it up hurt" {
   set_time_limit(5m)
   tab = open_scene("Islands")
   take_survey(tab)
-  (first, lists) = (counts_in(tab), lists_in(tab))
+  (first, marks) = (counts_in(tab), marks_in(tab))
   use_tool(tab, "Fiber", ["Farrow", "Halden"])
   expect is_stale(tab)
 
@@ -167,11 +187,11 @@ test "a result says how much a fiber helped, and how much taking it up hurt" {
 
   use_tool(tab, "Fiber", ["Alder", "Brae"])
   take_survey(tab)
-  expect counts_in(tab) == first and lists_in(tab) == lists
+  expect counts_in(tab) == first and marks_in(tab) == marks
   expect change_in(tab) == "With retuning, {saved} more refused than last time."
 }
 
-test "the comparison and the lists follow the Retuning switch, with no new run" {
+test "the comparison, the lists and the marks follow the Retuning switch, with no new run" {
   set_time_limit(5m)
   tab = open_scene("Islands")
   take_survey(tab)
@@ -194,6 +214,7 @@ test "the comparison and the lists follow the Retuning switch, with no new run" 
       without.worst_fibers().map(it => "{it.0.first.title}–{it.0.second.title} {it.1}"),
       without.best_cities().map(it => "{it.0.title} {it.1}"),
     )
+  expect marks_in(tab) == marks_for(without)
   expect without.best_cities().size == 3 and tab.is_visible("0 left")
   expect not model.network.converters.any(city => without.by_city.has(city))
 }
@@ -204,6 +225,7 @@ test "on the bare map nothing has a route, until a fiber is laid, which your bea
   take_survey(tab)
   expect counts_in(tab) == ([0, 0, 0, 0, 5000], [0, 0, 0, 0, 5000])
   expect table_in(tab)[7..9] == ["100.0%", "100.0%"] and lists_in(tab) == ([], [])
+  expect marks_in(tab).is_empty()
 
   use_tool(tab, "Fiber", ["Alder", "Brae"])
   take_survey(tab)
@@ -216,6 +238,7 @@ test "on the bare map nothing has a route, until a fiber is laid, which your bea
   take_survey(tab)
   expect counts_in(tab) == ([0, 0, 0, through, 5000 - through], [0, 0, 0, through, 5000 - through])
   expect lists_in(tab) == (["Alder–Brae {through}"], []) and listed(tab) == beams
+  expect marks_in(tab) == ["Alder–Brae was full for {through}"]
 }
 
 test "in the knot a survey points to Larkin, and leaves your card and its offer alone" {
@@ -304,4 +327,48 @@ test "a saved result whose counts don't add up is dropped, and the scene is kept
   tab.reload()
   tab.click("Bare map")
   expect tab.is_disabled("Survey's result") and tab.attribute("Calm", "aria-pressed") == "true"
+}
+
+// ## The marks
+
+test "the marks give way to a refusal's gaps, and go when the result is closed" {
+  set_time_limit(5m)
+  tab = open_scene("The knot")
+  take_survey(tab)
+  marks = marks_in(tab)
+  use_tool(tab, "Connect", ["Alder", "Esker"])
+  expect marks.size > 3 and marks_in(tab).is_empty() and not is_stale(tab)
+  tab.click("Close")
+  expect marks_in(tab) == marks
+
+  tab.press("r")
+  expect marks_in(tab).is_empty()
+  tab.press("r")
+  expect marks_in(tab) == marks
+}
+
+test "each mark is on its own fiber or city, and the highest are the largest" {
+  set_time_limit(8m)
+  viewer = open_map()
+  viewer.tab.click("Off")
+  take_survey(viewer.tab)
+  counted = survey_of(World(:islands)).with_retuning
+  marks = boxes_of(viewer.tab, ".mark").map(
+    ((text, box)) => (
+      number_in(text),
+      viewer.lens.to_map(point(box.x + box.width / 2.0, box.y + box.height / 2.0)),
+      box.height,
+    )
+  )
+
+  expect marks.size == counted.by_city.size + counted.by_fiber.size
+  for city, count in counted.by_city {
+    expect marks.any(it => it.0 == count and (it.1 - place_of(city)).length() < 2)
+  }
+
+  for fiber, count in counted.by_fiber {
+    expect marks.any(it => it.0 == count and Ribbon.of(fiber).middle().distance_to(it.1) < 2)
+  }
+
+  expect marks.filter(it => it.2 > 20.0).map(it => it.0).sorted() == [16, 16, 18, 19, 20]
 }
