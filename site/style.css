@@ -62,14 +62,16 @@ header p { color: #93a1c6; }
 .result .runs { background: none; border: 0; }
 .result .runs table { width: 100%; min-width: 0; table-layout: auto; font-size: inherit; }
 .result .runs :is(thead, tr, th, td) { height: auto; min-width: 0; padding: 0; background: none; border: 0; box-shadow: none; font-size: inherit; line-height: inherit; white-space: nowrap; }
+.result .runs td:first-child { white-space: normal; }
 .result .runs th { color: #8492b8; }
 .result .runs :is(th, td) + :is(th, td) { padding-left: 5px; }
-.result:not(.without) .runs tr > :nth-child(3), .result.without .runs tr > :nth-child(2) { opacity: 0.7; }
+.result:not(.without) .runs td:nth-child(3), .result.without .runs td:nth-child(2) { opacity: 0.7; }
 
 /* The third line is the share that was refused, and those below it say why. */
 .result .runs tbody tr:nth-child(3) td { border-top: 1px solid var(--edge); font-weight: 600; color: white; }
 .result .runs tbody tr:nth-child(n + 4) td:first-child { padding-left: 0.5em; }
-.rankings { display: grid; grid-template-columns: 1fr 1fr; gap: 2px 16px; }
+.rankings { display: flex; flex-wrap: wrap; align-content: start; gap: 2px 16px; }
+.rankings > div { flex: 1; }
 .rankings h3 { margin: 0; font: inherit; white-space: nowrap; color: #8492b8; }
 .rankings ol { margin: 0; padding: 0; list-style: none; }
 .rankings li { display: flex; justify-content: space-between; gap: 4px; margin: 0; white-space: nowrap; }
@@ -138,12 +140,18 @@ dialog, .toast { background: #0c1226; border-color: var(--edge); }
 /* A result is below your card and above a city's, whose comings and goings then don't shift it. */
 aside:has(.result) :is(.report:not(.yours), .log) { order: 1; }
 @media (max-height: 900px) and (orientation: landscape) {
-  aside:has(.result) :is(header:has(h1) p, .brief) { display: none; }
+  aside:has(.result) > header p, aside:has(.result) .brief { display: none; }
 }
-@media (max-width: 820px) {
+@media (max-height: 640px) {
+  aside:has(.result) > header { display: none; }
+}
+@media (max-width: 940px) {
+  .settings .wide-only { display: none; }
   .settings .segmented button { padding-inline: 5px; }
   .settings label { gap: 4px; font-size: 0.86rem; }
   .settings .icon { width: 26px; min-width: 0; padding: 0; }
+}
+@media (max-width: 820px) {
   .hint { font-size: 0.8rem; }
   .tools button { flex-direction: column; gap: 0; padding: 0; font-size: 0.86rem; line-height: 1.2; }
   .label { font-size: 0.66rem; letter-spacing: 0.04em; }
@@ -168,7 +176,7 @@ aside:has(.result) :is(.report:not(.yours), .log) { order: 1; }
 
   /* Your card takes the header's place. If it needs more room than that, the map makes way. */
   aside:has(.yours) { padding: 6px 6px 0; }
-  aside:has(.yours) > :not(.report) { display: none; }
+  aside:has(.yours) > :not(.report, .result) { display: none; }
   .report.yours { min-height: 170px; padding: 4px 10px 8px; grid-template-rows: auto 1fr auto; align-items: center; }
   .report.yours:has(.chart) { grid-template-columns: 3fr 2fr; column-gap: 10px; }
   .report.yours :is(header, .row) { grid-column: 1 / -1; }
@@ -182,9 +190,30 @@ aside:has(.result) :is(.report:not(.yours), .log) { order: 1; }
   .report:not(.yours) h2 { font-size: 0.9rem; }
   .report:not(.yours) .chart { height: 100%; }
   .report:not(.yours) :is(button, .verdict, .row, small), .report:not(.yours, .recent) { display: none; }
+
+  /* A result takes the title's place, and stays clear of a city's refusal by going above the brief. */
+  aside:has(.result) { gap: 4px; padding: 2px 6px 0; }
+  aside:has(.result) > header { display: none; }
+  aside:has(.result) .brief { order: 1; padding-inline: 6px; }
+  .result { gap: 2px 10px; padding: 0 10px 6px; background: #090e1e; font-size: 0.86rem; line-height: 1.2; }
+  .result h2 { font-size: 0.95rem; }
+  .yours + .result { max-height: max(100dvh - 540px, 56px); grid-auto-rows: max-content; overflow-y: auto; }
+
   .settings { justify-self: stretch; gap: 4px; margin: 8px 12px 0; }
   .settings > div { flex-grow: 1; justify-content: space-between; }
   #stage { margin: 4px 16px; }
   .hint { white-space: nowrap; }
   .tools button { height: 62px; width: 21vw; }
+}
+@media (min-width: 380px) and (max-width: 820px) and (orientation: portrait) {
+  .result { grid-template-columns: minmax(0, 1fr) min-content; }
+  .result header, .change { grid-column: 1 / -1; }
+  .rankings > div { flex-basis: 100%; }
+}
+
+/* On a short one, a result and the map leave no room for the brief, or for a city's refusal. */
+@media (max-height: 759px) and (max-width: 820px) and (orientation: portrait) {
+  aside:has(.result) :is(.brief, .report:not(.yours)), main:has(.result) .tools svg { display: none; }
+  main:has(.result) .tools { margin-bottom: 6px; }
+  main:has(.result) .tools button { height: 42px; }
 }

@@ -76,8 +76,9 @@ fn sides_for(city: City) -> List<Vec2> {
   if uncut.is_empty() { [sides[0]] } else { uncut }
 }
 
+// The letters are smaller in a narrow window, as style.css has it.
 fn name_beside(city: City, side: Vec2, lens: Lens) -> Patch {
-  letter = if viewport.is_narrow { vec2(7.8, 11) } else { vec2(10.2, 13) }
+  letter = if lens.window.x <= 820 { vec2(7.8, 11) } else { vec2(10.2, 13) }
   Patch { center: center_beside(city, side, lens), size: letter * vec2(F32(city.title.size), 1) }
 }
 

@@ -4,7 +4,7 @@ import shading { Vec2, direction, vec2 }
 import ../rules/cities { City }
 import ../rules/optics { Fiber }
 import ../survey/counts { Counts }
-import ../world/places { place_of }
+import ../world/places { city_radius, place_of }
 import ./game
 import ./labels
 import ./patches { Patch }
@@ -33,8 +33,8 @@ data Mark { key spot: Spot, count: Int, weight: Weight, patch: Patch }
 // Where along its fiber a mark may go, from the most preferred.
 const stations: [F32; _] = [0.5, 0.4, 0.6, 0.3, 0.7, 0.2, 0.8]
 
-// A mark's size in a narrow window, as a share of its usual one.
-const narrow_scale: F32 = 0.85
+// On a map with fewer pixels to the kilometer than this, the marks are a little smaller.
+const small_scale: F32 = 0.4
 
 live is_marked = surveyor.result?.is_open == true
   and not surveyor.is_out_of_date
@@ -49,19 +49,25 @@ live marks: List<Mark> = if @is_marked and surveyor.result is some(result) {
 // The world's own ribbons change with every frame, but their curves don't.
 live curves = Map.of(game.world.ribbons.keys(), fiber => (fiber, game.world.ribbons[fiber].curve))
 
-// Each takes the first of its places that's free of names and other marks. The cities choose
-// first, since they have less room, and then the highest.
+// Each takes the first of its places that's free of names and other marks, and for a fiber's, of
+// cities. The cities' marks choose first, since they have less room, and then the highest.
 fn place_marks(counted: Counts) -> List<Mark> {
   spots = counted.by_city.map((city, count) => (Spot.city(city), count))
     + counted.by_fiber.map((fiber, count) => (Spot.fiber(fiber), count))
   highest = spots.map(it => it.1).max() else return []
+  cities = game.world.cities.map(city => Patch {
+    center: viewport.lens.to_window(place_of(city)),
+    size: vec2(2, 2) * city_radius * viewport.lens.scale,
+  })
+
   var placed = List<Mark>(), taken = labels.names.values()
   for (spot, count) in spots.sorted_by(it => (it.0 is :fiber(_), -it.1)) {
     weight = weight_of(count, highest)
     size = size_of(count, weight)
+    crowd = if spot is :fiber(_) { taken + cities } else { taken }
     patch = centers_for(spot, size)
         .map(center => Patch { center, size })
-        .min_by(it => it.overlap(taken))
+        .min_by(it => it.overlap(crowd))
       else panic("every mark has a place")
     taken.push(patch)
     placed.push(Mark { spot, count, weight, patch })
@@ -71,18 +77,26 @@ fn place_marks(counted: Counts) -> List<Mark> {
 }
 
 fn size_of(count: Int, weight: Weight) -> Vec2 {
-  height = weight.height * (if viewport.is_narrow { narrow_scale } else { 1 })
+  height = weight.height * (if viewport.lens.scale < small_scale { 0.85 } else { 1 })
   vec2(0.6 + 0.42 * F32(count.with_commas().size), 1) * height
 }
 
 fn centers_for(spot: Spot, size: Vec2) -> List<Vec2> {
   match spot {
-    :fiber(fiber) => stations[..].map(t => viewport.lens.to_window(@curves[fiber].point(t)))
+    :fiber(fiber) => {
+      along = stations[..].map(t => viewport.lens.to_window(@curves[fiber].point(t)))
+      along + along.flat_map(center => around(center, size))
+    }
     :city(city) => {
       center = viewport.lens.to_window(place_of(city))
-      [center] + List.filled_by(8, i => center + direction(F32(i) * tau / 8) * size * 0.4)
+      [center] + around(center, size)
     }
   }
+}
+
+// A mark that's centered on any of these still touches the point.
+fn around(point: Vec2, size: Vec2) -> List<Vec2> {
+  List.filled_by(8, i => point + direction(F32(i) * tau / 8) * size / 2)
 }
 
 fn meaning_of(mark: Mark) -> Text {

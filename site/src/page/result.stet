@@ -54,7 +54,7 @@ pub view ResultPanel(result: Result) {
 
   <section class="result" class.without={not @may_retune} aria-labelledby="result-title">
     <header>
-      <h2 id="result-title">"Survey of {call_count.with_commas()} calls"</h2>
+      <h2 id="result-title">"Latest survey"</h2>
       if surveyor.is_out_of_date { <span class="badge warning">"Out of date"</span> }
       <button class="icon ghost small" aria-label="Close the result" on.click={close()}>
         <Icon name={icons.x}/>
@@ -111,7 +111,7 @@ fn lines_of(findings: Findings) -> List<Line> {
 fn figures_of(counts: Counts) -> List<(Text, Text)> {
   [
     ("Through at once", counts.at_once.with_commas()),
-    ("By retuning", counts.by_retuning.with_commas()),
+    ("Through by retuning", counts.by_retuning.with_commas()),
     ("Refused", share_of(counts.refused())),
     ("Mismatched gaps", counts.mismatched.with_commas()),
     ("Full fiber", counts.full.with_commas()),

@@ -1,9 +1,9 @@
-import test_tabs { BrowserTab, becomes_true, css, open_tab, wait }
+import test_tabs { BoundingBox, BrowserTab, becomes_true, css, open_tab, wait }
 import ../driver { count_of_refusals, find, listed, pick, stock, verdict_on }
 import ../rules/cities { City }
 import ../survey/counts { Counts }
 import ../survey/whole { five_of, survey_of }
-import ../viewer { boxes_of, open_map }
+import ../viewer { are_apart, boxes_of, expect_controls_apart, is_inside, open_map }
 import ../world/places { place_of }
 import ../world/ribbons { Ribbon }
 import ../world/world { World }
@@ -87,7 +87,7 @@ test "a survey gives each run's counts and share side by side, and leaves the sc
   expect tab.texts(css(".runs th")) == ["Retuning", "With", "Without"]
   expect table_in(tab).chunks(3).map(row => row.join(" ")) == [
     "Through at once 4,105 4,556",
-    "By retuning 646 0",
+    "Through by retuning 646 0",
     "Refused 5.0% 8.9%",
     "Mismatched gaps 141 433",
     "Full fiber 108 11",
@@ -371,4 +371,87 @@ test "each mark is on its own fiber or city, and the highest are the largest" {
   }
 
   expect marks.filter(it => it.2 > 20.0).map(it => it.0).sorted() == [16, 16, 18, 19, 20]
+}
+
+// ## Small windows
+
+// Every figure is in the window, uncut, and in letters that can be read.
+fn expect_readable(tab: BrowserTab, width: Int, height: Int) {
+  panel = tab.bounding_box(css(".result"))
+  expect is_inside(panel, BoundingBox { x: 0.0, y: 0.0, width: F64(width), height: F64(height) })
+  for part in [".result", ".runs", ".rankings"] { expect not tab.overflows_horizontally(css(part)) }
+  for (text, box) in boxes_of(tab, ".runs td, .rankings li, .change") {
+    expect (text, is_inside(box, panel) and box.height >= 14.0) == (text, true)
+  }
+}
+
+fn expect_marks_uncovered(tab: BrowserTab, width: Int, height: Int) {
+  marks = boxes_of(tab, ".mark")
+  others = boxes_of(tab, ".result, .settings, .tools")
+  for i, (text, box) in marks {
+    expect is_inside(box, BoundingBox { x: 0.0, y: 0.0, width: F64(width), height: F64(height) })
+    covering = (others + marks[..i]).filter(it => not are_apart(box, it.1))
+    expect covering.map(it => "in {width} by {height}, {it.0} covers {text}") == []
+  }
+}
+
+test "on a phone, the keyboard alone can survey, read all of the result, close it and open it" {
+  set_time_limit(8m)
+  (width, height) = each((390, 800), (320, 640))
+  tab = open_map(width, height).tab
+  tab.press_in("Off", "enter")
+  while not tab.is_focused("Survey") { tab.press("tab") }
+  tab.press("enter")
+  expect_controls_apart(tab, width, height)
+  await_result(tab)
+  wait(200ms)
+  marks = marks_in(tab)
+  expect counts_in(tab).0.sum() == 5000 and tab.count(css(".rankings li")) == 6 and marks.size == 23
+  expect_readable(tab, width, height)
+  expect_marks_uncovered(tab, width, height)
+  expect_controls_apart(tab, width, height)
+
+  for key in ["tab", "enter"] { tab.press(key) }
+  expect table_in(tab).is_empty() and marks_in(tab).is_empty()
+  tab.press("enter")
+  expect table_in(tab).size == 18 and marks_in(tab) == marks
+}
+
+test "figures in the thousands fit in any window, and your card and the result don't cover each other" {
+  set_time_limit(8m)
+  tab = open_map(900, 600).tab
+  tab.click("Make room")
+  use_tool(tab, "Connect", ["Kestrel", "Farrow"])
+  take_survey(tab)
+  tab.click("Rush")
+  take_survey(tab)
+  tab.click("Off")
+  tab.press("escape")
+  expect is_stale(tab) and lists_in(tab).0[0].contains(",")
+  for (width, height) in [(320, 640), (380, 800), (1024, 768), (1280, 720)] {
+    tab.resize(width, height)
+    wait(100ms)
+    expect_readable(tab, width, height)
+    expect_controls_apart(tab, width, height)
+
+    use_tool(tab, "Connect", ["Brae", "Gannet"])
+    wait(100ms)
+    expect are_apart(tab.bounding_box(css(".report")), tab.bounding_box(css(".result")))
+    expect tab.bounding_box(css("#stage")).height > 170.0
+    expect_controls_apart(tab, width, height)
+    tab.click("Close")
+  }
+}
+
+test "a city's refusal shows its gaps beside an open result, and neither closes nor covers it" {
+  set_time_limit(8m)
+  (width, height) = each((390, 800), (1280, 720))
+  tab = open_map(width, height).tab
+  take_survey(tab)
+  expect becomes_true(1m, () => tab.is_visible(css(".chart")))
+  chart = tab.bounding_box(css(".chart"))
+  expect chart.height > 70.0 and chart.y + chart.height <= F64(height)
+  expect are_apart(tab.bounding_box(css(".report")), tab.bounding_box(css(".result")))
+  expect_readable(tab, width, height)
+  expect marks_in(tab).is_empty() and becomes_true(5s, () => tab.count(css(".mark")) == 23)
 }

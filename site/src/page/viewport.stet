@@ -26,9 +26,6 @@ var placement = Placement {}
 
 pub live lens = @fitted.moved(point(@placement.x, @placement.y), F32(@placement.scale))
 
-// Below this width, style.css makes the names and the controls smaller.
-pub live is_narrow = @fitted.window.x <= 820
-
 // The middle of the stage.
 live middle = @fitted.to_window(map_top_left + map_size / 2)
 
