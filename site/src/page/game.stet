@@ -86,6 +86,8 @@ pub fn inspect(id: BeamId) { @world.inspect(id) }
 
 pub fn dismiss() { @world.dismiss() }
 
+pub fn hide_gaps() { @world.hide_gaps() }
+
 // ## Changes, each of which is saved
 
 pub fn set_pace(pace: Pace) {

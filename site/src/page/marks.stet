@@ -64,10 +64,9 @@ fn place_marks(counted: Counts) -> List<Mark> {
   for (spot, count) in spots.sorted_by(it => (it.0 is :fiber(_), -it.1)) {
     weight = weight_of(count, highest)
     size = size_of(count, weight)
-    crowd = if spot is :fiber(_) { taken + cities } else { taken }
     patch = centers_for(spot, size)
         .map(center => Patch { center, size })
-        .min_by(it => it.overlap(crowd))
+        .min_by(it => it.overlap(taken) + (if spot is :fiber(_) { it.overlap(cities) } else { 0 }))
       else panic("every mark has a place")
     taken.push(patch)
     placed.push(Mark { spot, count, weight, patch })

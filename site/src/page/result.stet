@@ -55,7 +55,13 @@ pub view ResultPanel(result: Result) {
   <section class="result" class.without={not @may_retune} aria-labelledby="result-title">
     <header>
       <h2 id="result-title">"Latest survey"</h2>
-      if surveyor.is_out_of_date { <span class="badge warning">"Out of date"</span> }
+      if surveyor.is_out_of_date {
+        <span class="badge warning">"Out of date"</span>
+      } else if game.world.is_showing_gaps() and game.world.traffic.pace == :off {
+        // With traffic off a refusal stays on the map, and on a phone a city's has no card to
+        // close.
+        <button class="small" on.click={game.hide_gaps()}>"Show marks"</button>
+      }
       <button class="icon ghost small" aria-label="Close the result" on.click={close()}>
         <Icon name={icons.x}/>
       </button>

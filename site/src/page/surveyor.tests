@@ -347,6 +347,26 @@ test "the marks give way to a refusal's gaps, and go when the result is closed" 
   expect marks_in(tab) == marks
 }
 
+test "a refusal that's left on the map with traffic off can make way for the marks" {
+  set_time_limit(8m)
+  tab = open_map(320, 640).tab
+  take_survey(tab)
+  expect becomes_true(1m, () => tab.count(css(".mark")) == 0) and not tab.is_visible("Show marks")
+  tab.click("Off")
+  wait(20s)
+  expect marks_in(tab).is_empty()
+  expect_controls_apart(tab, 320, 640)
+  tab.click("Show marks")
+  expect marks_in(tab).size == 23
+
+  // Your card stays, too.
+  tab.click("The knot")
+  use_tool(tab, "Connect", ["Alder", "Esker"])
+  take_survey(tab)
+  tab.click("Show marks")
+  expect not marks_in(tab).is_empty() and tab.is_visible("Put a converter in Larkin")
+}
+
 test "each mark is on its own fiber or city, and the highest are the largest" {
   set_time_limit(8m)
   viewer = open_map()

@@ -212,7 +212,7 @@ fn World.show_gaps(edit self, refusal: Report, seconds: F64) {
   @resting_until = @held_until + rest_seconds
 }
 
-fn World.hide_gaps(edit self) {
+pub fn World.hide_gaps(edit self) {
   if @is_showing_gaps() { @held_until = @time }
   @on_map = none
 }
