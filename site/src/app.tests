@@ -626,6 +626,10 @@ test "keys choose tools, let go of a city and open the help" {
 
   tab.press("?")
   expect tab.has_text(css("dialog"), "A fiber carries seven colors")
+  for words in ["A survey plays 5,000 calls", "Start a survey, or stop it"] {
+    expect tab.has_text(css("dialog"), words)
+  }
+
   tab.click("Got it")
   expect tab.count(css("dialog")) == 0
 }

@@ -78,6 +78,12 @@ pub view Help() {
       <p>
         "Calls earn glass for new fibers. Scroll or pinch to zoom, and drag the sea to look around."
       </p>
+      <p>
+        "A survey plays 5,000 calls out of sight, with retuning and without, and changes nothing. It marks each fiber, in a red box, with the calls that found it full, and each city, in yellow, with those that a converter there would have let through. Build where the marks are highest, and survey again to see whether it helped."
+      </p>
+      <p>
+        "The marks, the lists and the comparison follow the Retuning switch. A result is out of date, and its marks go, while your fibers, converters, lasting beams, lit cities or pace differ from those that it ran on."
+      </p>
       <shortcuts.Sheet commands={commands}/>
       <footer><button class="primary" on.click={@is_helping = false}>"Got it"</button></footer>
     </dialog.Dialog>
