@@ -52,8 +52,21 @@ pub spec fn Counts.total(self) -> Int { @at_once + @by_retuning + @mismatched + 
 
 const listed_count = 3
 
+// Whether the list has three of the true counts, or all that there are, and leaves out no higher
+// one.
+spec fn are_the_highest<K: Key>(listed: [(K, Int)], counts: Map<K, Int>) -> Bool {
+  listed.size == min(counts.size, 3)
+    and (every entry in listed { counts.get(entry.0) == entry.1 })
+    and (every i in 1..listed.size { listed[i - 1].1 >= listed[i].1 })
+    and (every place, count in counts {
+      listed.has((place, count)) or (every entry in listed { entry.1 >= count })
+    })
+}
+
 // Both lists have the highest first, and ties in alphabetical order.
 pub fn Counts.worst_fibers(self) -> List<(Fiber, Int)> {
+  claim are_the_highest(result, @by_fiber)
+
   ranked = @by_fiber
     .map((fiber, count) => (fiber, count))
     .sorted_by(((fiber, count)) => (-count, fiber.first.title, fiber.second.title))
@@ -61,6 +74,8 @@ pub fn Counts.worst_fibers(self) -> List<(Fiber, Int)> {
 }
 
 pub fn Counts.best_cities(self) -> List<(City, Int)> {
+  claim are_the_highest(result, @by_city)
+
   ranked =
     @by_city.map((city, count) => (city, count)).sorted_by(((city, count)) => (-count, city.title))
   ranked[..min(ranked.size, listed_count)]

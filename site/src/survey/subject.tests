@@ -48,7 +48,7 @@ test "the subject has all that's built and the lasting beams, but none of the ci
   expect world.network.beams.size == 9
     and network.beams.size == 8
     and network.converters == [:larkin]
-  expect every_fiber.all(fiber => network.gaps([fiber]) == lasting.gaps([fiber]))
+  expect every_pair().all(fiber => network.gaps([fiber]) == lasting.gaps([fiber]))
 }
 
 test "a survey has the chosen pace, or Busy if traffic is off" {
