@@ -169,6 +169,8 @@ pub proof fn the_order_of_building_makes_no_difference(one: World, other: World)
   )
 
   (mine, theirs) = (lasting_beams(one), lasting_beams(other))
+
+  // Each list has the other's beams, and there is only one way to sort them.
   prove every beam in mine { theirs.has(beam) }
   prove every beam in theirs { mine.has(beam) }
   proof same_members_sorted(mine, theirs, (a, b) => rank_of(a) < rank_of(b))
