@@ -14,18 +14,23 @@ import ./viewport
 // About half of a name's width and height, in pixels.
 const half_size = vec2(32, 11)
 
+// The world changes with every frame, but these seldom do, so the names are seldom placed again.
+live lit = game.world.cities
+live fibers = game.world.network.fibers
+live converters = game.world.network.converters
+
 pub live names = place_names()
 
 pub view Labels() {
   <div class="labels">
-    for city in game.world.cities key city {
+    for city in @lit key city {
       <Label city={city} at={@names[city].center}/>
     }
   </div>
 }
 
 view Label(city: City, at: Vec2) {
-  live is_unlinked = routes.neighbors(game.world.network.fibers, city).is_empty()
+  live is_unlinked = routes.neighbors(@fibers, city).is_empty()
 
   <button
     class="label plain"
@@ -43,16 +48,14 @@ view Label(city: City, at: Vec2) {
 
 // The pointer passes through the names to the canvas, so that a drag can begin or end on one.
 pub fn city_named_at(point: Vec2) -> City? {
-  game.world.cities.first_where(
-    city => ((@names[city].center - point) / half_size).max_abs_component() < 1
-  )
+  @lit.first_where(city => ((@names[city].center - point) / half_size).max_abs_component() < 1)
 }
 
 // On a small map the names could cover each other or the controls, so each takes the first of its
 // sides that's free. In the second round, one can make way for another that had none.
 fn place_names() -> Map<City, Patch> {
   var placed = Map<City, Patch>(), fitted = Map<City, Patch>()
-  for city in game.world.cities + game.world.cities {
+  for city in @lit + @lit {
     _ = fitted.swap_remove(city)
     taken = viewport.controls + fitted.values()
     side = sides_for(city).min_by(it => name_beside(city, it, viewport.fitted).overlap(taken))
@@ -68,7 +71,7 @@ fn place_names() -> Map<City, Patch> {
 // by the panel that holds the card.
 fn sides_for(city: City) -> List<Vec2> {
   lens = viewport.lens
-  sides = sides_by_room(city, routes.neighbors(game.world.network.fibers, city))
+  sides = sides_by_room(city, routes.neighbors(@fibers, city))
   uncut = sides.filter(
     it => half_size.x < center_beside(city, it, lens).x < lens.window.x - half_size.x
       and is_clear_of_panel(city, it)
@@ -89,7 +92,7 @@ fn is_clear_of_panel(city: City, side: Vec2) -> Bool {
 }
 
 fn center_beside(city: City, side: Vec2, lens: Lens) -> Vec2 {
-  clearance: F32 = if game.world.network.converters.has(city) { 22 } else { 10 }
+  clearance: F32 = if @converters.has(city) { 22 } else { 10 }
   edge = lens.to_window(place_of(city) + side * (city_radius + clearance))
   edge + turned_if(lens.is_turned, side) * half_size
 }

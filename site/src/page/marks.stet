@@ -41,12 +41,13 @@ live is_marked = surveyor.result?.is_open == true
   and not game.world.is_showing_gaps()
 
 live marks: List<Mark> = if @is_marked and surveyor.result is some(result) {
-  place_marks(result.latest.counts(game.world.may_retune))
+  place_marks(result.latest.counts(@may_retune))
 } else {
   []
 }
 
-// The world's own ribbons change with every frame, but their curves don't.
+// The world changes with every frame, but these seldom do, so the marks are seldom placed again.
+live may_retune = game.world.may_retune
 live curves = Map.of(game.world.ribbons.keys(), fiber => (fiber, game.world.ribbons[fiber].curve))
 
 // Each takes the first of its places that's free of names and other marks, and for a fiber's, of
@@ -55,7 +56,7 @@ fn place_marks(counted: Counts) -> List<Mark> {
   spots = counted.by_city.map((city, count) => (Spot.city(city), count))
     + counted.by_fiber.map((fiber, count) => (Spot.fiber(fiber), count))
   highest = spots.map(it => it.1).max() else return []
-  cities = game.world.cities.map(city => Patch {
+  cities = labels.names.keys().map(city => Patch {
     center: viewport.lens.to_window(place_of(city)),
     size: vec2(2, 2) * city_radius * viewport.lens.scale,
   })

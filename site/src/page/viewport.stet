@@ -33,13 +33,18 @@ live middle = @fitted.to_window(map_top_left + map_size / 2)
 pub fn measure(canvas: HTMLCanvasElement) {
   stage = page.rect("#stage") else return
   size = vec2(F32(canvas.client_width), F32(canvas.client_height))
-  @fitted = Lens.fitting(size, point(stage.x, stage.y), point(stage.width, stage.height))
-  if page.rect("aside") is some(panel) { @panel_corner = point(panel.width, panel.height) }
-  @controls = [page.rect(".settings"), page.rect(".tools")].filter_map(found => {
+  fitting = Lens.fitting(size, point(stage.x, stage.y), point(stage.width, stage.height))
+  corner = page.rect("aside").map(panel => point(panel.width, panel.height)) else @panel_corner
+  patches = [page.rect(".settings"), page.rect(".tools")].filter_map(found => {
     rect = try found
     extent = point(rect.width, rect.height)
     Patch { center: point(rect.x, rect.y) + extent / 2, size: extent }
   })
+
+  // This is called on every frame, and each write has the names and the marks placed again.
+  if (fitting, corner, patches) != (@fitted, @panel_corner, @controls) {
+    (@fitted, @panel_corner, @controls) = (fitting, corner, patches)
+  }
 }
 
 // The map can't be lost, since some part of it always stays in the middle of the stage.
