@@ -12,7 +12,8 @@ Islands at night, whose cities call each other over glass fibers. A fiber carrie
 - **Lay fibers** from a stock of glass. Each of the cities' calls that gets through earns more, and every sixtieth lights up a new city, until there are sixteen.
 - **Place converters.** There are only three. When one more would join the gaps of a refused route, its card says where, for as long as that stays true.
 - **Remove** a fiber or a converter. The beams that needed it are redialed, and lost if there's no other way.
-- Set the traffic from Off to Rush, turn retuning off to see what it was worth, turn on the chimes, and pan and zoom. The keyboard can do all of this: Tab goes to the cities, `f` lists the beams and fibers, and `?` shows the other keys.
+- **Survey** the network, to find out where to build and whether it helped.
+- Set the traffic from Off to Rush, turn retuning off to see what it was worth, turn on the chimes, and pan and zoom. The keyboard can do all of this: Tab goes to the cities, `f` lists the beams and fibers, `v` starts or stops a survey, `r` closes or opens its result, and `?` shows the other keys.
 
 *Islands* runs by itself, *Make room* and *The knot* are small puzzles, and *Bare map* leaves the whole network to you. A scene that opens with no fibers has the Fiber tool chosen, and any other leaves your tool as it was.
 
@@ -32,15 +33,21 @@ Traffic stands still while the map shows a retune or a refusal, but doesn't wait
 
 A survey says where to build, and whether it helped. It plays 5,000 calls out of sight, once with retuning and once without, on the network as it stands when you start it. Your beams and a puzzle's are there throughout, and the cities' present calls aren't. The calls come as often and last as long as the cities' own, at the chosen pace, or at Busy if traffic is off. Each is between any two lit cities, whether or not fibers join them. The same lit cities and pace always get the same calls.
 
-The map and the controls go on meanwhile. If you stop it, leave the scene or start over, it leaves no result.
+The map and the controls go on meanwhile, and the button shows the progress. If you stop it, leave the scene or start over, it leaves no result. The Islands take about a second and a half, and all 120 fibers about seven. Lasting beams slow it: 48 fibers with 160 beams took 14 seconds, and 120 with 600 took 76.
 
 The result has each run's share of refusals, and how many calls got through at once, got through by retuning, and were refused for mismatched gaps, a full fiber or no route. The rest follows the Retuning switch:
 
-- Each fiber is marked with the refusals that named it as full, and each city with those that a converter there would have let through, even if none is left. Zeros aren't marked, and the marks give way while the map shows a refusal's gaps.
+- Each fiber is marked with the refusals that named it as full, and each city with those that a converter there would have let through, even if none is left. A fiber's mark is a red box and a city's is round and yellow, and the highest are large and filled. Zeros aren't marked. The marks give way while the map shows a refusal's gaps. With traffic off a refusal stays there, so the result then has a *Show marks* button, which leaves the card open.
 - The three worst fibers and the three best cities are listed, with ties in alphabetical order.
 - It's compared with the scene's previous survey, if that had the same calls. A difference under 25 is "about the same".
 
-A result is out of date, and its marks leave the map, while the fibers, converters, lit cities, survey's pace or lasting beams differ from those that it ran on. A retune or a city's call is no difference. You can close the result and open it again. It never closes your card, no city's call closes it, and it's saved with its scene until you start over.
+A result is out of date, and its marks leave the map, while the fibers, converters, lit cities, survey's pace or lasting beams differ from those that it ran on. A retune or a city's call is no difference. You can close the result and open it again. It never closes your card, no city's call closes it, and it's saved with its scene, open or closed, until you start over. Open tabs share it.
+
+Where the ticket left a choice:
+
+- Lasting beams are told apart by their routes alone, and not by their colors, their owners or which end called. So a result that isn't out of date may still differ from a new survey, if your beams have been retuned since.
+- Equally good routes are chosen between by the order of the fibers and the beams. A survey puts those in a fixed order, where the scene has them as they were built. So it may break a tie differently from a real call.
+- An open result takes the place of the title or the brief where room is short. On an upright screen under 760 pixels tall, the cities' refusals then go without the card, as they do while your own is open. In a short, wide window their card is below the result, and the panel scrolls.
 
 Three things must always hold:
 
@@ -80,6 +87,14 @@ Rules 3 to 8 are about the code in `rules`. Of the code above that, these things
 - The converter that the card offers lets its request through, whatever has happened since the refusal. It's offered whenever one is left and a fresh refusal would name the same city, unless that has one already.
 - With traffic off, the passing of time changes neither the network nor the card.
 
+Of a survey, these things are proved:
+
+- In each run of a result, the five counts add up to 5,000, and the fibers' numbers add up to the refusals for a full fiber. A saved result that breaks this isn't read. The cities' numbers come to no more than the refusals for mismatched gaps, and none gets through by retuning in the run without it.
+- It's given the scene's fibers, converters, lit cities and lasting beams, and none of the cities' calls. Those beams stay on their own fibers through both runs.
+- Two worlds that have the same of those, in the same colors and at the same pace, give it identical input, in whatever order they were built. It reads nothing else.
+- A call that has a free path counts as through at once.
+- Each list has the three highest numbers, or all if there are fewer, with the highest first.
+
 That's of calls that return, since nothing proves that the animations can't panic, though long generated games in each scene try them. The card's wording and the controls are only tested.
 
 Each step of a retuning plan is checked as it runs, and a plan with a bad step is dropped whole. That's why rule 4 doesn't depend on the planner.
@@ -93,6 +108,10 @@ Each step of a retuning plan is checked as it runs, and a plan with a bad step i
 - That picking a beam makes the card yours, and that the traffic, the log and the map go on as they would without your card.
 - That your card covers no city or name, which is tried in eight sizes of window, and that it outlasts a city's lighting up in another tab.
 - That a scene reads back as it was saved, owners and all, after each kind of change. One that breaks rule 1 or 2 opens afresh.
+- That a survey changes nothing in the scene. Its code only reads the world, and plays in a worker on a copy. Tests compare the scene, the cards in two tabs and the cities' next calls.
+- That a survey's calls are like the cities' own, that its copy of the network has the fibers and converters that it was given, and that each refusal is counted under the right heading, fiber and city. A slow model checks the run without retuning, on a row of cities.
+- The order of ties in the lists, the comparison, when a result is out of date, stopping and saving it, and that the page shows and marks the numbers that were found.
+- That no control covers another, down to 320 pixels wide. Twelve sizes of window are tried without a result, and five with one. On a very small or crowded map, names and marks can run out of free places, and then take the one that overlaps least.
 - The traffic, the stock of glass, and that the page passes on the request that you made.
 - That the picture matches the network. Generated sequences of moves compare the two as data. Tests with a GPU look in the pixels for land, cities, lamps, empty fibers, each lane's color, the pulses' direction, gaps, crosses, prisms, rings and the tether.
 
@@ -106,9 +125,10 @@ It's all in `site/src`, and each folder uses only those above it.
 |-|-|
 | `rules` | The network, the search, retuning and the reasons for a refusal, all in whole numbers. Start with `network.stet` and `exchange.stet`. The tests' slow model is `model.tests`. |
 | `world` | Scenes, traffic, where each ribbon and light is at each moment, and what's saved of it all. It's plain data. |
+| `survey` | A survey's calls, what it runs on, its two runs and how it compares with the last. Start with `survey.stet`. |
 | `picture` | The shaders. `painter.stet` draws them in order. |
 | `page` | The controls, the card, the sound and the browser's storage, which `app.stet` puts together. |
 
 The types that browsers have saved are recorded in `saved/`, so run `stet accept` after changing one.
 
-The page uses Stet's look, icons, tabs, dialog, toasts, tooltips, shortcuts with its palette, and extra/gestures. It leaves extra/zoomable, which scales an element, where this map has to be drawn afresh at each zoom and needs drags for its tools. It leaves extra/data_table too, since the spectrum is a diagram and the latest calls are a short list with nothing to sort.
+The page uses Stet's look, icons, tabs, dialog, toasts, tooltips, shortcuts with its palette, extra/gestures, and extra/data_table for a survey's counts. It leaves extra/zoomable, which scales an element, where this map has to be drawn afresh at each zoom and needs drags for its tools. The spectrum is a diagram, and the latest calls and a survey's two lists are short lists, so those aren't tables.
