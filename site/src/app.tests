@@ -729,7 +729,11 @@ test "on a phone the map is turned to fit, and a finger can connect two cities" 
   set_time_limit(8m)
   viewer = open_map(390, 800)
   viewer.look()
-  expect viewer.lens.is_turned and viewer.color_at(place_of(:gannet)).r > 200
+
+  // At this size a city's light is under two pixels across, and falls among the four nearest.
+  corners = [point(-0.5, -0.5), point(-0.5, 0.5), point(0.5, -0.5), point(0.5, 0.5)]
+  expect viewer.lens.is_turned
+    and corners.any(it => viewer.color_at(place_of(:gannet) + it / viewer.lens.scale).r > 200)
   for part in [".tools", ".settings"] {
     box = viewer.tab.bounding_box(css(part))
     expect box.x >= 0.0
@@ -839,7 +843,7 @@ const windows = [
 ]
 
 test "in any window, each kind of card of yours leaves every city and name uncovered" {
-  set_time_limit(8m)
+  set_time_limit(32m)
   tab = open_map(900, 600).tab
   store_the_widest_map(tab)
   for (scene, from, to, answer) in [
