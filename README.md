@@ -43,7 +43,7 @@ The result has each run's share of refusals, and how many calls got through at o
 
 A result is out of date, and its marks leave the map, while the fibers, converters, lit cities, survey's pace or lasting beams differ from those that it ran on. A retune or a city's call is no difference. You can close the result and open it again. It never closes your card, no city's call closes it, and it's saved with its scene, open or closed, until you start over. Open tabs share it.
 
-Where the ticket left a choice:
+Some finer points:
 
 - Lasting beams are told apart by their routes alone, and not by their colors, their owners or which end called. So a result that isn't out of date may still differ from a new survey, if your beams have been retuned since.
 - Equally good routes are chosen between by the order of the fibers and the beams. A survey puts those in a fixed order, where the scene has them as they were built. So it may break a tie differently from a real call.
@@ -93,7 +93,7 @@ Of a survey, these things are proved:
 - It's given the scene's fibers, converters, lit cities and lasting beams, and none of the cities' calls. Those beams stay on their own fibers through both runs.
 - Two worlds that have the same of those, in the same colors and at the same pace, give it identical input, in whatever order they were built. It reads nothing else.
 - A call that has a free path counts as through at once.
-- Each list has the three highest numbers, or all if there are fewer, with the highest first.
+- Each list has three entries, or fewer if fewer are marked. They give the true numbers with the highest first, and nothing that's left out has a higher one.
 
 That's of calls that return, since nothing proves that the animations can't panic, though long generated games in each scene try them. The card's wording and the controls are only tested.
 
@@ -110,7 +110,7 @@ Each step of a retuning plan is checked as it runs, and a plan with a bad step i
 - That a scene reads back as it was saved, owners and all, after each kind of change. One that breaks rule 1 or 2 opens afresh.
 - That a survey changes nothing in the scene. Its code only reads the world, and plays in a worker on a copy. Tests compare the scene, the cards in two tabs and the cities' next calls.
 - That a survey's calls are like the cities' own, that its copy of the network has the fibers and converters that it was given, and that each refusal is counted under the right heading, fiber and city. A slow model checks the run without retuning, on a row of cities.
-- The order of ties in the lists, the comparison, when a result is out of date, stopping and saving it, and that the page shows and marks the numbers that were found.
+- The order of ties in the lists, the comparison, when a result is out of date, stopping and saving it, and that the page shows and marks the numbers that were found. Tests run the worker's code on the page's own thread. A real worker was tried by hand, in Chromium.
 - That no control covers another, down to 320 pixels wide. Twelve sizes of window are tried without a result, and five with one. On a very small or crowded map, names and marks can run out of free places, and then take the one that overlaps least.
 - The traffic, the stock of glass, and that the page passes on the request that you made.
 - That the picture matches the network. Generated sequences of moves compare the two as data. Tests with a GPU look in the pixels for land, cities, lamps, empty fibers, each lane's color, the pulses' direction, gaps, crosses, prisms, rings and the tether.
