@@ -9,11 +9,12 @@ Islands at night, whose cities call each other over glass fibers. A fiber carrie
 ## What you can do
 
 - **Connect** two cities by dragging from one to the other, or by picking each in turn. Pick a beam to see its spectrum, or to hang it up.
+- **Choose the color** of your connections, from the list beside Connect.
 - **Lay fibers** from a stock of glass. Each of the cities' calls that gets through earns more, and every sixtieth lights up a new city, until there are sixteen.
 - **Place converters.** There are only three. When one more would join the gaps of a refused route, its card says where, for as long as that stays true.
 - **Remove** a fiber or a converter. The beams that needed it are redialed, and lost if there's no other way.
 - **Survey** the network, to find out where to build and whether it helped.
-- Set the traffic from Off to Rush, turn retuning off to see what it was worth, turn on the chimes, and pan and zoom. The keyboard can do all of this: Tab goes to the cities, `f` lists the beams and fibers, `v` starts or stops a survey, `r` closes or opens its result, and `?` shows the other keys.
+- Set the traffic from Off to Rush, turn retuning off to see what it was worth, turn on the chimes, and pan and zoom. The keyboard can do all of this: Tab goes to the cities, `c` lists the colors, `f` lists the beams and fibers, `v` starts or stops a survey, `r` closes or opens its result, and `?` shows the other keys.
 
 *Islands* runs by itself, *Make room* and *The knot* are small puzzles, and *Bare map* leaves the whole network to you. A scene that opens with no fibers has the Fiber tool chosen, and any other leaves your tool as it was.
 
@@ -22,6 +23,26 @@ Islands at night, whose cities call each other over glass fibers. A fiber carrie
 While traffic is on, the cities' calls end by themselves. The beams that a puzzle begins with stay, and so does a connection that you request. That one is yours, as its card and the keyboard's list say, through retuning, redialing, a change of scene and a reload. It ends only when you hang it up, or remove something that it needs and there's no other way.
 
 A redial never changes whose a beam is, or whether it ends by itself. After a removal, yours are redialed before any others. The notice names each of yours that was lost, and the card and the map show the refusal of one of them, with its gaps as they stand once the redialing is over. It's then like any request of yours that was refused.
+
+### Choosing a color
+
+With the Connect tool, the button beside it shows which color is chosen, and opens a list of Any and the seven colors. With Any, the exchange picks the color. With a color, your request goes in that color from end to end, by the route with the fewest fibers on which it's free, even if another color or a converter offers a shorter way.
+
+The choice applies to each request of yours: on the map, by keyboard, from a card, and when a refusal that's waiting on the map is tried again because you've built something. It's the color that's chosen at that moment. A redial takes no notice of it, and once a beam is lit it may be retuned like any other. It's Any when the page opens, and stays through other tools and scenes. It isn't saved, and each tab has its own.
+
+**An open question for the owner: what if the chosen color isn't free along any route?** The ticket doesn't say. Refusing would break the brief's rule that a request is accepted whenever a free color runs the whole way, and moving a beam aside while there's a free path would break rule 3 below. So the first of these that works is done:
+
+1. The request takes a free path in other colors, just as it would with Any.
+2. If retuning is on, beams are retuned to clear the chosen color from end to end.
+3. If retuning is on, they're retuned to make room in other colors, as with Any.
+4. It's refused, with the same explanation as for Any.
+
+If it's lit in other colors, the card says that yours wasn't free.
+
+Two things must always hold:
+
+- Whenever the chosen color is free along some route, your request is lit in it from end to end, and no other beam is touched.
+- Choosing a color changes nothing that's on the map, and makes no difference to the cities' calls or to a survey.
 
 ### Your card
 
