@@ -7,8 +7,15 @@ import ./network {
 import ./optics { Color, Hop }
 import ./retuning { Plan }
 
-pub data Request { from: City, to: City, favorite: Color = :red, may_retune: Bool = true }
-  where from != to
+// A `chosen` color is used from end to end if it can be, however long that makes the route. The
+// `favorite` only breaks ties.
+pub data Request {
+  from: City,
+  to: City,
+  chosen: Color? = none,
+  favorite: Color = :red,
+  may_retune: Bool = true,
+} where from != to
 
 // `retunes` are those that made room for the beam, in the order in which they were made.
 pub data Accepted { id: BeamId, retunes: List<Retune> = [] }
@@ -41,6 +48,16 @@ pub fn answer(edit network: Network, request: Request) -> Accepted? {
     }
   }
 
+  // If the chosen color is free along some route, that path is in it.
+  claim every stops: List<City> {
+    if request.chosen is some(color)
+        and (old network).is_clear_route(stops, request.from, request.to, color) {
+      result is some(accepted)
+        and accepted.retunes.is_empty()
+        and network.beams[accepted.id].is_all(color)
+    }
+  }
+
   claim if result is some(accepted) {
     is_honored(old network, network, request, accepted)
       and (request.may_retune or accepted.retunes.is_empty())
@@ -51,6 +68,12 @@ pub fn answer(edit network: Network, request: Request) -> Accepted? {
   claim never panics except [ran_out_of_ids, "deep recursion"]
   claim terminates
 
+  if request.chosen is some(color)
+      and network.connect_in(request.from, request.to, color) is some(id) {
+    return Accepted { id }
+  }
+
+  // A request that has a free path is never refused, nor a beam moved, for the sake of a color.
   if network.connect(request.from, request.to, request.favorite) is some(id) {
     return Accepted { id }
   }

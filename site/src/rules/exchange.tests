@@ -1,5 +1,6 @@
 import random
-import ./helpers { chain, colors_of, light }
+import ./helpers { any_network, any_request, chain, colors_of, light, thin_out }
+import ./model { Model }
 import ./optics { Fiber }
 
 const alder_to_corra = Request { from: :alder, to: :corra }
@@ -46,6 +47,27 @@ test "a beam that's in the way pushes another aside first" {
   accepted = answer(edit network, alder_to_corra) else panic("refused")
   expect accepted.retunes.map(change => (change.beam, change.color)) == [(8, :orange), (7, :violet)]
   expect colors_of(network, accepted.id) == [:red, :red]
+}
+
+// ## A chosen color
+
+test "a chosen color goes the long way round, past a shorter way in another or by a converter" {
+  var network = mismatched()
+  network.place_converter(:brae)
+  long_way = [City.alder, :kestrel, :larkin, :dunlin, :corra]
+  for i in 1..long_way.size { network.lay_fiber(long_way[i - 1], long_way[i]) }
+  if each(false, true) { network.hang_up(0) }
+  accepted = answer(edit network, Request { ..alder_to_corra, chosen: :red }) else panic("refused")
+  expect network.beams[accepted.id].route().stops == long_way and accepted.retunes.is_empty()
+  expect colors_of(network, accepted.id) == [:red, :red, :red, :red]
+}
+
+test "if the chosen color is taken, a free path is used and no beam is moved" {
+  var network = chain([:alder, :brae, :corra])
+  light(edit network, [:brae, :corra], [:red])
+  accepted = answer(edit network, Request { ..alder_to_corra, chosen: :red, favorite: :cyan })
+    else panic("refused")
+  expect colors_of(network, accepted.id) == [:cyan, :cyan] and colors_of(network, 0) == [:red]
 }
 
 // ## Against a slow model
@@ -100,5 +122,27 @@ test "a crowded ring gives the answers that a slow search does" (
     })
 
     if network.beams.size > 18 { network.hang_up(network.beams.keys()[rng.below(18)]) }
+  }
+}
+
+test "a chosen color takes its shortest route, and any other free path is the one for Any" (
+  seed: u32,
+) {
+  set_time_limit(120s)
+  var rng = random.new(seed), network = any_network(edit rng)
+  for _ in 0..40 {
+    (request, color, before) = (any_request(edit rng), Color.all[rng.below(7)], Model.of(network))
+    var with_any = copy network
+    usual = answer(edit with_any, request)
+    accepted = answer(edit network, Request { ..request, chosen: color })
+    clear = before.fibers.filter(fiber => before.gaps(fiber.first, fiber.second).has(color))
+    if model.all_routes(clear, request.from, request.to).first() is some(stops) {
+      expect colors_of(network, accepted?.id) == List.filled(stops.size - 1, color)
+      expect accepted?.retunes.size == 0
+    } else if usual?.retunes.size == 0 {
+      expect (accepted, network) == (usual, with_any)
+    }
+
+    thin_out(edit network, edit rng)
   }
 }

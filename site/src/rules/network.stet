@@ -16,6 +16,8 @@ pub fn Beam.route(self) -> Route { Route { stops: [@from] + @hops.map(hop => hop
 
 pub fn Beam.crosses(self, fiber: Fiber) -> Bool { @hops.any(hop => hop.fiber() == fiber) }
 
+pub fn Beam.is_all(self, color: Color) -> Bool { @hops.all(hop => hop.color == color) }
+
 pub fn Beam.converts_at(self, city: City) -> Bool {
   any i in 1..@hops.size {
     @hops[i].from == city and @hops[i].color != @hops[i - 1].color
@@ -196,6 +198,34 @@ pub fn Network.connect(edit self, from: City, to: City, favorite: Color) -> Beam
 
   hops = try search.find_path(from, to, @free_hops(favorite), @converters)
   @add(Beam { from, to, hops })
+}
+
+// Adds a beam that has this color from end to end, along the fewest fibers on which it's free.
+pub fn Network.connect_in(edit self, from: City, to: City, color: Color) -> BeamId? {
+  require from != to
+  claim every stops: List<City> {
+    if (old self).is_clear_route(stops, from, to, color) { result is not none }
+  }
+
+  claim if result is some(id) {
+    has_gained(old self, self, id, from, to) and @beams[id].is_all(color)
+  } else {
+    identical(self, old self)
+  }
+
+  claim every id, beam in old @beams { @beams.get(id) == beam }
+  claim are_built_alike(old self, self)
+
+  clear = @fibers.filter(fiber => @is_free(Hop { from: fiber.first, to: fiber.second, color }))
+  route = try routes.shortest(clear, from, to)
+  @add(Beam { from, to, hops: route.hops(color) })
+}
+
+// Whether these stops lead from one city to the other, with this color free at each step.
+pub spec fn Network.is_clear_route(self, stops: [City], from: City, to: City, color: Color) -> Bool {
+  stops.first() == from
+    and stops.last() == to
+    and (every i in 1..stops.size { @is_free(Hop { from: stops[i - 1], to: stops[i], color }) })
 }
 
 // Whether `after` has just one new connection, between these cities and under an id that has never

@@ -1,4 +1,4 @@
-// Rules 1 to 6 of README.md, in the plainest terms. The claims read the network's fields, and use
+// Rules 1 to 6 of README.md and the rule for a chosen color, in the plainest terms. The claims read the network's fields, and use
 // none of the code's helpers, so a slip in one of those can't make a rule look true.
 import ./cities { City }
 import ./exchange { Accepted, Request }
@@ -102,6 +102,23 @@ pub proof fn a_free_color_is_never_refused(
 
   hops = range_list(1, stops.size).map(i => Hop { from: stops[i - 1], to: stops[i], color })
   prove network.can_carry(hops, request.from, request.to)
+}
+
+pub proof fn a_chosen_color_that_is_free_is_used_all_the_way(
+  network: Network,
+  request: Request,
+  stops: List<City>,
+  color: Color,
+) {
+  require request.chosen == color
+  require stops.first() == request.from and stops.last() == request.to
+  require every i in 1..stops.size { has_gap(network, stops[i - 1], stops[i], color) }
+  claim if ask(network, request) returns later {
+    went_straight_through(network, later)
+      and later.accepted is some(accepted)
+      and later.network.beams.get(accepted.id) is some(beam)
+      and (every hop in beam.hops { hop.color == color })
+  }
 }
 
 pub proof fn converters_join_free_colors(
