@@ -79,6 +79,12 @@ pub fn answer(edit network: Network, request: Request) -> Accepted? {
   }
 
   if not request.may_retune { return none }
+  if request.chosen is some(color)
+      and retuning.plan(network, request.from, request.to, palette: [color]) is some(plan)
+      and carry_out(edit network, plan, request) is some(accepted) {
+    return accepted
+  }
+
   carry_out(edit network, try retuning.plan(network, request.from, request.to), request)
 }
 

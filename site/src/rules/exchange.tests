@@ -70,6 +70,28 @@ test "if the chosen color is taken, a free path is used and no beam is moved" {
   expect colors_of(network, accepted.id) == [:cyan, :cyan] and colors_of(network, 0) == [:red]
 }
 
+test "where beams have to move anyway, they clear the chosen color" {
+  var network = mismatched()
+  color = each(Color.red, Color.violet)
+  request = Request { ..alder_to_corra, chosen: color }
+  expect answer(edit network, Request { ..request, may_retune: false }) is none
+
+  accepted = answer(edit network, request) else panic("refused")
+  expect colors_of(network, accepted.id) == [color, color] and accepted.retunes.size == 1
+}
+
+test "if the chosen color can't be cleared, room is still made in another" {
+  // The fiber from Osprey is full, so the green beam can't move.
+  var network = chain([:osprey, :alder, :brae, :corra])
+  light(edit network, [:osprey, :alder, :brae, :corra], [:orange, :yellow, :green, :cyan, :blue])
+  light(edit network, [:osprey, :alder], [:red, :violet])
+  light(edit network, [:alder, :brae], [:violet])
+  light(edit network, [:brae, :corra], [:red])
+  accepted =
+    answer(edit network, Request { ..alder_to_corra, chosen: :green }) else panic("refused")
+  expect colors_of(network, accepted.id) == [:red, :red] and accepted.retunes.size == 1
+}
+
 // ## Against a slow model
 
 // Six cities, so that requests get in each other's way.

@@ -222,7 +222,13 @@ pub fn Network.connect_in(edit self, from: City, to: City, color: Color) -> Beam
 }
 
 // Whether these stops lead from one city to the other, with this color free at each step.
-pub spec fn Network.is_clear_route(self, stops: [City], from: City, to: City, color: Color) -> Bool {
+pub spec fn Network.is_clear_route(
+  self,
+  stops: [City],
+  from: City,
+  to: City,
+  color: Color,
+) -> Bool {
   stops.first() == from
     and stops.last() == to
     and (every i in 1..stops.size { @is_free(Hop { from: stops[i - 1], to: stops[i], color }) })

@@ -35,8 +35,9 @@ type Board {
   claim every move in @moves { move.stretch < @stretches.size }
 
 // Of the plans that are found along the shortest routes, this is the one with the fewest retunes
-// and fibers together. If there are none, the sweep looks everywhere else.
-pub fn plan(network: Network, from: City, to: City) -> Plan? {
+// and fibers together. If there are none, the sweep looks everywhere else. The new beam gets only
+// colors from the `palette`, though the others may move to any.
+pub fn plan(network: Network, from: City, to: City, palette: [Color] = Color.all) -> Plan? {
   // The recursion is never more than five calls deep, as its `decreases` lines show.
   claim never panics except ["deep recursion"]
   claim terminates
@@ -46,15 +47,15 @@ pub fn plan(network: Network, from: City, to: City) -> Plan? {
   if shortest.is_empty() { return none }
 
   board = Board.of(network)
-  plans = shortest.filter_map(route => plan_along(board, route, network.converters))
-  if plans.is_empty() { return sweep(network, board.stretches, from, to) }
+  plans = shortest.filter_map(route => plan_along(board, route, network.converters, palette))
+  if plans.is_empty() { return sweep(network, board.stretches, from, to, palette) }
   plans.min_by(found => found.retunes.size + found.hops.size)
 }
 
-fn plan_along(take board: Board, route: Route, converters: [City]) -> Plan? {
+fn plan_along(take board: Board, route: Route, converters: [City], palette: [Color]) -> Plan? {
   var hops = List<Hop>()
   for piece in route.stretches(converters) {
-    color = try board.reserve_cheapest(piece.fibers())
+    color = try board.reserve_cheapest(piece.fibers(), palette)
     hops.extend(piece.hops(color))
   }
 
@@ -84,9 +85,9 @@ fn Board.of(network: Network) -> Board {
 }
 
 // Clears the color that takes the fewest moves on these fibers, and keeps it for the new beam.
-fn Board.reserve_cheapest(edit self, fibers: [Fiber]) -> Color? {
+fn Board.reserve_cheapest(edit self, fibers: [Fiber], palette: [Color]) -> Color? {
   var costs = List<(Size, Color)>()
-  for color in Color.all {
+  for color in palette {
     mark = @moves.size
     if @clear(fibers, color, []) { costs.push((@moves.size, color)) }
     @undo_to(mark)

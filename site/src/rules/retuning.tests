@@ -1,7 +1,7 @@
 import random { Rng }
 import ./exchange { Request }
 import ./helpers { any_network, any_request, chain, colors_of, light, thin_out }
-import ./model { Model }
+import ./model { Model, all_routes }
 
 // Joins Alder to Brae by a hub. Red to yellow are taken on one side of it and the rest on the
 // other, and all seven beams go on into a full spur, so none of them can move.
@@ -40,6 +40,17 @@ test "room is made on a fifth route, when none can be made on the first four" {
     exchange.answer(edit network, Request { from: :alder, to: :brae }) else panic("refused")
   expect accepted.retunes.size == 1
   expect network.beams[accepted.id].route().stops == [:alder, :ivel, :juniper, :brae]
+}
+
+test "a chosen color is cleared on a fifth route too" {
+  var network = chain([:alder, :ivel, :juniper, :brae])
+  light(edit network, [:alder, :ivel], Color.all[..3])
+  light(edit network, [:juniper, :brae], Color.all[3..])
+  for i in 0..4 { add_knot(edit network, City.all[10 + i], City.all[2 + i]) }
+  color = each(Color.all)
+  accepted = exchange.answer(edit network, Request { from: :alder, to: :brae, chosen: color })
+    else panic("refused")
+  expect colors_of(network, accepted.id) == [color, color, color] and accepted.retunes.size == 1
 }
 
 test "room is made for a beam to double back through a converter on a spur" {
@@ -107,7 +118,8 @@ test "along any route, the network allows every step of a plan" (seed: u32) {
   for _ in 0..40 {
     request = any_request(edit rng)
     for stops in Model.of(network).routes_with_room(request.from, request.to) {
-      found = plan_along(Board.of(network), Route { stops }, network.converters) else continue
+      found =
+        plan_along(Board.of(network), Route { stops }, network.converters, Color.all) else continue
       var trial = copy network
       for change in found.retunes { expect trial.retune(change) }
       expect trial.can_carry(found.hops, request.from, request.to)
@@ -197,6 +209,38 @@ test "no request is refused that one or two retunes would let through, by any wa
 
     // Nor does a beam that doubles back ever meet its own color.
     expect Model.of(network).lit.size == 2 * network.beams.values().sum(beam => beam.hops.size)
+    thin_out(edit network, edit rng)
+  }
+}
+
+// A beam that keeps one color gets no help from a converter.
+fn can_be_connected_in(model: Model, request: Request, color: Color, retunes: Int) -> Bool {
+  clear = model.fibers.filter(fiber => model.gaps(fiber.first, fiber.second).has(color))
+  not all_routes(clear, request.from, request.to).is_empty()
+    or (retunes > 0
+      and model.retuned().any(next => can_be_connected_in(next, request, color, retunes - 1)))
+}
+
+test "where beams have to move, a chosen color is cleared if one or two retunes can do that" (
+  seed: u32,
+) {
+  set_time_limit(5m)
+  var rng = random.new(seed), network = any_network(edit rng)
+  for _ in 0..60 {
+    (request, color, before) = (any_request(edit rng), Color.all[rng.below(7)], Model.of(network))
+    var with_any = copy network
+    usual = exchange.answer(edit with_any, request)
+    has_plan = plan(network, request.from, request.to, palette: [color]) is not none
+    answer = exchange.answer(edit network, Request { ..request, chosen: color })
+    is_in_color = Set.of(colors_of(network, answer?.id)) == Set.of([color])
+    if not is_in_color {
+      expect (answer, network) == (usual, with_any)
+      if usual?.retunes.size != 0
+          and not before.routes_with_room(request.from, request.to).is_empty() {
+        expect not has_plan and not can_be_connected_in(before, request, color, 2)
+      }
+    }
+
     thin_out(edit network, edit rng)
   }
 }

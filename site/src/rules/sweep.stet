@@ -12,10 +12,14 @@ fn bit_of(color: Color) -> Colors { u8(1) << Int(color) }
 // The color of each stretch after some retunes.
 type Tuning { colors: List<Color>, retunes: List<Retune> = [] }
 
-// The free colors of each fiber, by its two ends.
-type Gaps { between: [[Colors; 16]; 16] }
+// The free colors of each fiber, by its two ends. The caller's light takes only those that are
+// `usable`.
+type Gaps { between: [[Colors; 16]; 16], usable: Colors }
 
-fn sweep(network: Network, stretches: [Stretch], from: City, to: City) -> Plan? {
+fn sweep(network: Network, stretches: [Stretch], from: City, to: City, palette: [Color]) -> Plan? {
+  var usable: Colors = 0
+  for color in palette { usable |= bit_of(color) }
+
   // There's room for all the tunings that are one retune away, so no pair of retunes is missed.
   // Few stretches can move in a crowded network, and tunings that are further away fill the rest.
   limit = 1 + stretches.size * (color_count - 1)
@@ -25,7 +29,7 @@ fn sweep(network: Network, stretches: [Stretch], from: City, to: City) -> Plan? 
     invariant every tuning in tunings { tuning.colors.size == stretches.size }
 
     tuning = copy tunings.get(at) else break
-    gaps = Gaps.of(stretches, tuning.colors)
+    gaps = Gaps.of(stretches, tuning.colors, usable)
     (from_caller, from_called) = (gaps.spread(network, from), gaps.spread(network, to))
     for i, stretch in stretches {
       // A retune can be the last one only if the light from both ends runs into that stretch.
@@ -36,7 +40,8 @@ fn sweep(network: Network, stretches: [Stretch], from: City, to: City) -> Plan? 
         if not stretch.fibers.all(fiber => gaps.has(fiber, color)) { continue }
         var next = Tuning { ..tuning, retunes: tuning.retunes + [stretch.retune_to(color)] }
         next.colors[i] = color
-        if may_be_last and Gaps.of(stretches, next.colors).path(network, from, to) is some(hops) {
+        if may_be_last
+            and Gaps.of(stretches, next.colors, usable).path(network, from, to) is some(hops) {
           return Plan { retunes: next.retunes, hops }
         }
 
@@ -52,7 +57,7 @@ fn Stretch.meets(self, light: [Colors; 16], color: Color) -> Bool {
   @fibers.any(fiber => (light[Int(fiber.first)] | light[Int(fiber.second)]) & bit_of(color) != 0)
 }
 
-fn Gaps.of(stretches: [Stretch], colors: [Color]) -> Gaps {
+fn Gaps.of(stretches: [Stretch], colors: [Color], usable: Colors) -> Gaps {
   require colors.size == stretches.size
 
   var between = [[all_colors; 16]; 16]
@@ -62,7 +67,7 @@ fn Gaps.of(stretches: [Stretch], colors: [Color]) -> Gaps {
     }
   }
 
-  Gaps { between }
+  Gaps { between, usable }
 }
 
 fn Gaps.has(self, fiber: Fiber, color: Color) -> Bool {
@@ -72,7 +77,7 @@ fn Gaps.has(self, fiber: Fiber, color: Color) -> Bool {
 // The colors in which light from `source` can leave each city.
 fn Gaps.spread(self, network: Network, source: City) -> [Colors; 16] {
   var light = [Colors(0); 16]
-  light[Int(source)] = all_colors
+  light[Int(source)] = @usable
 
   // Each round but the last brings some city a new color.
   for _ in 0..City.all.size * color_count {
@@ -85,7 +90,7 @@ fn Gaps.spread(self, network: Network, source: City) -> [Colors; 16] {
     }
 
     for city in network.converters {
-      if light[Int(city)] != 0 { light[Int(city)] = all_colors }
+      if light[Int(city)] != 0 { light[Int(city)] = @usable }
     }
 
     if light == before { break }
@@ -97,6 +102,8 @@ fn Gaps.spread(self, network: Network, source: City) -> [Colors; 16] {
 // The search is far slower than `spread`, so it's only run where it will succeed.
 fn Gaps.path(self, network: Network, from: City, to: City) -> List<Hop>? {
   if @spread(network, from)[Int(to)] == 0 { return none }
-  open = network.fibers.flat_map(fiber => fiber.hops().filter(hop => @has(fiber, hop.color)))
+  open = network.fibers.flat_map(
+    fiber => fiber.hops().filter(hop => @has(fiber, hop.color) and @usable & bit_of(hop.color) != 0)
+  )
   search.find_path(from, to, open, network.converters)
 }
