@@ -7,7 +7,7 @@ const calls_per_new_city = 60
 
 pub type CantBuild = already_laid | too_little_glass(needed: Int) | no_converter_left
 
-pub fn World.lay_fiber(edit self, a: City, b: City) {
+pub fn World.lay_fiber(edit self, a: City, b: City, chosen: Color? = none) {
   require a != b
 
   fiber = Fiber.between(a, b)
@@ -17,14 +17,14 @@ pub fn World.lay_fiber(edit self, a: City, b: City) {
   @network.lay_fiber(a, b)
   @glass -= needed
   @ribbons[fiber] = Ribbon { ..Ribbon.of(fiber), swell: 0.5, shine: 1 }
-  @celebrate([a, b])
+  @celebrate([a, b], chosen)
 }
 
-pub fn World.place_converter(edit self, city: City) {
+pub fn World.place_converter(edit self, city: City, chosen: Color? = none) {
   require not @network.converters.has(city)
 
   if not @network.place_converter(city) { fail CantBuild.no_converter_left }
-  @celebrate([city])
+  @celebrate([city], chosen)
 }
 
 // The city in which the report offers a converter, to let its refused request through. Calls come
@@ -48,7 +48,7 @@ pub fn World.cure(self) -> City? {
 }
 
 // Places the converter that's offered, and makes the refused request again.
-pub fn World.take_cure(edit self) {
+pub fn World.take_cure(edit self, chosen: Color? = none) {
   // An offer is always good, whatever has happened since the refusal.
   claim if (old self).cure() is some(city) and old @report is some(refused) {
     @network.converters == old @network.converters + [city]
@@ -63,16 +63,19 @@ pub fn World.take_cure(edit self) {
   Report { from, to, .. } = copy @report else never
   @network.place_converter(city)
   @flashes.push(Flash { cause: :building, city, due: @time })
-  @request(from, to)
+  @request(from, to, chosen: chosen)
 }
 
-// If a person's request is waiting on the map, what they built may be just what it needed.
-fn World.celebrate(edit self, places: [City]) {
+// If a person's request is waiting on the map, what they built may be just what it needed. It's
+// made again in the color that's `chosen` now.
+fn World.celebrate(edit self, places: [City], chosen: Color?) {
   for city in places { @flashes.push(Flash { cause: :building, city, due: @time }) }
 
   waiting = copy @on_map
   @hide_gaps()
-  if waiting is some(report) and report.is_yours { @request(report.from, report.to) }
+  if waiting is some(report) and report.is_yours {
+    @request(report.from, report.to, chosen: chosen)
+  }
 }
 
 fn World.prosper(edit self) {

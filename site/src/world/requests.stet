@@ -37,10 +37,24 @@ pub spec fn is_fair_report(
     }
 }
 
-// A person's own request.
-pub fn World.request(edit self, from: City, to: City) {
+// Whether the chosen color was used from end to end, with no other beam touched, if it was free
+// along some route.
+spec fn honors_choice(report: Report, chosen: Color?, before: Network, after: Network) -> Bool {
+  every stops: List<City> {
+    if chosen is some(color) and before.is_clear_route(stops, report.from, report.to, color) {
+      report.outcome is :connected(id, _, _)
+        and after.beams[id].is_all(color)
+        and (every other, beam in before.beams { after.beams.get(other) == beam })
+    }
+  }
+}
+
+// A person's own request. The world doesn't keep their choice of color, so the cities' calls, the
+// redials and what's saved know nothing of it.
+pub fn World.request(edit self, from: City, to: City, chosen: Color? = none) {
   require from != to
   claim @report is some(shown) and is_fair_report(shown, from, to, old @network, @network)
+  claim @report is some(shown) and honors_choice(shown, chosen, old @network, @network)
   claim @report is some(shown)
     and shown.is_yours
     and (if shown.outcome is :connected(id, _, _) { @is_yours(id) })
@@ -49,7 +63,9 @@ pub fn World.request(edit self, from: City, to: City) {
     every id, beam in old @network.beams { @network.beams.get(id) == beam }
   }
 
-  report = @dial(Request { from, to, favorite: @traffic.any_color() }, :person)
+  // A favorite is drawn even if a color is chosen, or the choice would change the cities' next
+  // calls.
+  report = @dial(Request { from, to, chosen, favorite: @traffic.any_color() }, :person)
   @present(report)
 }
 
@@ -83,6 +99,7 @@ fn World.put_through(edit self, request: Request) {
 
 fn World.dial(edit self, request: Request, owner: Owner) -> Report {
   claim is_fair_report(result, request.from, request.to, old @network, @network)
+  claim honors_choice(result, request.chosen, old @network, @network)
   claim if not old @may_retune {
     every id, beam in old @network.beams { @network.beams.get(id) == beam }
   }
@@ -106,6 +123,7 @@ spec fn adds_only_for(owner: Owner, request: Request, before: World, after: Worl
 fn World.connect(edit self, request: Request, owner: Owner) -> Report? {
   claim if result is some(report) {
     is_fair_report(report, request.from, request.to, old @network, @network)
+      and honors_choice(report, request.chosen, old @network, @network)
       and report.is_yours == (owner == :person)
   } else {
     identical(@network, old @network)
@@ -145,11 +163,13 @@ fn World.log(
   seen: Spectrum,
   outcome: Outcome,
 ) -> Report {
+  is_missed = outcome is :connected(_, colors, _) and colors.any(color => request.chosen != color)
   report = Report {
     from: request.from,
     to: request.to,
     spectrum: seen,
     outcome,
+    missed: if is_missed { request.chosen } else { none },
     is_yours: owner == :person,
     made_at: @time,
   }

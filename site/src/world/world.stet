@@ -7,7 +7,7 @@ import ../rules/network {
   Beam, BeamId, Network, are_built_alike, converter_supply, has_gained, have_same_route,
   keeps_connections, only_loses_beams,
 }
-import ../rules/optics { Fiber, Hop }
+import ../rules/optics { Color, Fiber, Hop }
 import ../rules/spectrum { Spectrum }
 import ./flashes { Flash }
 import ./lights { Light, slide_seconds }

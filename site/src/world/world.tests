@@ -164,6 +164,47 @@ test "building while a city's refusal is on the map doesn't repeat a person's re
   expect world.latest == latest and world.card()?.made_at == 0.0
 }
 
+// ## A chosen color
+
+test "the cities make the same calls whichever color a person's request is made in" {
+  var usual = World(:islands), world = World(:islands)
+  usual.request(:kestrel, :larkin)
+  world.request(:kestrel, :larkin, chosen: each(Color.all))
+  usual.hang_up(beam_on_card(usual))
+  world.hang_up(beam_on_card(world))
+  for _ in 0..600 {
+    usual.step(0.1)
+    world.step(0.1)
+  }
+
+  expect world.tally.connected > 20 and world.saved() == usual.saved()
+}
+
+test "a report names the chosen color only if the beam was lit in others" {
+  var world = World(:knot)
+  world.request(:alder, :kestrel, chosen: :cyan)
+  expect colors_of(world, beam_on_card(world)) == [:cyan] and world.card()?.missed is none
+  world.request(:alder, :kestrel, chosen: :cyan)
+  expect colors_of(world, beam_on_card(world)) != [:cyan] and world.card()?.missed == :cyan
+
+  world.request(:alder, :esker, chosen: :blue)
+  expect world.cure() == :larkin and world.card()?.missed is none
+  world.take_cure(chosen: :blue)
+  expect world.is_yours(beam_on_card(world)) and world.card()?.missed == :blue
+}
+
+test "a beam in a chosen color is retuned like any other" {
+  var world = World(:bare_map)
+  for (a, b) in [(City.alder, City.brae), (:brae, :corra)] { world.lay_fiber(a, b) }
+  for color in Color.all[..4] { world.request(:alder, :brae, chosen: color) }
+  for color in Color.all[4..] { world.request(:brae, :corra, chosen: color) }
+  world.request(:alder, :corra, chosen: :green)
+  expect colors_of(world, 7) == [:green, :green] and colors_of(world, 3) == [:cyan]
+
+  world.inspect(3)
+  expect world.card()?.missed is none
+}
+
 // ## Building
 
 test "a fiber costs its length in glass, which comes back when it's taken up" {
@@ -409,7 +450,8 @@ fn play(edit world: World, edit rng: Rng) {
     9 => world.set_pace(Pace.all[rng.below(4)])
     10 => world.may_retune = rng.below(4) > 0
     11 => world = World.restored(world.scene, world.saved()) else panic("it wasn't restored")
-    12..=24 => world.request(ends[0], ends[1])
+    12..=18 => world.request(ends[0], ends[1])
+    19..=24 => world.request(ends[0], ends[1], chosen: Color.all[rng.below(7)])
     else => world.step(rng.float() * 0.25)
   }
 }
