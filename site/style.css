@@ -115,8 +115,17 @@ header p { color: #93a1c6; }
 
 .tools { grid-area: tools; position: relative; justify-self: center; display: grid; justify-items: center; gap: 6px; margin: 0 8px 14px; pointer-events: none; }
 .tools .segmented { pointer-events: auto; }
-.tools button { height: 40px; padding-inline: 16px; font-size: 1rem; }
+.tools .segmented > button { height: 40px; padding-inline: 16px; font-size: 1rem; }
 .tools small { color: #93a1c6; font-variant-numeric: tabular-nums; }
+
+/* The color's name is as wide whichever it is, so that the tools don't shift. */
+#color { padding-inline: min(8px, 0.5vw); color: white; border: 1px solid var(--edge); }
+#color span { width: 3.4em; }
+.dot { flex: none; width: 14px; height: 14px; border-radius: 50%; }
+.dot.any { background: conic-gradient(#ff4a4a, #ff9330, #f5e03c, #4fe86a, #2fdcf5, #5584ff, #c062ff, #ff4a4a); }
+.colors [role="menu"] { background: #0c1226; border-color: var(--edge); }
+.colors button { height: 36px; }
+
 .hint { margin: 0; color: #b4c0e0; text-align: center; text-shadow: 0 0 6px #02040c, 0 0 12px #02040c; }
 dialog, .toast { background: #0c1226; border-color: var(--edge); }
 .help h2 { outline: none; }
@@ -129,7 +138,7 @@ dialog, .toast { background: #0c1226; border-color: var(--edge); }
   main { grid-template-columns: 300px minmax(0, 1fr); }
   aside { gap: 10px; padding: 12px 8px 8px 12px; }
   h1 { font-size: 1.4rem; }
-  .tools button { padding-inline: 8px; font-size: 0.9rem; }
+  .tools .segmented > button { font-size: 0.9rem; }
   .settings { gap: 4px 6px; }
 }
 @media (max-height: 640px) {
@@ -145,6 +154,12 @@ aside:has(.result) :is(.report:not(.yours), .log) { order: 1; }
 @media (max-height: 640px) {
   aside:has(.result) > header { display: none; }
 }
+@media (max-width: 1100px) {
+  .tools .segmented > button { padding-inline: 8px; }
+}
+@media (min-width: 821px) and (max-width: 940px) {
+  .tools [aria-pressed] svg { display: none; }
+}
 @media (max-width: 940px) {
   .settings .wide-only { display: none; }
   .settings .segmented button { padding-inline: 5px; }
@@ -153,14 +168,19 @@ aside:has(.result) :is(.report:not(.yours), .log) { order: 1; }
 }
 @media (max-width: 820px) {
   .hint { font-size: 0.8rem; }
-  .tools button { flex-direction: column; gap: 0; padding: 0; font-size: 0.86rem; line-height: 1.2; }
+  .tools .segmented > button { flex-direction: column; gap: 0; padding: 0; font-size: 0.86rem; line-height: 1.2; }
+  .tools small { font-size: inherit; }
+  #color svg { display: none; }
   .label { font-size: 0.66rem; letter-spacing: 0.04em; }
 }
 @media (max-width: 820px) and (orientation: landscape) {
   .settings { margin: 6px 8px 0 0; }
   .tools { margin: 0 0 6px; }
-  .tools button { width: min(80px, 25vw - 80px); }
+  .tools .segmented > button { width: min(80px, 20vw - 64px); font-size: min(0.86rem, 1.9vw); }
   .tools svg { display: none; }
+}
+@media (max-height: 400px) {
+  .colors [role="menu"] { display: grid; grid: repeat(4, auto) / auto-flow 8em; }
 }
 
 /* On an upright screen the map gets the middle, and the words shrink to a header. */
@@ -203,7 +223,7 @@ aside:has(.result) :is(.report:not(.yours), .log) { order: 1; }
   .settings > div { flex-grow: 1; justify-content: space-between; }
   #stage { margin: 4px 16px; }
   .hint { white-space: nowrap; }
-  .tools button { height: 62px; width: 21vw; }
+  .tools .segmented > button { height: 62px; width: 18vw; font-size: min(0.86rem, 3.8vw); }
 }
 @media (min-width: 380px) and (max-width: 820px) and (orientation: portrait) {
   .result { grid-template-columns: minmax(0, 1fr) min-content; }
@@ -215,5 +235,5 @@ aside:has(.result) :is(.report:not(.yours), .log) { order: 1; }
 @media (max-height: 759px) and (max-width: 820px) and (orientation: portrait) {
   aside:has(.result) :is(.brief, .report:not(.yours)), main:has(.result) .tools svg { display: none; }
   main:has(.result) .tools { margin-bottom: 6px; }
-  main:has(.result) .tools button { height: 42px; }
+  main:has(.result) .tools .segmented > button { height: 42px; }
 }

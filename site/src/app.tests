@@ -626,7 +626,12 @@ test "keys choose tools, let go of a city and open the help" {
 
   tab.press("?")
   expect tab.has_text(css("dialog"), "A fiber carries seven colors")
-  for words in ["A survey plays 5,000 calls", "Start a survey, or stop it"] {
+  for words in [
+    "A survey plays 5,000 calls",
+    "Start a survey, or stop it",
+    "Choose a color beside Connect",
+    "Choose your connections' color",
+  ] {
     expect tab.has_text(css("dialog"), words)
   }
 

@@ -1,5 +1,5 @@
 // Helpers that work the page by the keyboard and read it back, with no need of a GPU.
-import test_tabs { BrowserTab, css }
+import test_tabs { BrowserTab, becomes_true, css, open_tab }
 
 // Picks a city by the keyboard, which needs no layout.
 pub fn pick(tab: BrowserTab, name: Str) { tab.press_in(name, "enter") }
@@ -27,4 +27,32 @@ pub fn verdict_on(tab: BrowserTab) -> List<Text> {
 
 pub fn count_of_refusals(tab: BrowserTab) -> Int {
   tab.texts(css(".tally dd"))[2].to_int() else panic("it isn't a number")
+}
+
+pub fn open_scene(title: Str) -> BrowserTab {
+  tab = open_tab("/")
+  tab.click(title)
+  tab.click("Off")
+  tab
+}
+
+pub fn await_result(tab: BrowserTab) {
+  expect tab.is_visible("Stop the survey")
+  expect becomes_true(10s, () => not tab.is_visible("Stop the survey"))
+}
+
+pub fn take_survey(tab: BrowserTab) {
+  tab.click("Survey")
+  await_result(tab)
+}
+
+pub fn table_in(tab: BrowserTab) -> List<Text> { tab.texts(css(".runs td")) }
+
+pub fn use_tool(tab: BrowserTab, tool: Str, cities: [Str]) {
+  tab.click(tool)
+  for name in cities { pick(tab, name) }
+}
+
+pub fn scene_in(tab: BrowserTab) -> List<Text> {
+  listed(tab) + stock(tab) + tab.texts(css(".tally dd, .label, .log li, .report"))
 }

@@ -4,7 +4,7 @@ import storage
 import widgets/toasts
 import ../rules/cities { City }
 import ../rules/network { BeamId }
-import ../rules/optics { Fiber }
+import ../rules/optics { Color, Fiber }
 import ../world/scenes { Scene }
 import ../world/traffic { Pace }
 import ../world/world { CantBuild, Displaced, Saved, World }
@@ -23,6 +23,10 @@ pub var world = world_from(:islands, @shelf.value, 1)
 
 // What the shelf had for this scene when this tab last read it or wrote it.
 var shelved: Saved? = copy @shelf.value.worlds.get(:islands)
+
+// The color for a person's requests, or none for Any. It's no part of a world, so it outlasts a
+// scene and isn't saved.
+pub var chosen_color: Color? = none
 
 // Each scene that's opened gets new traffic.
 var seed = 1
@@ -88,6 +92,8 @@ pub fn dismiss() { @world.dismiss() }
 
 pub fn hide_gaps() { @world.hide_gaps() }
 
+pub fn choose_color(color: Color?) { @chosen_color = color }
+
 // ## Changes, each of which is saved
 
 pub fn set_pace(pace: Pace) {
@@ -101,7 +107,7 @@ pub fn set_retuning(may_retune: Bool) {
 }
 
 pub fn request(from: City, to: City) {
-  @world.request(from, to)
+  @world.request(from, to, chosen: @chosen_color)
   save()
 }
 
@@ -112,18 +118,18 @@ pub fn hang_up(id: BeamId) {
 }
 
 pub fn take_cure() {
-  @world.take_cure()
+  @world.take_cure(chosen: @chosen_color)
   save()
 }
 
 pub fn lay_fiber(a: City, b: City) {
-  @world.lay_fiber(a, b) catch reason { return explain(reason) }
+  @world.lay_fiber(a, b, chosen: @chosen_color) catch reason { return explain(reason) }
   save()
 }
 
 pub fn toggle_converter(city: City) {
   if @world.network.converters.has(city) { return remove_converter(city) }
-  @world.place_converter(city) catch reason { return explain(reason) }
+  @world.place_converter(city, chosen: @chosen_color) catch reason { return explain(reason) }
   save()
 }
 

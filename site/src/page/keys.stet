@@ -2,6 +2,7 @@
 import widgets/dialog
 import widgets/shortcuts { Command }
 import ../world/hand { Tool }
+import ./colors
 import ./finder
 import ./game
 import ./surveyor
@@ -10,6 +11,7 @@ import ./viewport
 
 type Shortcut =
   | tool(Tool)
+  | colors
   | find
   | survey
   | result
@@ -24,6 +26,7 @@ const commands: List<Command<Shortcut>> = [
   Command { id: :tool(:fiber), label: "Lay a fiber", keys: "2" },
   Command { id: :tool(:converter), label: "Place a converter", keys: "3" },
   Command { id: :tool(:remove), label: "Remove something", keys: "4" },
+  Command { id: :colors, label: "Choose your connections' color", keys: "c" },
   Command { id: :find, label: "Find a beam, or a fiber to remove", keys: "f" },
   Command { id: :survey, label: "Start a survey, or stop it", keys: "v" },
   Command { id: :result, label: "Close the survey's result, or open it", keys: "r" },
@@ -48,6 +51,7 @@ pub fn press(event: KeyEvent) {
   shortcut = @listener.press(event, commands + [shifted_plus]) else return
   match shortcut {
     :tool(tool) => tools.choose(tool)
+    :colors => if not event.repeat { colors.open() }
     :find => finder.open()
     :survey => if not event.repeat { surveyor.start_or_stop() }
     :result => if not event.repeat { surveyor.open_or_close() }
@@ -74,6 +78,9 @@ pub view Help() {
       </p>
       <p>
         "If no color is free along any route, other beams are retuned to make room. If that fails too, the request is refused, and the map shows the gaps that it couldn't join."
+      </p>
+      <p>
+        "Choose a color beside Connect, and your requests go in it from end to end, by the shortest route on which it's free. If there's none, one may be lit in another color, and its card says so. Once lit, it can be retuned like any beam. In the list, a first letter picks a color, and Any leaves it open."
       </p>
       <p>
         "Calls earn glass for new fibers. Scroll or pinch to zoom, and drag the sea to look around."

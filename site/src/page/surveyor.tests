@@ -1,5 +1,8 @@
-import test_tabs { BoundingBox, BrowserTab, becomes_true, css, open_tab, wait }
-import ../driver { count_of_refusals, find, listed, pick, stock, verdict_on }
+import test_tabs { BoundingBox, BrowserTab, becomes_true, css, wait }
+import ../driver {
+  await_result, count_of_refusals, find, listed, open_scene, pick, scene_in, table_in, take_survey,
+  use_tool, verdict_on,
+}
 import ../rules/cities { City }
 import ../survey/counts { Counts }
 import ../survey/whole { five_of, survey_of }
@@ -10,25 +13,6 @@ import ../world/world { World }
 import ./viewport { point }
 
 with test_tabs
-
-fn open_scene(title: Str) -> BrowserTab {
-  tab = open_tab("/")
-  tab.click(title)
-  tab.click("Off")
-  tab
-}
-
-fn await_result(tab: BrowserTab) {
-  expect tab.is_visible("Stop the survey")
-  expect becomes_true(10s, () => not tab.is_visible("Stop the survey"))
-}
-
-fn take_survey(tab: BrowserTab) {
-  tab.click("Survey")
-  await_result(tab)
-}
-
-fn table_in(tab: BrowserTab) -> List<Text> { tab.texts(css(".runs td")) }
 
 fn number_in(text: Str) -> Int {
   text.replace(",", "").to_int() else panic("it isn't a number")
@@ -66,15 +50,6 @@ fn is_stale(tab: BrowserTab) -> Bool {
   expect tab.is_visible(css(".result"))
   if tab.is_visible("Out of date") { expect marks_in(tab).is_empty() }
   tab.is_visible("Out of date")
-}
-
-fn use_tool(tab: BrowserTab, tool: Str, cities: [Str]) {
-  tab.click(tool)
-  for name in cities { pick(tab, name) }
-}
-
-fn scene_in(tab: BrowserTab) -> List<Text> {
-  listed(tab) + stock(tab) + tab.texts(css(".tally dd, .label, .log li, .report"))
 }
 
 test "a survey gives each run's counts and share side by side, and leaves the scene as it was" {

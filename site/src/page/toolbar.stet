@@ -4,6 +4,7 @@ import ../rules/network { converter_supply }
 import ../rules/optics { Fiber }
 import ../world/hand { Hand, Tool }
 import ../world/ribbons { glass_for }
+import ./colors { ColorMenu }
 import ./game
 import ./tools
 
@@ -44,6 +45,7 @@ pub view Toolbar() {
             <small>"{converter_supply - game.world.network.converters.size} left"</small>
           }
         </button>
+        if tool == :connect { <ColorMenu/> }
       }
     </div>
   </footer>

@@ -7,7 +7,8 @@ import ../world/world { Displaced }
 
 pub fn verdict(report: Report) -> Text {
   match report.outcome {
-    :connected(_, colors, retuned) => path_of(report, colors) + moves_for(retuned)
+    :connected(_, colors, retuned) =>
+      miss_in(report, colors) + path_of(report, colors) + moves_for(retuned)
     :refused(obstacle) => reason_for(obstacle, report)
   }
 }
@@ -44,6 +45,27 @@ pub fn change(since: Comparison, may_retune: Bool) -> Text {
 }
 
 pub fn name_of(fiber: Fiber) -> Text { "{fiber.first.title}–{fiber.second.title}" }
+
+pub table title_of(choice: Color?) -> Str {
+  none          => "Any"
+  some(:red)    => "Red"
+  some(:orange) => "Orange"
+  some(:yellow) => "Yellow"
+  some(:green)  => "Green"
+  some(:cyan)   => "Cyan"
+  some(:blue)   => "Blue"
+  some(:violet) => "Violet"
+}
+
+// This isn't worth saying if the beam has since been retuned into that very color.
+fn miss_in(report: Report, colors: [Color]) -> Text {
+  missed = report.missed else return ""
+  if colors.all(color => color == missed) {
+    ""
+  } else {
+    "{title_of(missed)} wasn't free on any route. "
+  }
+}
 
 fn path_of(report: Report, colors: [Color]) -> Text {
   var words = "It's {colors[0].name}"

@@ -8,7 +8,8 @@ import ../rules/spectrum { Obstacle, Spectrum }
 pub type Outcome = connected(id: BeamId, colors: List<Color>, retuned: Size) | refused(Obstacle)
 
 // The spectrum is as it was when the request was answered. A report is `yours` if a person
-// asked for it, by a request or by picking a beam, whoever's that beam is. `missed` is the color that was chosen for a beam, if it had to be lit in others.
+// asked for it, by a request or by picking a beam, whoever's that beam is. `missed` is the color
+// that was chosen for a beam, if it had to be lit in others.
 pub data Report {
   from: City,
   to: City,
