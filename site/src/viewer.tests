@@ -15,8 +15,9 @@ import ./world/world { World }
 pub data Viewer { tab: BrowserTab, lens: Lens }
 
 // The GPU is drawn in software, so it draws only when a test is about to look.
-pub fn open_map(width: Int = 1400, height: Int = 900) -> Viewer {
+pub fn open_map(width: Int = 1400, height: Int = 900, has_touch: Bool = false) -> Viewer {
   tab = open_blank_tab()
+  if has_touch { tab.add_touch_screen() }
   tab.add_gpu()
   tab.resize(width, height)
   tab.set_frame_rate(10)

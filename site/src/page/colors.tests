@@ -1,8 +1,10 @@
-import test_tabs { BrowserTab, css, open_tab, wait }
+import test_tabs { BoundingBox, BrowserTab, css, open_tab, wait }
 import ../driver {
   find, listed, open_scene, pick, scene_in, table_in, take_survey, use_tool, verdict_on,
 }
-import ../viewer { open_map }
+import ../viewer { are_apart, boxes_of, expect_controls_apart, is_inside, lens_of, open_map }
+import ../world/places { city_radius, place_of }
+import ../world/scenes { Scene }
 
 with test_tabs
 
@@ -215,4 +217,101 @@ test "c and a first letter choose, and leave the focus, the picked city and the 
   for key in ["c", "down", "escape"] { tab.press(key) }
   expect chosen_in(tab) == "Any" and verdict_on(tab)[2] == card.0
   expect tab.is_visible("Connect Larkin to which city?")
+}
+
+test "the other keys still work from the color's button, and c takes up the Connect tool" {
+  set_time_limit(8m)
+  tab = open_map(900, 600).tab
+  choose(tab, "Red")
+  tab.press("2")
+  wait(200ms)
+  expect tab.is_visible("Drag from one city to another to lay a fiber.")
+  for key in ["c", "g"] { tab.press(key) }
+  expect chosen_in(tab) == "Green" and tab.attribute("Connect", "aria-pressed") == "true"
+}
+
+// ## Small windows
+
+fn tab_to(tab: BrowserTab, name: Str) {
+  while not tab.is_focused(name) { tab.press("tab") }
+  tab.press("enter")
+}
+
+fn expect_nothing_covered(tab: BrowserTab, width: Int, height: Int) {
+  wait(200ms)
+  expect_controls_apart(tab, width, height)
+  expect tab.bounding_box(css("#stage")).height > 170.0
+  lens = lens_of(tab, width, height)
+  panels = boxes_of(tab, ".settings, .tools, .report, .result")
+  for city in Scene.bare_map.cities() {
+    (at, radius) = (lens.to_window(place_of(city)), F64(city_radius * lens.scale))
+    (x, y) = (F64(at.x) - radius, F64(at.y) - radius)
+    box = BoundingBox { x, y, width: radius * 2.0, height: radius * 2.0 }
+    expect panels.filter(it => not are_apart(box, it.1)).map(it => "{it.0} covers {city.title}")
+      == []
+  }
+}
+
+test "on a phone the keyboard alone can connect in cyan, and nothing is covered, even by a result" {
+  set_time_limit(8m)
+  (width, height) = each((390, 800), (320, 640))
+  tab = open_map(width, height).tab
+  tab.press_in("Islands", "end")
+  for name in ["Off", "Alder", "Brae", "Connect", "Color: Any"] { tab_to(tab, name) }
+  while not tab.is_focused("Cyan") { tab.press("down") }
+  tab.press("enter")
+  expect_nothing_covered(tab, width, height)
+
+  for name in ["Alder", "Brae"] { tab_to(tab, name) }
+  expect verdict_on(tab) == ["Alder to Brae", "Connected", "It's cyan all the way."]
+  expect_nothing_covered(tab, width, height)
+
+  take_survey(tab)
+  expect_nothing_covered(tab, width, height)
+
+  // The card is longer when the color was missed.
+  expect connect(tab, "Alder", "Brae").0.starts_with("Cyan wasn't free")
+  expect_nothing_covered(tab, width, height)
+
+  tab.click("Close")
+  expect_nothing_covered(tab, width, height)
+}
+
+test "a finger can reach each choice, and neither that nor a change of tool moves the map" {
+  set_time_limit(8m)
+  (width, height) = each((390, 800), (320, 640), (568, 320))
+  tab = open_map(width, height, has_touch: true).tab
+  tab.tap("Off")
+  window = BoundingBox { x: 0.0, y: 0.0, width: F64(width), height: F64(height) }
+  places = boxes_of(tab, "#stage, .tools button").map(it => it.1)
+  for title in titles.reversed() {
+    tab.tap(css("#color"))
+    box = tab.bounding_box(title)
+    expect is_inside(box, window) and box.height >= 32.0
+    tab.tap(title)
+    expect chosen_in(tab) == title
+    expect boxes_of(tab, "#stage, .tools button").map(it => it.1) == places
+  }
+
+  tab.tap("Remove")
+  expect boxes_of(tab, ".tools button").map(it => it.1) == places[1..]
+}
+
+test "the tools' words fit their buttons, just above and below each width at which they change" {
+  set_time_limit(8m)
+  tab = open_map(900, 600).tab
+  tab.click("Bare map")
+  choose(tab, "Orange")
+  for (width, height) in [
+    (320, 640), (568, 320), (820, 500), (821, 500), (941, 600), (1041, 700), (1101, 700),
+  ] {
+    tab.resize(width, height)
+    wait(100ms)
+    expect_controls_apart(tab, width, height)
+    expect are_apart(tab.bounding_box(css(".tools")), tab.bounding_box(css("aside")))
+    buttons = boxes_of(tab, ".tools button")
+    for (words, box) in boxes_of(tab, ".tools button > *") {
+      expect (width, words, buttons.any(it => is_inside(box, it.1))) == (width, words, true)
+    }
+  }
 }
