@@ -26,9 +26,9 @@ A redial never changes whose a beam is, or whether it ends by itself. After a re
 
 ### Choosing a color
 
-With the Connect tool, the button beside it shows which color is chosen, and opens a list of Any and the seven colors. With Any, the exchange picks the color. With a color, your request goes in that color from end to end, by the route with the fewest fibers on which it's free, even if another color or a converter offers a shorter way.
+With the Connect tool, the button beside it shows which color is chosen, and opens a list of Any and the seven colors. So does `c`, from any tool, and then the arrows or a first letter choose. With Any, the exchange picks the color. With a color, your request goes in that color from end to end, by the route with the fewest fibers on which it's free, even if another color or a converter offers a shorter way.
 
-The choice applies to each request of yours: on the map, by keyboard, from a card, and when a refusal that's waiting on the map is tried again because you've built something. It's the color that's chosen at that moment. A redial takes no notice of it, and once a beam is lit it may be retuned like any other. It's Any when the page opens, and stays through other tools and scenes. It isn't saved, and each tab has its own.
+The choice applies to each request of yours: on the map, by keyboard, from a card, and when a refusal that's waiting on the map is tried again because you've built something. It's the color that's chosen at that moment. A redial takes no notice of it, and once a beam is lit it may be retuned like any other. It's Any when the page opens, and stays through other tools and scenes. It isn't saved, and each tab has its own. With another tool the button is dimmed and keeps its place, so that nothing shifts.
 
 **An open question for the owner: what if the chosen color isn't free along any route?** The ticket doesn't say. Refusing would break the brief's rule that a request is accepted whenever a free color runs the whole way, and moving a beam aside while there's a free path would break rule 3 below. So the first of these that works is done:
 
@@ -82,7 +82,7 @@ Each scene is kept in the browser as you left it, until you start it over, and o
 
 ## The rules
 
-These are proved for every network. `rules/promises.stet` states the first six in plain terms, without the code's own helpers.
+These are proved for every network. `rules/promises.stet` states the first six and the last in plain terms, without the code's own helpers.
 
 1. Two connections never use the same color on one fiber, whichever way each one runs.
 2. A beam runs unbroken from end to end, only where there's a fiber, and changes color only at a converter.
@@ -92,14 +92,15 @@ These are proved for every network. `rules/promises.stet` states the first six i
 6. A refusal shows the true gaps on its route. It says that they don't line up only if each fiber there has one. It calls a fiber full only if it is, and there's no room on any way round. It says that no fibers lead there only if none do. A converter that it offers lets the request through, if it's placed before anything else changes.
 7. There are never more than three converters. Removing a converter or a fiber, or hanging up, ends only the beams that it has to. It adds or changes no beam, and leaves the rest of what was built. Laying a fiber or placing a converter changes nothing else.
 8. Every request gets an answer, and every refusal an explanation. The search, the planner and the explanation always end, and can't panic, short of running out of memory, of stack or of ids for beams.
+9. A request with a chosen color is lit in it from end to end whenever it's free along some route, and no other beam is touched. Rules 1 to 8 hold whatever color is chosen.
 
 Other modules can change a network only through the methods that keep rules 1 and 2, so those hold whatever the page does.
 
 ### Where the proofs stop
 
-Rules 3 to 8 are about the code in `rules`. Of the code above that, these things are proved:
+Rules 3 to 9 are about the code in `rules`. Of the code above that, these things are proved:
 
-- When the world takes a request, it accepts it if there's a free path, drops no connection, retunes nothing if retuning is off, and reports the beam that was lit, along its own route, or the explanation of the refusal. That beam is yours, and so is the card.
+- When the world takes a request, it accepts it if there's a free path, drops no connection, retunes nothing if retuning is off, and reports the beam that was lit, along its own route, or the explanation of the refusal. That beam is yours, and so is the card. If it's given a color that's free along some route, the beam has that color all the way, and every other beam is as it was.
 - Nothing that the cities do ends a beam of yours or a puzzle's, moves it to other fibers or changes its owner. Nor does it close or replace your card, unless that's on a city's call which has ended.
 - A beam's card gives the beam's present colors and the present gaps along it, and is never shown once the beam has ended.
 - Hanging up ends that one beam. A removal leaves you each beam that didn't need what was removed. For each that did, you have a beam between the same cities afterwards, or those cities are named as lost.
@@ -124,6 +125,8 @@ Each step of a retuning plan is checked as it runs, and a plan with a bad step i
 
 - **Finding retunes.** On generated, crowded networks, a request has to be accepted wherever a slow search finds one or two retunes that would let it through, by any way at all, and no step of a plan may be a bad one. The planner first tries to clear each of the four shortest routes that have room. If that fails, it sweeps through every retune and every pair of them, and then through longer chains up to a limit. So it can miss a way that takes three or more, or use more retunes than it had to. It never reroutes a beam, or has two swap colors at once.
 - That the path that's chosen is the cheapest, where a conversion costs as much as one and a half fibers, and that a beam doesn't double back on its own color. Generated networks compare this with a slow search.
+- That a chosen color takes the route with the fewest fibers, and that if it's free on none, it's cleared wherever beams have to move and one or two retunes can clear it. Otherwise the answer has to be the one for Any. These are compared with slow searches.
+- That each kind of request of yours gets the chosen color, and that the choice changes nothing else: the map, redials, the cities' calls, surveys and what's saved. The page holds it outside the world, and hands it over only with a request or with building that may repeat one.
 - That a refusal shows the shortest route of its kind, offers a converter whenever one on that route would do, and marks how far each color gets. These are compared with a slow model too.
 - That your beams are redialed first, that twins between the same cities are each accounted for, and that one is lost only if the search for retunes finds no way either. Generated games try every removal for the last two.
 - That picking a beam makes the card yours, and that the traffic, the log and the map go on as they would without your card.
@@ -132,7 +135,7 @@ Each step of a retuning plan is checked as it runs, and a plan with a bad step i
 - That a survey changes nothing in the scene. Its code only reads the world, and plays in a worker on a copy. Tests compare the scene, the cards in two tabs and the cities' next calls.
 - That a survey's calls are like the cities' own, that its copy of the network has the fibers and converters that it was given, and that each refusal is counted under the right heading, fiber and city. A slow model checks the run without retuning, on a row of cities.
 - The order of ties in the lists, the comparison, when a result is out of date, stopping and saving it, and that the page shows and marks the numbers that were found. Tests run the worker's code on the page's own thread. A real worker was tried by hand, in Chromium.
-- That no control covers another, down to 320 pixels wide. Twelve sizes of window are tried without a result, and five with one. On a very small or crowded map, names and marks can run out of free places, and then take the one that overlaps least.
+- That no control covers another, down to 320 pixels wide. Twelve sizes of window are tried without a result, and five with one. With a color chosen, two sizes of phone are also tried for covered cities. The list of colors does lie over the map while it's open. On a very small or crowded map, names and marks can run out of free places, and then take the one that overlaps least.
 - The traffic, the stock of glass, and that the page passes on the request that you made.
 - That the picture matches the network. Generated sequences of moves compare the two as data. Tests with a GPU look in the pixels for land, cities, lamps, empty fibers, each lane's color, the pulses' direction, gaps, crosses, prisms, rings and the tether.
 
@@ -152,4 +155,4 @@ It's all in `site/src`, and each folder uses only those above it.
 
 The types that browsers have saved are recorded in `saved/`, so run `stet accept` after changing one.
 
-The page uses Stet's look, icons, tabs, dialog, toasts, tooltips, shortcuts with its palette, extra/gestures, and extra/data_table for a survey's counts. It leaves extra/zoomable, which scales an element, where this map has to be drawn afresh at each zoom and needs drags for its tools. The spectrum is a diagram, and the latest calls and a survey's two lists are short lists, so those aren't tables.
+The page uses Stet's look, icons, tabs, menus, dialog, toasts, tooltips, shortcuts with its palette, extra/gestures, and extra/data_table for a survey's counts. It leaves extra/zoomable, which scales an element, where this map has to be drawn afresh at each zoom and needs drags for its tools. The colors are a menu and not menus' Select, which would take the page's one-key shortcuts for as long as it had the focus. The spectrum is a diagram, and the latest calls and a survey's two lists are short lists, so those aren't tables.

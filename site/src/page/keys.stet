@@ -80,7 +80,7 @@ pub view Help() {
         "If no color is free along any route, other beams are retuned to make room. If that fails too, the request is refused, and the map shows the gaps that it couldn't join."
       </p>
       <p>
-        "Choose a color beside Connect, and your requests go in it from end to end, by the shortest route on which it's free. If there's none, one may be lit in another color, and its card says so. Once lit, it can be retuned like any beam. In the list, a first letter picks a color, and Any leaves it open."
+        "Choose a color beside Connect, and your request goes in it from end to end, over the fewest fibers on which it's free. If it's free on no route, you may get another, and the card says so. Once lit, the beam can be retuned like any other. With Any, the color is picked for you. In the list, press a first letter to choose."
       </p>
       <p>
         "Calls earn glass for new fibers. Scroll or pinch to zoom, and drag the sea to look around."

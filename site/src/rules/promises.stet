@@ -1,6 +1,5 @@
-// Rules 1 to 6 of README.md and the rule for a chosen color, in the plainest terms. The claims read
-// the network's fields, and use none of the code's helpers, so a slip in one of those can't make a
-// rule look true.
+// Rules 1 to 6 and 9 of README.md, in the plainest terms. The claims read the network's fields, and
+// use none of the code's helpers, so a slip in one of those can't make a rule look true.
 import ./cities { City }
 import ./exchange { Accepted, Request }
 import ./network { BeamId, Network }
