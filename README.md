@@ -82,7 +82,7 @@ Each scene is kept in the browser as you left it, until you start it over, and o
 
 ## The rules
 
-These are proved for every network. `rules/promises.stet` states the first six and the last in plain terms, without the code's own helpers.
+These are proved for every network. `rules/promises.stet` states rules 1 to 6 and 9 in plain terms, without the code's own helpers.
 
 1. Two connections never use the same color on one fiber, whichever way each one runs.
 2. A beam runs unbroken from end to end, only where there's a fiber, and changes color only at a converter.
@@ -90,7 +90,7 @@ These are proved for every network. `rules/promises.stet` states the first six a
 4. Retuning never drops a connection. After any request, every connection that was there still joins the same cities over the same fibers. With retuning off, it keeps its colors too.
 5. An accepted request adds one beam, between the cities that were asked for, and changes no fiber or converter. A refused request leaves the network exactly as it was.
 6. A refusal shows the true gaps on its route. It says that they don't line up only if each fiber there has one. It calls a fiber full only if it is, and there's no room on any way round. It says that no fibers lead there only if none do. A converter that it offers lets the request through, if it's placed before anything else changes.
-7. There are never more than three converters. Removing a converter or a fiber, or hanging up, ends only the beams that it has to. It adds or changes no beam, and leaves the rest of what was built. Laying a fiber or placing a converter changes nothing else.
+7. There are never more than three converters. A removal ends only the beams that needed that fiber or converter, and hanging up ends only that beam. Building, removing and hanging up change nothing else by themselves. But a redial after a removal, or a waiting refusal that's tried again when you build, is a new request and may retune other beams.
 8. Every request gets an answer, and every refusal an explanation. The search, the planner and the explanation always end, and can't panic, short of running out of memory, of stack or of ids for beams.
 9. A request with a chosen color is lit in it from end to end whenever it's free along some route, and no other beam is touched. Rules 1 to 8 hold whatever color is chosen.
 
@@ -98,26 +98,30 @@ Other modules can change a network only through the methods that keep rules 1 an
 
 ### Where the proofs stop
 
-Rules 3 to 9 are about the code in `rules`. Of the code above that, these things are proved:
+Rules 3 to 9 are about the code in `rules`. No proof says that a tap or a key picks the city or the beam that you meant.
 
-- When the world takes a request, it accepts it if there's a free path, drops no connection, retunes nothing if retuning is off, and reports the beam that was lit, along its own route, or the explanation of the refusal. That beam is yours, and so is the card. If it's given a color that's free along some route, the beam has that color all the way, and every other beam is as it was.
+Of the scene that you play in, these things are proved:
+
+- Your request is accepted if there's a free path. It drops no connection, retunes nothing if retuning is off, and keeps rule 9.
+- The card then shows the beam that was lit, along its own route, or says why it was refused. The beam is yours, and so is the card.
 - Nothing that the cities do ends a beam of yours or a puzzle's, moves it to other fibers or changes its owner. Nor does it close or replace your card, unless that's on a city's call which has ended.
 - A beam's card gives the beam's present colors and the present gaps along it, and is never shown once the beam has ended.
 - Hanging up ends that one beam. A removal leaves you each beam that didn't need what was removed. For each that did, you have a beam between the same cities afterwards, or those cities are named as lost.
-- No free path is left between cities that are named as lost, and the card and the map have the true refusal of one such pair, as things stand after the redialing.
-- After a removal, each beam has the owner that it had, or the owner and the cities of one that was cut. Only a city's ends by itself.
-- The converter that the card offers lets its request through, whatever has happened since the refusal. It's offered whenever one is left and a fresh refusal would name the same city, unless that has one already.
+- If a beam of yours is named as lost, no free path is left between its cities. The card and the map show the true refusal of one lost beam, as things stand after the redialing.
+- A removal changes no beam's owner, and a redialed beam has the owner and the cities of one that was cut. Only a city's call ends by itself.
+- The converter that the card offers lets its request through, whatever has happened since the refusal. The offer stays while a converter is left, that city has none, and a new refusal would name the same city. It isn't proved to stay for as long as it would work.
 - With traffic off, the passing of time changes neither the network nor the card.
 
 Of a survey, these things are proved:
 
-- In each run of a result, the five counts add up to 5,000, and the fibers' numbers add up to the refusals for a full fiber. A saved result that breaks this isn't read. The cities' numbers come to no more than the refusals for mismatched gaps, and none gets through by retuning in the run without it.
+- In each run, the five counts add up to 5,000, and the fibers' marks add up to the refusals for a full fiber. A saved result that breaks this isn't read. No call gets through by retuning in the run without it.
+- The cities' marks come to no more than the refusals for mismatched gaps. A refusal counts for at most one city, so a converter there might have let more through than its mark says.
 - It's given the scene's fibers, converters, lit cities and lasting beams, and none of the cities' calls. Those beams stay on their own fibers through both runs.
-- Two worlds that have the same of those, in the same colors and at the same pace, give it identical input, in whatever order they were built. It reads nothing else.
+- The order in which you built those makes no difference to what it's given, if the beams' colors and the pace are the same. It reads nothing else.
 - A call that has a free path counts as through at once.
-- Each list has three entries, or fewer if fewer are marked. They give the true numbers with the highest first, and nothing that's left out has a higher one.
+- The lists of worst fibers and best cities each have three entries, or fewer if fewer are marked. They give the marks' own numbers, highest first, and nothing that's left out has a higher one. That no place is listed twice is only tested.
 
-That's of calls that return, since nothing proves that the animations can't panic, though long generated games in each scene try them. The card's wording and the controls are only tested.
+All of that, for a scene and for a survey, assumes that the code doesn't panic. Nothing proves that of the animations or of a survey, though long generated games in each scene try the animations. The card's wording and the controls are only tested.
 
 Each step of a retuning plan is checked as it runs, and a plan with a bad step is dropped whole. That's why rule 4 doesn't depend on the planner.
 
