@@ -47,3 +47,53 @@ These look deliberate, but could hurt.
 - **A city's mark is lower than its words say.** The help and the mark say how many calls a converter there would have let through. But a refusal counts only for the one city that its card would name, as the survey's ticket asked. On fresh Islands with retuning, Ivel is marked 18, Dunlin 1 and Kestrel not at all, where a converter would have let through 30, 7 and 4 of the refused calls. The best three were the same either way. Should the words change, or the count?
 - **Once all sixteen cities are lit, a reload loses all the glass since your last change.** Until then, each new city saves the scene. After four minutes of Rush, a reload took the glass from 1,200 km to 728, and the connected calls from 125 to 7. An hour of saving up would go the same way. README.md allows it.
 - **A chosen color that's free on no route gives a beam in another color,** and the card says so. That's README.md's open question, and it's still open.
+
+## 2027-01-09, a second review, of f898f5e
+
+There are four more bugs. None breaks a claim. The code hasn't changed since the review above, so its four still stand.
+
+### What I tried
+
+All of it was on the served page in Chromium, but for two counts made by `stet eval`. Touch was Chromium's emulation, and not a real phone.
+
+- A second tab that's opened late, a frozen tab, and a page that comes back by the Back button after another tab has built. The last two caught up and lost nothing.
+- The middle of each of the Islands' fibers in eight sizes of window, and 365 points along their beams with about a mouse's slack. Each point picked the right beam.
+- Whether a refusal's words are true of the map, and which fiber a survey blames.
+- Pinching, turning the phone, and ending a drag over the panel or a button.
+- Escape in the color list, the `f` list and *Start over*'s question, keys with nothing in focus or with Ctrl, and double clicks on the card. Nothing went wrong, though on an upright phone *Hang up* appears just where *Try again* was, and a second tap 0.7 seconds later presses it.
+- Up to 48 beams of my own on the Islands, in chosen colors. No request held the page for over a tenth of a second, and no survey took over six seconds.
+
+### Bugs, worst first
+
+**1. Going to a puzzle in a second tab takes away the glass that the first has earned.**
+
+- Input: on fresh Islands, choose Rush and touch nothing until five minutes after the sixteenth city lights up. Open the page in a second tab, click *The knot* there, and go back to the first tab.
+- Right answer: the first tab still has its 2,272 km of glass and 393 connected calls. It wasn't reloaded, and nothing was built or spent in either tab. README.md says that each scene is kept "as you left it", and warns only that a reload can lose glass.
+- What it did: the first tab fell to **1,664 km and 241 calls**, for good and with no notice. The page always opens on the Islands, so a second tab can't reach another scene without doing this.
+- A quicker way to see it: after 25 seconds of Rush, the same steps took 760 km to 708. The review above asks the owner about a like loss on a reload.
+
+**2. On a phone, tapping a fiber with Remove takes out a converter instead.**
+
+- Input: a touch screen of 360 by 640, and fresh Islands with traffic off. Put a converter in Esker. With Remove, tap the very middle of Dunlin–Esker, at (281, 342). That's 10 pixels clear of Esker's name, and 41 from the city's center.
+- Right answer: that fiber is taken up, and the converter stays.
+- What it did: **Esker's converter was removed**, and the fiber stayed. There was no notice, as no beam was changing color there.
+- Alder–Brae does the same to a converter in Alder, at that size and at 390 by 800 with a survey's result open. So do Corra–Dunlin and Farrow–Larkin, to Corra and Farrow, at 390 by 664 with a result. At 320 by 640, the middles of four of the fifteen fibers pick a city. With no result open, none did at 375 by 667, 390 by 664, 390 by 800, 844 by 390, 820 by 1180 or 1280 by 720.
+
+**3. A refusal says that there's no way round a fiber that has an empty way round.**
+
+- Input: a fresh Bare map with traffic off. Lay Alder–Brae and Brae–Corra, and connect Alder to Corra seven times. Lay Alder–Kestrel and Kestrel–Brae, and request Alder to Corra again.
+- Right answer: it's refused because **Brae–Corra** is full. That's the only fiber into Corra, and more room between Alder and Brae wouldn't help.
+- What it did: the card said "All seven colors are taken between **Alder and Brae**, and there's no room on any way round", though both fibers by Kestrel were empty. Alder to Brae then connected at once. Corra to Alder names the right fiber.
+- Rule 6 calls those words proved. Its claim says only that no whole route between the two callers has room, so it permits any full fiber on the route to be named. Someone who reads the card and builds a way round Alder–Brae gets the same card again.
+- A survey inherits it, and here lists Alder–Brae among the worst fibers, with 36. On fresh Islands with retuning, the fiber that was named had a way round with room in 2 of 108 such refusals at Busy, and in 34 of 705 at Rush.
+
+**4. Turning a phone while zoomed in loses the map.**
+
+- Input: a touch screen of 390 by 800, on the Islands. Pinch out on Larkin to three times the size, and turn the phone to 800 by 390.
+- Right answer: Larkin, or at least some of the map, is still in view. `viewport.stet` says that "the map can't be lost".
+- What it did: it showed only dark sea, with no city, fiber or name. A short drag still showed no name, and a finger has no button for "Show the whole map". Nothing that was built is lost.
+
+### For the owner to decide
+
+- **A result stays current after you replace your beams with others in new colors.** On a Bare map with retuning off, light the seven beams of the color ticket's case 3, and survey. Hang up the three from Brae to Corra, and connect them again in red, orange and yellow. The result isn't out of date, and still says that a converter in Brae would let 73 through, where a new survey says 2. README.md tells lasting beams apart by their routes alone, but the survey's ticket excused only a retune, and colors can now be chosen. Should this put a result out of date?
+- **On a phone held sideways, your card's words and buttons are below the window's edge.** In The knot at 844 by 390 and 640 by 360, the panel has to be scrolled to reach the reason for the refusal and the converter that's offered. The title and the brief keep their room. Should your card take their place, as it does on an upright screen?
