@@ -1,6 +1,9 @@
 import json
 import test_tabs { BoundingBox, BrowserTab, becomes_true, css, open_tab, wait }
-import ./driver { count_of_refusals, find, listed, pick, stock, verdict_on }
+import ./driver {
+  count_of_refusals, find, listed, open_scene, open_with_a_bypass, pick, stock, use_tool,
+  verdict_on,
+}
 import ./page/viewport { point }
 import ./rules/cities { City }
 import ./rules/optics { Color, Fiber }
@@ -306,6 +309,43 @@ test "a request that's refused without retuning gets through with it, until the 
   pick(tab, "Kestrel")
   pick(tab, "Larkin")
   expect verdict_on(tab)[2].starts_with("All seven colors are taken between Kestrel and Larkin")
+}
+
+fn expect_blamed(tab: BrowserTab, from: Str, to: Str, fiber: Str) {
+  use_tool(tab, "Connect", [from, to])
+  expect verdict_on(tab) == [
+    "{from} to {to}",
+    "Refused",
+    "All seven colors are taken between {fiber}, and there's no room on any way round.",
+  ]
+}
+
+test "a refusal passes over a full fiber that has a way round, and names the one that has none" {
+  tab = open_with_a_bypass()
+  expect_blamed(tab, "Alder", "Corra", "Brae and Corra")
+  expect_blamed(tab, "Corra", "Alder", "Brae and Corra")
+  use_tool(tab, "Connect", ["Alder", "Brae"])
+  expect verdict_on(tab)[1] == "Connected"
+  expect tab.texts(css(".chart text")) == ["Alder", "Kestrel", "Brae"]
+}
+
+test "a refusal names the fiber after the last city that the caller can reach, by any way" {
+  tab = open_scene("Bare map")
+  use_tool(tab, "Fiber", ["Alder", "Brae", "Brae", "Corra", "Corra", "Dunlin"])
+  for _ in 0..7 { use_tool(tab, "Connect", ["Alder", "Dunlin"]) }
+  use_tool(tab, "Fiber", ["Alder", "Kestrel", "Kestrel", "Larkin", "Larkin", "Corra"])
+  expect_blamed(tab, "Alder", "Dunlin", "Corra and Dunlin")
+  expect tab.texts(css(".chart text")) == ["Alder", "Brae", "Corra", "Dunlin"]
+  expect_blamed(tab, "Dunlin", "Alder", "Corra and Dunlin")
+  expect_blamed(tab, "Alder", "Brae", "Alder and Brae")
+  expect_blamed(tab, "Brae", "Dunlin", "Brae and Corra")
+}
+
+test "of several full fibers with no way round, a refusal names the nearest to the caller" {
+  tab = open_scene("Make room")
+  use_tool(tab, "Connect", ["Kestrel", "Farrow"])
+  expect_blamed(tab, "Alder", "Esker", "Alder and Kestrel")
+  expect_blamed(tab, "Esker", "Alder", "Farrow and Larkin")
 }
 
 test "a request between cities that no fibers join says so" {

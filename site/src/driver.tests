@@ -53,6 +53,15 @@ pub fn use_tool(tab: BrowserTab, tool: Str, cities: [Str]) {
   for name in cities { pick(tab, name) }
 }
 
+// Alder–Brae and Brae–Corra are full, and only the first has a way round, by Kestrel.
+pub fn open_with_a_bypass() -> BrowserTab {
+  tab = open_scene("Bare map")
+  use_tool(tab, "Fiber", ["Alder", "Brae", "Brae", "Corra"])
+  for _ in 0..7 { use_tool(tab, "Connect", ["Alder", "Corra"]) }
+  use_tool(tab, "Fiber", ["Alder", "Kestrel", "Kestrel", "Brae"])
+  tab
+}
+
 pub fn scene_in(tab: BrowserTab) -> List<Text> {
   listed(tab) + stock(tab) + tab.texts(css(".tally dd, .label, .log li, .report"))
 }

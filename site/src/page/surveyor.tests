@@ -1,7 +1,7 @@
 import test_tabs { BoundingBox, BrowserTab, becomes_true, css, wait }
 import ../driver {
-  await_result, count_of_refusals, find, listed, open_scene, pick, scene_in, table_in, take_survey,
-  use_tool, verdict_on,
+  await_result, count_of_refusals, find, listed, open_scene, open_with_a_bypass, pick, scene_in,
+  table_in, take_survey, use_tool, verdict_on,
 }
 import ../rules/cities { City }
 import ../survey/counts { Counts }
@@ -214,6 +214,18 @@ test "on the bare map nothing has a route, until a fiber is laid, which your bea
   expect counts_in(tab) == ([0, 0, 0, through, 5000 - through], [0, 0, 0, through, 5000 - through])
   expect lists_in(tab) == (["Alder–Brae {through}"], []) and listed(tab) == beams
   expect marks_in(tab) == ["Alder–Brae was full for {through}"]
+}
+
+test "a survey doesn't mark a full fiber that has a way round" {
+  set_time_limit(5m)
+  tab = open_with_a_bypass()
+  take_survey(tab)
+  expect (counts_in(tab).0[3], counts_in(tab).1[3]) == (246, 246)
+  for _ in 0..2 {
+    expect lists_in(tab).0 == ["Brae–Corra 246"]
+    expect marks_in(tab).filter(it => it.contains("was full")) == ["Brae–Corra was full for 246"]
+    tab.click("Retuning")
+  }
 }
 
 test "in the knot a survey points to Larkin, and leaves your card and its offer alone" {
