@@ -237,6 +237,22 @@ pub proof fn a_refusal_names_the_true_obstacle(
   }
 }
 
+// Whichever end it starts from, no way with room joins the two cities of a fiber that's named.
+pub proof fn a_fiber_that_is_named_has_no_way_round(
+  network: Network,
+  from: City,
+  to: City,
+  a: City,
+  b: City,
+  way: List<City>,
+) {
+  require is_way(network, way, a, b) and has_room_all_the_way(network, way)
+  claim if spectrum.explain(network, from, to) returns refusal
+      and refusal.obstacle is :full(fiber) {
+    not joins(fiber, a, b)
+  }
+}
+
 // If there's a converter to place where the refusal says, the request then goes through.
 pub proof fn a_cure_works(network: Network, request: Request, city: City) {
   require network.converters.size < 3 and not network.converters.has(city)

@@ -1,5 +1,5 @@
 import random
-import ./exchange
+import ./exchange { Request }
 import ./helpers { any_network, any_request, chain, light, thin_out }
 import ./model { Model, all_routes }
 
@@ -75,14 +75,19 @@ fn expect_true_obstacle(model: Model, refusal: Refusal, from: City, to: City) {
   }
 
   expect candidates.has(stops) and stops.size == candidates[0].size and not model.is_clear(stops)
-  expect refusal.obstacle == match refusal.spectrum.gaps.find([]) {
-    some(full) => :full(Fiber.between(stops[full], stops[full + 1]))
-    none => :mismatch(
-      stops.first_where(
-        city => Model { ..model, converters: model.converters + [city] }.is_clear(stops)
-      )
-    )
+  if open.is_empty() {
+    last = stops.find_last_where(city => not model.routes_with_room(from, city).is_empty())
+      else panic("the caller can reach itself")
+    expect refusal.obstacle == :full(Fiber.between(stops[last], stops[last + 1]))
+    expect model.routes_with_room(stops[last], stops[last + 1]).is_empty()
+    return
   }
+
+  expect refusal.obstacle == :mismatch(
+    stops.first_where(
+      city => Model { ..model, converters: model.converters + [city] }.is_clear(stops)
+    )
+  )
 }
 
 fn expect_true_slots(model: Model, seen: Spectrum) {
@@ -110,5 +115,21 @@ test "every refusal on a crowded network is explained as a slow search would" (s
     }
 
     thin_out(edit network, edit rng)
+  }
+}
+
+test "whichever fibers are full, each refusal names the one that a slow search would" (seed: u32) {
+  set_time_limit(120s)
+  var rng = random.new(seed), network = any_network(edit rng)
+  for fiber in rng.sample(network.fibers, 2 + rng.below(4)) {
+    light(edit network, [fiber.first, fiber.second], Color.all)
+  }
+
+  model = Model.of(network)
+  for _ in 0..12 {
+    Request { from, to, .. } = any_request(edit rng)
+    if model.routes_with_room(from, to).is_empty() {
+      expect_true_obstacle(model, explain(network, from, to), from, to)
+    }
   }
 }
