@@ -89,7 +89,7 @@ These are proved for every network. `rules/promises.stet` states rules 1 to 6 an
 3. A request is accepted whenever a free color runs the whole way along some route, however long. So is one for which converters can join free colors. In both cases no other beam is touched.
 4. Retuning never drops a connection. After any request, every connection that was there still joins the same cities over the same fibers. With retuning off, it keeps its colors too.
 5. An accepted request adds one beam, between the cities that were asked for, and changes no fiber or converter. A refused request leaves the network exactly as it was.
-6. A refusal shows the true gaps on its route. It says that they don't line up only if each fiber there has one. It calls a fiber full only if it is, and there's no room on any way round. It says that no fibers lead there only if none do. A converter that it offers lets the request through, if it's placed before anything else changes.
+6. A refusal shows the true gaps on its route. It says that they don't line up only if each fiber there has one. It calls a fiber full only if it is, no way with room joins that fiber's two cities, and none joins the two that asked. The fiber is the route's next after the last city on it that the caller can reach over fibers with room, by any way. It says that no fibers lead there only if none do. A converter that it offers lets the request through, if it's placed before anything else changes.
 7. There are never more than three converters. A removal ends only the beams that needed that fiber or converter, and hanging up ends only that beam. Building, removing and hanging up change nothing else by themselves. But a redial after a removal, or a waiting refusal that's tried again when you build, is a new request and may retune other beams.
 8. Every request gets an answer, and every refusal an explanation. The search, the planner and the explanation always end, and can't panic, short of running out of memory, of stack or of ids for beams.
 9. A request with a chosen color is lit in it from end to end whenever it's free along some route, and no other beam is touched. Rules 1 to 8 hold whatever color is chosen.

@@ -70,7 +70,7 @@ test "a survey gives each run's counts and share side by side, and leaves the sc
   ]
   expect lists_in(tab)
     == (
-      ["Esker–Gannet 20", "Halden–Ivel 19", "Corra–Dunlin 11"],
+      ["Esker–Gannet 20", "Halden–Ivel 18", "Corra–Dunlin 12"],
       ["Ivel 18", "Corra 16", "Esker 16"],
     )
   expect change_in(tab) == "There's no earlier survey to compare it with."
@@ -377,7 +377,7 @@ test "each mark is on its own fiber or city, and the highest are the largest" {
     expect marks.any(it => it.0 == count and Ribbon.of(fiber).middle().distance_to(it.1) < 2)
   }
 
-  expect marks.filter(it => it.2 > 20.0).map(it => it.0).sorted() == [16, 16, 18, 19, 20]
+  expect marks.filter(it => it.2 > 20.0).map(it => it.0).sorted() == [16, 16, 18, 18, 20]
 }
 
 // ## Small windows

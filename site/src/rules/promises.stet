@@ -251,6 +251,8 @@ pub proof fn a_fiber_that_is_named_has_no_way_round(
       and refusal.obstacle is :full(fiber) {
     not joins(fiber, a, b)
   }
+
+  prove routes.is_route(way, network.fibers_with_room(), a, b)
 }
 
 // If there's a converter to place where the refusal says, the request then goes through.

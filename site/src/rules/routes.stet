@@ -62,12 +62,25 @@ pub spec fn is_route(stops: [City], fibers: [Fiber], from: City, to: City) -> Bo
     and (every i in 1..stops.size { are_joined(fibers, stops[i - 1], stops[i]) })
 }
 
+pub spec fn are_linked(fibers: [Fiber], from: City, to: City) -> Bool {
+  any stops: List<City> { is_route(stops, fibers, from, to) }
+}
+
+pub spec fn are_cut_off(fibers: [Fiber], a: City, b: City) -> Bool {
+  not are_linked(fibers, a, b) and not are_linked(fibers, b, a)
+}
+
 // The route with the fewest fibers, by a breadth-first search.
 pub fn shortest(fibers: [Fiber], from: City, to: City) -> Route? {
   claim if result is some(route) {
     is_route(route.stops, fibers, from, to)
   } else {
     every stops: List<City> { not is_route(stops, fibers, from, to) }
+  }
+
+  // If there's none, then no route joins `to` and any city that can be reached.
+  claim every reached: City {
+    if result is none and are_linked(fibers, from, reached) { are_cut_off(fibers, reached, to) }
   }
 
   claim never panics
@@ -117,11 +130,15 @@ pub fn shortest(fibers: [Fiber], from: City, to: City) -> Route? {
     }
   }
 
-  // When the search runs dry, no route can leave the cities that it has reached.
+  // When the search runs dry, no route can leave the cities that it has reached, or enter them.
   prove every stops: List<City> {
-    if is_route(stops, fibers, from, to) {
-      every i in 0..stops.size { is_reached[Int(stops[i])] }
+    if stops.first() is some(first)
+        and stops.last() is some(last)
+        and is_route(stops, fibers, first, last) {
+      is_reached[Int(first)] == is_reached[Int(last)]
     }
+  } by {
+    no_way_across(stops, fibers, is_reached)
   }
 
   none
@@ -136,6 +153,21 @@ spec fn has_spread(city: City, fibers: [Fiber], is_reached: [Bool]) -> Bool {
     and (every next: City {
       if are_joined(fibers, city, next) { is_reached[Int(next)] }
     })
+}
+
+proof fn no_way_across(stops: [City], fibers: [Fiber], is_reached: [Bool]) {
+  require is_reached.size == City.all.size
+  require every city: City {
+    if is_reached[Int(city)] { has_spread(city, fibers, is_reached) }
+  }
+
+  claim if stops.first() is some(first)
+      and stops.last() is some(last)
+      and is_route(stops, fibers, first, last) {
+    is_reached[Int(first)] == is_reached[Int(last)]
+  }
+
+  if stops.size > 1 { no_way_across(stops[..stops.size - 1], fibers, is_reached) }
 }
 
 // The `count` shortest routes that visit no city twice, or all of them if there are fewer. This is

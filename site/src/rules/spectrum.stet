@@ -2,7 +2,7 @@
 import ./cities { City }
 import ./network { Network }
 import ./optics { Color, Fiber, Hop, is_lightpath }
-import ./routes { Route, is_route }
+import ./routes { Route, are_cut_off, are_linked, is_route }
 
 // `gaps` has the free colors of each of the route's fibers, in order.
 pub data Spectrum { route: Route, gaps: List<List<Color>>, converters: List<City> }
@@ -84,7 +84,10 @@ pub fn explain(network: Network, from: City, to: City) -> Refusal {
     is_route(stops, network.fibers, from, to)
       and (any i in 1..stops.size { fiber == Fiber.between(stops[i - 1], stops[i]) })
       and not network.fibers_with_room().has(fiber)
+      and are_cut_off(network.fibers_with_room(), fiber.first, fiber.second)
   }
+
+  claim if result.obstacle is :full(fiber) { is_barrier(fiber, stops, network.fibers_with_room()) }
 
   claim if result.obstacle == :no_route {
     every other: List<City> { not is_route(other, network.fibers, from, to) }
@@ -93,17 +96,41 @@ pub fn explain(network: Network, from: City, to: City) -> Refusal {
   claim never panics
   claim terminates
 
-  if routes.shortest(network.fibers_with_room(), from, to) is some(route) {
+  open = network.fibers_with_room()
+  if routes.shortest(open, from, to) is some(route) {
     cure = route.stops.first_where(city => fits(network, route, network.converters[..] + [city]))
     return Refusal { spectrum: Spectrum.along(network, route), obstacle: :mismatch(cure) }
   }
 
   if routes.shortest(network.fibers, from, to) is some(route) {
-    fiber = route.fibers().first_where(it => network.gaps([it]).is_empty()) else never
+    fiber = barrier_on(route, open)
     return Refusal { spectrum: Spectrum.along(network, route), obstacle: :full(fiber) }
   }
 
   Refusal { spectrum: Spectrum.along(network, Route { stops: [from] }), obstacle: :no_route }
+}
+
+// Whether this is the route's fiber after the last city that its caller can reach over the open
+// fibers, by any way.
+spec fn is_barrier(fiber: Fiber, stops: [City], open: [Fiber]) -> Bool {
+  any i in 1..stops.size {
+    fiber == Fiber.between(stops[i - 1], stops[i])
+      and are_linked(open, stops[0], stops[i - 1])
+      and (every later in stops[i..] { not are_linked(open, stops[0], later) })
+  }
+}
+
+// The caller can already get past any full fiber before this one, so more room there wouldn't help.
+fn barrier_on(route: Route, open: [Fiber]) -> Fiber {
+  proved require not are_linked(open, route.stops[0], route.stops[route.stops.size - 1])
+  claim is_barrier(result, route.stops, open)
+  claim are_cut_off(open, result.first, result.second) and not open.has(result)
+
+  last = route.stops.find_last_where(it => routes.shortest(open, route.stops[0], it) is not none)
+    else never
+  (near, far) = (route.stops[last], route.stops[last + 1])
+  prove if routes.are_joined(open, near, far) { is_route([near, far], open, near, far) }
+  Fiber.between(near, far)
 }
 
 // Whether the route would have a free path along it, given these converters.
