@@ -25,9 +25,11 @@ pub fn verdict_on(tab: BrowserTab) -> List<Text> {
   tab.texts(css(".report h2, .report .badge, .report .verdict"))
 }
 
-pub fn count_of_refusals(tab: BrowserTab) -> Int {
-  tab.texts(css(".tally dd"))[2].to_int() else panic("it isn't a number")
+pub fn number_in(text: Str) -> Int {
+  text.replace(",", "").to_int() else panic("it isn't a number")
 }
+
+pub fn count_of_refusals(tab: BrowserTab) -> Int { number_in(tab.texts(css(".tally dd"))[2]) }
 
 pub fn open_scene(title: Str) -> BrowserTab {
   tab = open_tab("/")

@@ -1,7 +1,7 @@
 import test_tabs { BoundingBox, BrowserTab, becomes_true, css, wait }
 import ../driver {
-  await_result, count_of_refusals, find, listed, open_scene, open_with_a_bypass, pick, scene_in,
-  table_in, take_survey, use_tool, verdict_on,
+  await_result, count_of_refusals, find, listed, number_in, open_scene, open_with_a_bypass, pick,
+  scene_in, table_in, take_survey, use_tool, verdict_on,
 }
 import ../rules/cities { City }
 import ../survey/counts { Counts }
@@ -13,10 +13,6 @@ import ../world/world { World }
 import ./viewport { point }
 
 with test_tabs
-
-fn number_in(text: Str) -> Int {
-  text.replace(",", "").to_int() else panic("it isn't a number")
-}
 
 // The five counts of the run with retuning, and those of the run without.
 fn counts_in(tab: BrowserTab) -> (List<Int>, List<Int>) {
