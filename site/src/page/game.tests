@@ -1,5 +1,6 @@
+import random
 import test_tabs { BrowserTab, css, wait }
-import ../driver { listed, number_in, stock, use_tool }
+import ../driver { find, listed, number_in, stock, use_tool }
 import ../viewer { open_map }
 
 with test_tabs
@@ -44,4 +45,71 @@ test "a fiber that's laid in a second tab costs the first just its price, and st
 
   for button in ["Start over", "Clear it"] { other.click(button) }
   expect (glass_in(tab), counts_in(tab)) == (700, [0, 0, 0])
+}
+
+// ## Any deeds in any tabs
+
+// What the tabs have shown of one scene since it was started over. `counts` has each tab's latest,
+// and `best` the highest of any.
+data Watched {
+  counts: Map<Int, List<Int>> = Map(),
+  best: List<Int> = [0, 0, 0],
+  has_fiber: Bool = false,
+}
+
+// `has_run` is whether there has been any time for new calls since the last look.
+fn Watched.look(edit self, tab: BrowserTab, scene: Scene, has_run: Bool) {
+  now = counts_in(tab)
+  earlier = @counts.get(tab.number) else [0, 0, 0]
+  for i in 0..3 {
+    expect now[i] >= earlier[i]
+    if not has_run { expect now[i] <= @best[i] }
+  }
+
+  expect glass_in(tab) == scene.glass + 4 * now[0] - (if @has_fiber { 320 } else { 0 })
+  @best = List.filled_by(3, i => max(@best[i], now[i]))
+  @counts[tab.number] = now
+}
+
+test "whatever is done in three tabs, no count falls, and glass goes only on fibers" {
+  set_time_limit(15m)
+  var rng = random.new(each(0..3))
+  var tabs = List.filled_by(3, _ => (open_running(), Scene.islands))
+  var watched = Map.of([Scene.islands, Scene.bare_map], scene => (scene, Watched {}))
+  for (open, shown) in tabs { watched[shown].look(open, shown, has_run: true) }
+  for _ in 0..60 {
+    at = rng.below(3)
+    (tab, scene) = copy tabs[at]
+    deed = rng.below(16)
+    match deed {
+      0..=4 => {
+        // A hidden tab has no frames, so it falls behind the others.
+        tab.hide()
+        wait(5s)
+        tab.show()
+      }
+      5..=7 => {
+        tabs[at].1 = if scene == :islands { :bare_map } else { :islands }
+        tab.click(tabs[at].1.title)
+      }
+      8..=10 => {
+        if watched[scene].has_fiber {
+          find(tab, "Remove the fiber between Farrow and Halden")
+        } else {
+          use_tool(tab, "Fiber", ["Farrow", "Halden"])
+        }
+
+        watched[scene].has_fiber = not watched[scene].has_fiber
+      }
+      11 => use_tool(tab, "Connect", ["Farrow", "Halden"])
+      12 => tab.click("Retuning")
+      13 | 14 => tab.click("Rush")
+      else => {
+        for button in ["Start over", "Clear it"] { tab.click(button) }
+        watched[scene] = Watched {}
+      }
+    }
+
+    for (open, shown) in tabs { watched[shown].look(open, shown, has_run: deed <= 4) }
+  }
 }
