@@ -78,7 +78,13 @@ Three things must always hold:
 
 ### What's saved
 
-Each scene is kept in the browser as you left it, until you start it over, and open tabs share it. It's saved whenever you change it or leave it, and when a city lights up. So a reload can lose the cities' calls and the glass that have come since then, but nothing that you did. What you do in one tab closes the card in the others, but a city that lights up there doesn't. The page always opens on the Islands. In a scene that was saved before calls could be yours, none is.
+Each scene is kept in the browser as you left it, until you start it over, and open tabs share it. It's saved whenever you change it or leave it, and when a city lights up. So a reload can lose the cities' calls, the glass and the counts that have come since the last save, but nothing that you did. What you do in one tab closes the card in the others, but a city that lights up there doesn't. The page always opens on the Islands. In a scene that was saved before calls could be yours, none is.
+
+Each tab has its own traffic. When it takes up what another has saved, it keeps the higher of each count, the cities that either has lit, and the greater earnings of glass, less the price of the fibers that are now laid. So two tabs' earnings aren't added together. Starting over clears the scene in every tab.
+
+One thing must always hold:
+
+- Short of a reload or starting over, a scene's running counts never fall in any tab, and its glass falls only by the price of the fibers that you lay.
 
 ## The rules
 
@@ -111,6 +117,7 @@ Of the scene that you play in, these things are proved:
 - A removal changes no beam's owner, and a redialed beam has the owner and the cities of one that was cut. Only a city's call ends by itself.
 - The converter that the card offers lets its request through, whatever has happened since the refusal. The offer stays while a converter is left, that city has none, and a new refusal would name the same city. It isn't proved to stay for as long as it would work.
 - With traffic off, the passing of time changes neither the network nor the card.
+- When two copies of a scene are put together, each count is the higher of the two, every lit city stays lit, and the glass in stock and in fibers comes to the greater of the two totals. That a tab does this whenever it should is only tested.
 
 Of a survey, these things are proved:
 
@@ -136,6 +143,7 @@ Each step of a retuning plan is checked as it runs, and a plan with a bad step i
 - That picking a beam makes the card yours, and that the traffic, the log and the map go on as they would without your card.
 - That your card covers no city or name, which is tried in eight sizes of window, and that it outlasts a city's lighting up in another tab.
 - That a scene reads back as it was saved, owners and all, after each kind of change. One that breaks rule 1 or 2 opens afresh.
+- That no count falls and no glass is lost in any tab, and that starting over reaches them all. Three tabs are put through generated deeds.
 - That a survey changes nothing in the scene. Its code only reads the world, and plays in a worker on a copy. Tests compare the scene, the cards in two tabs and the cities' next calls.
 - That a survey's calls are like the cities' own, that its copy of the network has the fibers and converters that it was given, and that each refusal is counted under the right heading, fiber and city. A slow model checks the run without retuning, on a row of cities.
 - The order of ties in the lists, the comparison, when a result is out of date, stopping and saving it, and that the page shows and marks the numbers that were found. Tests run the worker's code on the page's own thread. A real worker was tried by hand, in Chromium.

@@ -47,6 +47,22 @@ test "a fiber that's laid in a second tab costs the first just its price, and st
   expect (glass_in(tab), counts_in(tab)) == (700, [0, 0, 0])
 }
 
+test "starting over reaches a tab that has never saved, and one that's away in another scene" {
+  set_time_limit(8m)
+  (tab, other) = (open_running(), open_running())
+  is_away = each(false, true)
+  wait(10s)
+  expect glass_in(tab) > 700
+  if is_away { tab.click("The knot") }
+  for button in ["Start over", "Clear it"] { other.click(button) }
+  if is_away {
+    other.click("Off")
+    tab.click("Islands")
+  }
+
+  expect (glass_in(tab), counts_in(tab)) == (700, [0, 0, 0])
+}
+
 // ## Any deeds in any tabs
 
 // What the tabs have shown of one scene since it was started over. `counts` has each tab's latest,

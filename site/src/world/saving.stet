@@ -71,6 +71,34 @@ pub fn World.restored(scene: Scene, saved: Saved, seed: Int = 1) -> World? {
   world
 }
 
+// Keeps whatever more another copy of this scene had earned: its counts, its glass and its cities.
+// The two copies ran through the same time, so their earnings aren't added together.
+pub fn World.keep_earnings_of(edit self, other: Saved) {
+  claim @tally.connected == max(old @tally.connected, other.tally.connected)
+  claim @tally.retuned == max(old @tally.retuned, other.tally.retuned)
+  claim @tally.refused == max(old @tally.refused, other.tally.refused)
+
+  // Every fiber is paid for, and no glass is lost or made.
+  claim @glass + glass_in(@network.fibers)
+    == max(old @glass + glass_in(@network.fibers), other.glass + glass_in(other.fibers))
+  claim every city: City {
+    @cities.has(city) == (old @cities.has(city) or other.cities.has(city))
+  }
+
+  claim identical(self, World { ..old self, tally: @tally, glass: @glass, cities: @cities })
+
+  @tally = Tally {
+    connected: max(@tally.connected, other.tally.connected),
+    retuned: max(@tally.retuned, other.tally.retuned),
+    refused: max(@tally.refused, other.tally.refused),
+  }
+
+  @glass = max(@glass, other.glass + glass_in(other.fibers) - glass_in(@network.fibers))
+  @cities = @cities + other.cities.filter(city => not @cities.has(city))
+}
+
+fn glass_in(fibers: [Fiber]) -> Int { fibers.sum(ribbons.glass_for) }
+
 // Opens the card that a person had open in another copy of this scene. Ids aren't saved, so a beam
 // is known by its owner and its route, and among twins by its colors.
 pub fn World.keep_card_of(edit self, other: World) {

@@ -418,6 +418,17 @@ test "a person's card can be carried over to a restored world, if its beam is th
   expect bare.card() is none
 }
 
+test "a copy that's behind keeps its own fibers, and takes the other's counts, glass and cities" {
+  var ahead = World(:islands), behind = World(:islands)
+  while ahead.tally.connected < 60 { ahead.step(0.1) }
+  ahead.lay_fiber(:brae, :kestrel)
+  behind.lay_fiber(:farrow, :halden)
+  behind.tally.refused = 99
+  behind.keep_earnings_of(ahead.saved())
+  expect behind.tally == Tally { ..ahead.tally, refused: 99 } and behind.cities == ahead.cities
+  expect behind.glass == 700 + 240 - 320
+}
+
 test "a saved world that breaks a rule isn't restored" {
   saved = World(:knot).saved()
   for broken in [
