@@ -1,7 +1,7 @@
 import shading { Vec2 }
 import test_tabs { BoundingBox, BrowserTab, css, wait }
-import ../driver { listed, stock, use_tool, verdict_on }
-import ../viewer { open_map }
+import ../driver { listed, stock, take_survey, use_tool, verdict_on }
+import ../viewer { boxes_of, open_map }
 import ./viewport { point }
 
 with test_tabs
@@ -39,4 +39,46 @@ test "a tap on a name just below Start over picks its city, and a tap on Start o
   expect listed(tab).any(it => it.ends_with("from Kestrel to Larkin (yours)"))
   touch_name(tab, "Start over")
   expect tab.is_visible("Start this scene over?")
+}
+
+// ## Any name, on any phone
+
+const phones = [
+  (568, 320), (640, 360), (667, 375), (844, 390), (375, 553), (320, 640), (360, 640), (390, 664),
+  (390, 800),
+]
+
+fn open_islands(has_result: Bool) -> BrowserTab {
+  tab = open_phone(390, 800)
+  if has_result { take_survey(tab) }
+  tab
+}
+
+fn resize(tab: BrowserTab, width: Int, height: Int) {
+  tab.resize(width, height)
+  wait(100ms)
+}
+
+// Pressing any of the controls around the map would change this.
+fn controls_in(tab: BrowserTab) -> Text {
+  chosen = tab.texts(css(":is(.settings, .tools) [aria-pressed=true], [aria-selected=true]"))
+  "{chosen.join(",")} {tab.is_checked("Retuning")} {tab.count(css("dialog, progress, .colors"))}"
+}
+
+test "on any phone, a tap on a name presses nothing else, even if it brings up a card" {
+  set_time_limit(15m)
+  tab = open_islands(each(false, true))
+  before = controls_in(tab)
+  for (width, height) in phones {
+    resize(tab, width, height)
+    for (name, _) in boxes_of(tab, ".label") {
+      driver.pick(tab, if name == "Larkin" { "Alder" } else { "Larkin" })
+      wait(100ms)
+      touch_name(tab, name)
+      place = "{name} in {width} by {height}"
+      expect (place, controls_in(tab)) == (place, before)
+      if tab.is_visible("Hang up") { tab.press_in("Hang up", "enter") }
+      tab.press_in(name, "escape")
+    }
+  }
 }
