@@ -88,8 +88,9 @@ header p { color: #93a1c6; }
 .swatch i { flex: 1; border-radius: 2px; }
 .refused .swatch { height: 0; border-top: 2px dotted currentColor; }
 
-.settings { grid-area: settings; position: relative; justify-self: end; display: flex; flex-wrap: wrap; justify-content: end; gap: 4px 12px; margin: 12px 16px 0; }
+.settings { grid-area: settings; position: relative; justify-self: end; display: flex; flex-wrap: wrap; justify-content: end; gap: 4px 12px; margin: 12px 16px 0; pointer-events: none; }
 .settings > div { display: flex; flex-wrap: wrap; justify-content: end; align-items: center; gap: inherit; }
+.settings > div > * { pointer-events: auto; }
 .settings label { display: flex; align-items: center; gap: 8px; }
 
 .surveying { position: relative; display: flex; }

@@ -64,6 +64,10 @@ view Page() {
       on.pointermove={tools.move(event)}
       on.pointerup={tools.lift(event)}
       on.pointercancel={tools.cancel(event)}
+      // A browser gives a finger's tap to a nearby button, unless what it's on heeds the mouse.
+      on.mousedown={}
+      // The click that follows a tap would press any control that has just moved under the finger.
+      on.touchend={event.prevent_default()}
       on.wheel={tools.scroll(event)}
       on.pointerleave={tools.leave()}
     ></canvas>

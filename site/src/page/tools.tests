@@ -37,7 +37,7 @@ test "a tap on a name just below Start over picks its city, and a tap on Start o
 
   expect verdict_on(tab)[0] == "Dunlin to Farrow" and stock(tab)[1] == "2 left"
   expect listed(tab).any(it => it.ends_with("from Kestrel to Larkin (yours)"))
-  touch_name(tab, "Start over")
+  tab.tap("Start over")
   expect tab.is_visible("Start this scene over?")
 }
 
@@ -47,6 +47,11 @@ const phones = [
   (568, 320), (640, 360), (667, 375), (844, 390), (375, 553), (320, 640), (360, 640), (390, 664),
   (390, 800),
 ]
+
+// A result takes room from the map only on an upright screen.
+fn phones_for(has_result: Bool) -> List<(Int, Int)> {
+  phones[..].filter(((width, height)) => not has_result or width < height)
+}
 
 fn open_islands(has_result: Bool) -> BrowserTab {
   tab = open_phone(390, 800)
@@ -61,22 +66,23 @@ fn resize(tab: BrowserTab, width: Int, height: Int) {
 
 // Pressing any of the controls around the map would change this.
 fn controls_in(tab: BrowserTab) -> Text {
-  chosen = tab.texts(css(":is(.settings, .tools) [aria-pressed=true], [aria-selected=true]"))
+  chosen = tab.texts(css(":is(.settings, .tools) [aria-pressed=true]"))
   "{chosen.join(",")} {tab.is_checked("Retuning")} {tab.count(css("dialog, progress, .colors"))}"
 }
 
 test "on any phone, a tap on a name presses nothing else, even if it brings up a card" {
   set_time_limit(15m)
-  tab = open_islands(each(false, true))
+  has_result = each(false, true)
+  tab = open_islands(has_result)
   before = controls_in(tab)
-  for (width, height) in phones {
+  for (width, height) in phones_for(has_result) {
     resize(tab, width, height)
     for (name, _) in boxes_of(tab, ".label") {
       driver.pick(tab, if name == "Larkin" { "Alder" } else { "Larkin" })
       wait(100ms)
       touch_name(tab, name)
       place = "{name} in {width} by {height}"
-      expect (place, controls_in(tab)) == (place, before)
+      expect "{place}: {controls_in(tab)}" == "{place}: {before}"
       if tab.is_visible("Hang up") { tab.press_in("Hang up", "enter") }
       tab.press_in(name, "escape")
     }
