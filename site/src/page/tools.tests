@@ -41,6 +41,15 @@ test "a tap on a name just below Start over picks its city, and a tap on Start o
   expect tab.is_visible("Start this scene over?")
 }
 
+test "on a small map, a tap on a name picks its own city and not one that's near" {
+  set_time_limit(8m)
+  tab = open_phone(320, 640)
+  take_survey(tab)
+  wait(100ms)
+  for name in ["Larkin", "Kestrel"] { touch_name(tab, name) }
+  expect verdict_on(tab)[0] == "Larkin to Kestrel"
+}
+
 // ## Any name, on any phone
 
 const phones = [
