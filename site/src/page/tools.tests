@@ -1,3 +1,4 @@
+import random
 import shading { Vec2 }
 import test_tabs { BoundingBox, BrowserTab, css, wait }
 import ../driver { listed, stock, take_survey, use_tool, verdict_on }
@@ -95,5 +96,56 @@ test "on any phone, a tap on a name presses nothing else, even if it brings up a
       if tab.is_visible("Hang up") { tab.press_in("Hang up", "enter") }
       tab.press_in(name, "escape")
     }
+  }
+}
+
+fn holds(box: BoundingBox, at: Vec2) -> Bool {
+  box.x <= F64(at.x) <= box.x + box.width and box.y <= F64(at.y) <= box.y + box.height
+}
+
+// The hint names the city that's picked, which is then let go.
+fn expect_picked(tab: BrowserTab, at: Vec2, name: Str, place: Str) {
+  touch(tab, at)
+  expect "{place}: {tab.texts(css(".hint"))[0]}" == "{place}: Connect {name} to which city?"
+  tab.press_in(name, "escape")
+  wait(100ms)
+}
+
+test "on any phone, a tap on a name picks that city, or of several, that with the nearest middle" {
+  set_time_limit(15m)
+  has_result = each(false, true)
+  tab = open_islands(has_result)
+  var rng = random.new(1)
+  for (width, height) in phones_for(has_result) {
+    resize(tab, width, height)
+    names = boxes_of(tab, ".label")
+    for (name, box) in names {
+      expect_picked(tab, middle_of(box), name, "{width} by {height}")
+    }
+
+    for (_, box) in rng.sample(names, 4) {
+      at = point(box.x + box.width * rng.float(), box.y + box.height * rng.float())
+      (name, _) = names.filter(it => holds(it.1, at)).min_by(it => (middle_of(it.1) - at).length())
+        else panic("it's on a name")
+      expect_picked(tab, at, name, "{width} by {height}")
+    }
+  }
+}
+
+test "a tap picks the name that it came down on, though a longer hint then moves the map" {
+  set_time_limit(8m)
+  tab = open_phone(568, 320)
+  tab.click("Bare map")
+  tab.click("Off")
+  for (from, to) in [
+    ("Alder", "Ivel"), ("Brae", "Halden"), ("Corra", "Larkin"), ("Esker", "Farrow"),
+  ] {
+    driver.pick(tab, from)
+    wait(100ms)
+    at = middle_of(tab.bounding_box(to))
+    tab.finger_down(css("canvas"), F64(at.x), F64(at.y))
+    wait(200ms)
+    tab.finger_up()
+    expect listed(tab).last() == "Remove the fiber between {from} and {to}"
   }
 }
