@@ -99,7 +99,7 @@ header p { color: #93a1c6; }
 
 .labels, .marks { pointer-events: none; }
 .label {
-  position: absolute; width: auto; translate: -50% -50%; font-size: 0.8rem; line-height: 1; letter-spacing: 0.1em; text-transform: uppercase;
+  position: absolute; translate: -50% -50%; display: grid; place-content: center; font-size: 0.8rem; line-height: 1; letter-spacing: 0.1em; text-transform: uppercase;
   color: #d5def5; text-shadow: 0 0 3px #02040c, 0 0 6px #02040c, 0 0 10px #02040c;
 }
 .label.unlinked { color: #ffcf8a; }

@@ -5,13 +5,14 @@ import shading { Vec2, direction, vec2 }
 import ../picture/lens { Lens, turned_if }
 import ../rules/cities { City }
 import ../rules/routes
+import ../world/hand { Near }
 import ../world/places { city_radius, place_of }
 import ./game
 import ./patches { Patch }
 import ./tools
 import ./viewport
 
-// About half of a name's width and height, in pixels.
+// About half of a name's width and height, with some room around it, in pixels.
 const half_size = vec2(32, 11)
 
 // The world changes with every frame, but these seldom do, so the names are seldom placed again.
@@ -24,20 +25,23 @@ pub live names = place_names()
 pub view Labels() {
   <div class="labels">
     for city in @lit key city {
-      <Label city={city} at={@names[city].center}/>
+      <Label city={city} patch={@names[city]}/>
     }
   </div>
 }
 
-view Label(city: City, at: Vec2) {
+// The button fills its patch whatever the font, so it's just where a pointer finds it.
+view Label(city: City, patch: Patch) {
   live is_unlinked = routes.neighbors(@fibers, city).is_empty()
 
   <button
     class="label plain"
     class.unlinked={@is_unlinked}
     aria-pressed={tools.hand.anchor == city}
-    style.left="{at.x}px"
-    style.top="{at.y}px"
+    style.left="{patch.center.x}px"
+    style.top="{patch.center.y}px"
+    style.width="{patch.size.x}px"
+    style.height="{patch.size.y}px"
     on.focus={tools.aim_at(city)}
     on.blur={tools.leave()}
     on.click={tools.tap(:city(city))}
@@ -46,9 +50,12 @@ view Label(city: City, at: Vec2) {
   </button>
 }
 
-// The pointer passes through the names to the canvas, so that a drag can begin or end on one.
-pub fn city_named_at(point: Vec2) -> City? {
-  @lit.first_where(city => ((@names[city].center - point) / half_size).max_abs_component() < 1)
+// The pointer passes through the names to the canvas, so that a drag can begin or end on one. Where
+// names overlap, the one whose middle is nearest wins.
+pub fn nearest_name(point: Vec2) -> Near? {
+  city =
+    try @lit.min_by(it => (@names[it].distance_to(point), (@names[it].center - point).length()))
+  Near { city, miss: @names[city].distance_to(point) / viewport.lens.scale }
 }
 
 // On a small map the names could cover each other or the controls, so each takes the first of its

@@ -12,6 +12,15 @@ pub fn Patch.overlap(self, others: [Patch]) -> F32 {
   })
 }
 
+// This is 0 for a point that's inside.
+pub fn Patch.distance_to(self, point: Vec2) -> F32 {
+  ((point - @center).abs() - @size / 2).max(Vec2.zero()).length()
+}
+
+expect [vec2(4, -2), vec2(0, 9), vec2(-8, 6)].map(
+  it => Patch { center: Vec2.zero(), size: vec2(10, 4) }.distance_to(it)
+) == [0, 7, 5]
+
 test "patches overlap by the area that they share" {
   others =
     [vec2(8, 3), vec2(10, 0), vec2(-30, -30)].map(center => Patch { center, size: vec2(10, 4) })

@@ -33,10 +33,7 @@ fn follow(event: PointerEvent) {
   place = viewport.lens.to_map(point)
   slack = (if event.touch { finger_slack } else { mouse_slack }) / viewport.lens.scale
   @hand.at = place
-  @hand.target = target_at(game.world, place, slack)
-  if @hand.target is not :city(_) and labels.city_named_at(point) is some(city) {
-    @hand.target = :city(city)
-  }
+  @hand.target = target_at(game.world, place, slack, name: labels.nearest_name(point))
 }
 
 pub fn press(event: PointerEvent) {
@@ -61,7 +58,8 @@ pub fn lift(event: PointerEvent) {
   is_tap = @pointers.lift(event)
   follow(event)
   if is_tap {
-    tap(copy @hand.target)
+    // The press may have changed the hint, and so moved the map from under the finger.
+    tap(if @pressed is some(city) { :city(city) } else { copy @hand.target })
   } else if @pressed is some(from) {
     @hand.anchor = none
     if @hand.target is :city(to) and to != from { join(from, to) }

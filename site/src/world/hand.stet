@@ -36,12 +36,18 @@ pub fn Hand.doomed_fiber(self) -> Fiber? {
   if @tool == :remove and @target is :fiber(fiber, _) { fiber } else { none }
 }
 
-// `slack` is how many kilometers the pointer may miss by.
-pub fn target_at(world: World, place: Vec2, slack: F32) -> Target {
-  if world.cities.first_where(it => (place_of(it) - place).length() < city_radius + slack)
-      is some(city) {
-    return :city(city)
-  }
+// A city, and how many kilometers the pointer misses it by, or misses its name by.
+pub data Near { city: City, miss: F32 }
+
+// `slack` is how many kilometers the pointer may miss by. A name is wide already, so it gets a
+// third of that, but it's drawn on top, so nothing else counts where the pointer is on it.
+pub fn target_at(world: World, place: Vec2, slack: F32, name: Near? = none) -> Target {
+  if name is some(named) and named.miss == 0 { return :city(named.city) }
+  var near = world.cities
+    .map(city => Near { city, miss: (place_of(city) - place).length() - city_radius })
+    .filter(it => it.miss < slack)
+  if name is some(named) and named.miss < slack / 3 { near.push(named) }
+  if near.min_by(it => it.miss) is some(nearest) { return :city(nearest.city) }
 
   nearest = world.ribbons
     .map((fiber, ribbon) => (fiber, ribbon, ribbon.middle().distance_to(place)))
