@@ -1,8 +1,11 @@
+import math { tau }
 import random
-import shading { Vec2 }
+import shading { Vec2, direction }
 import test_tabs { BoundingBox, BrowserTab, css, wait }
 import ../driver { listed, stock, take_survey, use_tool, verdict_on }
-import ../viewer { boxes_of, open_map }
+import ../viewer { boxes_of, lens_of, open_map }
+import ../world/places { place_of }
+import ../world/world { World }
 import ./viewport { point }
 
 with test_tabs
@@ -49,6 +52,20 @@ test "on a small map, a tap on a name picks its own city and not one that's near
   wait(100ms)
   for name in ["Larkin", "Kestrel"] { touch_name(tab, name) }
   expect verdict_on(tab)[0] == "Larkin to Kestrel"
+}
+
+test "Remove takes up a fiber that's tapped beside a converter, and leaves the converter" {
+  set_time_limit(8m)
+  tab = open_phone(360, 640)
+  use_tool(tab, "Converter", ["Esker"])
+  tab.click("Remove")
+  wait(100ms)
+  touch(tab, point(281, 342))
+  expect not listed(tab).has("Remove the fiber between Dunlin and Esker")
+  expect stock(tab)[1] == "2 left"
+
+  touch(tab, lens_of(tab, 360, 640).to_window(place_of(:esker)))
+  expect stock(tab)[1] == "3 left"
 }
 
 // ## Any name, on any phone
@@ -148,4 +165,46 @@ test "a tap picks the name that it came down on, though a longer hint then moves
     tab.finger_up()
     expect listed(tab).last() == "Remove the fiber between {from} and {to}"
   }
+}
+
+// ## Fibers, and near misses
+
+test "on a small phone, Remove takes up each fiber whose middle is tapped, unless a name lies there" {
+  set_time_limit(8m)
+  has_result = each(false, true)
+  tab = open_islands(has_result)
+  (width, height) = if has_result { (390, 664) } else { (320, 640) }
+  resize(tab, width, height)
+  tab.click("Remove")
+  var tried = 0
+  for fiber, ribbon in World(:islands).ribbons {
+    wait(100ms)
+    at = lens_of(tab, width, height).to_window(ribbon.middle().point(0.5))
+    if boxes_of(tab, ".label").any(it => holds(it.1, at)) { continue }
+    touch(tab, at)
+    entry = "Remove the fiber between {fiber.first.title} and {fiber.second.title}"
+    expect listed(tab).filter(it => it == entry) == []
+    tried += 1
+
+    // The next is tried on the whole network too.
+    use_tool(tab, "Fiber", [fiber.first.title, fiber.second.title])
+    tab.click("Remove")
+  }
+
+  expect tried >= 10
+}
+
+test "a finger that just misses a city picks it, and one can drag from a name to a name" {
+  set_time_limit(8m)
+  tab = open_phone(390, 800)
+  larkin = lens_of(tab, 390, 800).to_window(place_of(:larkin))
+  for i in 0..16 {
+    expect_picked(tab, larkin + direction(F32(i) * tau / 16) * 15, "Larkin", "direction {i}")
+  }
+
+  (from, to) = (middle_of(tab.bounding_box("Kestrel")), middle_of(tab.bounding_box("Larkin")))
+  tab.finger_down(css("canvas"), F64(from.x), F64(from.y))
+  tab.finger_move(css("canvas"), F64(to.x), F64(to.y))
+  tab.finger_up()
+  expect verdict_on(tab)[0] == "Kestrel to Larkin"
 }
