@@ -4,7 +4,7 @@ import ../rules/cities { City }
 import ../rules/network { BeamId }
 import ../rules/optics { Color, Fiber }
 import ./places { city_radius, place_of }
-import ./ribbons { lane_gap, lane_of }
+import ./ribbons { Ribbon, lane_gap, lane_of }
 import ./world { World }
 
 // A tool that `joins` takes two cities.
@@ -39,24 +39,44 @@ pub fn Hand.doomed_fiber(self) -> Fiber? {
 // A city, and how many kilometers the pointer misses it by, or misses its name by.
 pub data Near { city: City, miss: F32 }
 
-// `slack` is how many kilometers the pointer may miss by. A name is wide already, so it gets a
-// third of that, but it's drawn on top, so nothing else counts where the pointer is on it.
+// `slack` is how many kilometers the pointer may miss by, and `name` is the nearest name. That's
+// drawn on top, so it wins wherever the pointer is on it. It's wide already, so it gets less slack.
 pub fn target_at(world: World, place: Vec2, slack: F32, name: Near? = none) -> Target {
   if name is some(named) and named.miss == 0 { return :city(named.city) }
   var near = world.cities
     .map(city => Near { city, miss: (place_of(city) - place).length() - city_radius })
     .filter(it => it.miss < slack)
   if name is some(named) and named.miss < slack / 3 { near.push(named) }
-  if near.min_by(it => it.miss) is some(nearest) { return :city(nearest.city) }
 
-  nearest = world.ribbons
+  fiber = fiber_at(world, place, slack)
+  if near.min_by(it => it.miss) is some(Near { city, miss }) {
+    // On a small map a city's slack can take in a whole fiber, which has to keep its middle.
+    is_on_fiber = fiber is some(it) and max(miss_of_middle(world.ribbons[it], place), 0) < miss
+    if not is_on_fiber { return :city(city) }
+  }
+
+  found = fiber else return :nothing
+  :fiber(found, beam_at(world, found, place))
+}
+
+fn fiber_at(world: World, place: Vec2, slack: F32) -> Fiber? {
+  (fiber, ribbon, distance) = try world.ribbons
     .map((fiber, ribbon) => (fiber, ribbon, ribbon.middle().distance_to(place)))
     .min_by(((_, _, distance)) => distance)
-  (fiber, ribbon, distance) = nearest else return :nothing
-  if distance > lane_gap * 3.5 * ribbon.swell + slack { return :nothing }
+  if distance > half_width_of(ribbon) + slack { none } else { fiber }
+}
+
+fn half_width_of(ribbon: Ribbon) -> F32 { lane_gap * 3.5 * ribbon.swell }
+
+fn miss_of_middle(ribbon: Ribbon, place: Vec2) -> F32 {
+  (ribbon.curve.point(0.5) - place).length() - half_width_of(ribbon)
+}
+
+fn beam_at(world: World, fiber: Fiber, place: Vec2) -> BeamId? {
+  ribbon = world.ribbons[fiber]
   color =
     Color.all.min_by(it => ribbon.track(lane_of(it), ribbon.west).distance_to(place)) else :red
-  :fiber(fiber, world.network.beams.keys().first_where(id => has_lane(world, id, fiber, color)))
+  world.network.beams.keys().first_where(id => has_lane(world, id, fiber, color))
 }
 
 fn has_lane(world: World, id: BeamId, fiber: Fiber, color: Color) -> Bool {
