@@ -18,6 +18,17 @@ Islands at night, whose cities call each other over glass fibers. A fiber carrie
 
 *Islands* runs by itself, *Make room* and *The knot* are small puzzles, and *Bare map* leaves the whole network to you. A scene that opens with no fibers has the Fiber tool chosen, and any other leaves your tool as it was.
 
+### Picking things on the map
+
+A tap on a name picks that city, even if the name lies over a fiber or another city. Otherwise a tap on a city picks it. So does one that just misses the city or its name, and the nearest wins, unless the middle of a fiber is nearer still. A finger may miss a city by 18 pixels and a name by 6, and a mouse by a third of that. Any other tap on a fiber, or just beside it, picks that fiber.
+
+Two things must always hold:
+
+- A tap on a name picks that city and presses nothing else.
+- A tap on the middle of a fiber, clear of names, cities and other fibers, picks that fiber.
+
+There are two limits. Where the map is so small that names overlap, the one whose middle is nearest wins. And a name that has gone under a control, a panel or a notice can't be tapped there. Names go under the controls only if you pan or zoom, or if the window leaves the map next to no height, as 568 by 260 does, or 320 by 480 with a result open.
+
 ### Your calls
 
 While traffic is on, the cities' calls end by themselves. The beams that a puzzle begins with stay, and so does a connection that you request. That one is yours, as its card and the keyboard's list say, through retuning, redialing, a change of scene and a reload. It ends only when you hang it up, or remove something that it needs and there's no other way.
@@ -30,7 +41,7 @@ With the Connect tool, the button beside it shows which color is chosen, and ope
 
 The choice applies to each request of yours: on the map, by keyboard, from a card, and when a refusal that's waiting on the map is tried again because you've built something. It's the color that's chosen at that moment. A redial takes no notice of it, and once a beam is lit it may be retuned like any other. It's Any when the page opens, and stays through other tools and scenes. It isn't saved, and each tab has its own. With another tool the button is dimmed and keeps its place, so that nothing shifts.
 
-**An open question for the owner: what if the chosen color isn't free along any route?** The ticket doesn't say. Refusing would break the brief's rule that a request is accepted whenever a free color runs the whole way, and moving a beam aside while there's a free path would break rule 3 below. So the first of these that works is done:
+If the chosen color isn't free along any route, the first of these that works is done:
 
 1. The request takes a free path in other colors, just as it would with Any.
 2. If retuning is on, beams are retuned to clear the chosen color from end to end.
@@ -46,7 +57,9 @@ Two things must always hold:
 
 ### Your card
 
-A card that you open, by a request or by picking a beam, is never closed or replaced by a city's call. A beam's card gives its present colors, and closes when the beam ends. Any removal closes the card too, or gives it to a beam that you've lost. A refusal's card has the spectrum as it was when the request was answered. With the whole map in view, your card covers no city on its route, nor its name. On an upright screen it takes the header's place, so close it to change the scene.
+A card that you open, by a request or by picking a beam, is never closed or replaced by a city's call. A beam's card gives its present colors, and closes when the beam ends. Any removal closes the card too, or gives it to a beam that you've lost. A refusal's card has the spectrum as it was when the request was answered. With the whole map in view, your card covers no city on its route, nor its name. On an upright screen it takes the header's place, so close it to change the scene. In a short, wide window, you may have to scroll the panel to read it.
+
+A refusal for a full fiber shows the shortest route. It finds the last city on that route that the caller can reach over fibers with room, by any way, and names the route's next fiber. This must always hold: a fiber that's named as full is full, and no way with room joins its two cities. Like the spectrum, that's as things stood when the request was answered.
 
 Traffic stands still while the map shows a retune or a refusal, but doesn't wait for your card to close. Your refusals are always shown on the map, and the cities' take turns there. For nine seconds after a refusal has had its time on the map, the cities' others are shown only on the card, so that traffic can move on. That's about half of them at the Busy pace, and three in four in a rush. While your own card is open they go without it, and are only counted and logged.
 
@@ -58,7 +71,7 @@ The map and the controls go on meanwhile, and the button shows the progress. If 
 
 The result has each run's share of refusals, and how many calls got through at once, got through by retuning, and were refused for mismatched gaps, a full fiber or no route. The rest follows the Retuning switch:
 
-- Each fiber is marked with the refusals that named it as full, and each city with those that a converter there would have let through, even if none is left. A fiber's mark is a red box and a city's is round and yellow, and the highest are large and filled. Zeros aren't marked. The marks give way while the map shows a refusal's gaps. With traffic off a refusal stays there, so the result then has a *Show marks* button, which leaves the card open.
+- Each fiber is marked with the refusals that named it as full, and each city with those whose card would name it as the place for a converter, even if none is left. A card names only one city, so a converter may let more through than its mark says. A fiber's mark is a red box and a city's is round and yellow, and the highest are large and filled. Zeros aren't marked. The marks give way while the map shows a refusal's gaps. With traffic off a refusal stays there, so the result then has a *Show marks* button, which leaves the card open.
 - The three worst fibers and the three best cities are listed, with ties in alphabetical order.
 - It's compared with the scene's previous survey, if that had the same calls. A difference under 25 is "about the same".
 
@@ -66,8 +79,9 @@ A result is out of date, and its marks leave the map, while the fibers, converte
 
 Some finer points:
 
-- Lasting beams are told apart by their routes alone, and not by their colors, their owners or which end called. So a result that isn't out of date may still differ from a new survey, if your beams have been retuned since.
+- Lasting beams are told apart by their routes alone, and not by their colors, their owners or which end called. So new colors alone don't put a result out of date, and it may differ from a new survey if your beams have since been retuned, or replaced in other colors.
 - Equally good routes are chosen between by the order of the fibers and the beams. A survey puts those in a fixed order, where the scene has them as they were built. So it may break a tie differently from a real call.
+- A saved result keeps its marks. One from an earlier version of the page may mark a fiber that had a way round, until you survey again.
 - An open result takes the place of the title or the brief where room is short. On an upright screen under 760 pixels tall, the cities' refusals then go without the card, as they do while your own is open. In a short, wide window their card is below the result, and the panel scrolls.
 
 Three things must always hold:
@@ -88,7 +102,7 @@ One thing must always hold:
 
 ## The rules
 
-These are proved for every network. `rules/promises.stet` states rules 1 to 6 and 9 in plain terms, without the code's own helpers.
+These are proved for every network. `rules/promises.stet` states rules 1 to 6 and 9 in plain terms, without the code's own helpers. Which full fiber is named is claimed in `rules/spectrum.stet`.
 
 1. Two connections never use the same color on one fiber, whichever way each one runs.
 2. A beam runs unbroken from end to end, only where there's a fiber, and changes color only at a converter.
@@ -148,6 +162,7 @@ Each step of a retuning plan is checked as it runs, and a plan with a bad step i
 - That a survey's calls are like the cities' own, that its copy of the network has the fibers and converters that it was given, and that each refusal is counted under the right heading, fiber and city. A slow model checks the run without retuning, on a row of cities.
 - The order of ties in the lists, the comparison, when a result is out of date, stopping and saving it, and that the page shows and marks the numbers that were found. Tests run the worker's code on the page's own thread. A real worker was tried by hand, in Chromium.
 - That no control covers another, down to 320 pixels wide. Twelve sizes of window are tried without a result, and five with one. With a color chosen, two sizes of phone are also tried for covered cities. The list of colors does lie over the map while it's open. On a very small or crowded map, names and marks can run out of free places, and then take the one that overlaps least.
+- What a tap picks. A finger taps every name on nine sizes of phone, and on the five upright ones with a result open too, and it taps the Islands' fibers on two. Generated maps try fibers' middles and near misses. Touch is Chromium's emulation, and not a real phone.
 - The traffic, the stock of glass, and that the page passes on the request that you made.
 - That the picture matches the network. Generated sequences of moves compare the two as data. Tests with a GPU look in the pixels for land, cities, lamps, empty fibers, each lane's color, the pulses' direction, gaps, crosses, prisms, rings and the tether.
 
