@@ -20,7 +20,7 @@ Islands at night, whose cities call each other over glass fibers. A fiber carrie
 
 ### Picking things on the map
 
-A tap on a name picks that city, even if the name lies over a fiber or another city. Otherwise a tap on a city picks it. So does one that just misses the city or its name, and the nearest wins, unless the middle of a fiber is nearer still. A finger may miss a city by 18 pixels and a name by 6, and a mouse by a third of that. Any other tap on a fiber, or just beside it, picks that fiber.
+A tap on a name picks that city, even if the name lies over a fiber or another city. Otherwise a tap on a city picks it. So does one that just misses the city or its name, and the nearest wins, unless the middle of a fiber is nearer still. A finger may miss a city by 18 pixels and a mouse by 6, and either may miss a name by 6. Any other tap on a fiber, or just beside it, picks that fiber.
 
 Two things must always hold:
 

@@ -15,6 +15,9 @@ import ./viewport
 // About half of a name's width and height, with some room around it, in pixels.
 const half_size = vec2(32, 11)
 
+// How far the pointer may miss a name by, in pixels. It's wide already, so a finger gets no more.
+const name_slack: F32 = 6
+
 // The world changes with every frame, but these seldom do, so the names are seldom placed again.
 live lit = game.world.cities
 live fibers = game.world.network.fibers
@@ -55,7 +58,8 @@ view Label(city: City, patch: Patch) {
 pub fn nearest_name(point: Vec2) -> Near? {
   city =
     try @lit.min_by(it => (@names[it].distance_to(point), (@names[it].center - point).length()))
-  Near { city, miss: @names[city].distance_to(point) / viewport.lens.scale }
+  miss = @names[city].distance_to(point)
+  if miss < name_slack { Near { city, miss: miss / viewport.lens.scale } } else { none }
 }
 
 // On a small map the names could cover each other or the controls, so each takes the first of its

@@ -39,14 +39,14 @@ pub fn Hand.doomed_fiber(self) -> Fiber? {
 // A city, and how many kilometers the pointer misses it by, or misses its name by.
 pub data Near { city: City, miss: F32 }
 
-// `slack` is how many kilometers the pointer may miss by, and `name` is the nearest name. That's
-// drawn on top, so it wins wherever the pointer is on it. It's wide already, so it gets less slack.
+// `slack` is how many kilometers the pointer may miss by, and `name` is the nearest name, if one is
+// within reach. That's drawn on top, so it wins wherever the pointer is on it.
 pub fn target_at(world: World, place: Vec2, slack: F32, name: Near? = none) -> Target {
   if name is some(named) and named.miss == 0 { return :city(named.city) }
   var near = world.cities
     .map(city => Near { city, miss: (place_of(city) - place).length() - city_radius })
     .filter(it => it.miss < slack)
-  if name is some(named) and named.miss < slack / 3 { near.push(named) }
+  if name is some(named) { near.push(named) }
 
   fiber = fiber_at(world, place, slack)
   if near.min_by(it => it.miss) is some(Near { city, miss }) {
