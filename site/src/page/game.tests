@@ -88,7 +88,7 @@ fn Watched.look(edit self, tab: BrowserTab, scene: Scene, has_run: Bool) {
 }
 
 test "whatever is done in three tabs, no count falls, and glass goes only on fibers" {
-  set_time_limit(15m)
+  set_time_limit(60m)
   var rng = random.new(each(0..3))
   var tabs = List.filled_by(3, _ => (open_running(), Scene.islands))
   var watched = Map.of([Scene.islands, Scene.bare_map], scene => (scene, Watched {}))

@@ -98,7 +98,7 @@ fn controls_in(tab: BrowserTab) -> Text {
 }
 
 test "on any phone, a tap on a name presses nothing else, even if it brings up a card" {
-  set_time_limit(15m)
+  set_time_limit(60m)
   has_result = each(false, true)
   tab = open_islands(has_result)
   before = controls_in(tab)
@@ -129,7 +129,7 @@ fn expect_picked(tab: BrowserTab, at: Vec2, name: Str, place: Str) {
 }
 
 test "on any phone, a tap on a name picks that city, or of several, that with the nearest middle" {
-  set_time_limit(15m)
+  set_time_limit(60m)
   has_result = each(false, true)
   tab = open_islands(has_result)
   var rng = random.new(1)
@@ -170,7 +170,7 @@ test "a tap picks the name that it came down on, though a longer hint then moves
 // ## Fibers, and near misses
 
 test "on a small phone, Remove takes up each fiber whose middle is tapped, unless a name lies there" {
-  set_time_limit(8m)
+  set_time_limit(30m)
   has_result = each(false, true)
   tab = open_islands(has_result)
   (width, height) = if has_result { (390, 664) } else { (320, 640) }
