@@ -1,14 +1,17 @@
 import json
-import test_tabs { BoundingBox, BrowserTab, becomes_true, css, open_tab, wait }
+import test_tabs { BrowserTab, becomes_true, css, open_tab, wait }
 import ./driver {
-  count_of_refusals, find, listed, open_scene, open_with_a_bypass, pick, stock, use_tool,
-  verdict_on,
+  clear_scene, count_of_refusals, find, glass_in, listed, open_scene, open_with_a_bypass, pick,
+  running_counts, stock, use_tool, verdict_on,
 }
 import ./page/viewport { point }
 import ./rules/cities { City }
 import ./rules/optics { Color, Fiber }
-import ./viewer { Viewer, are_apart, color_seen, expect_controls_apart, lens_of, open_map }
-import ./world/places { city_radius, place_of }
+import ./viewer {
+  Viewer, are_apart, city_box, color_seen, expect_controls_apart, lens_of, open_map, open_running,
+  resize,
+}
+import ./world/places { place_of }
 import ./world/ribbons { Ribbon, lane_of, open_swell }
 import ./world/scenes { Scene }
 import ./world/world { Saved, World }
@@ -42,8 +45,7 @@ test "the tally counts the cities' calls, and stops when traffic is off" {
   tally = viewer.freeze_after(53).tally
   expect Set.of([tally.connected, tally.retuned, tally.refused]).size == 3
   wait(10s)
-  expect viewer.tab.texts(css(".tally dd"))
-    == ["{tally.connected}", "{tally.retuned}", "{tally.refused}"]
+  expect running_counts(viewer.tab) == [tally.connected, tally.retuned, tally.refused]
 }
 
 test "each scene has its own cities, and a browser without WebGPU is told so" {
@@ -63,22 +65,19 @@ test "each scene has its own cities, and a browser without WebGPU is told so" {
 
 test "a fiber is laid between two cities that are picked, if there's glass for it" {
   tab = open_tab("/")
-  tab.click("Fiber")
-  pick(tab, "Farrow")
+  use_tool(tab, "Fiber", ["Farrow"])
   expect tab.is_visible("Lay a fiber from Farrow to which city?")
   pick(tab, "Halden")
   expect tab.texts(css(".tools small")) == ["380 km", "3 left"]
 
-  pick(tab, "Alder")
-  pick(tab, "Esker")
+  use_tool(tab, "Fiber", ["Alder", "Esker"])
   expect tab.has_text(css(".toast"), "That takes 1,061 km of glass.")
   expect tab.texts(css(".tools small")) == ["380 km", "3 left"]
 }
 
 test "there are only three converters, and one can be taken back" {
   tab = open_tab("/")
-  tab.click("Converter")
-  for name in ["Alder", "Brae", "Corra", "Dunlin"] { pick(tab, name) }
+  use_tool(tab, "Converter", ["Alder", "Brae", "Corra", "Dunlin"])
   expect tab.is_visible("0 left") and tab.has_text(css(".toast"), "The converters are all in use.")
 
   pick(tab, "Brae")
@@ -108,8 +107,7 @@ test "a scene that opens with no fibers has the Fiber tool chosen, and others le
     expect chosen_tool(tab) == "Converter"
   }
 
-  tab.click("Start over")
-  tab.click("Clear it")
+  clear_scene(tab)
   expect chosen_tool(tab) == "Fiber"
 }
 
@@ -215,8 +213,7 @@ fn expect_the_knots_refusal(tab: BrowserTab) {
 test "the knot's refusal shows its mismatched gaps, and the converter that's offered undoes it" {
   tab = open_tab("/")
   tab.click("The knot")
-  pick(tab, "Alder")
-  pick(tab, "Esker")
+  use_tool(tab, "Connect", ["Alder", "Esker"])
   expect_the_knots_refusal(tab)
 
   tab.click("Put a converter in Larkin")
@@ -237,8 +234,7 @@ test "a removal that loses your beam names it, shows its refusal and offers a wa
   tab = viewer.tab
   tab.click("The knot")
   carry_out(tab, :take_cure)
-  tab.click("Remove")
-  pick(tab, "Larkin")
+  use_tool(tab, "Remove", ["Larkin"])
   expect tab.has_text(
     css(".toast"),
     "0 beams found another way, and 1 did not. You lost Alder to Esker.",
@@ -256,8 +252,7 @@ test "your beam is redialed when its converter is removed, and is still yours" {
   carry_out(tab, :take_cure)
   find(tab, "Show the red beam from Alder to Esker")
   tab.click("Hang up")
-  tab.click("Remove")
-  pick(tab, "Larkin")
+  use_tool(tab, "Remove", ["Larkin"])
   expect tab.has_text(css(".toast"), "1 beam found another way, and 0 did not.")
   find(tab, "(yours)")
   expect verdict_on(tab) == ["Alder to Esker", "Connected", "It's red all the way."]
@@ -267,16 +262,12 @@ test "your beam is redialed when its converter is removed, and is still yours" {
 test "the card offers the last converter, and none once they're all in use" {
   tab = open_tab("/")
   tab.click("The knot")
-  tab.click("Converter")
-  for name in ["Corra", "Kestrel", "Dunlin"] { pick(tab, name) }
-  tab.click("Connect")
-  for name in ["Alder", "Esker"] { pick(tab, name) }
+  use_tool(tab, "Converter", ["Corra", "Kestrel", "Dunlin"])
+  use_tool(tab, "Connect", ["Alder", "Esker"])
   expect tab.texts(css(".report .row button")) == ["Try again"]
 
-  tab.click("Remove")
-  pick(tab, "Dunlin")
-  tab.click("Connect")
-  for name in ["Alder", "Esker"] { pick(tab, name) }
+  use_tool(tab, "Remove", ["Dunlin"])
+  use_tool(tab, "Connect", ["Alder", "Esker"])
   expect verdict_on(tab)[1] == "Refused"
   tab.click("Put a converter in Larkin")
   expect verdict_on(tab)[..2] == ["Alder to Esker", "Connected"] and tab.is_visible("0 left")
@@ -285,7 +276,7 @@ test "the card offers the last converter, and none once they're all in use" {
 test "the notice names each of your beams that's lost, and no one else's" {
   tab = open_tab("/")
   tab.click("The knot")
-  for name in ["Alder", "Kestrel", "Larkin", "Alder"] { pick(tab, name) }
+  use_tool(tab, "Connect", ["Alder", "Kestrel", "Larkin", "Alder"])
   find(tab, "Remove the fiber between Alder and Kestrel")
   expect tab.has_text(
     css(".toast"),
@@ -297,8 +288,7 @@ test "a request that's refused without retuning gets through with it, until the 
   tab = open_tab("/")
   tab.click("Make room")
   tab.click("Retuning")
-  pick(tab, "Kestrel")
-  pick(tab, "Farrow")
+  use_tool(tab, "Connect", ["Kestrel", "Farrow"])
   expect verdict_on(tab)[1] == "Refused"
 
   tab.click("Retuning")
@@ -306,8 +296,7 @@ test "a request that's refused without retuning gets through with it, until the 
   expect verdict_on(tab)[2] == "It's red all the way. It took 2 retunes to make room."
   expect tab.texts(css(".log small")) == ["2 retuned", "refused"]
 
-  pick(tab, "Kestrel")
-  pick(tab, "Larkin")
+  use_tool(tab, "Connect", ["Kestrel", "Larkin"])
   expect verdict_on(tab)[2].starts_with("All seven colors are taken between Kestrel and Larkin")
 }
 
@@ -351,9 +340,7 @@ test "of several full fibers with no way round, a refusal names the nearest to t
 test "a request between cities that no fibers join says so" {
   tab = open_tab("/")
   tab.click("Bare map")
-  tab.click("Connect")
-  pick(tab, "Brae")
-  pick(tab, "Ivel")
+  use_tool(tab, "Connect", ["Brae", "Ivel"])
   expect verdict_on(tab) == ["Brae to Ivel", "Refused", "No fibers lead from Brae to Ivel."]
   tab.click("Close")
   expect tab.count(css(".report")) == 0
@@ -408,10 +395,9 @@ test "retuned beams end up in their new lanes, and a tap on the new beam reports
 
 test "your call and its card outlast five minutes of a rush, and the call a reload too" {
   set_time_limit(15m)
-  tab = open_map(900, 600).tab
-  tab.set_frame_rate(4)
+  tab = open_running()
   tab.click("Off")
-  for name in ["Kestrel", "Larkin"] { pick(tab, name) }
+  use_tool(tab, "Connect", ["Kestrel", "Larkin"])
   tab.click("Rush")
   wait(5m)
   expect count_of_refusals(tab) > 20 and tab.has_text(css(".report"), "It's yours")
@@ -457,11 +443,8 @@ test "the map shows a city's refusal while the card stays on the beam that you p
 // The Islands, with one more fiber and a converter.
 fn open_and_build() -> BrowserTab {
   tab = open_tab("/")
-  tab.click("Fiber")
-  pick(tab, "Farrow")
-  pick(tab, "Halden")
-  tab.click("Converter")
-  pick(tab, "Alder")
+  use_tool(tab, "Fiber", ["Farrow", "Halden"])
+  use_tool(tab, "Converter", ["Alder"])
   tab
 }
 
@@ -495,27 +478,22 @@ fn carry_out(tab: BrowserTab, deed: Deed) {
   match deed {
     :lay_fiber => {
       carry_out(tab, :remove_fiber)
-      tab.click("Fiber")
-      for name in ["Kestrel", "Alder"] { pick(tab, name) }
+      use_tool(tab, "Fiber", ["Kestrel", "Alder"])
     }
     :remove_fiber => find(tab, "Remove the fiber between Alder and Kestrel")
-    :place_converter => {
-      tab.click("Converter")
-      pick(tab, "Corra")
-    }
+    :place_converter => use_tool(tab, "Converter", ["Corra"])
     :remove_converter => {
       carry_out(tab, :take_cure)
       carry_out(tab, :place_converter)
-      tab.click("Remove")
-      pick(tab, "Larkin")
+      use_tool(tab, "Remove", ["Larkin"])
     }
-    :request => for name in ["Alder", "Kestrel"] { pick(tab, name) }
+    :request => use_tool(tab, "Connect", ["Alder", "Kestrel"])
     :hang_up => {
       find(tab, "green beam")
       tab.click("Hang up")
     }
     :take_cure => {
-      for name in ["Alder", "Esker"] { pick(tab, name) }
+      use_tool(tab, "Connect", ["Alder", "Esker"])
       tab.click("Put a converter in Larkin")
     }
     :set_pace => tab.click("Calm")
@@ -551,26 +529,24 @@ test "whatever a person does last is kept, for another tab, a reload and a retur
 
 test "what the cities' calls have earned is saved when you leave the scene, and when one lights up" {
   set_time_limit(8m)
-  tab = open_map(900, 600).tab
-  tab.set_frame_rate(4)
+  tab = open_running()
   wait(10s)
-  earned = (tab.texts(css(".tally dd")), stock(tab))
-  expect earned.0[0] != "0" and earned.1[0] != "700 km"
+  earned = (running_counts(tab), stock(tab))
+  expect earned.0[0] != 0 and earned.1[0] != "700 km"
   for scene in ["The knot", "Islands"] { tab.click(scene) }
-  expect (tab.texts(css(".tally dd")), stock(tab)) == earned
+  expect (running_counts(tab), stock(tab)) == earned
 
-  tab.click("Start over")
-  tab.click("Clear it")
+  clear_scene(tab)
   expect becomes_true(3m, () => tab.has_text(css("body"), "Marlow has lit up"))
   tab.reload()
   expect tab.is_visible("Marlow")
-  expect stock(tab)[0].replace(" km", "").to_int() is some(glass) and glass >= 940
+  expect glass_in(tab) >= 940
 }
 
 test "a city that lights up in another tab doesn't take your card away" {
   tab = open_tab("/")
   tab.click("Off")
-  for name in ["Kestrel", "Larkin"] { pick(tab, name) }
+  use_tool(tab, "Connect", ["Kestrel", "Larkin"])
   wanted = each("Connected", "Refused")
   while verdict_on(tab)[1] != wanted { carry_out(tab, :request) }
   card = verdict_on(tab)
@@ -586,8 +562,7 @@ test "starting over asks first, and is then for good" {
   tab.click("Keep it")
   expect stock(tab) == ["380 km", "2 left"]
 
-  tab.click("Start over")
-  tab.click("Clear it")
+  clear_scene(tab)
   expect stock(tab) == ["700 km", "3 left"]
   tab.reload()
   expect stock(tab) == ["700 km", "3 left"]
@@ -596,8 +571,7 @@ test "starting over asks first, and is then for good" {
 test "what's built survives a change of scene though the browser's storage is full" {
   tab = open_tab("/")
   tab.set_storage_full(true)
-  tab.click("Converter")
-  pick(tab, "Alder")
+  use_tool(tab, "Converter", ["Alder"])
   for scene in ["The knot", "Islands"] { tab.click(scene) }
   expect stock(tab) == ["700 km", "2 left"]
 }
@@ -867,13 +841,10 @@ fn store_the_widest_map(tab: BrowserTab) {
 }
 
 fn expect_cities_uncovered(tab: BrowserTab, cities: [City], width: Int, height: Int) {
-  tab.resize(width, height)
-  wait(100ms)
+  resize(tab, width, height)
   (card, lens) = (tab.bounding_box(css(".report")), lens_of(tab, width, height))
   for city in cities {
-    (at, radius) = (lens.to_window(place_of(city)), F64(city_radius * lens.scale))
-    (x, y) = (F64(at.x) - radius, F64(at.y) - radius)
-    expect are_apart(card, BoundingBox { x, y, width: radius * 2.0, height: radius * 2.0 })
+    expect are_apart(card, city_box(city, lens))
     expect are_apart(card, tab.bounding_box(city.title))
   }
 
@@ -897,7 +868,7 @@ test "in any window, each kind of card of yours leaves every city and name uncov
     (:knot, "Alder", "Esker", "Every fiber"),
   ] {
     tab.click(scene.title)
-    for name in [from, to] { pick(tab, name) }
+    use_tool(tab, "Connect", [from, to])
     expect verdict_on(tab)[2].starts_with(answer)
     cities = City.all.filter(city => scene == :islands or scene.cities().has(city))
     for (width, height) in windows { expect_cities_uncovered(tab, cities, width, height) }
@@ -909,8 +880,7 @@ test "no control covers another, down to 320 pixels wide" {
   tab = open_map(900, 600).tab
   if each(false, true) { store_the_widest_map(tab) }
   for (width, height) in windows[..] + [(320, 640), (360, 640), (667, 375), (568, 320)] {
-    tab.resize(width, height)
-    wait(100ms)
+    resize(tab, width, height)
     expect_controls_apart(tab, width, height)
   }
 }
@@ -929,8 +899,7 @@ test "the map is drawn again, as it was, after the GPU is lost" {
 
 test "with the sound on, a new city lights up after a while and asks for a fiber" {
   set_time_limit(8m)
-  tab = open_map(900, 600).tab
-  tab.set_frame_rate(4)
+  tab = open_running()
   tab.click("Sound")
   expect tab.attribute("Sound", "aria-pressed") == "true"
   expect becomes_true(3m, () => tab.is_visible("Marlow"))

@@ -29,13 +29,25 @@ pub fn number_in(text: Str) -> Int {
   text.replace(",", "").to_int() else panic("it isn't a number")
 }
 
-pub fn count_of_refusals(tab: BrowserTab) -> Int { number_in(tab.texts(css(".tally dd"))[2]) }
+// How many of the cities' calls have been connected, retuned and refused.
+pub fn running_counts(tab: BrowserTab) -> List<Int> {
+  tab.texts(css(".tally dd")).map(it => number_in(it))
+}
+
+pub fn count_of_refusals(tab: BrowserTab) -> Int { running_counts(tab)[2] }
+
+pub fn glass_in(tab: BrowserTab) -> Int { number_in(stock(tab)[0].replace(" km", "")) }
 
 pub fn open_scene(title: Str) -> BrowserTab {
   tab = open_tab("/")
   tab.click(title)
   tab.click("Off")
   tab
+}
+
+// Starts the scene over, and says yes when the page asks.
+pub fn clear_scene(tab: BrowserTab) {
+  for button in ["Start over", "Clear it"] { tab.click(button) }
 }
 
 pub fn await_result(tab: BrowserTab) {

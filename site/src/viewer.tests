@@ -7,7 +7,7 @@ import ./picture/lens { Lens }
 import ./rules/cities { City }
 import ./rules/optics { Color }
 import ./world/curves { Track }
-import ./world/places { place_of }
+import ./world/places { city_radius, place_of }
 import ./world/ribbons { Ribbon, lane_of }
 import ./world/world { World }
 
@@ -25,6 +25,19 @@ pub fn open_map(width: Int = 1400, height: Int = 900, has_touch: Bool = false) -
   wait(200ms)
   tab.set_gpu_drawing(false)
   Viewer { tab, lens: lens_of(tab, width, height) }
+}
+
+// The cities' calls need frames, and so a GPU. With few frames, minutes of traffic pass quickly.
+pub fn open_running() -> BrowserTab {
+  tab = open_map(900, 600).tab
+  tab.set_frame_rate(4)
+  tab
+}
+
+// The map then has a frame in which to fit the new layout.
+pub fn resize(tab: BrowserTab, width: Int, height: Int) {
+  tab.resize(width, height)
+  wait(100ms)
 }
 
 // The lens that shows the whole map in a window of this size, as the page is now laid out.
@@ -133,6 +146,20 @@ pub fn Viewer.brightness_along(self, track: Track) -> List<Int> {
   pixels.map(pixel => pixel.r + pixel.g + pixel.b)
 }
 
+pub fn window_box(width: Int, height: Int) -> BoundingBox {
+  BoundingBox { x: 0.0, y: 0.0, width: F64(width), height: F64(height) }
+}
+
+pub fn city_box(city: City, lens: Lens) -> BoundingBox {
+  (at, radius) = (lens.to_window(place_of(city)), F64(city_radius * lens.scale))
+  (x, y) = (F64(at.x) - radius, F64(at.y) - radius)
+  BoundingBox { x, y, width: radius * 2.0, height: radius * 2.0 }
+}
+
+pub fn middle_of(box: BoundingBox) -> Vec2 {
+  point(box.x + box.width / 2.0, box.y + box.height / 2.0)
+}
+
 pub fn are_apart(one: BoundingBox, other: BoundingBox) -> Bool {
   one.x >= other.x + other.width
     or other.x >= one.x + one.width
@@ -157,12 +184,11 @@ pub fn boxes_of(tab: BrowserTab, selector: Str) -> List<(Text, BoundingBox)> {
 // The cities' names are controls too.
 pub fn expect_controls_apart(tab: BrowserTab, width: Int, height: Int) {
   controls = boxes_of(tab, "button, .settings label")
-  window = BoundingBox { x: 0.0, y: 0.0, width: F64(width), height: F64(height) }
   expect controls.size > 20 and not tab.overflows_horizontally(css(".settings label"))
   for i, (name, box) in controls {
     place = "in {width} by {height}, {name}"
     expect controls[..i].filter(it => not are_apart(box, it.1)).map(it => "{place} covers {it.0}")
       == []
-    expect (place, is_inside(box, window)) == (place, true)
+    expect (place, is_inside(box, window_box(width, height))) == (place, true)
   }
 }

@@ -1,9 +1,12 @@
-import test_tabs { BoundingBox, BrowserTab, css, open_tab, wait }
+import test_tabs { BrowserTab, css, open_tab, wait }
 import ../driver {
-  find, listed, open_scene, pick, scene_in, table_in, take_survey, use_tool, verdict_on,
+  clear_scene, find, listed, open_scene, pick, scene_in, table_in, take_survey, use_tool,
+  verdict_on,
 }
-import ../viewer { are_apart, boxes_of, expect_controls_apart, is_inside, lens_of, open_map }
-import ../world/places { city_radius, place_of }
+import ../viewer {
+  are_apart, boxes_of, city_box, expect_controls_apart, is_inside, lens_of, open_map, resize,
+  window_box,
+}
 import ../world/scenes { Scene }
 
 with test_tabs
@@ -114,7 +117,7 @@ test "a redial takes no notice of the choice" {
     "Alder", "Brae", "Alder", "Kestrel", "Kestrel", "Brae", "Kestrel", "Corra", "Corra", "Brae",
   ])
   choose(tab, "Red")
-  for name in ["Alder", "Brae", "Kestrel", "Brae"] { pick(tab, name) }
+  use_tool(tab, "Connect", ["Alder", "Brae", "Kestrel", "Brae"])
   find(tab, "Remove the fiber between Alder and Brae")
   expect chosen_in(tab) == "Red"
     and beams_in(tab) == [
@@ -148,7 +151,7 @@ test "a choice changes no beam, survey or city's call, and lasts until the page 
 test "the choice outlasts starting over and another tab's changes, and isn't that tab's" {
   (tab, other) = (open_scene("The knot"), open_scene("The knot"))
   choose(tab, "Cyan")
-  for button in ["Start over", "Clear it"] { tab.click(button) }
+  clear_scene(tab)
   use_tool(other, "Converter", ["Corra"])
   expect tab.is_visible("2 left") and (chosen_in(tab), chosen_in(other)) == ("Cyan", "Any")
   expect connect(tab, "Alder", "Kestrel").0 == "It's cyan all the way."
@@ -244,9 +247,7 @@ fn expect_nothing_covered(tab: BrowserTab, width: Int, height: Int) {
   lens = lens_of(tab, width, height)
   panels = boxes_of(tab, ".settings, .tools, .report, .result")
   for city in Scene.bare_map.cities() {
-    (at, radius) = (lens.to_window(place_of(city)), F64(city_radius * lens.scale))
-    (x, y) = (F64(at.x) - radius, F64(at.y) - radius)
-    box = BoundingBox { x, y, width: radius * 2.0, height: radius * 2.0 }
+    box = city_box(city, lens)
     expect panels.filter(it => not are_apart(box, it.1)).map(it => "{it.0} covers {city.title}")
       == []
   }
@@ -282,12 +283,11 @@ test "a finger can reach each choice, and neither that nor a change of tool move
   (width, height) = each((390, 800), (320, 640), (568, 320))
   tab = open_map(width, height, has_touch: true).tab
   tab.tap("Off")
-  window = BoundingBox { x: 0.0, y: 0.0, width: F64(width), height: F64(height) }
   places = boxes_of(tab, "#stage, .tools button").map(it => it.1)
   for title in titles.reversed() {
     tab.tap(css("#color"))
     box = tab.bounding_box(title)
-    expect is_inside(box, window) and box.height >= 32.0
+    expect is_inside(box, window_box(width, height)) and box.height >= 32.0
     tab.tap(title)
     expect chosen_in(tab) == title
     expect boxes_of(tab, "#stage, .tools button").map(it => it.1) == places
@@ -305,8 +305,7 @@ test "the tools' words fit their buttons, just above and below each width at whi
   for (width, height) in [
     (320, 640), (568, 320), (820, 500), (821, 500), (941, 600), (1041, 700), (1101, 700),
   ] {
-    tab.resize(width, height)
-    wait(100ms)
+    resize(tab, width, height)
     expect_controls_apart(tab, width, height)
     expect are_apart(tab.bounding_box(css(".tools")), tab.bounding_box(css("aside")))
     buttons = boxes_of(tab, ".tools button")

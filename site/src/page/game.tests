@@ -1,19 +1,9 @@
 import random
-import test_tabs { BrowserTab, css, wait }
-import ../driver { find, listed, number_in, stock, use_tool }
-import ../viewer { open_map }
+import test_tabs { BrowserTab, wait }
+import ../driver { clear_scene, find, glass_in, listed, running_counts, use_tool }
+import ../viewer { open_running }
 
 with test_tabs
-
-fn open_running() -> BrowserTab {
-  tab = open_map(900, 600).tab
-  tab.set_frame_rate(4)
-  tab
-}
-
-fn glass_in(tab: BrowserTab) -> Int { number_in(stock(tab)[0].replace(" km", "")) }
-
-fn counts_in(tab: BrowserTab) -> List<Int> { tab.texts(css(".tally dd")).map(it => number_in(it)) }
 
 // The first tab has been in a rush for 40 seconds when the second opens.
 fn open_late(first: BrowserTab) -> BrowserTab {
@@ -21,7 +11,7 @@ fn open_late(first: BrowserTab) -> BrowserTab {
   wait(40s)
   second = open_running()
   wait(3s)
-  expect counts_in(second)[0] < counts_in(first)[0]
+  expect running_counts(second)[0] < running_counts(first)[0]
   second
 }
 
@@ -29,22 +19,22 @@ test "a second tab that goes to a puzzle leaves the first its glass and its coun
   set_time_limit(8m)
   tab = open_running()
   other = open_late(tab)
-  before = (glass_in(tab), counts_in(tab))
+  before = (glass_in(tab), running_counts(tab))
   other.click("The knot")
-  expect (glass_in(tab), counts_in(tab)) == before
+  expect (glass_in(tab), running_counts(tab)) == before
 }
 
 test "a fiber that's laid in a second tab costs the first just its price, and starting over clears both" {
   set_time_limit(8m)
   tab = open_running()
   other = open_late(tab)
-  (glass, counts) = (glass_in(tab), counts_in(tab))
+  (glass, counts) = (glass_in(tab), running_counts(tab))
   use_tool(other, "Fiber", ["Farrow", "Halden"])
   expect listed(tab).has("Remove the fiber between Farrow and Halden")
-  expect (glass_in(tab), counts_in(tab)) == (glass - 320, counts)
+  expect (glass_in(tab), running_counts(tab)) == (glass - 320, counts)
 
-  for button in ["Start over", "Clear it"] { other.click(button) }
-  expect (glass_in(tab), counts_in(tab)) == (700, [0, 0, 0])
+  clear_scene(other)
+  expect (glass_in(tab), running_counts(tab)) == (700, [0, 0, 0])
 }
 
 test "starting over reaches a tab that has never saved, and one that's away in another scene" {
@@ -54,13 +44,13 @@ test "starting over reaches a tab that has never saved, and one that's away in a
   wait(10s)
   expect glass_in(tab) > 700
   if is_away { tab.click("The knot") }
-  for button in ["Start over", "Clear it"] { other.click(button) }
+  clear_scene(other)
   if is_away {
     other.click("Off")
     tab.click("Islands")
   }
 
-  expect (glass_in(tab), counts_in(tab)) == (700, [0, 0, 0])
+  expect (glass_in(tab), running_counts(tab)) == (700, [0, 0, 0])
 }
 
 // ## Any deeds in any tabs
@@ -75,7 +65,7 @@ data Watched {
 
 // `has_run` is whether there has been any time for new calls since the last look.
 fn Watched.look(edit self, tab: BrowserTab, scene: Scene, has_run: Bool) {
-  now = counts_in(tab)
+  now = running_counts(tab)
   earlier = @counts.get(tab.number) else [0, 0, 0]
   for i in 0..3 {
     expect now[i] >= earlier[i]
@@ -121,7 +111,7 @@ test "whatever is done in three tabs, no count falls, and glass goes only on fib
       12 => tab.click("Retuning")
       13 | 14 => tab.click("Rush")
       else => {
-        for button in ["Start over", "Clear it"] { tab.click(button) }
+        clear_scene(tab)
         watched[scene] = Watched {}
       }
     }

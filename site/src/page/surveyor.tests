@@ -1,21 +1,23 @@
-import test_tabs { BoundingBox, BrowserTab, becomes_true, css, wait }
+import test_tabs { BrowserTab, becomes_true, css, wait }
 import ../driver {
-  await_result, count_of_refusals, find, listed, number_in, open_scene, open_with_a_bypass, pick,
-  scene_in, table_in, take_survey, use_tool, verdict_on,
+  await_result, clear_scene, count_of_refusals, find, listed, number_in, open_scene,
+  open_with_a_bypass, scene_in, table_in, take_survey, use_tool, verdict_on,
 }
 import ../rules/cities { City }
 import ../survey/counts { Counts }
 import ../survey/whole { five_of, survey_of }
-import ../viewer { are_apart, boxes_of, expect_controls_apart, is_inside, open_map }
+import ../viewer {
+  are_apart, boxes_of, expect_controls_apart, is_inside, middle_of, open_map, open_running, resize,
+  window_box,
+}
 import ../world/places { place_of }
 import ../world/ribbons { Ribbon }
 import ../world/world { World }
-import ./viewport { point }
 
 with test_tabs
 
 // The five counts of the run with retuning, and those of the run without.
-fn counts_in(tab: BrowserTab) -> (List<Int>, List<Int>) {
+fn survey_counts(tab: BrowserTab) -> (List<Int>, List<Int>) {
   cells = table_in(tab)
   rows: List<Int> = [0, 1, 3, 4, 5]
   (rows.map(row => number_in(cells[row * 3 + 1])), rows.map(row => number_in(cells[row * 3 + 2])))
@@ -54,7 +56,7 @@ test "a survey gives each run's counts and share side by side, and leaves the sc
   before = scene_in(tab)
   take_survey(tab)
   found = survey_of(World(:islands))
-  expect counts_in(tab) == (five_of(found.with_retuning), five_of(found.without_retuning))
+  expect survey_counts(tab) == (five_of(found.with_retuning), five_of(found.without_retuning))
   expect tab.texts(css(".runs th")) == ["Retuning", "With", "Without"]
   expect table_in(tab).chunks(3).map(row => row.join(" ")) == [
     "Through at once 4,105 4,556",
@@ -98,8 +100,8 @@ test "a survey shows its progress, and leaves no result if it's stopped, left or
     0 => tab.click("Stop the survey")
     1 => tab.press("v")
     2 => for scene in ["Islands", "The knot"] { tab.click(scene) }
-    3 => for button in ["Start over", "Clear it"] { tab.click(button) }
-    else => for button in ["Start over", "Clear it"] { other.click(button) }
+    3 => clear_scene(tab)
+    else => clear_scene(other)
   }
 
   expect not tab.is_visible(css("progress"))
@@ -111,7 +113,7 @@ test "another tab's changes don't stop a survey, and its result takes neither ta
   set_time_limit(5m)
   (tab, other) = (open_scene("The knot"), open_scene("The knot"))
   tab.click("Survey")
-  for name in ["Alder", "Esker"] { pick(other, name) }
+  use_tool(other, "Connect", ["Alder", "Esker"])
   find(tab, "green beam")
   await_result(tab)
   expect table_in(other) == table_in(tab) and table_in(tab).size == 18
@@ -122,8 +124,7 @@ test "another tab's changes don't stop a survey, and its result takes neither ta
 
 test "a result outlasts the traffic and a reload, and a new survey gives the same" {
   set_time_limit(8m)
-  tab = open_map(900, 600).tab
-  tab.set_frame_rate(4)
+  tab = open_running()
   tab.click("Off")
   take_survey(tab)
   first = (table_in(tab), lists_in(tab), marks_in(tab))
@@ -143,12 +144,12 @@ test "a result says how much a fiber helped, and how much taking it up hurt" {
   set_time_limit(5m)
   tab = open_scene("Islands")
   take_survey(tab)
-  (first, marks) = (counts_in(tab), marks_in(tab))
+  (first, marks) = (survey_counts(tab), marks_in(tab))
   use_tool(tab, "Fiber", ["Farrow", "Halden"])
   expect is_stale(tab)
 
   take_survey(tab)
-  saved = refused_of(first.0) - refused_of(counts_in(tab).0)
+  saved = refused_of(first.0) - refused_of(survey_counts(tab).0)
   expect saved >= 50 and not is_stale(tab)
   expect change_in(tab) == "With retuning, {saved} fewer refused than last time."
 
@@ -158,7 +159,7 @@ test "a result says how much a fiber helped, and how much taking it up hurt" {
 
   use_tool(tab, "Fiber", ["Alder", "Brae"])
   take_survey(tab)
-  expect counts_in(tab) == first and marks_in(tab) == marks
+  expect survey_counts(tab) == first and marks_in(tab) == marks
   expect change_in(tab) == "With retuning, {saved} more refused than last time."
 }
 
@@ -166,15 +167,15 @@ test "the comparison, the lists and the marks follow the Retuning switch, with n
   set_time_limit(5m)
   tab = open_scene("Islands")
   take_survey(tab)
-  first = counts_in(tab)
+  first = survey_counts(tab)
   use_tool(tab, "Converter", ["Corra", "Larkin", "Ivel"])
   take_survey(tab)
-  second = counts_in(tab)
+  second = survey_counts(tab)
   expect second.0[1] * 3 <= first.0[1] * 2
 
   tab.click("Retuning")
   saved = refused_of(first.1) - refused_of(second.1)
-  expect saved >= 100 and counts_in(tab) == second and not is_stale(tab)
+  expect saved >= 100 and survey_counts(tab) == second and not is_stale(tab)
   expect change_in(tab) == "Without retuning, {saved} fewer refused than last time."
 
   var model = World(:islands)
@@ -194,20 +195,21 @@ test "on the bare map nothing has a route, until a fiber is laid, which your bea
   set_time_limit(5m)
   tab = open_scene("Bare map")
   take_survey(tab)
-  expect counts_in(tab) == ([0, 0, 0, 0, 5000], [0, 0, 0, 0, 5000])
+  expect survey_counts(tab) == ([0, 0, 0, 0, 5000], [0, 0, 0, 0, 5000])
   expect table_in(tab)[7..9] == ["100.0%", "100.0%"] and lists_in(tab) == ([], [])
   expect marks_in(tab).is_empty()
 
   use_tool(tab, "Fiber", ["Alder", "Brae"])
   take_survey(tab)
-  through = counts_in(tab).0[0]
-  expect 40 <= through <= 120 and counts_in(tab).0 == [through, 0, 0, 0, 5000 - through]
+  through = survey_counts(tab).0[0]
+  expect 40 <= through <= 120 and survey_counts(tab).0 == [through, 0, 0, 0, 5000 - through]
 
   for _ in 0..7 { use_tool(tab, "Connect", ["Alder", "Brae"]) }
   beams = listed(tab)
   expect is_stale(tab) and beams.count(it => it.ends_with("(yours)")) == 7
   take_survey(tab)
-  expect counts_in(tab) == ([0, 0, 0, through, 5000 - through], [0, 0, 0, through, 5000 - through])
+  expect survey_counts(tab)
+    == ([0, 0, 0, through, 5000 - through], [0, 0, 0, through, 5000 - through])
   expect lists_in(tab) == (["Alder–Brae {through}"], []) and listed(tab) == beams
   expect marks_in(tab) == ["Alder–Brae was full for {through}"]
 }
@@ -216,7 +218,7 @@ test "a survey doesn't mark a full fiber that has a way round" {
   set_time_limit(5m)
   tab = open_with_a_bypass()
   take_survey(tab)
-  expect (counts_in(tab).0[3], counts_in(tab).1[3]) == (246, 246)
+  expect (survey_counts(tab).0[3], survey_counts(tab).1[3]) == (246, 246)
   for _ in 0..2 {
     expect lists_in(tab).0 == ["Brae–Corra 246"]
     expect marks_in(tab).filter(it => it.contains("was full")) == ["Brae–Corra was full for 246"]
@@ -240,8 +242,7 @@ test "in the knot a survey points to Larkin, and leaves your card and its offer 
 
 test "a result is out of date at another pace or with a new city, and then can't be compared" {
   set_time_limit(8m)
-  tab = open_map(900, 600).tab
-  tab.set_frame_rate(4)
+  tab = open_running()
   tab.click("Off")
   take_survey(tab)
   tab.click("Calm")
@@ -252,7 +253,8 @@ test "a result is out of date at another pace or with a new city, and then can't
   expect becomes_true(3m, () => tab.is_visible("Marlow"))
   expect is_stale(tab) and count_of_refusals(tab) > 0
   take_survey(tab)
-  expect 650 <= counts_in(tab).0[4] <= 900 and counts_in(tab).1[4] == counts_in(tab).0[4]
+  expect 650 <= survey_counts(tab).0[4] <= 900
+    and survey_counts(tab).1[4] == survey_counts(tab).0[4]
   expect change_in(tab) == "The last survey had different calls, so the two can't be compared."
 }
 
@@ -278,7 +280,7 @@ test "a result is of the network as the survey began, and stays with its scene u
   tab.click("Islands")
   expect table_in(tab) == first and change_in(tab).contains("about the same")
 
-  for button in ["Start over", "Clear it"] { tab.click(button) }
+  clear_scene(tab)
   expect table_in(tab).is_empty()
   tab.reload()
   expect table_in(tab).is_empty() and tab.is_disabled("Survey's result")
@@ -356,13 +358,8 @@ test "each mark is on its own fiber or city, and the highest are the largest" {
   viewer.tab.click("Off")
   take_survey(viewer.tab)
   counted = survey_of(World(:islands)).with_retuning
-  marks = boxes_of(viewer.tab, ".mark").map(
-    ((text, box)) => (
-      number_in(text),
-      viewer.lens.to_map(point(box.x + box.width / 2.0, box.y + box.height / 2.0)),
-      box.height,
-    )
-  )
+  marks = boxes_of(viewer.tab, ".mark")
+    .map(((text, box)) => (number_in(text), viewer.lens.to_map(middle_of(box)), box.height))
 
   expect marks.size == counted.by_city.size + counted.by_fiber.size
   for city, count in counted.by_city {
@@ -381,7 +378,7 @@ test "each mark is on its own fiber or city, and the highest are the largest" {
 // Every figure is in the window, uncut, and in letters that can be read.
 fn expect_readable(tab: BrowserTab, width: Int, height: Int) {
   panel = tab.bounding_box(css(".result"))
-  expect is_inside(panel, BoundingBox { x: 0.0, y: 0.0, width: F64(width), height: F64(height) })
+  expect is_inside(panel, window_box(width, height))
   for part in [".result", ".runs", ".rankings"] { expect not tab.overflows_horizontally(css(part)) }
   for (text, box) in boxes_of(tab, ".runs td, .rankings li, .change") {
     expect (text, is_inside(box, panel) and box.height >= 14.0) == (text, true)
@@ -392,7 +389,7 @@ fn expect_marks_uncovered(tab: BrowserTab, width: Int, height: Int) {
   marks = boxes_of(tab, ".mark")
   others = boxes_of(tab, ".result, .settings, .tools")
   for i, (text, box) in marks {
-    expect is_inside(box, BoundingBox { x: 0.0, y: 0.0, width: F64(width), height: F64(height) })
+    expect is_inside(box, window_box(width, height))
     covering = (others + marks[..i]).filter(it => not are_apart(box, it.1))
     expect covering.map(it => "in {width} by {height}, {it.0} covers {text}") == []
   }
@@ -409,7 +406,9 @@ test "on a phone, the keyboard alone can survey, read all of the result, close i
   await_result(tab)
   wait(200ms)
   marks = marks_in(tab)
-  expect counts_in(tab).0.sum() == 5000 and tab.count(css(".rankings li")) == 6 and marks.size == 23
+  expect survey_counts(tab).0.sum() == 5000
+    and tab.count(css(".rankings li")) == 6
+    and marks.size == 23
   expect_readable(tab, width, height)
   expect_marks_uncovered(tab, width, height)
   expect_controls_apart(tab, width, height)
@@ -432,8 +431,7 @@ test "figures in the thousands fit in any window, and your card and the result d
   tab.press("escape")
   expect is_stale(tab) and lists_in(tab).0[0].contains(",")
   for (width, height) in [(320, 640), (380, 800), (1024, 768), (1280, 720)] {
-    tab.resize(width, height)
-    wait(100ms)
+    resize(tab, width, height)
     expect_readable(tab, width, height)
     expect_controls_apart(tab, width, height)
 

@@ -3,7 +3,7 @@ import random
 import shading { Vec2, direction }
 import test_tabs { BoundingBox, BrowserTab, css, wait }
 import ../driver { listed, stock, take_survey, use_tool, verdict_on }
-import ../viewer { boxes_of, lens_of, open_map }
+import ../viewer { boxes_of, lens_of, middle_of, open_map, resize }
 import ../world/places { place_of }
 import ../world/world { World }
 import ./viewport { point }
@@ -15,8 +15,6 @@ fn open_phone(width: Int, height: Int) -> BrowserTab {
   tab.click("Off")
   tab
 }
-
-fn middle_of(box: BoundingBox) -> Vec2 { point(box.x + box.width / 2.0, box.y + box.height / 2.0) }
 
 // The finger lands on whatever is there. The map then has a frame in which to fit a new layout.
 fn touch(tab: BrowserTab, at: Vec2) {
@@ -84,11 +82,6 @@ fn open_islands(has_result: Bool) -> BrowserTab {
   tab = open_phone(390, 800)
   if has_result { take_survey(tab) }
   tab
-}
-
-fn resize(tab: BrowserTab, width: Int, height: Int) {
-  tab.resize(width, height)
-  wait(100ms)
 }
 
 // Pressing any of the controls around the map would change this.
