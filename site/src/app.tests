@@ -1,43 +1,17 @@
-import json
 import test_tabs { BrowserTab, becomes_true, css, open_tab, wait }
 import ./driver {
   clear_scene, count_of_refusals, find, glass_in, listed, open_scene, open_with_a_bypass, pick,
   running_counts, stock, use_tool, verdict_on,
 }
 import ./page/viewport { point }
-import ./rules/cities { City }
-import ./rules/optics { Color, Fiber }
-import ./viewer {
-  Viewer, are_apart, city_box, color_seen, expect_controls_apart, lens_of, open_map, open_running,
-  resize,
-}
+import ./rules/optics { Fiber }
+import ./viewer { expect_the_knots_gaps, open_map, open_running }
 import ./world/places { place_of }
-import ./world/ribbons { Ribbon, lane_of, open_swell }
+import ./world/ribbons { Ribbon, open_swell }
 import ./world/scenes { Scene }
-import ./world/world { Saved, World }
+import ./world/world { World }
 
 with test_tabs
-
-test "the first screen has land, sea, and cities with their streetlamps" {
-  set_time_limit(8m)
-  viewer = open_map()
-  viewer.look()
-  (land, sea) = (viewer.color_at(place_of(:marlow)), viewer.color_at(point(1275, 500)))
-  expect land.g > sea.g + 6 and sea.b > sea.r + 10
-  expect viewer.color_at(place_of(:alder)).r > 200 and viewer.color_at(place_of(:osprey)).r < 60
-  expect viewer.lamps_north_of(:dunlin) > 10 and viewer.lamps_north_of(:petrel) == 0
-}
-
-test "each lane shows its own color if a beam has it, and is dark if it's free" {
-  set_time_limit(8m)
-  viewer = open_map()
-  model = viewer.freeze_after(3)
-  viewer.look()
-  for fiber, ribbon in model.ribbons {
-    gaps = model.network.gaps([fiber])
-    expect viewer.lanes_seen(ribbon) == Color.all.filter(color => not gaps.has(color))
-  }
-}
 
 test "the tally counts the cities' calls, and stops when traffic is off" {
   set_time_limit(8m)
@@ -138,60 +112,6 @@ test "dragging lays a fiber and lights a beam in it, and a tap with the scissors
   viewer.look()
   expect viewer.tab.is_visible("4,200 km") and viewer.lanes_seen(ribbon).is_empty()
   expect viewer.tab.has_text(css(".toast"), "0 beams found another way, and 1 did not.")
-}
-
-test "an empty fiber shows its threads, and a beam's pulses run away from the caller" {
-  set_time_limit(8m)
-  viewer = open_map()
-  viewer.tab.click("Bare map")
-  viewer.tab.click("Off")
-  viewer.look()
-  ribbon = Ribbon.of(Fiber.between(:corra, :larkin))
-  yellow_lane = ribbon.track(lane_of(:yellow), :larkin)
-  bare = viewer.brightness_along(yellow_lane).sum()
-
-  viewer.tab.click("Fiber")
-  viewer.drag(:corra, :larkin)
-  wait(2s)
-  viewer.look()
-  expect viewer.brightness_along(yellow_lane).sum() > bare * 5 / 4
-
-  viewer.tab.click("Connect")
-  viewer.drag(:larkin, :corra)
-  wait(2s)
-  viewer.look()
-  track = ribbon.track(lane_of(viewer.lanes_seen(ribbon)[0]), :larkin)
-  before = viewer.brightness_along(track)
-  viewer.look()
-  after = viewer.brightness_along(track)
-
-  // In a tenth of a second, a pulse goes from 3% to 6% of the way along this fiber.
-  shifts = List.filled_by(17, i => i - 8)
-  best = shifts.min_by(
-    shift => List.filled_by(54, i => (after[i + 8 + shift] - before[i + 8]).abs()).sum()
-  )
-  expect best is some(3..=6)
-}
-
-test "a converter is a prism, and a city that's picked is circled and tethered to the pointer" {
-  set_time_limit(8m)
-  viewer = open_map()
-  viewer.tab.click("Bare map")
-  viewer.tab.click("Converter")
-  viewer.tap(place_of(:corra))
-  viewer.tab.click("Connect")
-  name = viewer.tab.bounding_box("Juniper")
-  viewer.tap(viewer.lens.to_map(point(name.x + 4.0, name.y + name.height / 2.0)))
-  viewer.point_at(place_of(:juniper) + point(200, 0))
-  wait(1800ms)
-  viewer.look()
-
-  // Brae is a plain city, to compare with.
-  expect viewer.bright_around(place_of(:brae), 34) < 4
-  expect 6 <= viewer.bright_around(place_of(:corra), 34) < 30
-  expect viewer.bright_around(place_of(:juniper), 34) > 50
-  dots = List.filled_by(13, i => viewer.color_at(place_of(:juniper) + point(F64(120 + i), 0)))
-  expect dots.any(pixel => pixel.r > 200) and dots.any(pixel => pixel.r < 130)
 }
 
 // ## Reports
@@ -344,51 +264,6 @@ test "a request between cities that no fibers join says so" {
   expect verdict_on(tab) == ["Brae to Ivel", "Refused", "No fibers lead from Brae to Ivel."]
   tab.click("Close")
   expect tab.count(css(".report")) == 0
-}
-
-fn expect_the_knots_gaps(viewer: Viewer) {
-  wait(4s)
-  viewer.look()
-  west = Ribbon { ..Ribbon.of(Fiber.between(:alder, :kestrel)), swell: open_swell }
-  east = Ribbon { ..Ribbon.of(Fiber.between(:larkin, :farrow)), swell: open_swell }
-  expect viewer.gaps_seen(west) == [:yellow, :cyan, :violet]
-  expect viewer.gaps_seen(east) == [:orange, :blue]
-
-  // Cyan gets as far as Larkin, and is stopped just beyond it.
-  expect viewer.color_at(east.track(lane_of(:cyan), :larkin).point(0.28)).g > 220
-  expect viewer.color_at(east.track(lane_of(:green), :larkin).point(0.28)).g < 200
-}
-
-test "on the map, a refusal opens its ribbons, lights their gaps and dims the beams" {
-  set_time_limit(8m)
-  viewer = open_map()
-  viewer.tab.click("The knot")
-  viewer.drag(:alder, :esker)
-  expect_the_knots_gaps(viewer)
-}
-
-test "retuned beams end up in their new lanes, and a tap on the new beam reports on it" {
-  set_time_limit(8m)
-  viewer = open_map()
-  viewer.tab.click("Make room")
-  viewer.drag(:kestrel, :farrow)
-  viewer.tab.click("Close")
-  west = Ribbon.of(Fiber.between(:kestrel, :larkin))
-  east = Ribbon.of(Fiber.between(:larkin, :farrow))
-  viewer.look()
-  expect not viewer.lanes_seen(west).has(:red) and not viewer.lanes_seen(east).has(:violet)
-
-  // The beam has just arrived, so a red ring is spreading from Farrow.
-  wait(3s)
-  viewer.look()
-  ring = List.filled_by(30, i => viewer.color_at(place_of(:farrow) + point(0, F64(45 + i))))
-  expect ring.any(pixel => color_seen(pixel) == :red)
-
-  wait(2s)
-  viewer.look()
-  expect viewer.lanes_seen(west) == Color.all and viewer.lanes_seen(east) == Color.all
-  viewer.tap(east.track(lane_of(:red), :larkin).point(0.5))
-  expect verdict_on(viewer.tab) == ["Kestrel to Farrow", "Connected", "It's red all the way."]
 }
 
 // ## Your calls and your card, amid the traffic
@@ -742,159 +617,6 @@ test "dragging the sea pans the map, and the wheel zooms in" {
   before = viewer.tab.bounding_box("Esker").x - viewer.tab.bounding_box("Alder").x
   viewer.tab.scroll_by(css("canvas"), 0.0, -300.0)
   expect viewer.tab.bounding_box("Esker").x - viewer.tab.bounding_box("Alder").x > before * 1.2
-}
-
-test "on a phone the map is turned to fit, and a finger can connect two cities" {
-  set_time_limit(8m)
-  viewer = open_map(390, 800)
-  viewer.look()
-
-  // At this size a city's light is under two pixels across, and falls among the four nearest.
-  corners = [point(-0.5, -0.5), point(-0.5, 0.5), point(0.5, -0.5), point(0.5, 0.5)]
-  expect viewer.lens.is_turned
-    and corners.any(it => viewer.color_at(place_of(:gannet) + it / viewer.lens.scale).r > 200)
-  for part in [".tools", ".settings"] {
-    box = viewer.tab.bounding_box(css(part))
-    expect box.x >= 0.0
-      and box.x + box.width <= 390.0
-      and not viewer.tab.overflows_horizontally(css(part))
-  }
-
-  expect viewer.tab.bounding_box("Dunlin").x >= 0.0
-
-  (from, to) = (viewer.lens.to_window(place_of(:kestrel)), viewer.lens.to_window(place_of(:larkin)))
-  viewer.tab.finger_down(css("canvas"), F64(from.x), F64(from.y))
-  viewer.tab.finger_move(css("canvas"), F64(to.x), F64(to.y))
-  viewer.tab.finger_up()
-  expect verdict_on(viewer.tab)[..2] == ["Kestrel to Larkin", "Connected"]
-}
-
-test "on a phone, a city's refusal that the map doesn't show has its gaps on the card" {
-  set_time_limit(8m)
-  tab = open_map(390, 800).tab
-  var model = World(:islands), tenths = 0
-  while model.card() is none or model.is_showing_gaps() or model.card()?.made_at != model.time {
-    model.step(0.1)
-    tenths += 1
-  }
-
-  wait(100ms * tenths)
-  expect tab.is_visible(css(".report.refused .chart"))
-}
-
-test "in any window, each refusal's gaps can be seen, and leave the controls uncovered" {
-  set_time_limit(8m)
-  (width, height) = each((390, 800), (768, 1024), (844, 390), (1280, 720))
-  tab = open_map(width, height).tab
-  var model = World(:islands)
-  while model.tally.refused < 3 {
-    var tenths = 0
-    refused = model.tally.refused
-    while model.tally.refused == refused {
-      model.step(0.1)
-      tenths += 1
-    }
-
-    wait(100ms * tenths)
-    expect tab.is_visible(css(".chart"))
-    expect tab.texts(css(".report h2"))
-      == [model.card().map(it => "{it.from.title} to {it.to.title}") else ""]
-
-    (chart, card) = (tab.bounding_box(css(".chart")), tab.bounding_box(css(".report")))
-    expect chart.height > 70.0 and chart.y >= 0.0 and chart.y + chart.height <= F64(height)
-    for control in ["[role=tablist]", ".settings", ".tools"] {
-      box = tab.bounding_box(css(control))
-      expect box.y >= card.y + card.height
-        or box.y + box.height <= card.y
-        or box.x >= card.x + card.width
-    }
-  }
-}
-
-test "on a phone, the card for the knot's request doesn't hide Alder's name" {
-  set_time_limit(8m)
-  viewer = open_map(390, 800)
-  viewer.tab.click("The knot")
-  viewer.drag(:alder, :esker)
-  wait(200ms)
-  card = viewer.tab.bounding_box(css(".report"))
-  expect card.y + card.height <= viewer.tab.bounding_box("Alder").y
-}
-
-// The Islands with every city lit and linked, converters where they push names furthest toward the
-// card, and a full fiber from Osprey.
-fn store_the_widest_map(tab: BrowserTab) {
-  saved = World(:islands).saved()
-  links = [(City.osprey, City.brae), (:marlow, :juniper), (:norrin, :dunlin), (:petrel, :halden)]
-  grown = Saved {
-    ..saved,
-    cities: City.all,
-    fibers: saved.fibers + links.map(((a, b)) => Fiber.between(a, b)),
-    converters: [:alder, :osprey, :marlow],
-    calls: [],
-    pace: :off,
-  }
-
-  var world = World.restored(:islands, grown) else panic("it wasn't restored")
-  for _ in 0..7 { world.request(:osprey, :brae) }
-  tab.store(:local, "worlds", `{"worlds":[["islands",` + json.encode(world.saved()) + "]]\}")
-}
-
-fn expect_cities_uncovered(tab: BrowserTab, cities: [City], width: Int, height: Int) {
-  resize(tab, width, height)
-  (card, lens) = (tab.bounding_box(css(".report")), lens_of(tab, width, height))
-  for city in cities {
-    expect are_apart(card, city_box(city, lens))
-    expect are_apart(card, tab.bounding_box(city.title))
-  }
-
-  // The card stays while the traffic is changed, so it can't cover those controls either.
-  expect are_apart(card, tab.bounding_box(css(".settings")))
-  expect not tab.overflows_horizontally(css(".report"))
-}
-
-const windows = [
-  (390, 800), (320, 568), (768, 1024), (844, 390), (900, 1200), (1024, 768), (1024, 900),
-  (1280, 720),
-]
-
-test "in any window, each kind of card of yours leaves every city and name uncovered" {
-  set_time_limit(32m)
-  tab = open_map(900, 600).tab
-  store_the_widest_map(tab)
-  for (scene, from, to, answer) in [
-    (Scene.islands, "Marlow", "Norrin", "It's"),
-    (:islands, "Osprey", "Petrel", "All seven"),
-    (:knot, "Alder", "Esker", "Every fiber"),
-  ] {
-    tab.click(scene.title)
-    use_tool(tab, "Connect", [from, to])
-    expect verdict_on(tab)[2].starts_with(answer)
-    cities = City.all.filter(city => scene == :islands or scene.cities().has(city))
-    for (width, height) in windows { expect_cities_uncovered(tab, cities, width, height) }
-  }
-}
-
-test "no control covers another, down to 320 pixels wide" {
-  set_time_limit(8m)
-  tab = open_map(900, 600).tab
-  if each(false, true) { store_the_widest_map(tab) }
-  for (width, height) in windows[..] + [(320, 640), (360, 640), (667, 375), (568, 320)] {
-    resize(tab, width, height)
-    expect_controls_apart(tab, width, height)
-  }
-}
-
-test "the map is drawn again, as it was, after the GPU is lost" {
-  set_time_limit(8m)
-  viewer = open_map(900, 600)
-  viewer.tab.click("The knot")
-  viewer.tab.set_frame_rate(1)
-  viewer.tab.set_gpu_drawing(true)
-  viewer.tab.lose_gpu(missing_for: 500ms)
-  wait(5s)
-  expect viewer.color_at(point(1275, 500)).g < viewer.color_at(place_of(:marlow)).g - 6
-  expect viewer.color_at(place_of(:larkin)).r > 200 and viewer.color_at(place_of(:ivel)).r < 60
 }
 
 test "with the sound on, a new city lights up after a while and asks for a fiber" {

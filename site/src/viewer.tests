@@ -5,10 +5,10 @@ import test_tabs { BoundingBox, BrowserTab, TestColor, css, open_blank_tab, wait
 import ./page/viewport { point }
 import ./picture/lens { Lens }
 import ./rules/cities { City }
-import ./rules/optics { Color }
+import ./rules/optics { Color, Fiber }
 import ./world/curves { Track }
 import ./world/places { city_radius, place_of }
-import ./world/ribbons { Ribbon, lane_of }
+import ./world/ribbons { Ribbon, lane_of, open_swell }
 import ./world/world { World }
 
 // A tab that has a GPU, and the lens through which it shows the map.
@@ -138,6 +138,20 @@ pub fn Viewer.gaps_seen(self, ribbon: Ribbon) -> List<Color> {
     wall = List.filled_by(8, i => @color_at(track.point(0.5 + F32(i) * 0.007, 3.3)))
     wall.any(pixel => color_seen(pixel) == color and max(pixel.r, max(pixel.g, pixel.b)) > 190)
   })
+}
+
+// The map shows the gaps of the request from Alder to Esker, once its ribbons have opened.
+pub fn expect_the_knots_gaps(viewer: Viewer) {
+  wait(4s)
+  viewer.look()
+  west = Ribbon { ..Ribbon.of(Fiber.between(:alder, :kestrel)), swell: open_swell }
+  east = Ribbon { ..Ribbon.of(Fiber.between(:larkin, :farrow)), swell: open_swell }
+  expect viewer.gaps_seen(west) == [:yellow, :cyan, :violet]
+  expect viewer.gaps_seen(east) == [:orange, :blue]
+
+  // Cyan gets as far as Larkin, and is stopped just beyond it.
+  expect viewer.color_at(east.track(lane_of(:cyan), :larkin).point(0.28)).g > 220
+  expect viewer.color_at(east.track(lane_of(:green), :larkin).point(0.28)).g < 200
 }
 
 // How bright the picture is every 1% of the way along the middle of a track.
