@@ -19,6 +19,10 @@ pub fn listed(tab: BrowserTab) -> List<Text> {
   entries
 }
 
+pub fn listed_as_yours(tab: BrowserTab) -> List<Text> {
+  listed(tab).filter(entry => entry.ends_with("(yours)"))
+}
+
 pub fn stock(tab: BrowserTab) -> List<Text> { tab.texts(css(".tools small")) }
 
 pub fn verdict_on(tab: BrowserTab) -> List<Text> {
@@ -65,6 +69,12 @@ pub fn table_in(tab: BrowserTab) -> List<Text> { tab.texts(css(".runs td")) }
 pub fn use_tool(tab: BrowserTab, tool: Str, cities: [Str]) {
   tab.click(tool)
   for name in cities { pick(tab, name) }
+}
+
+// In The knot, requests Alder to Esker and takes the converter that's offered.
+pub fn cure_the_knot(tab: BrowserTab) {
+  use_tool(tab, "Connect", ["Alder", "Esker"])
+  tab.click("Put a converter in Larkin")
 }
 
 // Alder–Brae and Brae–Corra are full, and only the first has a way round, by Kestrel.
