@@ -1,14 +1,95 @@
 import math { tau }
 import random
 import shading { Vec2, direction }
-import test_tabs { BoundingBox, BrowserTab, css, wait }
-import ../driver { listed, stock, take_survey, use_tool, verdict_on }
+import test_tabs { BoundingBox, BrowserTab, css, open_tab, wait }
+import ../driver { clear_scene, find, listed, stock, take_survey, use_tool, verdict_on }
+import ../rules/optics { Fiber }
 import ../viewer { boxes_of, lens_of, middle_of, open_map, resize }
 import ../world/places { place_of }
+import ../world/ribbons { Ribbon }
 import ../world/world { World }
 import ./viewport { point }
 
 with test_tabs
+
+test "a fiber is laid between two cities that are picked, if there's glass for it" {
+  tab = open_tab("/")
+  use_tool(tab, "Fiber", ["Farrow"])
+  expect tab.is_visible("Lay a fiber from Farrow to which city?")
+  driver.pick(tab, "Halden")
+  expect tab.texts(css(".tools small")) == ["380 km", "3 left"]
+
+  use_tool(tab, "Fiber", ["Alder", "Esker"])
+  expect tab.has_text(css(".toast"), "That takes 1,061 km of glass.")
+  expect tab.texts(css(".tools small")) == ["380 km", "3 left"]
+}
+
+test "there are only three converters, and one can be taken back" {
+  tab = open_tab("/")
+  use_tool(tab, "Converter", ["Alder", "Brae", "Corra", "Dunlin"])
+  expect tab.is_visible("0 left") and tab.has_text(css(".toast"), "The converters are all in use.")
+
+  driver.pick(tab, "Brae")
+  expect tab.is_visible("1 left")
+}
+
+test "a city that was picked is forgotten when the scene changes" {
+  tab = open_tab("/")
+  driver.pick(tab, "Ivel")
+  expect tab.is_visible("Connect Ivel to which city?")
+  tab.click("The knot")
+  expect tab.is_visible("Drag from one city to another to request a connection.")
+}
+
+fn chosen_tool(tab: BrowserTab) -> Text? {
+  tab.attribute(css(".tools [aria-pressed=true]"), "aria-label")
+}
+
+test "a scene that opens with no fibers has the Fiber tool chosen, and others leave the tool be" {
+  tab = open_tab("/")
+  tab.click("Bare map")
+  expect tab.is_visible("Drag from one city to another to lay a fiber.")
+  for name in ["Alder", "Brae"] { driver.pick(tab, name) }
+  tab.click("Converter")
+  for scene in ["The knot", "Bare map"] {
+    tab.click(scene)
+    expect chosen_tool(tab) == "Converter"
+  }
+
+  clear_scene(tab)
+  expect chosen_tool(tab) == "Fiber"
+}
+
+test "the page opens with the Fiber tool if the Islands have no fibers left" {
+  tab = open_tab("/")
+  expect chosen_tool(tab) == "Connect"
+  for _ in 0..World(:islands).network.fibers.size { find(tab, "Remove the fiber") }
+  tab.reload()
+  expect chosen_tool(tab) == "Fiber"
+}
+
+test "dragging lays a fiber and lights a beam in it, and a tap with the scissors removes both" {
+  set_time_limit(8m)
+  viewer = open_map()
+  viewer.tab.click("Bare map")
+  viewer.tab.click("Off")
+  viewer.tab.click("Fiber")
+  viewer.drag(:kestrel, :larkin)
+  viewer.tab.click("Connect")
+  viewer.drag(:larkin, :kestrel)
+  wait(2s)
+  viewer.look()
+  ribbon = Ribbon.of(Fiber.between(:kestrel, :larkin))
+  expect viewer.tab.is_visible("3,931 km") and viewer.lanes_seen(ribbon).size == 1
+
+  viewer.tab.click("Remove")
+  viewer.tap(ribbon.middle().point(0.5))
+  viewer.look()
+  expect viewer.tab.is_visible("4,200 km") and viewer.lanes_seen(ribbon).is_empty()
+  expect viewer.tab.has_text(css(".toast"), "0 beams found another way, and 1 did not.")
+}
+
+// ## Taps on a phone
 
 fn open_phone(width: Int, height: Int) -> BrowserTab {
   tab = open_map(width, height, has_touch: true).tab
