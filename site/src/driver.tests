@@ -25,6 +25,10 @@ pub fn listed_as_yours(tab: BrowserTab) -> List<Text> {
 
 pub fn stock(tab: BrowserTab) -> List<Text> { tab.texts(css(".tools small")) }
 
+pub fn hint_in(tab: BrowserTab) -> Text { tab.texts(css(".hint"))[0] }
+
+pub fn latest_calls(tab: BrowserTab) -> List<Text> { tab.texts(css(".log li > :nth-child(2)")) }
+
 pub fn verdict_on(tab: BrowserTab) -> List<Text> {
   tab.texts(css(".report h2, .report .badge, .report .verdict"))
 }

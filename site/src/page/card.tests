@@ -59,6 +59,23 @@ test "a removal that loses your beam names it, shows its refusal and offers a wa
   expect verdict_on(tab)[..2] == ["Alder to Esker", "Connected"] and listed_as_yours(tab).size == 1
 }
 
+test "taking a converter back loses your beam, and placing it again brings the beam back" {
+  tab = open_scene("The knot")
+  cure_the_knot(tab)
+  use_tool(tab, "Converter", ["Larkin"])
+  expect tab.has_text(
+    css(".toast"),
+    "0 beams found another way, and 1 did not. You lost Alder to Esker.",
+  )
+  expect_the_knots_refusal(tab)
+  expect tab.is_visible("3 left")
+
+  use_tool(tab, "Converter", ["Larkin"])
+  expect verdict_on(tab)[..2] == ["Alder to Esker", "Connected"]
+  expect verdict_on(tab)[2].contains("as far as Larkin, then")
+  expect tab.has_text(css(".report"), "It's yours") and tab.is_visible("2 left")
+}
+
 test "your beam is redialed when its converter is removed, and is still yours" {
   tab = open_tab("/")
   tab.click("The knot")

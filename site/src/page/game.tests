@@ -2,7 +2,7 @@ import random
 import test_tabs { BrowserTab, becomes_true, css, open_tab, wait }
 import ../driver {
   clear_scene, cure_the_knot, find, glass_in, listed, listed_as_yours, running_counts, stock,
-  use_tool, verdict_on,
+  table_in, use_tool, verdict_on,
 }
 import ../viewer { open_running }
 
@@ -167,6 +167,31 @@ test "a scene that was saved before calls had owners opens, and none of its call
     "Show the red beam from Alder to Brae",
     "Remove the fiber between Alder and Brae",
   ]
+}
+
+// An earlier version of the page saved these. The Islands had been started over, and then given a
+// fiber from Farrow to Halden, a converter in Ivel, a beam from Kestrel to Larkin and a survey.
+const earlier_worlds: Str = embed "samples/worlds.json"
+const earlier_surveys: Str = embed "samples/surveys.json"
+
+test "a scene and a result that an earlier version saved open as they were" {
+  tab = open_tab("/")
+  tab.store(:local, "worlds", earlier_worlds)
+  tab.store(:local, "surveys", earlier_surveys)
+  tab.reload()
+  expect stock(tab) == ["380 km", "2 left"]
+  expect listed_as_yours(tab) == ["Show the violet beam from Kestrel to Larkin (yours)"]
+  expect table_in(tab).chunks(3).map(row => row.join(" ")) == [
+    "Through at once 4,513 4,715",
+    "Through by retuning 335 0",
+    "Refused 3.0% 5.7%",
+    "Mismatched gaps 73 276",
+    "Full fiber 79 9",
+    "No route 0 0",
+  ]
+  expect tab.texts(css(".rankings li"))
+    == ["Ivel–Juniper 13", "Kestrel–Larkin 12", "Alder–Juniper 9", "Alder 13", "Corra 6", "Esker 6"]
+  expect not tab.is_visible("Out of date")
 }
 
 test "a scene whose saved world is damaged opens afresh" {

@@ -1,5 +1,5 @@
 import test_tabs { css, open_tab }
-import ../driver { find, listed, pick, verdict_on }
+import ../driver { find, listed, open_scene, pick, stock, verdict_on }
 import ../world/scenes { Scene }
 import ../world/world { World }
 
@@ -38,6 +38,18 @@ test "the keyboard can hang up a beam and remove a fiber" {
   find(tab, "Remove the fiber between Alder and Kestrel")
   expect tab.has_text(css(".toast"), "0 beams found another way, and 3 did not.")
   expect tab.texts(css(".label.unlinked")) == ["Alder"]
+}
+
+test "a fiber that another tab removes while the list is open isn't removed twice" {
+  (tab, other) = (open_scene("The knot"), open_scene("The knot"))
+  tab.press("f")
+  tab.type(css("dialog input"), "Remove the fiber between Corra and Dunlin")
+  find(other, "Remove the fiber between Corra and Dunlin")
+  expect other.has_text(css(".toast"), "0 beams found another way, and 5 did not.")
+
+  tab.press("enter")
+  expect tab.has_text(css(".toast"), "That's no longer on the map.")
+  expect (stock(tab)[0], stock(other)[0]) == ("301 km", "301 km")
 }
 
 test "every beam and every fiber on the map can be reached by the keyboard" {

@@ -1,6 +1,6 @@
 import test_tabs { BrowserTab, becomes_true, css, wait }
 import ../driver {
-  await_result, clear_scene, count_of_refusals, find, listed, number_in, open_scene,
+  await_result, clear_scene, count_of_refusals, find, latest_calls, listed, number_in, open_scene,
   open_with_a_bypass, scene_in, table_in, take_survey, use_tool, verdict_on,
 }
 import ../rules/cities { City }
@@ -85,8 +85,7 @@ test "the cities make the same calls whether or not a survey is run meanwhile" {
   var model = World(:islands)
   for _ in 0..200 { model.step(0.1) }
   expect tab.is_visible(css(".result")) and model.tally.connected > 7
-  expect tab.texts(css(".log li > :nth-child(2)"))
-    == model.latest.map(it => "{it.from.title} to {it.to.title}")
+  expect latest_calls(tab) == model.latest.map(it => "{it.from.title} to {it.to.title}")
 }
 
 test "a survey shows its progress, and leaves no result if it's stopped, left or started over" {

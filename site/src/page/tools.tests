@@ -2,7 +2,10 @@ import math { tau }
 import random
 import shading { Vec2, direction }
 import test_tabs { BoundingBox, BrowserTab, css, open_tab, wait }
-import ../driver { clear_scene, find, listed, stock, take_survey, use_tool, verdict_on }
+import ../driver {
+  clear_scene, find, hint_in, latest_calls, listed, open_scene, stock, take_survey, use_tool,
+  verdict_on,
+}
 import ../rules/optics { Fiber }
 import ../viewer { boxes_of, lens_of, middle_of, open_map, resize }
 import ../world/places { place_of }
@@ -24,6 +27,13 @@ test "a fiber is laid between two cities that are picked, if there's glass for i
   expect tab.texts(css(".tools small")) == ["380 km", "3 left"]
 }
 
+test "a second fiber isn't laid between two cities, and takes no glass" {
+  tab = open_scene("Islands")
+  use_tool(tab, "Fiber", ["Brae", "Alder"])
+  expect tab.has_text(css(".toast"), "Those cities already have a fiber between them.")
+  expect stock(tab)[0] == "700 km"
+}
+
 test "there are only three converters, and one can be taken back" {
   tab = open_tab("/")
   use_tool(tab, "Converter", ["Alder", "Brae", "Corra", "Dunlin"])
@@ -39,6 +49,16 @@ test "a city that was picked is forgotten when the scene changes" {
   expect tab.is_visible("Connect Ivel to which city?")
   tab.click("The knot")
   expect tab.is_visible("Drag from one city to another to request a connection.")
+}
+
+test "picking a city twice, removing no converter and opening no result each change nothing" {
+  tab = open_scene("The knot")
+  use_tool(tab, "Connect", ["Alder", "Esker", "Larkin", "Larkin"])
+  expect hint_in(tab) == "Drag from one city to another to request a connection."
+  use_tool(tab, "Remove", ["Larkin"])
+  tab.press("r")
+  expect tab.count(css(".toast, .result")) == 0 and tab.is_visible("Put a converter in Larkin")
+  expect (latest_calls(tab), tab.texts(css(".log small"))) == (["Alder to Esker"], ["refused"])
 }
 
 fn chosen_tool(tab: BrowserTab) -> Text? {
@@ -147,6 +167,21 @@ test "Remove takes up a fiber that's tapped beside a converter, and leaves the c
   expect stock(tab)[1] == "3 left"
 }
 
+test "a drag from a name that ends in the sea lets the city go, and doesn't move the map" {
+  set_time_limit(8m)
+  tab = open_phone(390, 800)
+  names = boxes_of(tab, ".label")
+  from = middle_of(tab.bounding_box("Kestrel"))
+  tab.finger_down(css("canvas"), F64(from.x), F64(from.y))
+  tab.finger_move(css("canvas"), 20.0, 400.0)
+  expect hint_in(tab) == "Connect Kestrel to which city?"
+
+  tab.finger_up()
+  wait(100ms)
+  expect hint_in(tab) == "Drag from one city to another to request a connection."
+  expect tab.count(css(".report")) == 0 and boxes_of(tab, ".label") == names
+}
+
 // ## Any name, on any phone
 
 const phones = [
@@ -197,7 +232,7 @@ fn holds(box: BoundingBox, at: Vec2) -> Bool {
 // The hint names the city that's picked, which is then let go.
 fn expect_picked(tab: BrowserTab, at: Vec2, name: Str, place: Str) {
   touch(tab, at)
-  expect "{place}: {tab.texts(css(".hint"))[0]}" == "{place}: Connect {name} to which city?"
+  expect "{place}: {hint_in(tab)}" == "{place}: Connect {name} to which city?"
   tab.press_in(name, "escape")
   wait(100ms)
 }
