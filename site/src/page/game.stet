@@ -1,99 +1,45 @@
 // The page's world, and all that the controls can do to it.
-import json { Json }
-import storage
 import widgets/toasts
 import ../rules/cities { City }
 import ../rules/network { BeamId }
 import ../rules/optics { Color, Fiber }
 import ../world/scenes { Scene }
 import ../world/traffic { Pace }
-import ../world/world { CantBuild, Displaced, Saved, World }
+import ../world/world { CantBuild, Displaced, World }
+import ./shelf
 import ./sound
 import ./surveyor
 import ./tools
 import ./wording
 
-// `restarts` counts the times that each scene has been started over. By that, a tab tells a new
-// game from a copy of its own that has earned less.
-data Shelf { worlds: Map<Scene, Saved> = Map(), restarts: Map<Scene, Int> = Map() }
-Shelf is Json
-
-fn Shelf.restarts_of(self, scene: Scene) -> Int { @restarts.get(scene) else 0 }
-
-// Each scene as it was when a person last changed it or left it, in any of the browser's tabs.
-live shelf = storage.slot("worlds", Shelf {}, on.outside_change: catch_up())
-
-pub var world = world_from(:islands, @shelf.value, 1)
-
-// What the shelf had for this scene when this tab last read it or wrote it.
-var shelved: Saved? = copy @shelf.value.worlds.get(:islands)
-
-// How many times this scene had been started over when this tab opened it.
-var restarts = @shelf.value.restarts_of(:islands)
-
-// Each scene as this tab last had it, and its count of restarts then.
-var visits = Map<Scene, (Saved, Int)>()
+pub var world = shelf.first_world()
 
 // The color for a person's requests, or none for Any. It's no part of a world, so it outlasts a
 // scene and isn't saved.
 pub var chosen_color: Color? = none
 
-// Each scene that's opened gets new traffic.
-var seed = 1
+fn save() { shelf.save(@world) }
 
-fn world_from(scene: Scene, from: Shelf, new_seed: Int) -> World {
-  saved = from.worlds.get(scene) else return World(scene, new_seed)
-  World.restored(scene, saved, new_seed) else World(scene, new_seed)
-}
-
-// Each tab has its own traffic, so what another has saved may be behind what this one has earned.
-fn open(scene: Scene) {
-  @visits[@world.scene] = (@world.saved(), @restarts)
-  @seed += 1
-  @world = world_from(scene, @shelf.value, @seed)
-  @shelved = copy @shelf.value.worlds.get(scene)
-  @restarts = @shelf.value.restarts_of(scene)
-  if @visits.get(scene) is some((earlier, restarts_then)) and restarts_then == @restarts {
-    @world.keep_earnings_of(earlier)
-  }
-
+fn enter(take next: World) {
+  @world = next
   tools.begin_scene()
-}
-
-// A tab takes up another's changes to its scene, or its own next save would erase them.
-fn catch_up() {
-  is_started_over = @shelf.value.restarts_of(@world.scene) != @restarts
-  if not is_started_over and @shelf.value.worlds.get(@world.scene) == @shelved { return }
-  earlier = copy @world
-  open(earlier.scene)
-  if is_started_over { surveyor.stop() }
-
-  // A city that lights up in the other tab saves the scene, and mustn't take this tab's card away.
-  if @world.cities.size > earlier.cities.size { @world.keep_card_of(earlier) }
-}
-
-// The cities' calls aren't saved as they come, or two open tabs would keep undoing each other.
-fn save() {
-  (scene, saved) = (@world.scene, @world.saved())
-  @shelf.change(it => it.worlds[scene] = copy saved)
-  @shelved = saved
 }
 
 pub fn go_to(scene: Scene) {
   if scene != @world.scene { surveyor.stop() }
   save()
-  open(scene)
+  enter(shelf.open(scene))
 }
 
 pub fn start_over() {
-  scene = @world.scene
-  @shelf.change(it => {
-    _ = it.worlds.swap_remove(scene)
-    it.restarts[scene] = it.restarts_of(scene) + 1
-  })
+  surveyor.forget(@world.scene)
+  enter(shelf.start_over(@world.scene))
+}
 
-  surveyor.forget(scene)
-  open(scene)
+// A tab takes up another's changes to its scene, or its own next save would erase them.
+pub fn catch_up() {
+  if shelf.was_started_over(@world.scene) { surveyor.stop() }
+  enter(shelf.caught_up(@world) else return)
 }
 
 pub fn step(seconds: F64) {
