@@ -17,7 +17,7 @@ pub view Card(report: Report) {
   <section
     class="report"
     class.refused={@is_refused}
-    class.yours={report.is_yours}
+    class.yours={report.is_opened_by_you}
     class.recent={game.world.time < report.made_at + recent_seconds}
     aria-label="Report"
   >

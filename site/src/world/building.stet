@@ -17,14 +17,26 @@ pub fn World.lay_fiber(edit self, a: City, b: City, chosen: Color? = none) {
   @network.lay_fiber(a, b)
   @glass -= needed
   @ribbons[fiber] = Ribbon { ..Ribbon.of(fiber), swell: 0.5, shine: 1 }
-  @celebrate([a, b], chosen)
+  for city in [a, b] { @flash_building(city) }
+  @retry_waiting_request(chosen)
 }
 
 pub fn World.place_converter(edit self, city: City, chosen: Color? = none) {
   require not @network.converters.has(city)
 
-  if not @network.place_converter(city) { fail CantBuild.no_converter_left }
-  @celebrate([city], chosen)
+  if not @install_converter(city) { fail CantBuild.no_converter_left }
+  @retry_waiting_request(chosen)
+}
+
+// Returns false if there's none left.
+fn World.install_converter(edit self, city: City) -> ignorable Bool {
+  if not @network.place_converter(city) { return false }
+  @flash_building(city)
+  true
+}
+
+fn World.flash_building(edit self, city: City) {
+  @flashes.push(Flash { cause: :building, city, due: @time })
 }
 
 // The city in which the report offers a converter, to let its refused request through. Calls come
@@ -47,7 +59,8 @@ pub fn World.cure(self) -> City? {
   city
 }
 
-// Places the converter that's offered, and makes the refused request again.
+// Places the converter that's offered, and makes the card's request again, even if that's no longer
+// waiting on the map.
 pub fn World.take_cure(edit self, chosen: Color? = none) {
   // An offer is always good, whatever has happened since the refusal.
   claim if (old self).cure() is some(city) and old @report is some(refused) {
@@ -61,19 +74,16 @@ pub fn World.take_cure(edit self, chosen: Color? = none) {
 
   city = @cure() else return
   Report { from, to, .. } = copy @report else never
-  @network.place_converter(city)
-  @flashes.push(Flash { cause: :building, city, due: @time })
+  @install_converter(city)
   @request(from, to, chosen: chosen)
 }
 
 // If a person's request is waiting on the map, what they built may be just what it needed. It's
 // made again in the color that's `chosen` now.
-fn World.celebrate(edit self, places: [City], chosen: Color?) {
-  for city in places { @flashes.push(Flash { cause: :building, city, due: @time }) }
-
+fn World.retry_waiting_request(edit self, chosen: Color?) {
   waiting = copy @on_map
   @hide_gaps()
-  if waiting is some(report) and report.is_yours {
+  if waiting is some(report) and report.is_opened_by_you {
     @request(report.from, report.to, chosen: chosen)
   }
 }

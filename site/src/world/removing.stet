@@ -51,7 +51,7 @@ spec fn shows_losses(world: World, lost: [(City, City)]) -> Bool {
     and identical(world.on_map, world.report)
     and match world.report {
       none => lost.is_empty()
-      some(shown) => shown.is_yours
+      some(shown) => shown.is_opened_by_you
         and lost.has((shown.from, shown.to))
         and is_fair_report(shown, shown.from, shown.to, world.network, world.network)
     }

@@ -7,16 +7,16 @@ import ../rules/spectrum { Obstacle, Spectrum }
 // `colors` has the beam's color on each fiber, and `retuned` counts the moves that made room.
 pub type Outcome = connected(id: BeamId, colors: List<Color>, retuned: Size) | refused(Obstacle)
 
-// The spectrum is as it was when the request was answered. A report is `yours` if a person
-// asked for it, by a request or by picking a beam, whoever's that beam is. `missed` is the color
-// that was chosen for a beam, if it had to be lit in others.
+// The spectrum is as it was when the request was answered. A person opens a report by a request, or
+// by picking a beam, whoever's that beam is. `missed` is the color that was chosen for a beam, if
+// it had to be lit in others.
 pub data Report {
   from: City,
   to: City,
   spectrum: Spectrum,
   outcome: Outcome,
   missed: Color? = none,
-  is_yours: Bool,
+  is_opened_by_you: Bool,
   made_at: F64,
 }
 

@@ -56,7 +56,7 @@ pub fn World.request(edit self, from: City, to: City, chosen: Color? = none) {
   claim @report is some(shown) and is_fair_report(shown, from, to, old @network, @network)
   claim @report is some(shown) and honors_choice(shown, chosen, old @network, @network)
   claim @report is some(shown)
-    and shown.is_yours
+    and shown.is_opened_by_you
     and (if shown.outcome is :connected(id, _, _) { @is_yours(id) })
   claim keeps_lasting_beams(old self, self)
   claim if not old @may_retune {
@@ -94,7 +94,7 @@ fn World.put_through(edit self, request: Request) {
   @tally.add(report.outcome)
   if report.outcome is not :refused(_) { return @prosper() }
   if @time >= @resting_until { @show_gaps(report, city_refusal_seconds) }
-  if @card()?.is_yours != true { @report = report }
+  if @card()?.is_opened_by_you != true { @report = report }
 }
 
 fn World.dial(edit self, request: Request, owner: Owner) -> Report {
@@ -124,7 +124,7 @@ fn World.connect(edit self, request: Request, owner: Owner) -> Report? {
   claim if result is some(report) {
     is_fair_report(report, request.from, request.to, old @network, @network)
       and honors_choice(report, request.chosen, old @network, @network)
-      and report.is_yours == (owner == :person)
+      and report.is_opened_by_you == (owner == :person)
   } else {
     identical(@network, old @network)
       and (every hops: List<Hop> { not @network.can_carry(hops, request.from, request.to) })
@@ -170,7 +170,7 @@ fn World.log(
     spectrum: seen,
     outcome,
     missed: if is_missed { request.chosen } else { none },
-    is_yours: owner == :person,
+    is_opened_by_you: owner == :person,
     made_at: @time,
   }
 
@@ -191,7 +191,8 @@ pub fn World.card(self) -> Report? {
     some(opened) => if opened.outcome is :connected(id, _, _) {
       (result is not none) == @network.beams.has(id)
         and (if result is some(shown) {
-          (shown.from, shown.to, shown.is_yours) == (opened.from, opened.to, opened.is_yours)
+          (shown.from, shown.to, shown.is_opened_by_you)
+              == (opened.from, opened.to, opened.is_opened_by_you)
             and shown.outcome is :connected(shown_id, colors, _)
             and shown_id == id
             and colors == @network.beams[id].hops.map(hop => hop.color)
@@ -215,7 +216,7 @@ pub fn World.inspect(edit self, id: BeamId) {
   @hide_gaps()
   (seen, outcome) = @describe(id, 0)
   Beam { from, to, .. } = @beam(id)
-  @report = Report { from, to, spectrum: seen, outcome, is_yours: true, made_at: @time }
+  @report = Report { from, to, spectrum: seen, outcome, is_opened_by_you: true, made_at: @time }
   @held_until = max(@held_until, @time + extra_answer_seconds)
 }
 

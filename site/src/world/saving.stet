@@ -103,7 +103,7 @@ fn glass_in(fibers: [Fiber]) -> Int { fibers.sum(ribbons.glass_for) }
 // is known by its owner and its route, and among twins by its colors.
 pub fn World.keep_card_of(edit self, other: World) {
   var card = other.card() else return
-  if not card.is_yours { return }
+  if not card.is_opened_by_you { return }
   if card.outcome is :connected(id, _, retuned) {
     twins = @network.beams.keys().filter(
       it => @is_yours(it) == other.is_yours(id) and @beam(it).route() == other.beam(id).route()

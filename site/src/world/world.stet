@@ -101,7 +101,7 @@ spec fn keeps_lasting_beams(before: World, after: World) -> Bool {
 // Whether a card that a person opened is still open on the same thing, unless that was a city's
 // beam which has ended.
 spec fn keeps_your_card(before: World, after: World) -> Bool {
-  if before.report is some(opened) and opened.is_yours {
+  if before.report is some(opened) and opened.is_opened_by_you {
     if opened.outcome is :connected(id, _, _) {
       if before.network.beams.has(id) {
         if after.network.beams.has(id) {

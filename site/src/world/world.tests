@@ -54,7 +54,7 @@ test "traffic stands still while a refusal's gaps are shown, and then goes on" {
   var world = World(:islands)
   while not world.is_showing_gaps() { world.step(0.1) }
   (beams, report) = (copy world.network.beams, world.card() else panic("no report"))
-  expect world.tally.refused == 1 and not report.is_yours
+  expect world.tally.refused == 1 and not report.is_opened_by_you
 
   run_for(edit world, 4)
   expect world.is_showing_gaps() and world.network.beams == beams
@@ -152,13 +152,13 @@ test "a city's beam keeps the card until it ends, and the next refusal then gets
     world.step(0.1)
   }
 
-  expect world.card() == world.latest[0] and not world.latest[0].is_yours
+  expect world.card() == world.latest[0] and not world.latest[0].is_opened_by_you
 }
 
 test "building while a city's refusal is on the map doesn't repeat a person's request" {
   var world = World(:islands)
   world.request(:kestrel, each(City.larkin, City.marlow))
-  while world.on_map?.is_yours != false { world.step(0.1) }
+  while world.on_map?.is_opened_by_you != false { world.step(0.1) }
   latest = copy world.latest
   world.place_converter(:brae)
   expect world.latest == latest and world.card()?.made_at == 0.0
@@ -520,7 +520,7 @@ fn expect_losses_shown(world: World, displaced: Displaced, missing: [(City, City
   expect world.on_map == world.card() and (world.card() is none) == yours.is_empty()
   if world.card() is some(card) {
     refusal = spectrum.explain(world.network, card.from, card.to)
-    expect card.is_yours and yours.has((card.from, card.to))
+    expect card.is_opened_by_you and yours.has((card.from, card.to))
     expect (card.spectrum, card.outcome) == (refusal.spectrum, :refused(refusal.obstacle))
   }
 }
