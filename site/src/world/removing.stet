@@ -4,9 +4,6 @@ part of world
 // `yours_lost` has the two cities of each of a person's beams that's among the `lost`.
 pub data Displaced { redialed: Int = 0, lost: Int = 0, yours_lost: List<(City, City)> = [] }
 
-// How to ask again for a beam that has been cut.
-data Redial { request: Request, owner: Owner }
-
 // Whether each beam in `after` has the cities and the owner that it had, or those of a beam that
 // was cut.
 spec fn keeps_owners(before: World, after: World, is_cut: fn(Beam) -> Bool) -> Bool {
@@ -82,7 +79,7 @@ pub fn World.remove_converter(edit self, city: City) -> Displaced {
 
 // Puts out the lights that can no longer be drawn. Those that were still in use are to be redialed,
 // a person's first, and otherwise the oldest.
-fn World.put_out(edit self, is_broken: fn(Beam) -> Bool) -> List<Redial> {
+fn World.put_out(edit self, is_broken: fn(Beam) -> Bool) -> List<Order> {
   claim every redial in result {
     any id, beam in @network.beams {
       is_broken(beam)
@@ -116,27 +113,12 @@ fn World.put_out(edit self, is_broken: fn(Beam) -> Bool) -> List<Redial> {
   redials
 }
 
-fn World.redial_for(self, id: BeamId) -> Redial {
+fn World.redial_for(self, id: BeamId) -> Order {
   Beam { from, to, hops } = @beam(id)
-  Redial { request: Request { from, to, favorite: hops[0].color }, owner: @traffic.owner_of(id) }
+  Order { request: Request { from, to, favorite: hops[0].color }, owner: @traffic.owner_of(id) }
 }
 
-// Whether every connection is kept with its owner, and each new one answers one of the redials.
-spec fn adds_only(redials: [Redial], before: World, after: World) -> Bool {
-  keeps_connections(before.network, after.network)
-    and (every id, beam in after.network.beams {
-      if before.network.beams.has(id) {
-        after.traffic.owner_of(id) == before.traffic.owner_of(id)
-      } else {
-        any redial in redials {
-          (redial.request.from, redial.request.to) == (beam.from, beam.to)
-            and redial.owner == after.traffic.owner_of(id)
-        }
-      }
-    })
-}
-
-spec fn are_done_or_waiting(redials: [Redial], world: World, waiting: [Request]) -> Bool {
+spec fn are_done_or_waiting(redials: [Order], world: World, waiting: [Request]) -> Bool {
   every redial in redials {
     if redial.owner == :person {
       joins_for_you(world, redial.request.from, redial.request.to) or waiting.has(redial.request)
@@ -144,7 +126,7 @@ spec fn are_done_or_waiting(redials: [Redial], world: World, waiting: [Request])
   }
 }
 
-fn World.redial(edit self, redials: [Redial]) -> Displaced {
+fn World.redial(edit self, redials: [Order]) -> Displaced {
   claim adds_only(redials, old self, self)
   claim shows_losses(self, result.yours_lost)
   claim every redial in redials {
@@ -156,10 +138,10 @@ fn World.redial(edit self, redials: [Redial]) -> Displaced {
 
   @dismiss()
   var yours = List<Request>(), others_lost = 0
-  for at, Redial { request, owner } in redials {
+  for at, Order { request, owner } in redials {
     invariant are_done_or_waiting(redials[..at], self, yours)
     invariant adds_only(redials, old self, self) and @on_map is none
-    invariant every waiting in yours { redials.has(Redial { request: waiting, owner: :person }) }
+    invariant every waiting in yours { redials.has(Order { request: waiting, owner: :person }) }
 
     if @connect(request, owner) is not none { continue }
     if owner == :person {
@@ -175,7 +157,7 @@ fn World.redial(edit self, redials: [Redial]) -> Displaced {
   while @connect_one_of(yours) is some(at) {
     invariant are_done_or_waiting(redials, self, yours)
     invariant adds_only(redials, old self, self) and @on_map is none
-    invariant every waiting in yours { redials.has(Redial { request: waiting, owner: :person }) }
+    invariant every waiting in yours { redials.has(Order { request: waiting, owner: :person }) }
 
     _ = yours.remove(at)
   }
@@ -201,7 +183,7 @@ fn World.connect_one_of(edit self, requests: [Request]) -> Size? {
   claim if result is some(at) {
     at < requests.size
       and joins_for_you(self, requests[at].from, requests[at].to)
-      and adds_only_for(:person, requests[at], old self, self)
+      and adds_only([Order { request: requests[at], owner: :person }], old self, self)
   } else {
     identical(@network, old @network)
       and adds_only([], old self, self)

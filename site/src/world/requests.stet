@@ -107,14 +107,20 @@ fn World.dial(edit self, request: Request, owner: Owner) -> Report {
   @connect(request, owner) else @refuse(request, owner)
 }
 
-// Whether every connection is kept with its owner, and any new one is this owner's request.
-spec fn adds_only_for(owner: Owner, request: Request, before: World, after: World) -> Bool {
+// A request, and whose its beam is to be.
+data Order { request: Request, owner: Owner }
+
+// Whether every connection is kept with its owner, and each new one answers one of the orders.
+spec fn adds_only(orders: [Order], before: World, after: World) -> Bool {
   keeps_connections(before.network, after.network)
     and (every id, beam in after.network.beams {
       if before.network.beams.has(id) {
         after.traffic.owner_of(id) == before.traffic.owner_of(id)
       } else {
-        (beam.from, beam.to, after.traffic.owner_of(id)) == (request.from, request.to, owner)
+        any order in orders {
+          (order.request.from, order.request.to) == (beam.from, beam.to)
+            and order.owner == after.traffic.owner_of(id)
+        }
       }
     })
 }
@@ -130,7 +136,7 @@ fn World.connect(edit self, request: Request, owner: Owner) -> Report? {
       and (every hops: List<Hop> { not @network.can_carry(hops, request.from, request.to) })
   }
 
-  claim adds_only_for(owner, request, old self, self)
+  claim adds_only([Order { request, owner }], old self, self)
   claim result is none or result?.outcome is some(:connected(_, _, _))
   claim if not old @may_retune {
     every id, beam in old @network.beams { @network.beams.get(id) == beam }
