@@ -312,49 +312,80 @@ test "calls earn glass, and the sixtieth wakes a city" {
   expect world.cities[12..] == [:marlow] and world.glass == 700 + 240
 }
 
-// Five cities, so that a person's moves often meet.
-type Pick = Int where 0 <= it < 5
+// ## Generated games
 
-type Move =
-  | request(Pick, Pick)
-  | toggle_fiber(Pick, Pick)
-  | toggle_converter(Pick)
-  | hang_up(u8)
-  | pause(u8)
+// Anything that the controls can do, and the passing of time. In a long game, a move is drawn in
+// proportion to its `weight`.
+table Move         | weight: Size {
+  lay_fiber        | 2
+  remove_fiber     | 1
+  toggle_fiber     | 1
+  toggle_converter | 2
+  request          | 7
+  request_a_color  | 6
+  inspect          | 1
+  hang_up          | 1
+  take_cure        | 1
+  dismiss          | 1
+  set_pace         | 1
+  set_retuning     | 1
+  reload           | 1
+  step             | 15
+  pause            | 1
+}
 
-const picks: List<City> = [:alder, :kestrel, :larkin, :corra, :esker]
+const weighted_moves: List<Move> = Move.all.flat_map(it => List.filled(it.weight, it))
 
-fn make(edit world: World, move: Move) {
+// A move that needs cities draws them from `among`.
+fn make(edit world: World, move: Move, among: [City], edit rng: Rng) {
+  [a, b] = rng.sample(among, 2) else panic("there are too few cities")
+  (fiber, beam) = (copy rng.choice(world.network.fibers), rng.choice(world.network.beams.keys()))
   match move {
-    :request(a, b) => if a != b { world.request(picks[a], picks[b]) }
-    :toggle_fiber(a, b) => {
-      fiber = Fiber.between(picks[a], picks[b])
-      if world.network.fibers.has(fiber) {
-        _ = world.remove_fiber(fiber)
-      } else if a != b and ribbons.glass_for(fiber) <= world.glass {
-        world.lay_fiber(picks[a], picks[b])
-      }
-    }
-    :toggle_converter(a) => if world.network.converters.has(picks[a]) {
-      _ = world.remove_converter(picks[a])
+    :toggle_fiber if world.network.fibers.has(Fiber.between(a, b)) =>
+      _ = world.remove_fiber(Fiber.between(a, b))
+    :lay_fiber | :toggle_fiber => world.lay_fiber(a, b) catch CantBuild(_) {}
+    :remove_fiber => if fiber is some(doomed) { _ = world.remove_fiber(doomed) }
+    :toggle_converter => if world.network.converters.has(a) {
+      _ = world.remove_converter(a)
     } else if world.network.converters.size < 3 {
-      world.place_converter(picks[a])
+      world.place_converter(a)
     }
-    :hang_up(id) => world.hang_up(id)
-    :pause(steps) => for _ in 0..steps % 16 { world.step(0.25) }
+    :request => world.request(a, b)
+    :request_a_color => world.request(a, b, chosen: Color.all[rng.below(7)])
+    :inspect => if beam is some(id) { world.inspect(id) }
+    // Now and then, it's a beam that has ended or was never lit.
+    :hang_up =>
+      world.hang_up(if beam is some(id) and rng.chance(0.9) { id } else { rng.below(256) })
+    :take_cure => world.take_cure()
+    :dismiss => world.dismiss()
+    :set_pace => world.set_pace(Pace.all[rng.below(4)])
+    :set_retuning => world.may_retune = rng.below(4) > 0
+    :reload => world = World.restored(world.scene, world.saved()) else panic("it wasn't restored")
+    :step => world.step(rng.float() * 0.25)
+    :pause => for _ in 0..rng.below(16) { world.step(0.25) }
   }
 }
 
+fn make_any_move(edit world: World, edit rng: Rng) {
+  make(edit world, weighted_moves[rng.below(weighted_moves.size)], copy world.cities, edit rng)
+}
+
+// A short game has few kinds of move and few cities, so that its moves often meet.
+type BasicMove = Move where it is :request | :toggle_fiber | :toggle_converter | :hang_up | :pause
+
+const few_cities: List<City> = [:alder, :kestrel, :larkin, :corra, :esker]
+
 test "whatever a person does amid the traffic, the picture matches the network" (
-  moves: List<Move>,
+  moves: List<BasicMove>,
+  seed: u32,
 ) {
   set_time_limit(120s)
-  var world = World(:knot)
+  var rng = random.new(seed), world = World(:knot)
   world.set_pace(:rush)
   world.glass = 1500
   laid = world.network.fibers.sum(ribbons.glass_for)
   for move in moves {
-    make(edit world, move)
+    make(edit world, move, few_cities, edit rng)
     expect_lights_match(world)
     expect world.lights.all(
       (_, light) => light.beam.hops.all(hop => world.ribbons.has(hop.fiber()))
@@ -370,13 +401,14 @@ test "whatever a person does amid the traffic, the picture matches the network" 
 }
 
 test "whatever a person does amid the traffic, the world reads back as it was saved" (
-  moves: List<Move>,
+  moves: List<BasicMove>,
+  seed: u32,
 ) {
   set_time_limit(120s)
-  var world = World(:knot)
+  var rng = random.new(seed), world = World(:knot)
   world.set_pace(:rush)
   (world.glass, world.may_retune) = (1500, moves.size % 2 == 0)
-  for move in moves { make(edit world, move) }
+  for move in moves { make(edit world, move, few_cities, edit rng) }
 
   saved = json.decode<Saved>(json.encode(world.saved()))
   later = World.restored(:knot, saved) else panic("it wasn't restored")
@@ -442,37 +474,12 @@ test "a saved world that breaks a rule isn't restored" {
   }
 }
 
-// Anything that the controls can do, anywhere on the map.
-fn play(edit world: World, edit rng: Rng) {
-  ends = rng.sample(world.cities, 2)
-  (fiber, beam) = (copy rng.choice(world.network.fibers), rng.choice(world.network.beams.keys()))
-  match rng.below(40) {
-    0 | 1 => world.lay_fiber(ends[0], ends[1]) catch CantBuild(_) {}
-    2 => if fiber is some(doomed) { _ = world.remove_fiber(doomed) }
-    3 | 4 => if world.network.converters.has(ends[0]) {
-      _ = world.remove_converter(ends[0])
-    } else if world.network.converters.size < 3 {
-      world.place_converter(ends[0])
-    }
-    5 => if beam is some(id) { world.inspect(id) }
-    6 => if beam is some(id) { world.hang_up(id) }
-    7 => world.take_cure()
-    8 => world.dismiss()
-    9 => world.set_pace(Pace.all[rng.below(4)])
-    10 => world.may_retune = rng.below(4) > 0
-    11 => world = World.restored(world.scene, world.saved()) else panic("it wasn't restored")
-    12..=18 => world.request(ends[0], ends[1])
-    19..=24 => world.request(ends[0], ends[1], chosen: Color.all[rng.below(7)])
-    else => world.step(rng.float() * 0.25)
-  }
-}
-
 test "through a long game in any scene, every light and every refusal can be drawn" (seed: u32) {
   set_time_limit(120s)
   var rng = random.new(seed), world = World(Scene.all[rng.below(4)], seed)
   world.glass = 9000
-  for _ in 0..400 {
-    play(edit world, edit rng)
+  for _ in 0..420 {
+    make_any_move(edit world, edit rng)
     expect_lights_match(world)
     expect world.lights.all((_, light) => light.arrival(world.ribbons) > light.lit_at)
     expect world.refused_fibers().all(fiber => world.ribbons.has(fiber))
@@ -543,7 +550,7 @@ test "at any point in a game, a removal changes no owner, and shows what a perso
   set_time_limit(120s)
   var rng = random.new(seed), world = World(Scene.all[rng.below(4)], seed)
   world.glass = 9000
-  for _ in 0..rng.below(200) { play(edit world, edit rng) }
+  for _ in 0..rng.below(210) { make_any_move(edit world, edit rng) }
   expect_fair_removals(world)
 }
 
