@@ -5,18 +5,15 @@ import shading { Vec2, direction, vec2 }
 import ../picture/lens { Lens, turned_if }
 import ../rules/cities { City }
 import ../rules/routes
-import ../world/hand { Near }
 import ../world/places { city_radius, place_of }
 import ./game
 import ./patches { Patch }
 import ./tools
 import ./viewport
 
-// About half of a name's width and height, with some room around it, in pixels.
-const half_size = vec2(32, 11)
-
-// How far the pointer may miss a name by, in pixels. It's wide already, so a finger gets no more.
-const name_slack: F32 = 6
+// Half of the room that's allowed for any name, in pixels. It sets how far a name stands from its
+// city, the window's edge and the panel. The name itself is as large as `size_of_name` says.
+const half_room = vec2(32, 11)
 
 // The world changes with every frame, but these seldom do, so the names are seldom placed again.
 live lit = game.world.cities
@@ -33,7 +30,8 @@ pub view Labels() {
   </div>
 }
 
-// The button fills its patch whatever the font, so it's just where a pointer finds it.
+// The pointer passes through the button to the canvas, so that a drag can begin or end on a name.
+// The button fills its patch whatever the font, so it's just where aim.stet finds it.
 view Label(city: City, patch: Patch) {
   live is_unlinked = routes.neighbors(@fibers, city).is_empty()
 
@@ -51,15 +49,6 @@ view Label(city: City, patch: Patch) {
   >
     {city.title}
   </button>
-}
-
-// The pointer passes through the names to the canvas, so that a drag can begin or end on one. Where
-// names overlap, the one whose middle is nearest wins.
-pub fn nearest_name(point: Vec2) -> Near? {
-  city =
-    try @lit.min_by(it => (@names[it].distance_to(point), (@names[it].center - point).length()))
-  miss = @names[city].distance_to(point)
-  if miss < name_slack { Near { city, miss: miss / viewport.lens.scale } } else { none }
 }
 
 // On a small map the names could cover each other or the controls, so each takes the first of its
@@ -84,28 +73,33 @@ fn sides_for(city: City) -> List<Vec2> {
   lens = viewport.lens
   sides = sides_by_room(city, routes.neighbors(@fibers, city))
   uncut = sides.filter(
-    it => half_size.x < center_beside(city, it, lens).x < lens.window.x - half_size.x
+    it => half_room.x < center_beside(city, it, lens).x < lens.window.x - half_room.x
       and is_clear_of_panel(city, it)
   )
   if uncut.is_empty() { [sides[0]] } else { uncut }
 }
 
-// The letters are smaller in a narrow window, as style.css has it.
 fn name_beside(city: City, side: Vec2, lens: Lens) -> Patch {
+  Patch { center: center_beside(city, side, lens), size: size_of_name(city, lens) }
+}
+
+// What a name's letters take up, in pixels, which is what a tap can hit and what mustn't overlap.
+// They're smaller in a narrow window, as style.css has it.
+fn size_of_name(city: City, lens: Lens) -> Vec2 {
   letter = if lens.window.x <= 820 { vec2(7.8, 11) } else { vec2(10.2, 13) }
-  Patch { center: center_beside(city, side, lens), size: letter * vec2(F32(city.title.size), 1) }
+  letter * vec2(F32(city.title.size), 1)
 }
 
 // This goes by the view of the whole map, so that a name doesn't hop about as a person zooms.
 fn is_clear_of_panel(city: City, side: Vec2) -> Bool {
-  corner = center_beside(city, side, viewport.fitted) - half_size
+  corner = center_beside(city, side, viewport.fitted) - half_room
   corner.x > viewport.panel_corner.x or corner.y > viewport.panel_corner.y
 }
 
 fn center_beside(city: City, side: Vec2, lens: Lens) -> Vec2 {
   clearance: F32 = if @converters.has(city) { 22 } else { 10 }
   edge = lens.to_window(place_of(city) + side * (city_radius + clearance))
-  edge + turned_if(lens.is_turned, side) * half_size
+  edge + turned_if(lens.is_turned, side) * half_room
 }
 
 // Eight directions, from the one that's farthest from any of the city's fibers. South wins a tie.

@@ -12,6 +12,8 @@ pub fn Patch.overlap(self, others: [Patch]) -> F32 {
   })
 }
 
+pub fn Patch.holds(self, point: Vec2) -> Bool { @distance_to(point) == 0 }
+
 // This is 0 for a point that's inside.
 pub fn Patch.distance_to(self, point: Vec2) -> F32 {
   ((point - @center).abs() - @size / 2).max(Vec2.zero()).length()

@@ -1,14 +1,12 @@
-// Turns presses, drags and taps on the map into what the chosen tool does.
+// Turns presses, drags and taps on the map into what the chosen tool does. aim.stet says what's
+// under the pointer.
 import extra/gestures
 import ../rules/cities { City }
-import ../world/hand { Hand, Target, Tool, target_at }
+import ../world/hand { Hand, Target, Tool }
+import ./aim { Pointer }
 import ./game
 import ./labels
 import ./viewport
-
-// How far the pointer may miss by, in pixels.
-const mouse_slack: F32 = 6
-const finger_slack: F32 = 18
 
 pub var hand = Hand {}
 var pointers = gestures.Pointers.new()
@@ -30,10 +28,9 @@ task begin_first_scene { begin_scene() }
 
 fn follow(event: PointerEvent) {
   point = viewport.point(event.x, event.y)
-  place = viewport.lens.to_map(point)
-  slack = (if event.touch { finger_slack } else { mouse_slack }) / viewport.lens.scale
-  @hand.at = place
-  @hand.target = target_at(game.world, place, slack, name: labels.nearest_name(point))
+  pointer: Pointer = if event.touch { :finger } else { :mouse }
+  @hand.at = viewport.lens.to_map(point)
+  @hand.target = aim.target_at(game.world, labels.names, viewport.lens, pointer, point)
 }
 
 pub fn press(event: PointerEvent) {
@@ -58,8 +55,7 @@ pub fn lift(event: PointerEvent) {
   is_tap = @pointers.lift(event)
   follow(event)
   if is_tap {
-    // The press may have changed the hint, and so moved the map from under the finger.
-    tap(if @pressed is some(city) { :city(city) } else { copy @hand.target })
+    tap(aim.target_of_tap(@pressed, @hand.target))
   } else if @pressed is some(from) {
     @hand.anchor = none
     if @hand.target is :city(to) and to != from { join(from, to) }
