@@ -30,7 +30,7 @@ test "what's built is still there after a reload" {
   expect stock(tab) == ["380 km", "2 left"]
 }
 
-type Deed =
+type Change =
   | lay_fiber
   | remove_fiber
   | place_converter
@@ -42,8 +42,8 @@ type Deed =
   | set_retuning
 
 // Each of these ends with the change that it's named for, in the knot.
-fn carry_out(tab: BrowserTab, deed: Deed) {
-  match deed {
+fn carry_out(tab: BrowserTab, change: Change) {
+  match change {
     :lay_fiber => {
       carry_out(tab, :remove_fiber)
       use_tool(tab, "Fiber", ["Kestrel", "Alder"])
@@ -80,7 +80,7 @@ test "whatever a person does last is kept, for another tab, a reload and a retur
   (tab, other) = (open_tab("/"), open_tab("/"))
   for it in [tab, other] { it.click("The knot") }
   fresh = all_that_was_made(tab)
-  carry_out(tab, Deed.all[each(0..Deed.all.size)])
+  carry_out(tab, Change.all[each(0..Change.all.size)])
   made = all_that_was_made(tab)
   expect made != fresh and all_that_was_made(other) == made
 
@@ -266,6 +266,19 @@ test "starting over reaches a tab that has never saved, and one that's away in a
 
 // ## Any deeds in any tabs
 
+// A deed is drawn in proportion to its `weight`.
+table Deed        | weight: Size {
+  fall_behind     | 5
+  change_scene    | 3
+  toggle_fiber    | 3
+  request         | 1
+  toggle_retuning | 1
+  rush            | 2
+  start_over      | 1
+}
+
+const weighted_deeds: List<Deed> = Deed.all.flat_map(it => List.filled(it.weight, it))
+
 // What the tabs have shown of one scene since it was started over. `counts` has each tab's latest,
 // and `best` the highest of any.
 data Watched {
@@ -297,19 +310,19 @@ test "whatever is done in three tabs, no count falls, and glass goes only on fib
   for _ in 0..60 {
     at = rng.below(3)
     (tab, scene) = copy tabs[at]
-    deed = rng.below(16)
+    deed = weighted_deeds[rng.below(weighted_deeds.size)]
     match deed {
-      0..=4 => {
+      :fall_behind => {
         // A hidden tab has no frames, so it falls behind the others.
         tab.hide()
         wait(5s)
         tab.show()
       }
-      5..=7 => {
+      :change_scene => {
         tabs[at].1 = if scene == :islands { :bare_map } else { :islands }
         tab.click(tabs[at].1.title)
       }
-      8..=10 => {
+      :toggle_fiber => {
         if watched[scene].has_fiber {
           find(tab, "Remove the fiber between Farrow and Halden")
         } else {
@@ -318,15 +331,17 @@ test "whatever is done in three tabs, no count falls, and glass goes only on fib
 
         watched[scene].has_fiber = not watched[scene].has_fiber
       }
-      11 => use_tool(tab, "Connect", ["Farrow", "Halden"])
-      12 => tab.click("Retuning")
-      13 | 14 => tab.click("Rush")
-      else => {
+      :request => use_tool(tab, "Connect", ["Farrow", "Halden"])
+      :toggle_retuning => tab.click("Retuning")
+      :rush => tab.click("Rush")
+      :start_over => {
         clear_scene(tab)
         watched[scene] = Watched {}
       }
     }
 
-    for (open, shown) in tabs { watched[shown].look(open, shown, has_run: deed <= 4) }
+    for (open, shown) in tabs {
+      watched[shown].look(open, shown, has_run: deed == :fall_behind)
+    }
   }
 }
