@@ -1,7 +1,10 @@
 @import "stet/look";
 @palette { color: #7c8cff }
 
-:root { --font-size: 14px; --radius: 10px; --glass: rgb(9 14 30 / 0.78); --edge: rgb(140 165 230 / 0.2); }
+:root {
+  --font-size: 14px; --radius: 10px; --glass: rgb(9 14 30 / 0.78); --edge: rgb(140 165 230 / 0.2);
+  --rainbow-start: #ff4a4a; --rainbow: var(--rainbow-start), #ff9330, #f5e03c, #4fe86a, #2fdcf5, #5584ff, #c062ff;
+}
 html, body { margin: 0; height: 100%; overflow: hidden; background: #040814; }
 
 /* The canvas fills the window. The grid lies over it, and only its controls take the pointer. */
@@ -24,7 +27,7 @@ aside p { margin: 0; }
 h1 { margin: 0; font-size: 1.7rem; font-weight: 300; letter-spacing: -0.01em; white-space: nowrap; color: white; }
 h1::after {
   content: ""; display: block; height: 2px; margin: 8px 0 10px;
-  background: linear-gradient(90deg, #ff4a4a, #ff9330, #f5e03c, #4fe86a, #2fdcf5, #5584ff, #c062ff);
+  background: linear-gradient(90deg, var(--rainbow));
 }
 header p { color: #93a1c6; }
 
@@ -39,10 +42,16 @@ header p { color: #93a1c6; }
 .tally dt { font-size: 0.76rem; letter-spacing: 0.08em; text-transform: uppercase; color: #8492b8; }
 .tally dd { margin: 0; font-size: 1.5rem; font-weight: 300; line-height: 1.2; font-variant-numeric: tabular-nums; }
 
-.report { display: grid; gap: 8px; padding: 10px 12px 12px; background: var(--glass); border: 1px solid var(--edge); border-radius: 12px; }
+/* The card and a survey's result are the same kind of panel. */
+.report, .result { display: grid; background: var(--glass); border: 1px solid var(--edge); border-radius: 12px; }
+:is(.report, .result) header { display: flex; align-items: center; gap: 8px; }
+:is(.report, .result) h2 { flex: 1; margin: 0; font-size: 1.05rem; font-weight: 500; }
+
+/* A result is below your card and above a city's, whose comings and goings then don't shift it. */
+aside:has(.result) :is(.report:not(.yours), .log) { order: 1; }
+
+.report { gap: 8px; padding: 10px 12px 12px; }
 .report.refused { border-color: rgb(255 110 110 / 0.4); }
-.report header { display: flex; align-items: center; gap: 8px; }
-.report h2 { flex: 1; margin: 0; font-size: 1.05rem; font-weight: 500; }
 .report .row { --gap: 6px; }
 .report .owner { color: #ffd9a0; }
 .chart { width: 100%; overflow: visible; stroke-linecap: round; }
@@ -56,9 +65,7 @@ header p { color: #93a1c6; }
 .chart .cross { stroke-width: 1.8; }
 .chart .beam { stroke-width: 5; }
 
-.result { display: grid; gap: 6px; padding: 6px 12px 10px; background: var(--glass); border: 1px solid var(--edge); border-radius: 12px; font-size: 0.9rem; line-height: 1.3; }
-.result header { display: flex; align-items: center; gap: 8px; }
-.result h2 { flex: 1; margin: 0; font-size: 1.05rem; font-weight: 500; }
+.result { gap: 6px; padding: 6px 12px 10px; font-size: 0.9rem; line-height: 1.3; }
 .result .runs { background: none; border: 0; }
 .result .runs table { width: 100%; min-width: 0; table-layout: auto; font-size: inherit; }
 .result .runs :is(thead, tr, th, td) { height: auto; min-width: 0; padding: 0; background: none; border: 0; box-shadow: none; font-size: inherit; line-height: inherit; white-space: nowrap; }
@@ -116,14 +123,28 @@ header p { color: #93a1c6; }
 
 .tools { grid-area: tools; position: relative; justify-self: center; display: grid; justify-items: center; gap: 6px; margin: 0 8px 14px; pointer-events: none; }
 .tools .segmented { pointer-events: auto; }
-.tools .segmented > button { height: 40px; padding-inline: 16px; font-size: 1rem; }
 .tools small { color: #93a1c6; font-variant-numeric: tabular-nums; }
+
+/* The tools' buttons are sized here alone, for every window. Each line overrides those above it. */
+.tools .segmented > button {
+  height: 40px; padding-inline: 16px; font-size: 1rem;
+  @media (max-width: 1100px) { padding-inline: 8px; }
+  @media (max-width: 1040px) { font-size: 0.9rem; }
+  @media (max-width: 820px) {
+    flex-direction: column; gap: 0; padding: 0; line-height: 1.2;
+    width: min(80px, 20vw - 64px); font-size: min(0.86rem, 1.9vw);
+    @media (orientation: portrait) {
+      width: 18vw; height: 62px; font-size: min(0.86rem, 3.8vw);
+      @media (max-height: 759px) { main:has(.result) & { height: 42px; } }
+    }
+  }
+}
 
 /* The color's name is as wide whichever it is, so that the tools don't shift. */
 #color { padding-inline: min(8px, 0.5vw); color: white; border: 1px solid var(--edge); }
 #color span { width: 3.4em; }
 .dot { flex: none; width: 14px; height: 14px; border-radius: 50%; }
-.dot.any { background: conic-gradient(#ff4a4a, #ff9330, #f5e03c, #4fe86a, #2fdcf5, #5584ff, #c062ff, #ff4a4a); }
+.dot.any { background: conic-gradient(var(--rainbow), var(--rainbow-start)); }
 .colors [role="menu"] { background: #0c1226; border-color: var(--edge); }
 .colors button { height: 36px; }
 
@@ -134,32 +155,15 @@ dialog, .toast { background: #0c1226; border-color: var(--edge); }
 .help { max-width: min(30rem, 100vw - 2rem); user-select: text; }
 .toasts { --toasts-inset: 4.2rem 1rem auto auto; }
 
-/* In a small window the words give way to the map. */
+/* The rest fits the page to small windows: narrower ones, then shorter ones, and then upright
+   ones. Where two queries set the same thing, the later wins. */
+
+/* In a narrow window, the panel and the controls give way to the map. */
 @media (max-width: 1040px) {
   main { grid-template-columns: 300px minmax(0, 1fr); }
   aside { gap: 10px; padding: 12px 8px 8px 12px; }
   h1 { font-size: 1.4rem; }
-  .tools .segmented > button { font-size: 0.9rem; }
   .settings { gap: 4px 6px; }
-}
-@media (max-height: 640px) {
-  header p { display: none; }
-  .tally, .log { order: 1; }
-}
-
-/* A result is below your card and above a city's, whose comings and goings then don't shift it. */
-aside:has(.result) :is(.report:not(.yours), .log) { order: 1; }
-@media (max-height: 900px) and (orientation: landscape) {
-  aside:has(.result) > header p, aside:has(.result) .brief { display: none; }
-}
-@media (max-height: 640px) {
-  aside:has(.result) > header { display: none; }
-}
-@media (max-width: 1100px) {
-  .tools .segmented > button { padding-inline: 8px; }
-}
-@media (min-width: 821px) and (max-width: 940px) {
-  .tools [aria-pressed] svg { display: none; }
 }
 @media (max-width: 940px) {
   .settings .wide-only { display: none; }
@@ -167,9 +171,11 @@ aside:has(.result) :is(.report:not(.yours), .log) { order: 1; }
   .settings label { gap: 4px; font-size: 0.86rem; }
   .settings .icon { width: 26px; min-width: 0; padding: 0; }
 }
+@media (min-width: 821px) and (max-width: 940px) {
+  .tools [aria-pressed] svg { display: none; }
+}
 @media (max-width: 820px) {
   .hint { font-size: 0.8rem; }
-  .tools .segmented > button { flex-direction: column; gap: 0; padding: 0; font-size: 0.86rem; line-height: 1.2; }
   .tools small { font-size: inherit; }
   #color svg { display: none; }
   .label { font-size: 0.66rem; letter-spacing: 0.04em; }
@@ -177,8 +183,16 @@ aside:has(.result) :is(.report:not(.yours), .log) { order: 1; }
 @media (max-width: 820px) and (orientation: landscape) {
   .settings { margin: 6px 8px 0 0; }
   .tools { margin: 0 0 6px; }
-  .tools .segmented > button { width: min(80px, 20vw - 64px); font-size: min(0.86rem, 1.9vw); }
   .tools svg { display: none; }
+}
+
+/* In a short window, the words give way to the card and the result. */
+@media (max-height: 900px) and (orientation: landscape) {
+  aside:has(.result) > header p, aside:has(.result) .brief { display: none; }
+}
+@media (max-height: 640px) {
+  header p, aside:has(.result) > header { display: none; }
+  .tally, .log { order: 1; }
 }
 @media (max-height: 400px) {
   .colors [role="menu"] { display: grid; grid: repeat(4, auto) / auto-flow 8em; }
@@ -191,7 +205,8 @@ aside:has(.result) :is(.report:not(.yours), .log) { order: 1; }
   h1 { font-size: 1.25rem; }
   h1::after { margin: 4px 0 0; }
   header p, .tally { display: none; }
-  .report { gap: 4px; background: #090e1e; }
+  .report, .result { background: #090e1e; }
+  .report { gap: 4px; }
   .chart { max-height: 110px; }
   .brief { min-height: 84px; font-size: 0.86rem; line-height: 1.3; }
 
@@ -216,7 +231,7 @@ aside:has(.result) :is(.report:not(.yours), .log) { order: 1; }
   aside:has(.result) { gap: 4px; padding: 2px 6px 0; }
   aside:has(.result) > header { display: none; }
   aside:has(.result) .brief { order: 1; padding-inline: 6px; }
-  .result { gap: 2px 10px; padding: 0 10px 6px; background: #090e1e; font-size: 0.86rem; line-height: 1.2; }
+  .result { gap: 2px 10px; padding: 0 10px 6px; font-size: 0.86rem; line-height: 1.2; }
   .result h2 { font-size: 0.95rem; }
   .yours + .result { max-height: max(100dvh - 540px, 56px); grid-auto-rows: max-content; overflow-y: auto; }
 
@@ -224,17 +239,17 @@ aside:has(.result) :is(.report:not(.yours), .log) { order: 1; }
   .settings > div { flex-grow: 1; justify-content: space-between; }
   #stage { margin: 4px 16px; }
   .hint { white-space: nowrap; }
-  .tools .segmented > button { height: 62px; width: 18vw; font-size: min(0.86rem, 3.8vw); }
 }
-@media (min-width: 380px) and (max-width: 820px) and (orientation: portrait) {
+
+/* On one that's wide enough, a result's lists go beside its table. */
+@media (max-width: 820px) and (orientation: portrait) and (min-width: 380px) {
   .result { grid-template-columns: minmax(0, 1fr) min-content; }
   .result header, .change { grid-column: 1 / -1; }
   .rankings > div { flex-basis: 100%; }
 }
 
 /* On a short one, a result and the map leave no room for the brief, or for a city's refusal. */
-@media (max-height: 759px) and (max-width: 820px) and (orientation: portrait) {
+@media (max-width: 820px) and (orientation: portrait) and (max-height: 759px) {
   aside:has(.result) :is(.brief, .report:not(.yours)), main:has(.result) .tools svg { display: none; }
   main:has(.result) .tools { margin-bottom: 6px; }
-  main:has(.result) .tools .segmented > button { height: 42px; }
 }
