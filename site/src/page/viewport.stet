@@ -47,7 +47,8 @@ pub fn measure(canvas: HTMLCanvasElement) {
   }
 }
 
-// The map can't be lost, since some part of it always stays in the middle of the stage.
+// A pan or a zoom leaves some part of the map in the middle of the stage. Nothing does that when
+// the window changes, so turning a phone while zoomed in can leave only sea in view.
 pub fn follow(motion: Motion) {
   @placement.follow(motion, min_scale: 1.0, max_scale: most_zoom)
   nearest = @lens.to_map(@middle).max(map_top_left).min(map_top_left + map_size)

@@ -38,7 +38,7 @@ fn hills(at: Vec2) -> F32 {
 }
 
 // Red is the height, and green is how steeply the ground faces the moon.
-pub fn survey() -> Texture {
+pub fn height_map() -> Texture {
   sampler = graphics.Sampler { repeats: false, mipmaps: false }
   graphics.create_texture_by_drawing(1000, 800, transparent, (edit pass) => {
     pass.camera = extent

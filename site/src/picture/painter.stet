@@ -22,7 +22,7 @@ const clock_period = 3600.0
 
 pub type Painter { heights: Texture, lamps: gpu.Buffer<Lamp> }
 
-pub fn Painter.new() -> Painter { Painter { heights: land.survey(), lamps: towns.lamps() } }
+pub fn Painter.new() -> Painter { Painter { heights: land.height_map(), lamps: towns.lamps() } }
 
 pub fn Painter.draw(self, canvas: HTMLCanvasElement, world: World, hand: Hand, lens: Lens) {
   var frame = Frame.new(canvas)

@@ -1,19 +1,9 @@
 import random
-import ./helpers { any_network, any_request, chain, colors_of, light, thin_out }
+import ./helpers { any_network, any_request, chain, colors_of, light, mismatched, thin_out }
 import ./model { Model }
 import ./optics { Fiber }
 
 const alder_to_corra = Request { from: :alder, to: :corra }
-
-// Only red is free from Alder to Brae, and only violet from Brae to Corra. Beam 5 is the violet one
-// and beam 6 is the red one.
-fn mismatched() -> Network {
-  var network = chain([:alder, :brae, :corra])
-  light(edit network, [:alder, :brae, :corra], [:orange, :yellow, :green, :cyan, :blue])
-  light(edit network, [:alder, :brae], [:violet])
-  light(edit network, [:brae, :corra], [:red])
-  network
-}
 
 test "one beam moves aside, and the new one takes its color" {
   var network = mismatched()

@@ -24,6 +24,16 @@ pub fn light(edit built: Network, stops: [City], colors: [Color]) {
   }
 }
 
+// Only red is free from Alder to Brae, and only violet from Brae to Corra. Beam 5 is the violet one
+// and beam 6 is the red one, which is tried running each way.
+pub fn mismatched() -> Network {
+  var built = chain([:alder, :brae, :corra])
+  light(edit built, [:alder, :brae, :corra], [:orange, :yellow, :green, :cyan, :blue])
+  light(edit built, [:alder, :brae], [:violet])
+  light(edit built, each([City.brae, City.corra], [City.corra, City.brae]), [:red])
+  built
+}
+
 pub fn colors_of(built: Network, id: BeamId?) -> List<Color> {
   beam = built.beams.get(id else return []) else return []
   beam.hops.map(hop => hop.color)

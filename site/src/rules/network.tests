@@ -1,15 +1,8 @@
 import random
-import ./helpers { any_network, any_request, chain, colors_of, hops_through, light, thin_out }
-import ./model { Model }
-
-// Both fibers have room, but red is free only on the first, and violet only on the second.
-fn mismatched() -> Network {
-  var network = chain([:alder, :brae, :corra])
-  light(edit network, [:alder, :brae, :corra], [:orange, :yellow, :green, :cyan, :blue])
-  light(edit network, [:alder, :brae], [:violet])
-  light(edit network, [:corra, :brae], [:red])
-  network
+import ./helpers {
+  any_network, any_request, chain, colors_of, hops_through, light, mismatched, thin_out,
 }
+import ./model { Model }
 
 test "a fiber carries seven beams, whichever way they run, and a hang-up frees a color" {
   var network = chain([:alder, :brae])

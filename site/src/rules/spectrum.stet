@@ -82,12 +82,10 @@ pub fn explain(network: Network, from: City, to: City) -> Refusal {
 
   claim if result.obstacle is :full(fiber) {
     is_route(stops, network.fibers, from, to)
-      and (any i in 1..stops.size { fiber == Fiber.between(stops[i - 1], stops[i]) })
+      and is_barrier(fiber, stops, network.fibers_with_room())
       and not network.fibers_with_room().has(fiber)
       and are_cut_off(network.fibers_with_room(), fiber.first, fiber.second)
   }
-
-  claim if result.obstacle is :full(fiber) { is_barrier(fiber, stops, network.fibers_with_room()) }
 
   claim if result.obstacle == :no_route {
     every other: List<City> { not is_route(other, network.fibers, from, to) }

@@ -5,8 +5,9 @@ import ../rules/exchange { Accepted }
 import ../rules/optics { Fiber }
 import ../rules/spectrum { Obstacle }
 
-// `by_fiber` counts the refusals that named each fiber as full, and `by_city` those that a
-// converter in each city would have let through.
+// `by_fiber` counts the refusals that named each fiber as full, and `by_city` those that named
+// each city as the place for a converter. A refusal names at most one city, so a converter there
+// might have let more through.
 pub type Counts {
   pub readonly at_once: Int = 0,
   pub readonly by_retuning: Int = 0,
