@@ -1,185 +1,201 @@
 # One Color All the Way
 
-Islands at night, whose cities call each other over glass fibers. A fiber carries seven colors, and a beam has to keep its color from end to end unless it passes through a converter. So a route can be blocked though every fiber on it has room. Other beams then slide aside to new colors, if that helps. If it doesn't, the route opens up to show the gaps that fail to line up.
+This program shows how a route can be blocked though every fiber on it has room. It draws islands at night, whose cities call each other over glass fibers. A fiber carries seven colors, and a beam has to keep its color from end to end unless it passes through a converter. You lay fibers, request connections and place a few converters. The program finds each beam a route and a color, and retunes other beams when that makes room.
 
     stet run     # serves it at http://127.0.0.1:8080, for a browser that has WebGPU
-    stet prove   # proves the rules
-    stet test    # runs the tests, some of them in Chromium
+    stet prove   # proves the claims, in about two minutes
+    stet test    # runs the tests, many of them in Chromium, in about 25 minutes
 
-## What you can do
+## An example
 
-- **Connect** two cities by dragging from one to the other, or by picking each in turn. Pick a beam to see its spectrum, or to hang it up.
-- **Choose the color** of your connections, from the list beside Connect.
-- **Lay fibers** from a stock of glass. Each of the cities' calls that gets through earns more, and every sixtieth lights up a new city, until there are sixteen.
-- **Place converters.** There are only three. When one more would join the gaps of a refused route, its card says where, for as long as that stays true.
-- **Remove** a fiber or a converter. The beams that needed it are redialed, and lost if there's no other way.
-- **Survey** the network, to find out where to build and whether it helped.
-- Set the traffic from Off to Rush, turn retuning off to see what it was worth, turn on the chimes, and pan and zoom. The keyboard can do all of this: Tab goes to the cities, `c` lists the colors, `f` lists the beams and fibers, `v` starts or stops a survey, `r` closes or opens its result, and `?` shows the other keys.
+Begin with a fresh page, such as one in a private window.
 
-*Islands* runs by itself, *Make room* and *The knot* are small puzzles, and *Bare map* leaves the whole network to you. A scene that opens with no fibers has the Fiber tool chosen, and any other leaves your tool as it was.
+1. Choose **The knot**. It has seven beams, and its traffic is off.
+2. Drag from Alder to Esker. A card says "Refused", and "Every fiber on the way has a gap, but the gaps don't line up." The card and the map both show these gaps:
 
-### Picking things on the map
+   | Fiber | Free colors |
+   |-|-|
+   | Alder to Kestrel | yellow, cyan, violet |
+   | Kestrel to Larkin | yellow, cyan, violet |
+   | Larkin to Farrow | orange, blue |
+   | Farrow to Esker | orange, blue |
 
-A tap on a name picks that city, even if the name lies over a fiber or another city. Otherwise a tap on a city picks it. So does one that just misses the city or its name, and the nearest wins, unless the middle of a fiber is nearer still. A finger may miss a city by 18 pixels and a mouse by 6, and either may miss a name by 6. Any other tap on a fiber, or just beside it, picks that fiber.
+   Every fiber has room, but no color is free on both sides of Larkin. Retuning can't help, since each of the seven beams shares a fiber with every other.
+3. Press **Put a converter in Larkin**. The card now says "Connected", and "It's violet as far as Larkin, then blue." The Converter tool says "2 left".
 
-Two things must always hold:
+If you visit other scenes first, the beam may get another two of those colors.
 
-- A tap on a name picks that city and presses nothing else.
-- A tap on the middle of a fiber, clear of names, cities and other fibers, picks that fiber.
+## How it works
 
-There are two limits. Where the map is so small that names overlap, the one whose middle is nearest wins. And a name that has gone under a control, a panel or a notice can't be tapped there. Names go under the controls only if you pan or zoom, or if the window leaves the map next to no height, as 568 by 260 does, or 320 by 480 with a result open.
+### Scenes and controls
 
-### Your calls
+The page always opens on the *Islands*, which run by themselves. *Make room* and *The knot* are small puzzles, and *Bare map* leaves the whole network to you. A scene that opens with no fibers has the Fiber tool chosen, and any other leaves your tool as it was.
 
-While traffic is on, the cities' calls end by themselves. The beams that a puzzle begins with stay, and so does a connection that you request. That one is yours, as its card and the keyboard's list say, through retuning, redialing, a change of scene and a reload. It ends only when you hang it up, or remove something that it needs and there's no other way.
+- **Connect** requests a beam when you drag from one city to another, or pick each in turn. Pick a beam to see its spectrum, or to hang it up.
+- **Fiber** lays a fiber in the same way, from a stock of glass. Each of the cities' calls that gets through earns more glass, and every sixtieth lights up a new city, until there are sixteen.
+- **Converter** places one of your three converters, or takes it back.
+- **Remove** takes away a fiber or a converter.
 
-A redial never changes whose a beam is, or whether it ends by itself. After a removal, yours are redialed before any others. The notice names each of yours that was lost, and the card and the map show the refusal of one of them, with its gaps as they stand once the redialing is over. It's then like any request of yours that was refused.
+You can also set the traffic from Off to Rush, turn retuning off, turn on the chimes, and pan and zoom. The keyboard can do everything. Tab goes to the cities, `c` lists the colors, `f` lists the beams and fibers, `v` starts or stops a survey, `r` closes or opens its result, and `?` shows the other keys. No control covers another, down to 320 pixels wide.
 
-### Choosing a color
+### Beams
 
-With the Connect tool, the button beside it shows which color is chosen, and opens a list of Any and the seven colors. So does `c`, from any tool, and then the arrows or a first letter choose. With Any, the exchange picks the color. With a color, your request goes in that color from end to end, by the route with the fewest fibers on which it's free, even if another color or a converter offers a shorter way.
+A request takes the cheapest free path, where a conversion costs as much as one and a half fibers, and never doubles back on its own color. If there's no free path and retuning is on, other beams are retuned to make one where they can.
 
-The choice applies to each request of yours: on the map, by keyboard, from a card, and when a refusal that's waiting on the map is tried again because you've built something. It's the color that's chosen at that moment. A redial takes no notice of it, and once a beam is lit it may be retuned like any other. It's Any when the page opens, and stays through other tools and scenes. It isn't saved, and each tab has its own. With another tool the button is dimmed and keeps its place, so that nothing shifts.
+The cities' calls end by themselves while traffic is on. A puzzle's beams and yours are *lasting* beams, which don't. A beam that you request is yours, as its card and the `f` list say, until you hang it up or lose it in a removal.
 
-If the chosen color isn't free along any route, the first of these that works is done:
+A removal redials the beams that needed what was removed, yours first, and loses those that have no other way, even by retuning. A redialed beam keeps its cities and its owner. A notice names each of yours that was lost. The card and the map then show the refusal of one of them, as things stand after the redialing, just as if you had requested it.
 
-1. The request takes a free path in other colors, just as it would with Any.
-2. If retuning is on, beams are retuned to clear the chosen color from end to end.
-3. If retuning is on, they're retuned to make room in other colors, as with Any.
-4. It's refused, with the same explanation as for Any.
+### Colors
 
-If it's lit in other colors, the card says that yours wasn't free.
+The button beside Connect shows the chosen color, and opens a list of Any and the seven colors. With another tool it's dimmed and keeps its place, but `c` takes up Connect and opens the list. The arrows or a first letter choose from it.
 
-Two things must always hold:
+With Any, the program picks the color. With a color, your request gets the first of these that works:
 
-- Whenever the chosen color is free along some route, your request is lit in it from end to end, and no other beam is touched.
-- Choosing a color changes nothing that's on the map, and makes no difference to the cities' calls or to a survey.
+1. It goes in that color from end to end, over the fewest fibers on which the color is free, even if another color or a converter offers a shorter way.
+2. It takes a free path in other colors, as it would with Any.
+3. If retuning is on, beams are retuned to clear the chosen color from end to end.
+4. If retuning is on, they're retuned to make room in other colors, as with Any.
 
-### Your card
+If it's lit in other colors, the card says that yours wasn't free. If nothing works, it's refused just as it would be with Any.
 
-A card that you open, by a request or by picking a beam, is never closed or replaced by a city's call. A beam's card gives its present colors, and closes when the beam ends. Any removal closes the card too, or gives it to a beam that you've lost. A refusal's card has the spectrum as it was when the request was answered. With the whole map in view, your card covers no city on its route, nor its name. On an upright screen it takes the header's place, so close it to change the scene. In a short, wide window, you may have to scroll the panel to read it.
+Each request of yours, however it's made or repeated, uses the color that's chosen at that moment. A redial ignores the choice, and a lit beam may be retuned like any other. Each tab has its own choice, which begins as Any, outlasts other tools and scenes, and isn't saved.
 
-A refusal for a full fiber shows the shortest route. It finds the last city on that route that the caller can reach over fibers with room, by any way, and names the route's next fiber. This must always hold: a fiber that's named as full is full, and no way with room joins its two cities. Like the spectrum, that's as things stood when the request was answered.
+### Cards and refusals
 
-Traffic stands still while the map shows a retune or a refusal, but doesn't wait for your card to close. Your refusals are always shown on the map, and the cities' take turns there. For nine seconds after a refusal has had its time on the map, the cities' others are shown only on the card, so that traffic can move on. That's about half of them at the Busy pace, and three in four in a rush. While your own card is open they go without it, and are only counted and logged.
+A card that you open, by a request or by picking a beam, is never closed or replaced by a city's call. A beam's card gives its present colors, and closes when the beam ends. Any removal closes the card too, or gives it to a beam that you've lost.
+
+A refusal's card describes things as they stood when the request was answered. It says that the gaps don't line up, that a fiber is full, or that no fibers lead there. It shows the shortest route with room, or else the shortest of all, and marks how far each color gets. If one more converter would join that route's gaps, the card offers to place it. That offer stands while a converter is left, that city has none, and a new refusal would name the same city.
+
+If you build something while your refusal is on the map, your request is made again.
+
+Traffic stands still while the map shows a retune or a refusal, but doesn't wait for your card to close. Your refusals are always shown on the map, and the cities' take turns there. For nine seconds after a refusal has had its turn, the cities' others go only on the card, so that traffic can move on. That's about half of them at the Busy pace, and three in four in a rush. While your own card is open, those are only counted and logged.
+
+With the whole map in view, your card covers no city on its route, nor that city's name. On an upright screen it takes the header's place, so close it to change the scene.
 
 ### Surveys
 
-A survey says where to build, and whether it helped. It plays 5,000 calls out of sight, once with retuning and once without, on the network as it stands when you start it. Your beams and a puzzle's are there throughout, and the cities' present calls aren't. The calls come as often and last as long as the cities' own, at the chosen pace, or at Busy if traffic is off. Each is between any two lit cities, whether or not fibers join them. The same lit cities and pace always get the same calls.
+A survey says where to build, and whether it helped. It plays 5,000 calls out of sight, once with retuning and once without, on the network as it stood when you started it. The lasting beams are there throughout, and the cities' present calls aren't. Its calls come as often and last as long as the cities' own, at the chosen pace, or at Busy if traffic is off. Each is between any two lit cities, whether or not fibers join them. The same lit cities and pace always get the same calls.
 
-The map and the controls go on meanwhile, and the button shows the progress. If you stop it, leave the scene or start over, it leaves no result. The Islands take about a second and a half, and all 120 fibers about seven. Lasting beams slow it: 48 fibers with 160 beams took 14 seconds, and 120 with 600 took 76.
+The map and the controls go on meanwhile, and the button shows the progress. If you stop the survey, leave the scene or start over, it leaves no result.
 
-The result has each run's share of refusals, and how many calls got through at once, got through by retuning, and were refused for mismatched gaps, a full fiber or no route. The rest follows the Retuning switch:
+The result gives each run's share of refusals. It also counts the calls that got through at once or by retuning, and those that were refused for mismatched gaps, a full fiber or no route. The rest of it follows the Retuning switch:
 
-- Each fiber is marked with the refusals that named it as full, and each city with those whose card would name it as the place for a converter, even if none is left. A card names only one city, so a converter may let more through than its mark says. A fiber's mark is a red box and a city's is round and yellow, and the highest are large and filled. Zeros aren't marked. The marks give way while the map shows a refusal's gaps. With traffic off a refusal stays there, so the result then has a *Show marks* button, which leaves the card open.
+- A red box on a fiber counts the refusals that named it as full. A round yellow mark on a city counts those that named it as the place for a converter, even if none is left. The highest marks are large and filled, and zeros aren't marked.
 - The three worst fibers and the three best cities are listed, with ties in alphabetical order.
-- It's compared with the scene's previous survey, if that had the same calls. A difference under 25 is "about the same".
+- The result is compared with the scene's previous one, if that had the same calls. A difference under 25 is "about the same".
 
-A result is out of date, and its marks leave the map, while the fibers, converters, lit cities, survey's pace or lasting beams differ from those that it ran on. A retune or a city's call is no difference. You can close the result and open it again. It never closes your card, no city's call closes it, and it's saved with its scene, open or closed, until you start over. Open tabs share it.
+The marks give way while the map shows a refusal. With traffic off a refusal stays there, so the result then has a *Show marks* button, which leaves the card open.
 
-Some finer points:
+A result is out of date, and its marks leave the map, while the fibers, converters, lit cities, survey's pace or lasting beams differ from those that it ran on. Only the beams' routes count for that, and not their colors, their owners or which end called.
 
-- Lasting beams are told apart by their routes alone, and not by their colors, their owners or which end called. So new colors alone don't put a result out of date, and it may differ from a new survey if your beams have since been retuned, or replaced in other colors.
-- Equally good routes are chosen between by the order of the fibers and the beams. A survey puts those in a fixed order, where the scene has them as they were built. So it may break a tie differently from a real call.
-- A saved result keeps its marks. One from an earlier version of the page may mark a fiber that had a way round, until you survey again.
-- An open result takes the place of the title or the brief where room is short. On an upright screen under 760 pixels tall, the cities' refusals then go without the card, as they do while your own is open. In a short, wide window their card is below the result, and the panel scrolls.
+You can close a result and open it again. It never closes your card, and no city's call closes it. Where room is short, it takes the place of the title or the brief. On an upright screen under 760 pixels tall, the cities' refusals then go without a card, and in a short, wide window their card is below the result.
 
-Three things must always hold:
+### Saving and tabs
 
-- A survey changes nothing in your scene: no beam, color, count, glass, card or city, nor which calls the cities make next.
-- Each of the 5,000 calls is counted exactly once in each run, and the fibers' marks add up to the refusals for a full fiber.
-- The same fibers, converters, lit cities, pace and lasting beams, in the same colors, always give the same numbers, whatever order you built them in.
+The browser keeps each scene, with your beams and its survey's result, open or closed, until you start that scene over. A scene is saved whenever you change it or leave it, and when a city lights up. A saved scene that breaks rule 1 or 2 below opens afresh, and a result that breaks rule 12 isn't read.
 
-### What's saved
+Open tabs share the scenes and the results, and starting over clears a scene in all of them. What you do in one tab closes the card in the others, but a city that lights up there doesn't. Each tab has its own traffic. When it takes up what another has saved, it keeps the higher of each count, the cities that either has lit, and the greater earnings of glass, less the price of the fibers that are now laid. So two tabs' earnings aren't added together.
 
-Each scene is kept in the browser as you left it, until you start it over, and open tabs share it. It's saved whenever you change it or leave it, and when a city lights up. So a reload can lose the cities' calls, the glass and the counts that have come since the last save, but nothing that you did. What you do in one tab closes the card in the others, but a city that lights up there doesn't. The page always opens on the Islands. In a scene that was saved before calls could be yours, none is.
+### What a tap picks
 
-Each tab has its own traffic. When it takes up what another has saved, it keeps the higher of each count, the cities that either has lit, and the greater earnings of glass, less the price of the fibers that are now laid. So two tabs' earnings aren't added together. Starting over clears the scene in every tab.
+A tap on a name picks that city, even if the name lies over a fiber or another city. Otherwise a tap on a city picks it. So does one that just misses a city or its name, and the nearest wins, unless the middle of a fiber is nearer still. A finger may miss a city by 18 pixels and a mouse by 6, and either may miss a name by 6. Any other tap on a fiber, or just beside it, picks that fiber.
 
-One thing must always hold:
+## Rules that must always hold
 
-- Short of a reload or starting over, a scene's running counts never fall in any tab, and its glass falls only by the price of the fibers that you lay.
-
-## The rules
-
-These are proved for every network. `rules/promises.stet` states rules 1 to 6 and 9 in plain terms, without the code's own helpers. Which full fiber is named is claimed in `rules/spectrum.stet`.
+Rules 1 to 9 are about the network.
 
 1. Two connections never use the same color on one fiber, whichever way each one runs.
 2. A beam runs unbroken from end to end, only where there's a fiber, and changes color only at a converter.
-3. A request is accepted whenever a free color runs the whole way along some route, however long. So is one for which converters can join free colors. In both cases no other beam is touched.
+3. A request is accepted whenever a free color runs the whole way along some route, however long, or converters can join free colors along one. No other beam is then touched.
 4. Retuning never drops a connection. After any request, every connection that was there still joins the same cities over the same fibers. With retuning off, it keeps its colors too.
 5. An accepted request adds one beam, between the cities that were asked for, and changes no fiber or converter. A refused request leaves the network exactly as it was.
-6. A refusal shows the true gaps on its route. It says that they don't line up only if each fiber there has one. It calls a fiber full only if it is, no way with room joins that fiber's two cities, and none joins the two that asked. The fiber is the route's next after the last city on it that the caller can reach over fibers with room, by any way. It says that no fibers lead there only if none do. A converter that it offers lets the request through, if it's placed before anything else changes.
-7. There are never more than three converters. A removal ends only the beams that needed that fiber or converter, and hanging up ends only that beam. Building, removing and hanging up change nothing else by themselves. But a redial after a removal, or a waiting refusal that's tried again when you build, is a new request and may retune other beams.
-8. Every request gets an answer, and every refusal an explanation. The search, the planner and the explanation always end, and can't panic, short of running out of memory, of stack or of ids for beams.
+6. A refusal tells the truth.
+   - It shows the true gaps on its route, and says that they don't line up only if each fiber there has one.
+   - It calls a fiber full only if it is, no way with room joins that fiber's two cities, and none joins the two that asked. That fiber is the route's next after the last city on it that the caller can reach over fibers with room, by any way.
+   - It says that no fibers lead there only if none do.
+   - A converter that it offers lets the request through, if it's placed before anything else changes.
+7. There are never more than three converters. A removal ends only the beams that needed that fiber or converter, and hanging up ends only that beam. Building, removing and hanging up change nothing else, though a redial or a repeated request that follows may retune other beams.
+8. Every request gets an answer, and every refusal an explanation. Working those out always ends and can't panic, short of running out of memory, of stack or of ids for beams.
 9. A request with a chosen color is lit in it from end to end whenever it's free along some route, and no other beam is touched. Rules 1 to 8 hold whatever color is chosen.
 
-Other modules can change a network only through the methods that keep rules 1 and 2, so those hold whatever the page does.
+The rest are about the page, within the limits below.
 
-### Where the proofs stop
+10. Choosing a color changes nothing that's on the map, and makes no difference to the cities' calls or to a survey.
+11. A survey changes nothing in your scene: no beam, color, count, glass, card or city, nor which calls the cities make next.
+12. Each of a survey's 5,000 calls is counted exactly once in each run, and the fibers' marks add up to the refusals for a full fiber.
+13. The same fibers, converters, lit cities, pace and lasting beams, in the same colors, always give a survey the same numbers, whatever order you built them in.
+14. Short of a reload or starting over, a scene's running counts never fall in any tab, and its glass falls only by the price of the fibers that you lay.
+15. A tap on a name picks that city and presses nothing else.
+16. A tap on the middle of a fiber, clear of names, cities and other fibers, picks that fiber.
 
-Rules 3 to 9 are about the code in `rules`. No proof says that a tap or a key picks the city or the beam that you meant.
+## Limits
 
-Of the scene that you play in, these things are proved:
+These three are known bugs.
 
-- Your request is accepted if there's a free path. It drops no connection, retunes nothing if retuning is off, and keeps rule 9.
-- The card then shows the beam that was lit, along its own route, or says why it was refused. The beam is yours, and so is the card.
-- Nothing that the cities do ends a beam of yours or a puzzle's, moves it to other fibers or changes its owner. Nor does it close or replace your card, unless that's on a city's call which has ended.
-- A beam's card gives the beam's present colors and the present gaps along it, and is never shown once the beam has ended.
-- Hanging up ends that one beam. A removal leaves you each beam that didn't need what was removed. For each that did, you have a beam between the same cities afterwards, or those cities are named as lost.
-- If a beam of yours is named as lost, no free path is left between its cities. The card and the map show the true refusal of one lost beam, as things stand after the redialing.
-- A removal changes no beam's owner, and a redialed beam has the owner and the cities of one that was cut. Only a city's call ends by itself.
-- The converter that the card offers lets its request through, whatever has happened since the refusal. The offer stays while a converter is left, that city has none, and a new refusal would name the same city. It isn't proved to stay for as long as it would work.
-- With traffic off, the passing of time changes neither the network nor the card.
-- When two copies of a scene are put together, each count is the higher of the two, every lit city stays lit, and the glass in stock and in fibers comes to the greater of the two totals. That a tab does this whenever it should is only tested.
+- Turning a phone while zoomed in can leave only sea in view.
+- If a city lights up in another tab while the `f` list is open, choosing a beam can open another one.
+- The card can stop offering a converter that would still work.
 
-Of a survey, these things are proved:
+The others follow from the design.
 
-- In each run, the five counts add up to 5,000, and the fibers' marks add up to the refusals for a full fiber. A saved result that breaks this isn't read. No call gets through by retuning in the run without it.
-- The cities' marks come to no more than the refusals for mismatched gaps. A refusal counts for at most one city, so a converter there might have let more through than its mark says.
-- It's given the scene's fibers, converters, lit cities and lasting beams, and none of the cities' calls. Those beams stay on their own fibers through both runs.
-- The order in which you built those makes no difference to what it's given, if the beams' colors and the pace are the same. It reads nothing else.
-- A call that has a free path counts as through at once.
-- The lists of worst fibers and best cities each have three entries, or fewer if fewer are marked. They give the marks' own numbers, highest first, and nothing that's left out has a higher one. That no place is listed twice is only tested.
+- Retuning finds a way, or clears a chosen color, whenever one or two retunes would do. It can miss one that takes three or more, or use more than it had to. It never reroutes a beam, or has two swap colors at once.
+- A reload can lose the cities' calls, the glass and the counts that have come since the last save, but nothing that you did.
+- A refusal names only one city, so a converter may let more calls through than its city's mark says.
+- A result that isn't out of date may still differ from a new survey, if your beams have since been retuned or replaced in other colors.
+- Ties between equally good routes go by the order of the fibers and the beams. A survey puts those in a fixed order, so it may break a tie differently from a real call.
+- A survey of the Islands takes about a second and a half, and one of all 120 fibers about seven. Lasting beams slow it: 48 fibers with 160 beams took 14 seconds, and 120 with 600 took 76.
+- What earlier versions saved opens as it was. A scene whose calls had no owners has none of yours, and a result may mark a fiber that had a way round until you survey again.
+- Where the map is so small that names overlap, a tap picks the one whose middle is nearest.
+- A name can't be tapped while it's under a control, a panel or a notice. Names go under the controls only if you pan or zoom, or if the map has next to no height, as at 568 by 260, or at 320 by 480 with a result open.
+- On a very small or crowded map, names and marks can run out of free places, and then take the one that overlaps least. The list of colors lies over the map while it's open.
+- In a short, wide window, you may have to scroll the panel to read a card.
 
-All of that, for a scene and for a survey, assumes that the code doesn't panic. Nothing proves that of the animations or of a survey, though long generated games in each scene try the animations. The card's wording and the controls are only tested.
+## What is proved
 
-Each step of a retuning plan is checked as it runs, and a plan with a bad step is dropped whole. That's why rule 4 doesn't depend on the planner.
+Rules 1 to 9 are proved of the code in `rules`, for every network. `rules/promises.stet` states most of them without the code's own helpers. Rules 1 and 2 hold whatever the page does, since it can change a network only through methods that keep them. For rule 4, each step of a retuning plan is checked as it runs, and a plan with a bad step is dropped whole.
 
-### What's only tested
+The rest assumes that a scene's code and a survey's don't panic, which isn't proved. These things are proved of a scene:
 
-- **Finding retunes.** On generated, crowded networks, a request has to be accepted wherever a slow search finds one or two retunes that would let it through, by any way at all, and no step of a plan may be a bad one. The planner first tries to clear each of the four shortest routes that have room. If that fails, it sweeps through every retune and every pair of them, and then through longer chains up to a limit. So it can miss a way that takes three or more, or use more retunes than it had to. It never reroutes a beam, or has two swap colors at once.
-- That the path that's chosen is the cheapest, where a conversion costs as much as one and a half fibers, and that a beam doesn't double back on its own color. Generated networks compare this with a slow search.
-- That a chosen color takes the route with the fewest fibers, and that if it's free on none, it's cleared wherever beams have to move and one or two retunes can clear it. Otherwise the answer has to be the one for Any. These are compared with slow searches.
-- That each kind of request of yours gets the chosen color, and that the choice changes nothing else: the map, redials, the cities' calls, surveys and what's saved. The page holds it outside the world, and hands it over only with a request or with building that may repeat one.
-- That a refusal shows the shortest route of its kind, offers a converter whenever one on that route would do, and marks how far each color gets. These are compared with a slow model too.
-- That your beams are redialed first, that twins between the same cities are each accounted for, and that one is lost only if the search for retunes finds no way either. Generated games try every removal for the last two.
-- That picking a beam makes the card yours, and that the traffic, the log and the map go on as they would without your card.
-- That your card covers no city or name, which is tried in eight sizes of window, and that it outlasts a city's lighting up in another tab.
-- That a scene reads back as it was saved, owners and all, after each kind of change. One that breaks rule 1 or 2 opens afresh.
-- That no count falls and no glass is lost in any tab, and that starting over reaches them all. Three tabs are put through generated deeds.
-- That a survey changes nothing in the scene. Its code only reads the world, and plays in a worker on a copy. Tests compare the scene, the cards in two tabs and the cities' next calls.
-- That a survey's calls are like the cities' own, that its copy of the network has the fibers and converters that it was given, and that each refusal is counted under the right heading, fiber and city. A slow model checks the run without retuning, on a row of cities.
-- The order of ties in the lists, the comparison, when a result is out of date, stopping and saving it, and that the page shows and marks the numbers that were found. Tests run the worker's code on the page's own thread. A real worker was tried by hand, in Chromium.
-- That no control covers another, down to 320 pixels wide. Twelve sizes of window are tried without a result, and five with one. With a color chosen, two sizes of phone are also tried for covered cities. The list of colors does lie over the map while it's open. On a very small or crowded map, names and marks can run out of free places, and then take the one that overlaps least.
-- What a tap picks. A finger taps every name on nine sizes of phone, and on the five upright ones with a result open too, and it taps the Islands' fibers on two. Generated maps try fibers' middles and near misses. Touch is Chromium's emulation, and not a real phone.
-- The traffic, the stock of glass, and that the page passes on the request that you made.
-- That the picture matches the network. Generated sequences of moves compare the two as data. Tests with a GPU look in the pixels for land, cities, lamps, empty fibers, each lane's color, the pulses' direction, gaps, crosses, prisms, rings and the tether.
+- Your request is accepted if there's a free path, and keeps rules 4 and 9. Your card then shows the new beam, which is yours, or says why it was refused.
+- The cities never end a lasting beam, reroute it or change its owner. Nor do they close or replace your card, unless it's on a city's call that has ended.
+- With traffic off, time changes neither the network nor the card.
+- A beam's card gives its present colors and gaps, and is never shown once the beam has ended.
+- Hanging up ends just that beam. A removal changes no owner, and leaves you each beam that didn't need what was removed. For each that did, you still have a beam between those cities, or they're named as lost.
+- A beam that's named as lost has no free path left, and the card and the map show the true refusal of one such beam.
+- The card's offer of a converter stands as described above, and while it does, that converter lets the request through.
+- Putting two tabs' copies of a scene together keeps the higher counts, every lit city and the greater earnings.
+
+These are proved of a survey:
+
+- In each run, the five counts add up to 5,000, the fibers' marks add up to the refusals for a full fiber, and the cities' come to no more than those for mismatched gaps (rule 12).
+- A call with a free path counts as through at once, and none gets through by retuning in the run without it.
+- It's given the scene's fibers, converters, lit cities and lasting beams, and none of the cities' calls. The order of building makes no difference to that (rule 13), and the beams stay on their fibers throughout.
+- Each list gives the three highest marks in order, or all of them if there are fewer.
+
+## What is only tested
+
+What isn't listed as proved is at most tested. That includes rules 10, 11, 15 and 16, and rule 14 apart from how two copies are put together. It also includes the controls, the wording, the traffic, the glass and the picture, and that the page passes on the request that you made.
+
+- Slow searches on generated networks check which route, color and retunes are chosen, and which route and converter a refusal shows.
+- Generated games check the animations, saving and removals, including twin beams between the same cities. Three tabs are put through generated deeds.
+- A slow model checks a survey's run without retuning, on a row of cities. Tests alone check its calls, its copy of the network, where each refusal is counted, and that no place is listed twice. They run its worker on the page's own thread, and a real worker was tried by hand.
+- Chromium checks the pixels, the layout in twelve sizes of window, and taps on nine sizes of phone. Its touch is emulated, and no real phone has been tried.
 
 How the chimes sound isn't tested. The page has been run only on Chromium's software GPU, so its frame rate on a real one is unknown.
 
 ## The code
 
-It's all in `site/src`, and each folder uses only those above it.
+The code is in `site/src`, and each folder uses only those above it in this table.
 
 | Folder | What it has |
 |-|-|
-| `rules` | The network, the search, retuning and the reasons for a refusal, all in whole numbers. Start with `network.stet` and `exchange.stet`. The tests' slow model is `model.tests`. |
-| `world` | Scenes, traffic, where each ribbon and light is at each moment, and what's saved of it all. It's plain data. |
-| `survey` | A survey's calls, what it runs on, its two runs and how it compares with the last. Start with `survey.stet`. |
-| `picture` | The shaders. `painter.stet` draws them in order. |
-| `page` | The controls, the card, the sound and the browser's storage, which `app.stet` puts together. |
+| `rules` | This has the network, the search, retuning and the reasons for a refusal, all in whole numbers. Start with `network.stet` and `exchange.stet`. The tests' slow model is `model.tests`. |
+| `world` | This has the scenes, the traffic, where each ribbon and light is at each moment, and what's saved of them. It's plain data. |
+| `survey` | This has a survey's calls, its two runs and its comparison with the last. Start with `survey.stet`. |
+| `picture` | This has the shaders, which `painter.stet` draws in order. |
+| `page` | This has the controls, the card and the sound, which `app.stet` puts together. `game.stet` has what the controls do, `shelf.stet` has saving and tabs, and `aim.stet` has what a tap picks. |
 
-The types that browsers have saved are recorded in `saved/`, so run `stet accept` after changing one.
+Most tests lie beside the code that they test. `pixels.tests` and `layout.tests` look at the whole page, and the page's tests share the helpers in `driver.tests` and `viewer.tests`. The types that browsers have saved are recorded in `saved/`, so run `stet accept` after changing one.
 
-The page uses Stet's look, icons, tabs, menus, dialog, toasts, tooltips, shortcuts with its palette, extra/gestures, and extra/data_table for a survey's counts. It leaves extra/zoomable, which scales an element, where this map has to be drawn afresh at each zoom and needs drags for its tools. The colors are a menu and not menus' Select, which would take the page's one-key shortcuts for as long as it had the focus. The spectrum is a diagram, and the latest calls and a survey's two lists are short lists, so those aren't tables.
+The page uses Stet's look, icons, tabs, menus, dialog, toasts, tooltips, shortcuts with its palette, extra/gestures, and extra/data_table for a survey's counts. It leaves extra/zoomable, which scales an element, because this map has to be drawn afresh at each zoom and needs drags for its tools. The colors are a menu and not menus' Select, which would take the page's one-key shortcuts for as long as it had the focus. The spectrum is a diagram, and the latest calls and a survey's two lists are short lists, so those aren't tables.
